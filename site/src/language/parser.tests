@@ -1,0 +1,52 @@
+import ../samples
+
+fn mistake_in(text: Str) -> Text {
+  _ = parse_chart(text) catch mistake { return "{mistake.at.line}: {mistake.message}" }
+  "none"
+}
+
+test "the washer's states nest as they're written" {
+  chart = parse_chart(samples.first_draft)
+  inside_running = chart.states.filter(state => chart.states[state.parent].name == "Running")
+  expect inside_running.map(state => "{state.name} {state.kind.name}")
+    == ["Filling leaf", "Draining leaf", "Spinning leaf", "Washing region"]
+  expect chart.states[1].kind == :parallel
+  expect chart.events.count(event => event.origin == :sensor) == 6
+}
+
+test "a transition has an event, and may have a guard, actions and a target" {
+  chart = parse_chart(
+    `button go  var n = -2  state A { on go [n<0] / n = 1, raise go -> history B  on go }  state B`
+  )
+  [full, bare] = chart.transitions else panic("there are two")
+  expect full.guard?.text == "n < 0" and full.target == Target { state: 2, history: :shallow }
+  expect full.actions.map(action => action.text) == ["n = 1", "raise go"]
+  expect bare == Transition { source: 1, event: "go", line: 1 }
+  expect chart.variables == [Variable { name: "n", initial: -2, is_switch: false }]
+}
+
+test "a mistake is explained, with its line" {
+  expect mistake_in("") == "1: Expected a state, but the text ends here."
+  expect mistake_in("state A\n\nstate A") == "3: There's already a state called “A”."
+  expect mistake_in("button a\nsensor a") == "2: There's already an event called “a”."
+  expect mistake_in("var a = 1, a = on") == "1: There's already a variable called “a”."
+  expect mistake_in("state on") == "1: Expected a name for the state, but found “on”."
+  expect mistake_in("button go\nstate A \{ on go -> B }") == "2: There's no state called “B”."
+  expect mistake_in(`state A {`).ends_with("the “}” that closes A, but the text ends here.")
+}
+
+test "a chart can reach its limits, but not pass them" {
+  states = List.filled_by(60, i => "state S{i} ").join("")
+  expect mistake_in(states) == "none"
+  expect mistake_in("{states} state Extra") == "1: A chart can have at most 60 states."
+  expect mistake_in("button go state A \{ {"on go ".repeat(120)} }") == "none"
+  expect mistake_in("button go state A \{ {"on go ".repeat(121)} }")
+    == "1: A chart can have at most 120 transitions."
+}
+
+test "half-typed text is read or refused, and never panics" (at: u16, cut: u8, typed: Text) {
+  text = samples.first_draft
+  start = Int(at) * 37 % text.size
+  end = min(start + cut, text.size)
+  _ = mistake_in("{text[..start]}{typed}{text[end..]}")
+}
