@@ -1,0 +1,115 @@
+// A trace is the record of a run, one small step after another. The machine can only change by
+// having a step recorded, and `record` only takes a step that's proved to keep the rules.
+import ./charts { Action, Chart, TransitionId, root }
+import ./conditions { StateId }
+import ./priority { Offer, wins }
+import ./snapshots { Snapshot, has_active_child, has_no_gaps, is_sound }
+
+pub type Owner = entry(StateId) | exit(StateId) | transition(TransitionId)
+
+// Why a state was entered.
+pub type Reason = target | on_the_way | first_child | remembered | parallel
+
+pub type Happening =
+  | power_on
+  | arrive(Text)
+  | take_signal(Text)
+  | test_guard(TransitionId, passed: Bool)
+  | outrank(loser: TransitionId, winner: TransitionId)
+  | ignore(Text)
+  | fire(TransitionId)
+  | preempt(loser: TransitionId, winner: TransitionId)
+  | exit(StateId)
+  | act(Action, Owner)
+  | enter(StateId, Reason)
+  | finish
+  | give_up
+
+// `turn` counts the events that have arrived from the queue, so it's 0 while the power comes on.
+pub data Step { happening: Happening, after: Snapshot, turn: Int }
+
+pub type Trace {
+  pub readonly chart: Frozen<Chart>,
+  pub readonly steps: List<Step>,
+  pub readonly now: Snapshot,
+  // The latest event or signal, with what was true as it came.
+  pub readonly offer: Offer,
+}
+  claim @steps.size > 0 and @now == @steps[@steps.size - 1].after
+  claim @offer.active.size == @chart.states.size
+  claim every step in @steps { is_sound(@chart, step.after) }
+  claim every at in 1..@steps.size { may_follow(@chart, @steps[at - 1], @steps[at].happening) }
+  claim every at in 1..@steps.size { does_as_it_says(@steps[at - 1].after, @steps[at]) }
+
+pub spec fn may_follow(chart: Chart, last: Step, next: Happening) -> Bool {
+  active = last.after.active
+
+  // An event only arrives once the last has finished, and nothing else happens between the two.
+  (next is :arrive(_)) == (last.happening is :finish) and match next {
+    // Exits run from the inside out.
+    :exit(id) => root < id < active.size and active[id] and not has_active_child(chart, active, id)
+
+    // Entries run from the outside in.
+    :enter(id, _) => root < id < active.size
+      and not active[id]
+      and has_room(chart, active, chart.states[id].parent)
+
+    // With `is_sound`, this gives every active region exactly one active child.
+    :finish => has_no_gaps(chart, active) and last.after.signals.is_empty()
+    :take_signal(event) => last.after.signals.first() == event
+    else => true
+  }
+}
+
+spec fn has_room(chart: Chart, active: [Bool], parent: Int) -> Bool {
+  active[parent]
+    and (chart.states[parent].kind == :parallel or not has_active_child(chart, active, parent))
+}
+
+// No state is left or entered without a step that says so.
+spec fn does_as_it_says(before: Snapshot, step: Step) -> Bool {
+  every id, is_active in step.after.active {
+    is_active == match step.happening {
+      :exit(left) => before.active[id] and id != left
+      :enter(entered, _) => before.active[id] or id == entered
+      else => before.active[id]
+    }
+  }
+}
+
+pub fn Trace.new(take chart: Frozen<Chart>) -> Trace {
+  now = Snapshot.switched_off(chart)
+  offer = Offer { event: "", active: now.active, values: now.values }
+  Trace { chart, steps: [Step { happening: :power_on, after: now, turn: 0 }], now, offer }
+}
+
+pub fn Trace.last(self) -> read Step { @steps[@steps.size - 1] }
+
+// Whether the machine is waiting for its next event.
+pub fn Trace.is_at_rest(self) -> Bool { @last().happening is :finish }
+
+pub fn Trace.record(edit self, take happening: Happening) {
+  proved require may_follow(@chart, @last(), happening)
+  proved require if happening is :fire(id) {
+    id < @chart.transitions.size and wins(@chart, @offer, id)
+  }
+
+  var turn = @last().turn
+  match happening {
+    :arrive(_) => turn += 1
+    :take_signal(_) => _ = @now.signals.remove(0)
+    :act(action, _) => @now.apply(action.effect)
+    :exit(id) => @now.active[id] = false
+    :enter(id, _) => {
+      @now.active[id] = true
+      @now.last_child[@chart.states[id].parent] = id
+    }
+    else => {}
+  }
+
+  if happening is :arrive(event) | :take_signal(event) {
+    @offer = Offer { event, active: @now.active, values: @now.values }
+  }
+
+  @steps.push(Step { happening, after: @now, turn })
+}
