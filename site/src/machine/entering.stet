@@ -25,6 +25,13 @@ pub fn scope_of(chart: Chart, source: StateId, target: StateId) -> StateId {
 }
 
 pub fn way_into(chart: Chart, region: StateId, target: Target, last_child: StateId?) -> Way {
+  require region < chart.states.size
+  proved require if last_child is some(last) { chart.is_child(last, region) }
+  claim if chart.states[region].kind == :region { chart.is_child(result.child, region) }
+  claim if chart.encloses(region, target.state) {
+    chart.is_child(result.child, region) and chart.covers(result.child, target.state)
+  }
+
   if chart.encloses(region, target.state) {
     child = child_toward(chart, region, target.state)
     return Way { child, reason: if child == target.state { :target } else { :on_the_way } }

@@ -29,6 +29,7 @@ spec fn has_priority(chart: Chart, first: Int, second: Int) -> Bool {
 }
 
 pub spec fn wins(chart: Chart, offer: Offer, id: Int) -> Bool {
+  opaque
   is_enabled(chart, offer, id) and every rival in 0..chart.transitions.size {
     not (has_priority(chart, rival, id) and is_enabled(chart, offer, rival))
   }

@@ -60,12 +60,53 @@ pub spec fn has_no_rivals(chart: Chart, active: [Bool]) -> Bool {
 
 // Every active region has an active child, and an active parallel state has all of its children.
 pub spec fn has_no_gaps(chart: Chart, active: [Bool]) -> Bool {
-  every id, state in chart.states {
-    (if active[id] and state.kind == :region { has_active_child(chart, active, id) })
-      and (if active[state.parent] and chart.states[state.parent].kind == :parallel { active[id] })
+  every id in 0..chart.states.size { not is_gap(chart, active, id) }
+}
+
+pub spec fn is_gap(chart: Chart, active: [Bool], id: Int) -> Bool {
+  state = chart.states[id]
+  if active[id] {
+    state.kind == :region and not has_active_child(chart, active, id)
+  } else {
+    active[state.parent] and chart.states[state.parent].kind == :parallel
   }
 }
 
 pub spec fn has_active_child(chart: Chart, active: [Bool], parent: Int) -> Bool {
   any child in 1..chart.states.size { chart.states[child].parent == parent and active[child] }
+}
+
+// The region is active and empty, and the rest of the machine is in order.
+pub spec fn is_only_gap(chart: Chart, active: [Bool], region: StateId) -> Bool {
+  region < chart.states.size
+    and chart.states[region].kind == :region
+    and active[region]
+    and every id in 0..chart.states.size {
+      (id == region or not is_gap(chart, active, id))
+        and not (chart.encloses(region, id) and active[id])
+    }
+}
+
+pub proof fn outer_is_active(chart: Chart, active: [Bool], outer: StateId, inner: StateId) {
+  require active.size == chart.states.size and has_no_orphans(chart, active)
+  require outer < chart.states.size
+    and chart.covers(outer, inner)
+    and inner < active.size
+    and active[inner]
+  claim active[outer]
+  decreases inner
+
+  if inner != outer {
+    outer_is_active(chart, active, outer, chart.states[inner].parent)
+  }
+}
+
+pub proof fn emptying_leaves_one_gap(chart: Chart, before: [Bool], after: [Bool], region: StateId) {
+  require before.size == after.size == chart.states.size and has_no_gaps(chart, before)
+  require region < chart.states.size and chart.states[region].kind == :region and before[region]
+  require every id, was_active in before {
+    after[id] == (was_active and not chart.encloses(region, id))
+  }
+
+  claim is_only_gap(chart, after, region)
 }

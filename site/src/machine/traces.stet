@@ -38,6 +38,10 @@ pub type Trace {
   claim @steps.size > 0 and @now == @steps[@steps.size - 1].after
   claim @offer.active.size == @chart.states.size
   claim every step in @steps { is_sound(@chart, step.after) }
+  // With the line above, this gives every active region exactly one active child after each event.
+  claim every step in @steps {
+    if step.happening is :finish { has_no_gaps(@chart, step.after.active) }
+  }
   claim every at in 1..@steps.size { may_follow(@chart, @steps[at - 1], @steps[at].happening) }
   claim every at in 1..@steps.size { does_as_it_says(@steps[at - 1].after, @steps[at]) }
 
@@ -54,7 +58,7 @@ pub spec fn may_follow(chart: Chart, last: Step, next: Happening) -> Bool {
       and not active[id]
       and has_room(chart, active, chart.states[id].parent)
 
-    // With `is_sound`, this gives every active region exactly one active child.
+    // An event isn't finished until every signal that it raised has had its turn, in order.
     :finish => has_no_gaps(chart, active) and last.after.signals.is_empty()
     :take_signal(event) => last.after.signals.first() == event
     else => true
@@ -92,6 +96,14 @@ pub fn Trace.record(edit self, take happening: Happening) {
   proved require may_follow(@chart, @last(), happening)
   proved require if happening is :fire(id) {
     id < @chart.transitions.size and wins(@chart, @offer, id)
+  }
+
+  claim identical(@chart, old @chart) and identical(@last().happening, happening)
+  claim does_as_it_says(old @now, @last())
+  claim if happening is :arrive(event) | :take_signal(event) {
+    @offer == Offer { event, active: @now.active, values: @now.values }
+  } else {
+    identical(@offer, old @offer)
   }
 
   var turn = @last().turn
