@@ -1,0 +1,163 @@
+// Gives each state a box. A state's children are stacked in columns, in the order they're written.
+import ../machine/charts { Chart, Transition, root }
+import ../machine/conditions { StateId }
+import ../machine/traces { Owner }
+import ./geometry { Point, Rect, cell, round_up_to_grid, text_width }
+
+pub const name_size = 14
+pub const name_height = 24
+pub const note_size = 11
+pub const note_height = 13
+
+// A line under a state's name, such as "entry / pump = on".
+pub data Note { text: Text, owner: Owner }
+
+// The heading is the part at the top left that has the name and the notes.
+pub data StateBox { frame: Rect, heading: Rect, notes: List<Note> }
+
+// Returns a box for each state. The root's is the whole diagram.
+pub fn lay_out(chart: Chart) -> List<StateBox> {
+  var boxes = List.filled_by(chart.states.size, id => bare_box(chart, id))
+  for id in reverse 0..boxes.size {
+    if chart.states[id].kind != :leaf { arrange_children(chart, id, edit boxes) }
+  }
+
+  // Until now, each box's place has been measured from its parent's corner.
+  for id in 1..boxes.size {
+    parent = boxes[chart.states[id].parent].frame
+    edit box = boxes[id]
+    box.frame = Rect { ..box.frame, x: box.frame.x + parent.x, y: box.frame.y + parent.y }
+    box.heading = Rect { ..box.heading, x: box.frame.x, y: box.frame.y }
+  }
+
+  boxes
+}
+
+// The words beside a transition's arrow.
+pub fn label_lines(transition: Transition) -> List<Text> {
+  var lines: List<Text> = [transition.event]
+  if transition.guard is some(guard) { lines.push("[{guard.text}]") }
+  for action in transition.actions { lines.push("/ {action.text}") }
+  if lines.size > max_lines { lines = lines[..max_lines - 1] + ["…"] }
+  lines.map(shortened)
+}
+
+pub fn label_size(lines: [Text]) -> Rect {
+  Rect { width: widest(lines), height: lines.size * note_height }
+}
+
+fn widest(lines: [Text]) -> Int { lines.map(line => text_width(line, note_size)).max() else 0 }
+
+// These keep one wordy state or transition from swamping the picture. The trace has it in full.
+const max_letters = 40
+const max_lines = 6
+
+pub fn shortened(text: Str) -> Text {
+  if text.size > max_letters { "{text.first_bytes(max_letters - 1)}…" } else { text }
+}
+
+fn bare_box(chart: Chart, id: StateId) -> StateBox {
+  if id == root {
+    nothing = Rect { width: 0, height: 0 }
+    return StateBox { frame: nothing, heading: nothing, notes: [] }
+  }
+
+  notes = notes_of(chart, id)
+  name_width = text_width(shortened(chart.states[id].name), name_size + 1)
+  heading = Rect {
+    width: round_up_to_grid(max(name_width, widest(notes.map(note => note.text))) + 2 * cell),
+    height: round_up_to_grid(name_height + notes.size * note_height + 4),
+  }
+
+  StateBox { frame: Rect { ..heading, width: max(heading.width, 9 * cell) }, heading, notes }
+}
+
+fn notes_of(chart: Chart, id: StateId) -> List<Note> {
+  state = chart.states[id]
+  var notes = state.entry.map(action => Note { text: "entry / {action.text}", owner: :entry(id) })
+  for action in state.exit {
+    notes.push(Note { text: "exit / {action.text}", owner: :exit(id) })
+  }
+
+  // A transition with no target has no arrow, so it's written in its state.
+  for index, transition in chart.transitions {
+    if transition.source != id or transition.target is not none { continue }
+    owner = Owner.transition(index)
+    guard = transition.guard.map(it => " [{it.text}]") else ""
+    notes.push(Note { text: "{transition.event}{guard}", owner })
+    for action in transition.actions { notes.push(Note { text: "/ {action.text}", owner }) }
+  }
+
+  notes.map(note => Note { ..note, text: shortened(note.text) })
+}
+
+// Places a state's children, whose sizes are known, and makes its own box fit round them.
+fn arrange_children(chart: Chart, parent: StateId, edit boxes: List<StateBox>) {
+  columns = columns_of(chart, parent)
+  gap = gaps_for(chart, parent, columns)
+  padding = if chart.states[parent].kind == :parallel { cell } else { 2 * cell }
+  top = max(boxes[parent].heading.height, padding)
+
+  var x = padding, bottom = top
+  for column in columns {
+    width = column.map(id => boxes[id].frame.width).max() else 0
+    var y = top
+    for id in column {
+      center_children(chart, id, width, edit boxes)
+      boxes[id].frame = Rect { x, y, width, height: boxes[id].frame.height }
+      bottom = max(bottom, boxes[id].frame.bottom())
+      y = boxes[id].frame.bottom() + gap.y
+    }
+
+    x += width + gap.x
+  }
+
+  width = max(x - gap.x + padding, boxes[parent].heading.width)
+  boxes[parent].frame = Rect { width, height: bottom + padding }
+}
+
+// Keeps a state's children in its middle as it's widened to match its column.
+fn center_children(chart: Chart, parent: StateId, width: Int, edit boxes: List<StateBox>) {
+  shift = (width - boxes[parent].frame.width) / (2 * cell) * cell
+  for id in 0..boxes.size {
+    if chart.is_child(id, parent) { boxes[id].frame.x += shift }
+  }
+}
+
+fn columns_of(chart: Chart, parent: StateId) -> List<List<StateId>> {
+  var columns = List<List<StateId>>()
+  for id, state in chart.states {
+    if not chart.is_child(id, parent) { continue }
+    if state.starts_column or columns.is_empty() { columns.push([]) }
+    columns[columns.size - 1].push(id)
+  }
+
+  columns
+}
+
+// The room to leave between columns and between rows, for the labels of the arrows that cross it.
+fn gaps_for(chart: Chart, parent: StateId, columns: [List<StateId>]) -> Point {
+  least = if chart.states[parent].kind == :parallel { cell } else { 4 * cell }
+  var gap = Point { x: least, y: least }
+  for transition in chart.transitions {
+    from = place_in(chart, columns, transition.source) else continue
+    to = place_in(chart, columns, transition.target?.state else continue) else continue
+    label = label_size(label_lines(transition))
+    if from.x != to.x {
+      gap.x = max(gap.x, round_up_to_grid(label.width + 3 * cell))
+    } else if from.y != to.y {
+      gap.y = max(gap.y, round_up_to_grid(label.height + cell))
+    }
+  }
+
+  gap
+}
+
+// The column and the row of the child that is this state, or has it inside.
+fn place_in(chart: Chart, columns: [List<StateId>], state: StateId) -> Point? {
+  for x, column in columns {
+    if column.find_where(child => chart.covers(child, state)) is some(y) { return Point { x, y } }
+  }
+
+  none
+}
