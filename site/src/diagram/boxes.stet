@@ -1,5 +1,5 @@
 // Gives each state a box. A state's children are stacked in columns, in the order they're written.
-import ../machine/charts { Chart, Transition, root }
+import ../machine/charts { Chart, Kind, Transition, root }
 import ../machine/conditions { StateId }
 import ../machine/traces { Owner }
 import ./geometry { Point, Rect, cell, round_up_to_grid, text_width }
@@ -94,26 +94,44 @@ fn notes_of(chart: Chart, id: StateId) -> List<Note> {
 // Places a state's children, whose sizes are known, and makes its own box fit round them.
 fn arrange_children(chart: Chart, parent: StateId, edit boxes: List<StateBox>) {
   columns = columns_of(chart, parent)
-  gap = gaps_for(chart, parent, columns)
+  room = room_for(chart, parent, columns)
   padding = if chart.states[parent].kind == :parallel { cell } else { 2 * cell }
   top = max(boxes[parent].heading.height, padding)
 
   var x = padding, bottom = top
   for column in columns {
-    width = column.map(id => boxes[id].frame.width).max() else 0
+    width = max(room.column_width, column.map(id => boxes[id].frame.width).max() else 0)
     var y = top
     for id in column {
       center_children(chart, id, width, edit boxes)
       boxes[id].frame = Rect { x, y, width, height: boxes[id].frame.height }
       bottom = max(bottom, boxes[id].frame.bottom())
-      y = boxes[id].frame.bottom() + gap.y
+      y = boxes[id].frame.bottom() + room.between_rows
     }
 
-    x += width + gap.x
+    x += width + room.between_columns
   }
 
-  width = max(x - gap.x + padding, boxes[parent].heading.width)
+  for column in columns {
+    fill_height(chart.states[parent].kind, column, bottom, edit boxes)
+  }
+
+  width = max(x - room.between_columns + padding, boxes[parent].heading.width)
   boxes[parent].frame = Rect { width, height: bottom + padding }
+}
+
+// Makes a short column reach the bottom. A parallel state's parts tile it, and a region's states
+// spread out, which leaves more room for arrows.
+fn fill_height(parent: Kind, column: [StateId], bottom: Int, edit boxes: List<StateBox>) {
+  last = column[column.size - 1]
+  slack = bottom - boxes[last].frame.bottom()
+  if parent == :parallel {
+    boxes[last].frame.height += slack
+  } else {
+    for row in 1..column.size {
+      boxes[column[row]].frame.y += slack / cell * row / (column.size - 1) * cell
+    }
+  }
 }
 
 // Keeps a state's children in its middle as it's widened to match its column.
@@ -135,22 +153,29 @@ fn columns_of(chart: Chart, parent: StateId) -> List<List<StateId>> {
   columns
 }
 
-// The room to leave between columns and between rows, for the labels of the arrows that cross it.
-fn gaps_for(chart: Chart, parent: StateId, columns: [List<StateId>]) -> Point {
-  least = if chart.states[parent].kind == :parallel { cell } else { 4 * cell }
-  var gap = Point { x: least, y: least }
+// The room that a state's children have to leave for the labels of the arrows between them.
+type Room { between_columns: Int, between_rows: Int, column_width: Int = 0 }
+
+fn room_for(chart: Chart, parent: StateId, columns: [List<StateId>]) -> Room {
+  least = if chart.states[parent].kind == :parallel { cell } else { 3 * cell }
+  var room = Room { between_columns: least, between_rows: least }
   for transition in chart.transitions {
     from = place_in(chart, columns, transition.source) else continue
     to = place_in(chart, columns, transition.target?.state else continue) else continue
     label = label_size(label_lines(transition))
     if from.x != to.x {
-      gap.x = max(gap.x, round_up_to_grid(label.width + 3 * cell))
+      room.between_columns = max(room.between_columns, round_up_to_grid(label.width + 3 * cell))
     } else if from.y != to.y {
-      gap.y = max(gap.y, round_up_to_grid(label.height + cell))
+      room.between_rows = max(room.between_rows, round_up_to_grid(label.height + cell))
+
+      // With no other column to spill toward, a label has to fit on each side of its arrow.
+      if columns.size == 1 {
+        room.column_width = max(room.column_width, round_up_to_grid(2 * (label.width + cell)))
+      }
     }
   }
 
-  gap
+  room
 }
 
 // The column and the row of the child that is this state, or has it inside.

@@ -4,8 +4,8 @@ import ../machine/model { random_chart_text }
 test "states are stacked until one starts a new column" {
   [whole, a, b, c] = lay_out(parse_chart("state A  state B  column state C")).map(box => box.frame)
     else panic("there are four")
-  expect [a, b, c].map(frame => (frame.x, frame.y)) == [(20, 20), (20, 90), (150, 20)]
-  expect whole == Rect { width: 260, height: 140 }
+  expect [a, b, c].map(frame => (frame.x, frame.y)) == [(20, 20), (20, 80), (140, 20)]
+  expect whole == Rect { width: 250, height: 130 }
 }
 
 test "a box lies within its parent's, below the heading, and clear of every unrelated box" (

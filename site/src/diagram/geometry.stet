@@ -6,6 +6,11 @@ pub const cell = 10
 pub data Point { x: Int, y: Int }
 pub data Rect { x: Int = 0, y: Int = 0, width: Int, height: Int }
 
+pub fn Rect.around(points: [Point]) -> Rect {
+  (xs, ys) = (points.map(point => point.x).sorted(), points.map(point => point.y).sorted())
+  Rect { x: xs[0], y: ys[0], width: xs[xs.size - 1] - xs[0], height: ys[ys.size - 1] - ys[0] }
+}
+
 pub fn Rect.right(self) -> Int { @x + @width }
 pub fn Rect.bottom(self) -> Int { @y + @height }
 pub fn Rect.center(self) -> Point { Point { x: @x + @width / 2, y: @y + @height / 2 } }
@@ -25,6 +30,14 @@ pub fn Rect.overlaps(self, other: Rect) -> Bool {
 
 // The distance along the grid's lines.
 pub fn Point.distance_to(self, other: Point) -> Int { (@x - other.x).abs() + (@y - other.y).abs() }
+
+// The point that's `distance` along the grid line from this one to `other`.
+pub fn Point.toward(self, other: Point, distance: Int) -> Point {
+  Point {
+    x: @x + (other.x - @x).clamp(-1, 1) * distance,
+    y: @y + (other.y - @y).clamp(-1, 1) * distance,
+  }
+}
 
 pub fn round_up_to_grid(length: Int) -> Int { length.ceil_div(cell) * cell }
 

@@ -11,3 +11,10 @@ svg { width: 100%; height: 100%; font-family: Arial, "Liberation Sans", Helvetic
 .note { fill: var(--muted-foreground) }
 .active > .name, .active > .note { fill: var(--foreground) }
 .initial { fill: var(--ink); stroke: var(--ink) }
+
+.arrow { color: var(--ink) }
+.shaft { fill: none; stroke: currentColor; stroke-width: 1.2 }
+.head { fill: currentColor; stroke: currentColor; stroke-linejoin: round }
+.arrow text { fill: currentColor; text-anchor: middle }
+.history circle { fill: var(--card); stroke: currentColor; stroke-width: 1.2 }
+.history text { font-size: 10px; font-weight: 700 }

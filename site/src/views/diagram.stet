@@ -1,5 +1,6 @@
 // Draws the statechart.
 import extra/zoomable { Zoomable }
+import ../diagram/arrows { Arrow, draw_arrows, history_radius }
 import ../diagram/boxes {
   StateBox, lay_out, name_height, name_size, note_height, note_size, shortened,
 }
@@ -10,6 +11,7 @@ import ../machine/traces { Step }
 
 pub view Diagram(chart: Frozen<Chart>, step: Step) {
   live boxes = lay_out(chart)
+  live arrows = draw_arrows(chart, @boxes)
   live whole = @boxes[root].frame
 
   <Zoomable label="Statechart" fills>
@@ -17,6 +19,7 @@ pub view Diagram(chart: Frozen<Chart>, step: Step) {
       for id in 1..@boxes.size {
         <StateShape chart={chart} id={id} box={@boxes[id]} step={step}/>
       }
+      for arrow in @arrows key arrow.transition { <ArrowShape arrow={arrow}/> }
     </svg>
   </Zoomable>
 }
@@ -42,6 +45,24 @@ view StateShape(chart: Frozen<Chart>, id: StateId, box: StateBox, step: Step) {
       </text>
     }
     if id == state.parent + 1 and not is_concurrent { <InitialMark frame={frame}/> }
+  </g>
+}
+
+view ArrowShape(arrow: Arrow) {
+  <g class="arrow">
+    <path class="shaft" d={arrow.shaft()}/>
+    <path class="head" d={arrow.head()}/>
+    for row, line in arrow.lines key row {
+      <text x={arrow.label.center().x} y={arrow.label.y + (row + 1) * note_height - 3}>{line}</text>
+    }
+    if arrow.history != :fresh {
+      <g class="history" transform="translate({arrow.end().x} {arrow.end().y})">
+        <circle r={history_radius}/>
+        <text y="3.5">
+          if arrow.history == :deep { "H*" } else { "H" }
+        </text>
+      </g>
+    }
   </g>
 }
 
