@@ -62,3 +62,14 @@ pub fn Condition.holds(self, active: [Bool], values: [Number]) -> Bool {
     :any_of(parts) => parts.any(part => part.holds(active, values))
   }
 }
+
+pub fn Condition.reads(self, variable: VariableId) -> Bool {
+  match self {
+    :in_state(_) => false
+    :switched_on(switch) => switch == variable
+    :compare(left, _, right) =>
+      (left.terms + right.terms).any(term => term.operand == :variable(variable))
+    :opposite(inner) => inner.reads(variable)
+    :all_of(parts) | :any_of(parts) => parts.any(part => part.reads(variable))
+  }
+}

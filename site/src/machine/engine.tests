@@ -2,7 +2,7 @@ import ../language/parser { parse_chart }
 import ../samples
 import ./traces { Happening }
 
-pub fn in_short(chart: Chart, happening: Happening) -> Text {
+fn in_short(chart: Chart, happening: Happening) -> Text {
   match happening {
     :power_on => "power"
     :arrive(event) => "<{event}"
@@ -24,7 +24,7 @@ fn source_of(chart: Chart, id: TransitionId) -> Text {
   chart.states[chart.transitions[id].source].name
 }
 
-fn run_text(source: Str, events: Str) -> Trace {
+pub fn run_text(source: Str, events: Str) -> Trace {
   run_all(Frozen.of(parse_chart(source)), events.words().list().map(word => "{word}"))
 }
 
