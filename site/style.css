@@ -16,3 +16,18 @@
   --ink: light-dark(#566473, #a3b1bf);
   --line: light-dark(#b6c1cc, #4b5866);
 }
+
+[data-tag] { --tone: var(--ink) }
+[data-tag=event], [data-tag=signal], [data-tag=power] { --tone: var(--primary-text) }
+[data-tag=guard] { --tone: var(--guard) }
+[data-tag=fire] { --tone: var(--transition) }
+[data-tag=exit] { --tone: var(--exit) }
+[data-tag=action] { --tone: var(--action) }
+[data-tag=enter] { --tone: var(--enter) }
+[data-tag=stuck] { --tone: var(--alarm) }
+
+.tag {
+  flex: none; width: 3.9rem; border-radius: 4px;
+  background: color-mix(in oklab, var(--tone) 13%, transparent); color: var(--tone);
+  font-size: 10px; font-weight: 700; letter-spacing: .05em; line-height: 18px; text-align: center; text-transform: uppercase;
+}

@@ -1,10 +1,19 @@
-import ./language/parser { parse_chart }
-import ./machine/engine { power_on }
-import ./samples
+import icons { Icon }
+import widgets/tooltips
+import ./bench
+import ./player
 import ./views/diagram { Diagram }
-
-live chart = Frozen.of(parse_chart(samples.first_draft) catch _ { panic("the sample is tested") })
+import ./views/transport { Transport }
 
 view Page() {
-  <main style.height="100dvh"><Diagram chart={@chart} step={power_on(@chart).last()}/></main>
+  <div class="page">
+    <header>
+      <h1><Icon name={icons.washing_machine}/>"Stepping a Washer’s Statechart"</h1>
+    </header>
+    <main class="stage">
+      <Transport/>
+      <div class="picture"><Diagram chart={bench.chart} step={player.step}/></div>
+    </main>
+    <tooltips.Tooltips/>
+  </div>
 }

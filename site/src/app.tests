@@ -1,7 +1,57 @@
-import test_tabs { css, open_tab }
+import test_tabs { css, open_tab, wait }
+import ./helpers { lit_states, place, sentence }
 
-test "the diagram lights the states that are active" with test_tabs {
+with test_tabs
+
+// The first queue's events finish at steps 13, 34, 45, 53, 66 and 71, and the power at step 8.
+
+test "the page opens with the power on, and lights the states that are active" {
   tab = open_tab("/")
   expect tab.texts(css(".state.active > .name"))
     == ["Washer", "Program", "Idle", "Door", "Open", "Drum", "Dry"]
+  expect place(tab) == "8 / 71"
+}
+
+test "small steps go forward and back, and show a region between its states" {
+  tab = open_tab("/")
+  for _ in 0..3 { tab.click("Step forward") }
+  expect sentence(tab) == "Open is left." and lit_states(tab) == ["Idle", "Dry"]
+  tab.click("Step back")
+  expect lit_states(tab) == ["Idle", "Open", "Dry"]
+}
+
+test "whole events go forward and back, as far as the power" {
+  tab = open_tab("/")
+  for _ in 0..2 { tab.click("Finish an event") }
+  expect lit_states(tab) == ["Filling", "Locked", "Wet"]
+  tab.click("Step forward")
+  tab.click("Rewind an event")
+  expect place(tab) == "34 / 71"
+  for _ in 0..3 { tab.click("Rewind an event") }
+  expect lit_states(tab).is_empty() and tab.is_disabled("Step back")
+}
+
+test "a replay keeps its pace, until it's stopped or the slider is moved" {
+  tab = open_tab("/")
+  tab.type("Pace", "Slow")
+  tab.click("Play")
+  wait(4s)
+  tab.click("Stop")
+  wait(10s)
+  expect place(tab) == "11 / 71"
+
+  tab.click("Play")
+  tab.type("Step", "70")
+  wait(10s)
+  expect place(tab) == "70 / 71"
+}
+
+test "a replay stops at the end, and can begin again" {
+  tab = open_tab("/")
+  tab.type("Step", "70")
+  tab.click("Play")
+  wait(10s)
+  expect tab.is_disabled("Step forward")
+  tab.click("Replay")
+  expect place(tab) == "0 / 71"
 }

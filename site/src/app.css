@@ -1,0 +1,8 @@
+.page { display: grid; grid-template: auto minmax(0, 1fr) / minmax(0, 1fr); height: 100dvh; min-height: 40rem }
+
+header { display: flex; align-items: center; gap: 6px; padding: 6px 14px; border-bottom: 1px solid var(--border); background: var(--card) }
+h1 { display: flex; align-items: center; gap: 8px; margin: 0 auto 0 0; font-size: 17px }
+h1 :global(svg) { width: 22px; height: 22px; color: var(--active) }
+
+.stage { display: grid; grid-template: auto minmax(0, 1fr) auto / minmax(0, 1fr); height: 100% }
+.picture { position: relative }

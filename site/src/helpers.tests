@@ -1,0 +1,9 @@
+import test_tabs { BrowserTab, css }
+
+pub fn lit_states(tab: BrowserTab) -> List<Text> {
+  tab.texts(css(".state.active[data-kind=leaf] > .name"))
+}
+
+pub fn place(tab: BrowserTab) -> Text { tab.texts(css(".count")).join("") }
+
+pub fn sentence(tab: BrowserTab) -> Text { tab.texts(css(".sentence")).join("") }

@@ -1,0 +1,51 @@
+// Where the replay is in the run. The whole run is worked out beforehand, so going back is only a
+// matter of showing an earlier step.
+import ./bench
+import ./replay/places
+
+pub table Pace | label: Str | delay: Duration {
+  slow         | "Slow"     | 1800ms
+  steady       | "Steady"   | 450ms
+  fast         | "Fast"     | 80ms
+}
+
+var cursor: Int = places.end_of_turn(bench.run.steps, 0)
+pub var is_playing = false
+pub var pace = Pace.steady
+
+pub live last = bench.run.steps.size - 1
+pub live at: Size = @cursor.clamp(0, @last)
+pub live step = bench.run.steps[@at]
+
+task advance {
+  run while @is_playing
+  restart on @pace
+
+  loop {
+    await sleep(@pace.delay)
+    take_step()
+  }
+}
+
+fn take_step() {
+  @cursor = @at + 1
+  if @at == @last { @is_playing = false }
+}
+
+// At the end of the run, this plays it again from the beginning.
+pub fn play_or_stop() {
+  @is_playing = not @is_playing
+  if not @is_playing { return }
+  if @at == @last { @cursor = 0 } else { take_step() }
+}
+
+pub fn set_pace(chosen: Pace) { @pace = chosen }
+
+pub fn go_to(place: Int) {
+  @is_playing = false
+  @cursor = place.clamp(0, @last)
+}
+
+pub fn finish_event() { go_to(places.next_rest(bench.run.steps, @at)) }
+
+pub fn rewind_event() { go_to(places.previous_rest(bench.run.steps, @at)) }

@@ -1,0 +1,9 @@
+.transport { display: grid; gap: 4px; padding: 8px 14px 4px; border-bottom: 1px solid var(--border); background: var(--card) }
+.controls, .buttons { display: flex; align-items: center }
+.controls { gap: 4px 12px; flex-wrap: wrap }
+.buttons { gap: 2px }
+.play { width: 6.2rem }
+input { flex: 1; min-width: 8rem }
+select { width: auto }
+.count { min-width: 3.6rem; color: var(--muted-foreground); font-variant-numeric: tabular-nums; text-align: end }
+.caption { display: flex; align-items: center; gap: 10px; min-height: 2.3rem; margin: 0; font-size: 15px; line-height: 1.2 }
