@@ -1,19 +1,36 @@
 import icons { Icon }
+import extra/panes { Pane, Panes }
 import widgets/tooltips
 import ./bench
 import ./player
 import ./views/diagram { Diagram }
+import ./views/side { Side }
 import ./views/transport { Transport }
+
+const layout = [
+  Pane { label: "Machine", least: 600 },
+  Pane { label: "Side panel", size: 370, least: 280 },
+]
 
 view Page() {
   <div class="page">
     <header>
       <h1><Icon name={icons.washing_machine}/>"Stepping a Washer’s Statechart"</h1>
     </header>
-    <main class="stage">
-      <Transport/>
-      <div class="picture"><Diagram chart={bench.chart} step={player.step}/></div>
+    <main>
+      <Panes panes={layout} class="split-panes">
+        view pane(index) {
+          if index == 0 { <Stage/> } else { <Side/> }
+        }
+      </Panes>
     </main>
     <tooltips.Tooltips/>
+  </div>
+}
+
+view Stage() {
+  <div class="stage">
+    <Transport/>
+    <div class="picture"><Diagram/></div>
   </div>
 }

@@ -1,6 +1,7 @@
 // Where the replay is in the run. The whole run is worked out beforehand, so going back is only a
 // matter of showing an earlier step.
 import ./bench
+import ./replay/narration { narrate }
 import ./replay/places
 
 pub table Pace | label: Str | delay: Duration {
@@ -16,6 +17,7 @@ pub var pace = Pace.steady
 pub live last = bench.run.steps.size - 1
 pub live at: Size = @cursor.clamp(0, @last)
 pub live step = bench.run.steps[@at]
+pub live narration = narrate(bench.run, @at)
 
 task advance {
   run while @is_playing

@@ -18,3 +18,21 @@ svg { width: 100%; height: 100%; font-family: Arial, "Liberation Sans", Helvetic
 .arrow text { fill: currentColor; text-anchor: middle }
 .history circle { fill: var(--card); stroke: currentColor; stroke-width: 1.2 }
 .history text { font-size: 10px; font-weight: 700 }
+
+.bookmark { fill: light-dark(#dd9a06, #f3c14b) }
+
+/* What the current step is about takes that step's color. */
+g.state.lit[data-kind] > rect { stroke: var(--tone); stroke-width: 3; fill: color-mix(in oklab, var(--tone) 13%, var(--card)) }
+.state > .note.lit { fill: var(--tone); stroke: var(--tone); stroke-width: .5 }
+.arrow.winner { color: var(--transition) }
+.arrow.candidate { color: var(--tone) }
+.winner text, .candidate text { stroke: currentColor; stroke-width: .4 }
+.winner .shaft, .candidate .shaft, .winner .head, .candidate .head { stroke-width: 2.6 }
+.candidate .shaft { stroke-dasharray: 2 3 }
+[data-tag=loses] .candidate text { text-decoration: line-through }
+
+@media (prefers-reduced-motion: no-preference) {
+  .winner .shaft { stroke-dasharray: 9 3; animation: march .5s linear infinite }
+}
+
+@keyframes march { to { stroke-dashoffset: -12 } }

@@ -1,55 +1,88 @@
-// Draws the statechart.
+// Draws the statechart as it is at the replay's step.
 import extra/zoomable { Zoomable }
+import ../bench
 import ../diagram/arrows { Arrow, draw_arrows, history_radius }
 import ../diagram/boxes {
-  StateBox, lay_out, name_height, name_size, note_height, note_size, shortened,
+  Note, StateBox, lay_out, name_height, name_size, note_height, note_size, shortened,
 }
 import ../diagram/geometry { Rect }
-import ../machine/charts { Chart, root }
+import ../machine/charts { root }
 import ../machine/conditions { StateId }
-import ../machine/traces { Step }
+import ../player
+import ../replay/spotlight { Spotlight, is_remembered, spotlight_at }
 
-pub view Diagram(chart: Frozen<Chart>, step: Step) {
-  live boxes = lay_out(chart)
-  live arrows = draw_arrows(chart, @boxes)
+live boxes = lay_out(bench.chart)
+live arrows = draw_arrows(bench.chart, @boxes)
+live spotlight = spotlight_at(bench.run.steps, player.at)
+
+pub view Diagram() {
   live whole = @boxes[root].frame
 
   <Zoomable label="Statechart" fills>
-    <svg viewBox="0 0 {@whole.width} {@whole.height}" font-size={note_size}>
-      for id in 1..@boxes.size {
-        <StateShape chart={chart} id={id} box={@boxes[id]} step={step}/>
-      }
+    <svg
+      viewBox="0 0 {@whole.width} {@whole.height}"
+      font-size={note_size}
+      data-tag={player.narration.tag.name}
+    >
+      for id, box in @boxes if id != root key id { <StateShape id={id} box={box}/> }
       for arrow in @arrows key arrow.transition { <ArrowShape arrow={arrow}/> }
     </svg>
   </Zoomable>
 }
 
-view StateShape(chart: Frozen<Chart>, id: StateId, box: StateBox, step: Step) {
-  state = chart.states[id]
+view StateShape(id: StateId, box: StateBox) {
+  state = bench.chart.states[id]
   frame = box.frame
-  is_concurrent = chart.states[state.parent].kind == :parallel
+  is_concurrent = bench.chart.states[state.parent].kind == :parallel
 
   <g
     class="state"
     data-kind={state.kind.name}
     class.concurrent={is_concurrent}
-    class.active={step.after.active[id]}
+    class.active={player.step.after.active[id]}
+    class.lit={@spotlight.state == id}
   >
     <rect x={frame.x} y={frame.y} width={frame.width} height={frame.height} rx="9"/>
     <text class="name" x={frame.x + 10} y={frame.y + 20} font-size={name_size}>
       {shortened(state.name)}
     </text>
     for row, note in box.notes key row {
-      <text class="note" x={frame.x + 10} y={frame.y + name_height + (row + 1) * note_height - 3}>
+      baseline = frame.y + name_height + (row + 1) * note_height - 3
+      <text class="note" class.lit={is_lit(note, @spotlight)} x={frame.x + 10} y={baseline}>
         {note.text}
       </text>
     }
     if id == state.parent + 1 and not is_concurrent { <InitialMark frame={frame}/> }
+    if is_remembered(bench.chart, player.step.after, id) {
+      <path
+        class="bookmark"
+        d="M {frame.right() - 20} {frame.y - 2} h 11 v 17 l -5.5 -4.5 l -5.5 4.5 Z"
+        data-tip="{state.name} is remembered"
+      />
+    }
+  </g>
+}
+
+fn is_lit(note: Note, light: Spotlight) -> Bool {
+  if note.owner is :transition(id) { return light.candidate == id or light.winner == id }
+  light.action is some((action, owner))
+    and owner == note.owner
+    and note.text.ends_with("/ {action.text}")
+}
+
+view InitialMark(frame: Rect) {
+  <g class="initial" transform="translate({frame.x} {frame.y + 10})">
+    <circle cx="-13" r="3"/>
+    <path d="M -13 0 H -5 V -2.5 L -1 0 L -5 2.5 V 0"/>
   </g>
 }
 
 view ArrowShape(arrow: Arrow) {
-  <g class="arrow">
+  <g
+    class="arrow"
+    class.candidate={@spotlight.candidate == arrow.transition}
+    class.winner={@spotlight.winner == arrow.transition}
+  >
     <path class="shaft" d={arrow.shaft()}/>
     <path class="head" d={arrow.head()}/>
     for row, line in arrow.lines key row {
@@ -63,12 +96,5 @@ view ArrowShape(arrow: Arrow) {
         </text>
       </g>
     }
-  </g>
-}
-
-view InitialMark(frame: Rect) {
-  <g class="initial" transform="translate({frame.x} {frame.y + 10})">
-    <circle cx="-13" r="3"/>
-    <path d="M -13 0 H -5 V -2.5 L -1 0 L -5 2.5 V 0"/>
   </g>
 }

@@ -68,15 +68,15 @@ view Buttons() {
 }
 
 view Caption() {
-  live narration = narrate(bench.run, player.at)
+  narration = player.narration
 
   // A screen reader couldn't keep up with a replay, so it only hears where that stops.
   <p
     class="caption"
-    data-tag={@narration.tag.name}
+    data-tag={narration.tag.name}
     aria-live={if player.is_playing { "off" } else { "polite" }}
   >
-    <span class="tag">{@narration.tag.name}</span>
-    <span class="sentence">{@narration.sentence}</span>
+    <span class="tag">{narration.tag.name}</span>
+    <span class="sentence">{narration.sentence}</span>
   </p>
 }

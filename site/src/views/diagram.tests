@@ -1,0 +1,25 @@
+import test_tabs { css, open_tab }
+
+with test_tabs
+
+test "the diagram picks out the guard, the transition, the state and the action of a step" {
+  tab = open_tab("/")
+  tab.type("Step", "15")
+  expect tab.texts(css(".candidate > text")) == ["start", "[in Shut]", "/ rinses = 1"]
+
+  tab.type("Step", "56")
+  expect tab.texts(css(".winner > text")) == ["pause"]
+  expect tab.texts(css(".state.lit > .name")) == ["Draining"]
+  expect tab.texts(css(".note.lit")) == ["exit / pump = off"]
+
+  tab.type("Step", "66")
+  expect tab.count(css(".winner, .candidate, .lit")) == 0
+}
+
+test "a bookmark shows where a resume would go, and not what was active before that" {
+  tab = open_tab("/")
+  tab.type("Step", "53")
+  expect tab.count(css(".bookmark")) == 0
+  tab.type("Step", "66")
+  expect tab.attribute(css(".bookmark"), "data-tip") == "Draining is remembered"
+}

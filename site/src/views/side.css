@@ -1,0 +1,1 @@
+aside { display: flex; flex-direction: column; height: 100%; background: var(--card) }
