@@ -31,3 +31,5 @@
   background: color-mix(in oklab, var(--tone) 13%, transparent); color: var(--tone);
   font-size: 10px; font-weight: 700; letter-spacing: .05em; line-height: 18px; text-align: center; text-transform: uppercase;
 }
+
+main h2 { margin: 0; color: var(--muted-foreground); font-size: 11px; font-weight: 700; letter-spacing: .05em; text-transform: uppercase }

@@ -4,6 +4,7 @@ import widgets/tooltips
 import ./bench
 import ./player
 import ./views/diagram { Diagram }
+import ./views/queue { Events }
 import ./views/side { Side }
 import ./views/transport { Transport }
 
@@ -32,5 +33,6 @@ view Stage() {
   <div class="stage">
     <Transport/>
     <div class="picture"><Diagram/></div>
+    <div class="deck"><Events/></div>
   </div>
 }

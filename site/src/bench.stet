@@ -2,10 +2,19 @@
 import ./language/parser { parse_chart }
 import ./machine/engine { run_all }
 import ./samples
+import ./work { Work, queue_of }
 
-pub var queue: List<Text> = ["door_closed", "start", "drum_full", "timer", "pause", "door_opened"]
+pub var current = Work {
+  source: samples.first_draft,
+  queue: queue_of(["door_closed", "start", "drum_full", "timer", "pause", "door_opened"]),
+}
 
-pub live chart =
-  Frozen.of(parse_chart(samples.first_draft) catch _ { panic("the sample is tested") })
+// These two keep a change to one part of the work from redoing what depends only on another.
+live source = @current.source
+live events = @current.queue.map(queued => queued.event)
 
-pub live run = Frozen.of(run_all(@chart, @queue))
+pub live chart = Frozen.of(parse_chart(@source) catch _ { panic("the sample is tested") })
+pub live run = Frozen.of(run_all(@chart, @events))
+
+// Views go through edits.stet, which also keeps the replay's place.
+pub fn replace_work(work: Work) { @current = work }

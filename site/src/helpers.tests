@@ -7,3 +7,5 @@ pub fn lit_states(tab: BrowserTab) -> List<Text> {
 pub fn place(tab: BrowserTab) -> Text { tab.texts(css(".count")).join("") }
 
 pub fn sentence(tab: BrowserTab) -> Text { tab.texts(css(".sentence")).join("") }
+
+pub fn queued(tab: BrowserTab) -> List<Text> { tab.texts(css(".queued .event")) }

@@ -1,6 +1,7 @@
 // Where the replay is in the run. The whole run is worked out beforehand, so going back is only a
 // matter of showing an earlier step.
 import ./bench
+import ./machine/traces { Trace }
 import ./replay/narration { narrate }
 import ./replay/places
 
@@ -51,3 +52,9 @@ pub fn go_to(place: Int) {
 pub fn finish_event() { go_to(places.next_rest(bench.run.steps, @at)) }
 
 pub fn rewind_event() { go_to(places.previous_rest(bench.run.steps, @at)) }
+
+// Keeps the replay's place, as far as that makes sense, once the run has been changed.
+pub fn carry_over(before: Trace, was_at: Size) {
+  place = places.carried_over(before, was_at, bench.run)
+  if place != was_at or place == @last { go_to(place) }
+}

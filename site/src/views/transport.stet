@@ -6,7 +6,7 @@ import ../replay/narration { narrate }
 import ./icon_button { IconButton }
 
 pub view Transport() {
-  <section class="transport" aria-label="Replay">
+  <section class="transport" aria-label="Replay controls">
     <div class="controls">
       <Buttons/>
       <input

@@ -1,0 +1,92 @@
+// The buttons that queue events, and the queue itself.
+import icons { Icon }
+import extra/sortable { Sortable }
+import ../bench
+import ../edits
+import ../machine/charts { Origin }
+import ../player
+import ../work { Queued, max_queue }
+
+pub view Events() {
+  <section class="events" aria-label="Events">
+    <EventButtons title="Buttons" origin={:button}/>
+    <EventButtons title="Sensors" origin={:sensor}/>
+    <Queue/>
+  </section>
+}
+
+view EventButtons(title: Str, origin: Origin) {
+  <div class="keys" role="group" aria-label={title} data-origin={origin.name}>
+    <h2>{title}</h2>
+    for known in bench.chart.events if known.origin == origin key known.name {
+      <button
+        class="small"
+        aria-label="Queue {known.name}"
+        disabled={bench.current.is_queue_full()}
+        on.click={edits.press(known.name)}
+      >
+        {known.name}
+      </button>
+    }
+  </div>
+}
+
+view Queue() {
+  live queue = bench.current.queue
+  live begun = player.step.turn
+
+  fn keep_first(count: Int) { edits.change(work => work.queue.truncate(count)) }
+
+  <div class="queue">
+    <header>
+      <h2>"Queue"</h2>
+      <span class="hint">
+        if bench.current.is_queue_full() {
+          "It's full, at {max_queue} events."
+        } else if @queue.size > 1 {
+          "Drag to reorder."
+        }
+      </span>
+      <button class="ghost small" disabled={@begun >= @queue.size} on.click={keep_first(@begun)}>
+        "Drop the rest"
+      </button>
+      <button class="ghost small" disabled={@queue.is_empty()} on.click={keep_first(0)}>
+        "Clear"
+      </button>
+    </header>
+    <div class="belt" tabindex="-1">
+      if @queue.is_empty() {
+        <p>"Nothing is queued. Press a button or a sensor above, and the machine runs it."</p>
+      }
+      <Sortable
+        items={@queue}
+        id={queued => queued.id}
+        name={queued => queued.event}
+        label="Queued events"
+        flow={:across}
+        on.move={edits.change(work => value.apply(edit work.queue, queued => queued.id))}
+      >
+        view row(queued) { <QueuedEvent queued={queued}/> }
+      </Sortable>
+    </div>
+  </div>
+}
+
+view QueuedEvent(queued: Queued) {
+  live turn = (bench.current.queue.find(queued) else 0) + 1
+  live is_running = @turn == player.step.turn and player.step.happening is not :finish
+  live is_known = bench.chart.events.any(known => known.name == queued.event)
+
+  <span class="queued" class.begun={@turn <= player.step.turn} class.running={@is_running}>
+    <span class="event">
+      {queued.event} if not @is_known { <em>" (not in the chart)"</em> }
+    </span>
+    <button
+      class="plain"
+      aria-label="Remove event {@turn}, {queued.event}"
+      on.click={edits.change(work => work.queue.retain(other => other.id != queued.id))}
+    >
+      <Icon name={icons.x}/>
+    </button>
+  </span>
+}
