@@ -7,6 +7,7 @@ import ./views/diagram { Diagram }
 import ./views/queue { Events }
 import ./views/side { Side }
 import ./views/transport { Transport }
+import ./views/washer { Washer }
 
 const layout = [
   Pane { label: "Machine", least: 600 },
@@ -33,6 +34,6 @@ view Stage() {
   <div class="stage">
     <Transport/>
     <div class="picture"><Diagram/></div>
-    <div class="deck"><Events/></div>
+    <div class="deck"><Washer/><Events/></div>
   </div>
 }
