@@ -8,6 +8,7 @@ import ./views/queue { Events }
 import ./views/side { Side }
 import ./views/transport { Transport }
 import ./views/washer { Washer }
+import ./views/watch_list { Alarm }
 
 const layout = [
   Pane { label: "Machine", least: 600 },
@@ -33,7 +34,7 @@ view Page() {
 view Stage() {
   <div class="stage">
     <Transport/>
-    <div class="picture"><Diagram/></div>
+    <div class="picture"><Diagram/><Alarm/></div>
     <div class="deck"><Washer/><Events/></div>
   </div>
 }

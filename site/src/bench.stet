@@ -1,20 +1,27 @@
 // What the designer is working on, and the run that comes of it.
 import ./language/parser { parse_chart }
 import ./machine/engine { run_all }
+import ./replay/watches { Watch, report_on }
 import ./samples
 import ./work { Work, queue_of }
 
 pub var current = Work {
   source: samples.first_draft,
   queue: queue_of(["door_closed", "start", "drum_full", "timer", "pause", "door_opened"]),
+  watches: [Watch { text: "water > 0 and not locked" }, Watch { text: "heater and water == 0" }],
 }
 
-// These two keep a change to one part of the work from redoing what depends only on another.
+// These keep a change to one part of the work from redoing what depends only on another.
 live source = @current.source
 live events = @current.queue.map(queued => queued.event)
+live watches = @current.watches
 
 pub live chart = Frozen.of(parse_chart(@source) catch _ { panic("the sample is tested") })
 pub live run = Frozen.of(run_all(@chart, @events))
+pub live reports = @watches.map(watch => report_on(watch, @run))
+
+// The steps at which a replay has to stop.
+pub live stops = @reports.filter(report => report.watch.is_on).flat_map(report => report.trips)
 
 // Views go through edits.stet, which also keeps the replay's place.
 pub fn replace_work(work: Work) { @current = work }

@@ -4,6 +4,7 @@ import ./bench
 import ./machine/traces { Trace }
 import ./replay/narration { narrate }
 import ./replay/places
+import ./replay/watches { first_stop }
 
 pub table Pace | label: Str | delay: Duration {
   slow         | "Slow"     | 1800ms
@@ -20,6 +21,11 @@ pub live at: Size = @cursor.clamp(0, @last)
 pub live step = bench.run.steps[@at]
 pub live narration = narrate(bench.run, @at)
 
+// The watches that have just turned true.
+pub live tripped = bench.reports
+  .filter(report => report.watch.is_on and report.trips.has(@at))
+  .map(report => report.watch.text)
+
 task advance {
   run while @is_playing
   restart on @pace
@@ -32,7 +38,7 @@ task advance {
 
 fn take_step() {
   @cursor = @at + 1
-  if @at == @last { @is_playing = false }
+  if @at == @last or bench.stops.has(@at) { @is_playing = false }
 }
 
 // At the end of the run, this plays it again from the beginning.
@@ -49,7 +55,9 @@ pub fn go_to(place: Int) {
   @cursor = place.clamp(0, @last)
 }
 
-pub fn finish_event() { go_to(places.next_rest(bench.run.steps, @at)) }
+pub fn finish_event() {
+  go_to(first_stop(bench.stops, @at, places.next_rest(bench.run.steps, @at)))
+}
 
 pub fn rewind_event() { go_to(places.previous_rest(bench.run.steps, @at)) }
 

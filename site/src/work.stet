@@ -1,11 +1,12 @@
-// All that a designer has set up: a chart's text, and the events to feed it.
+// All that a designer has set up: a chart's text, the events to feed it, and what to watch for.
+import ./replay/watches { Watch }
 
 pub const max_queue = 60
 
 // The id tells two presses of the same button apart, as they're moved about.
 pub data Queued { key id: Int, event: Text }
 
-pub data Work { source: Text, queue: List<Queued> = [] }
+pub data Work { source: Text, queue: List<Queued> = [], watches: List<Watch> = [] }
 
 pub fn queue_of(events: [Text]) -> List<Queued> {
   List.filled_by(events.size, id => Queued { id, event: events[id] })
@@ -17,4 +18,10 @@ pub fn Work.enqueue(edit self, event: Str) {
   if @is_queue_full() { return }
   id = (@queue.map(queued => queued.id).max() else 0) + 1
   @queue.push(Queued { id, event })
+}
+
+pub fn Work.switch_watch(edit self, text: Str, is_on: Bool) {
+  for edit watch in @watches {
+    if watch.text == text { watch.is_on = is_on }
+  }
 }

@@ -16,7 +16,8 @@ header button { min-height: 26px; font-size: 12.5px }
 .belt :global(li) { gap: 0; padding: 0; border: 1px solid var(--line); border-radius: 6px; background: var(--card); font-size: 12.5px }
 .belt :global(li:has(.begun)) { border-color: transparent; background: color-mix(in oklab, var(--active) 17%, var(--card)) }
 .belt :global(li:has(.running)) { border-color: var(--active); box-shadow: 0 0 0 1px var(--active) }
-.belt :global(li button) { width: 20px; min-width: 0; height: 24px; min-height: 0; padding: 0; color: var(--muted-foreground) }
+.belt :global(li > button) { width: 20px; min-width: 0; height: 24px; min-height: 0; padding: 4px 5px; opacity: .7 }
+.queued button { justify-content: center; width: 22px; min-width: 0; height: 24px; min-height: 0; padding: 0; color: var(--muted-foreground) }
 .belt :global(li svg) { width: 13px; height: 13px }
 .queued { display: flex; align-items: center }
 em { color: var(--alarm) }

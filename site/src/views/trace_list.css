@@ -12,3 +12,5 @@ button[aria-current=step] { background: color-mix(in oklab, var(--tone) 15%, var
 [data-tag=done] .summary { color: var(--muted-foreground) }
 li[data-tag=event] { border-top: 1px solid var(--border) }
 [data-tag=event] .tag { background: var(--primary); color: var(--primary-foreground) }
+.siren { display: flex; align-items: center; gap: 3px; align-self: center; margin-inline-start: auto; color: var(--alarm); font-size: 12px; font-weight: 700 }
+.trips button { --tone: var(--alarm) }

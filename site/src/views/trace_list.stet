@@ -1,4 +1,5 @@
 // Every small step of the run, in order. Those that the replay hasn't reached are dimmed.
+import icons { Icon }
 import ../bench
 import ../player
 import ../replay/narration { narrate }
@@ -23,8 +24,9 @@ pub view TraceList() {
 view StepRow(at: Size) {
   live narration = narrate(bench.run, at)
   live is_current = at == player.at
+  live trips = bench.stops.has(at)
 
-  <li data-tag={@narration.tag.name} class.ahead={at > player.at}>
+  <li data-tag={@narration.tag.name} class.ahead={at > player.at} class.trips={@trips}>
     <button
       class="plain"
       aria-current={if @is_current { "step" } else { "false" }}
@@ -34,6 +36,9 @@ view StepRow(at: Size) {
       <span class="index">{at}</span>
       <span class="tag">{@narration.tag.name}</span>
       <span class="summary">{@narration.summary}</span>
+      if @trips {
+        <span class="siren"><Icon name={icons.siren}/>"watch"</span>
+      }
     </button>
   </li>
 }

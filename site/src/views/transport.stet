@@ -9,14 +9,7 @@ pub view Transport() {
   <section class="transport" aria-label="Replay controls">
     <div class="controls">
       <Buttons/>
-      <input
-        type="range"
-        aria-label="Step"
-        min="0"
-        max={player.last}
-        value={Int(player.at)}
-        on.input={player.go_to(value)}
-      />
+      <Timeline/>
       <span class="count">"{player.at} / {player.last}"</span>
       <select aria-label="Pace" value={player.pace} on.change={player.set_pace(value)}>
         for pace in Pace.all { <option value={pace.name}>{pace.label}</option> }
@@ -64,6 +57,24 @@ view Buttons() {
       disabled={@is_last}
       on.click={player.finish_event()}
     />
+  </div>
+}
+
+view Timeline() {
+  <div class="timeline">
+    <input
+      type="range"
+      aria-label="Step"
+      min="0"
+      max={player.last}
+      value={Int(player.at)}
+      on.input={player.go_to(value)}
+    />
+    <div class="marks">
+      for index, stop in bench.stops key index {
+        <span class="trip-mark" style.left="{F64(stop) * 100.0 / F64(player.last)}%"></span>
+      }
+    </div>
   </div>
 }
 

@@ -1,0 +1,100 @@
+// The watches, and the alarm that shows when one trips.
+import icons { Icon }
+import ../bench
+import ../edits
+import ../language/expressions { parse_condition }
+import ../player
+import ../replay/watches { Report, Watch }
+import ./icon_button { IconButton }
+
+pub view WatchList() {
+  <section class="watches" aria-label="Watches">
+    <h2>"Watches " <small>"stop the replay when they turn true"</small></h2>
+    <ul tabindex="-1">
+      for report in bench.reports key report.watch.text { <WatchRow report={report}/> }
+    </ul>
+    <NewWatch/>
+  </section>
+}
+
+view WatchRow(report: Report) {
+  live text = report.watch.text
+
+  <li class.tripped={player.tripped.has(@text)}>
+    <input
+      type="checkbox"
+      aria-label="Stop on {@text}"
+      checked={report.watch.is_on}
+      on.change={edits.change(work => work.switch_watch(@text, checked))}
+    />
+    <div class="about">
+      <code>{@text}</code>
+      <div class="verdict"><Verdict report={report}/></div>
+    </div>
+    <IconButton
+      label="Remove {@text}"
+      icon={icons.x}
+      on.click={edits.change(work => work.watches.retain(watch => watch.text != @text))}
+    />
+  </li>
+}
+
+view Verdict(report: Report) {
+  if report.mistake is some(message) {
+    <span class="danger">"Not watching. {message}"</span>
+  } else if report.trips.first() is some(first) {
+    <button class="link" on.click={player.go_to(first)}>"Turns true at step {first}"</button>
+    if report.trips.size > 1 {
+      ", and {(report.trips.size - 1).with_noun("more time", "more times")}"
+    }
+  } else {
+    "Never true in this run"
+  }
+}
+
+view NewWatch() {
+  var text = ""
+  var problem: Text? = none
+
+  fn add() {
+    guard = parse_condition(@text, bench.chart) catch mistake {
+      @problem = mistake.message
+      return
+    }
+
+    if bench.current.watches.any(watch => watch.text == guard.text) {
+      @problem = "That's already in the list."
+    } else {
+      edits.change(work => work.watches.push(Watch { text: guard.text }))
+      (@text, @problem) = ("", none)
+    }
+  }
+
+  <form on.submit={add()}>
+    <input
+      aria-label="New watch"
+      placeholder="in Open and speed > 0"
+      autocomplete="off"
+      autocapitalize="off"
+      spellcheck="false"
+      value={edit @text}
+      on.input={@problem = none}
+    />
+    <button disabled={@text.is_blank()}>"Add watch"</button>
+  </form>
+  if @problem is some(message) { <p class="danger" role="alert">{message}</p> }
+}
+
+pub view Alarm() {
+  if player.tripped.is_empty() { return }
+
+  <div class="alarm" role="alert">
+    <Icon name={icons.siren}/>
+    <p>"Watch tripped: " <strong>{player.tripped.join("; ")}</strong></p>
+    if bench.current.queue.get(player.step.turn - 1) is some(queued) {
+      <button class="small" on.click={player.rewind_event()}>
+        "Rewind to before {queued.event}"
+      </button>
+    }
+  </div>
+}

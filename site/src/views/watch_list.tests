@@ -1,0 +1,66 @@
+import test_tabs { BrowserTab, css, open_tab, role, wait }
+import ../helpers { lit_states, place }
+
+with test_tabs
+
+pub fn add_watch(tab: BrowserTab, text: Str) {
+  tab.type("New watch", text)
+  tab.click("Add watch")
+}
+
+test "the replay stops at the action that unlocks a wet drum, and can rewind from there" {
+  tab = open_tab("/")
+  expect tab.texts(css(".verdict")) == ["Turns true at step 63", "Never true in this run"]
+  tab.click("Play")
+  wait(60s)
+  expect place(tab) == "63 / 71" and tab.texts(css(".alarm strong")) == ["water > 0 and not locked"]
+  expect tab.texts(css("#trace .trips .summary")) == ["locked = off"]
+
+  tab.click("Rewind to before pause")
+  expect lit_states(tab) == ["Draining", "Locked", "Wet"] and place(tab) == "53 / 71"
+  expect tab.count(css(".alarm")) == 0
+}
+
+test "finishing an event stops at a watch too, and playing goes on from there" {
+  tab = open_tab("/")
+  tab.type("Step", "53")
+  tab.click("Finish an event")
+  expect place(tab) == "63 / 71"
+  tab.click("Play")
+  wait(10s)
+  expect place(tab) == "71 / 71"
+}
+
+test "a watch that's switched off or removed stops nothing" {
+  tab = open_tab("/")
+  tab.click("{each("Stop on", "Remove")} water > 0 and not locked")
+  tab.type("Step", "53")
+  tab.click("Finish an event")
+  expect place(tab) == "66 / 71"
+}
+
+test "a watch that's added during a replay stops it, even if it's true for only one step" {
+  tab = open_tab("/")
+  tab.click("Play")
+  add_watch(tab, "not (in Open or in Shut or in Locked)")
+  wait(10s)
+  expect place(tab) == "11 / 71" and tab.value("New watch") == ""
+  expect tab.texts(css(".verdict")).last() == "Turns true at step 11, and 3 more times"
+  expect tab.count(css(".trip-mark")) == 5
+}
+
+test "a watch that's true from the start trips once the power is on" {
+  tab = open_tab("/")
+  add_watch(tab, "not locked")
+  expect tab.texts(css(".alarm strong")) == ["not locked"] and tab.count(css(".alarm button")) == 0
+}
+
+test "a mistaken or repeated watch is refused, and its text is kept" {
+  tab = open_tab("/")
+  add_watch(tab, "suds > 0")
+  expect tab.texts(role(:alert)) == ["There's no variable called “suds”."]
+  expect tab.value("New watch") == "suds > 0"
+  add_watch(tab, "water>0   and not locked")
+  expect tab.texts(role(:alert)) == ["That's already in the list."]
+  expect tab.count(css(".verdict")) == 2
+}
