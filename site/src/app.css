@@ -6,4 +6,4 @@ h1 :global(svg) { width: 22px; height: 22px; color: var(--active) }
 
 .stage { display: grid; grid-template: auto minmax(0, 1fr) auto / minmax(0, 1fr); height: 100% }
 .picture { position: relative }
-.deck { display: grid; grid-template: minmax(0, 1fr) / auto minmax(0, 1fr); gap: 18px; height: 12rem; padding: 8px 14px; border-top: 1px solid var(--border); background: var(--card) }
+.deck { display: grid; grid-template-columns: auto minmax(0, 1fr); gap: 8px 18px; padding: 8px 14px; border-top: 1px solid var(--border); background: var(--card) }

@@ -10,9 +10,10 @@ import ./views/transport { Transport }
 import ./views/washer { Washer }
 import ./views/watch_list { Alarm }
 
-const layout = [
+// The chart's text needs more width than the trace does.
+live layout = [
   Pane { label: "Machine", least: 600 },
-  Pane { label: "Side panel", size: 370, least: 280 },
+  Pane { label: "Side panel", size: if side.is_editing { 480 } else { 370 }, least: 280 },
 ]
 
 view Page() {
@@ -21,7 +22,7 @@ view Page() {
       <h1><Icon name={icons.washing_machine}/>"Stepping a Washer’s Statechart"</h1>
     </header>
     <main>
-      <Panes panes={layout} class="split-panes">
+      <Panes panes={@layout} class="split-panes">
         view pane(index) {
           if index == 0 { <Stage/> } else { <Side/> }
         }

@@ -6,6 +6,7 @@ import ./samples
 import ./work { Work, queue_of }
 
 pub var current = Work {
+  draft: samples.first_draft,
   source: samples.first_draft,
   queue: queue_of(["door_closed", "start", "drum_full", "timer", "pause", "door_opened"]),
   watches: [Watch { text: "water > 0 and not locked" }, Watch { text: "heater and water == 0" }],
@@ -16,7 +17,7 @@ live source = @current.source
 live events = @current.queue.map(queued => queued.event)
 live watches = @current.watches
 
-pub live chart = Frozen.of(parse_chart(@source) catch _ { panic("the sample is tested") })
+pub live chart = Frozen.of(parse_chart(@source) catch _ { panic("a source has no mistake") })
 pub live run = Frozen.of(run_all(@chart, @events))
 pub live reports = @watches.map(watch => report_on(watch, @run))
 

@@ -21,3 +21,5 @@ pub fn press(event: Str) {
   change(work => work.enqueue(event))
   if had_caught_up and player.at < player.last { player.play_or_stop() }
 }
+
+pub fn rewrite(text: Str) { change(work => work.rewrite(text)) }

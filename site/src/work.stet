@@ -1,4 +1,6 @@
 // All that a designer has set up: a chart's text, the events to feed it, and what to watch for.
+import ./language/parser { parse_chart }
+import ./language/tokens { Mistake }
 import ./replay/watches { Watch }
 
 pub const max_queue = 60
@@ -6,7 +8,8 @@ pub const max_queue = 60
 // The id tells two presses of the same button apart, as they're moved about.
 pub data Queued { key id: Int, event: Text }
 
-pub data Work { source: Text, queue: List<Queued> = [], watches: List<Watch> = [] }
+// `draft` is the text as it's being typed, and `source` is the latest draft that had no mistake.
+pub data Work { draft: Text, source: Text, queue: List<Queued> = [], watches: List<Watch> = [] }
 
 pub fn queue_of(events: [Text]) -> List<Queued> {
   List.filled_by(events.size, id => Queued { id, event: events[id] })
@@ -24,4 +27,14 @@ pub fn Work.switch_watch(edit self, text: Str, is_on: Bool) {
   for edit watch in @watches {
     if watch.text == text { watch.is_on = is_on }
   }
+}
+
+pub fn Work.rewrite(edit self, text: Str) {
+  @draft = text
+  if @mistake() is none { @source = text }
+}
+
+pub fn Work.mistake(self) -> Mistake? {
+  _ = parse_chart(@draft) catch mistake { return mistake }
+  none
 }

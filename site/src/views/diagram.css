@@ -36,3 +36,7 @@ g.state.lit[data-kind] > rect { stroke: var(--tone); stroke-width: 3; fill: colo
 }
 
 @keyframes march { to { stroke-dashoffset: -12 } }
+
+/* A click on either opens its line in the editor. */
+.name, .arrow { cursor: pointer }
+.name:hover, .arrow:hover > text { text-decoration: underline }

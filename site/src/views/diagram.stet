@@ -10,6 +10,7 @@ import ../machine/charts { root }
 import ../machine/conditions { StateId }
 import ../player
 import ../replay/spotlight { Spotlight, is_remembered, spotlight_at }
+import ./side { edit_line }
 
 live boxes = lay_out(bench.chart)
 live arrows = draw_arrows(bench.chart, @boxes)
@@ -43,7 +44,13 @@ view StateShape(id: StateId, box: StateBox) {
     class.lit={@spotlight.state == id}
   >
     <rect x={frame.x} y={frame.y} width={frame.width} height={frame.height} rx="9"/>
-    <text class="name" x={frame.x + 10} y={frame.y + 20} font-size={name_size}>
+    <text
+      class="name"
+      on.click={edit_line(state.line)}
+      x={frame.x + 10}
+      y={frame.y + 20}
+      font-size={name_size}
+    >
       {shortened(state.name)}
     </text>
     for row, note in box.notes key row {
@@ -80,6 +87,7 @@ view InitialMark(frame: Rect) {
 view ArrowShape(arrow: Arrow) {
   <g
     class="arrow"
+    on.click={edit_line(bench.chart.transitions[arrow.transition].line)}
     class.candidate={@spotlight.candidate == arrow.transition}
     class.winner={@spotlight.winner == arrow.transition}
   >

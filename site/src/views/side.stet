@@ -1,7 +1,37 @@
 // The panel beside the diagram.
+import widgets/tabs
+import ./editor { Editor, go_to_line }
 import ./trace_list { TraceList }
 import ./watch_list { WatchList }
 
+table Tab | title: Str {
+  steps   | "Trace"
+  editor  | "Edit chart"
+}
+
+var selected = Tab.steps
+pub live is_editing = @selected == :editor
+
+pub fn edit_line(line: Size) {
+  @selected = :editor
+  go_to_line(line)
+}
+
 pub view Side() {
-  <aside><TraceList/><WatchList/></aside>
+  <aside>
+    <tabs.Tabs
+      id="side"
+      class="tabs"
+      aria-label="Side panel"
+      items={Tab.all}
+      selected={@selected}
+      on.select={@selected = value}
+    >
+      view label(tab) { {tab.title} }
+    </tabs.Tabs>
+    <tabs.Panel id="side" class="panel">
+      if @selected == :steps { <TraceList/> } else { <Editor/> }
+    </tabs.Panel>
+    <WatchList/>
+  </aside>
 }

@@ -1,4 +1,4 @@
-.washer { display: flex; gap: 8px; min-height: 0; --water: #35b0ee }
+.washer { display: flex; align-items: center; justify-content: center; gap: 8px; --water: #35b0ee }
 svg { flex: none; width: 165px; height: 175px }
 
 .shadow { fill: #0002 }

@@ -1,0 +1,53 @@
+// The chart's text. The diagram and the run follow it as it's typed.
+import extra/code_view { CodeField, Mark }
+import ../bench
+import ../edits
+import ../language/tokens { Mistake }
+
+pub view Editor() {
+  var text = bench.current.draft
+  live mistake = bench.current.mistake()
+
+  task follow_work {
+    restart on bench.current.draft
+
+    @text = bench.current.draft
+  }
+
+  <div class="editor">
+    <div class="sheet">
+      // Python's colors happen to suit the comments, the numbers and the conditions.
+      <CodeField
+        id="chart-text"
+        aria-label="Chart text"
+        language="python"
+        marks={marks_for(@mistake)}
+        value={edit @text}
+        on.input={edits.rewrite(@text)}
+      />
+    </div>
+    <p class="outcome" class.mistaken={@mistake is not none} role="status">
+      if @mistake is some(mistake) {
+        <button class="link" on.click={go_to_line(mistake.at.line)}>
+          "Line {mistake.at.line}"
+        </button>
+        ": {mistake.message} The last chart that made sense is still running."
+      } else {
+        states = (bench.chart.states.size - 1).with_noun("state", "states")
+        transitions = bench.chart.transitions.size.with_noun("transition", "transitions")
+        "{states} and {transitions}. Edits apply as you type."
+      }
+    </p>
+  </div>
+}
+
+fn marks_for(mistake: Mistake?) -> List<Mark> {
+  token = mistake?.at else return []
+  [Mark { line: token.line, start: token.start, end: token.start + token.text.size }]
+}
+
+pub fn go_to_line(line: Size) {
+  lines = bench.current.draft.lines()
+  Window.place_caret("chart-text", lines[..min(line, lines.size)].join("\n"))
+  Window.focus("chart-text")
+}

@@ -1,0 +1,59 @@
+import test_tabs { BrowserTab, css, open_tab, wait }
+import ../helpers { lit_states, place, queued, sentence }
+import ../samples { first_draft }
+
+with test_tabs
+
+pub fn write_chart(tab: BrowserTab, text: Str) {
+  tab.click("Edit chart")
+  tab.press_in("Chart text", "control+a")
+  tab.paste("Chart text", text)
+}
+
+test "adding a guard rewinds to before the pause, which then leaves the door locked" {
+  tab = open_tab("/")
+  tab.click("Turns true at step 63")
+  write_chart(tab, first_draft.replace("on unlock", "on unlock [water == 0]"))
+  expect place(tab) == "53 / 67"
+  expect tab.texts(css(".outcome")) == ["19 states and 19 transitions. Edits apply as you type."]
+  tab.click("Play")
+  wait(10s)
+  expect place(tab) == "67 / 67" and lit_states(tab) == ["Paused", "Locked", "Wet"]
+}
+
+test "a mistake is pointed out, and the text is kept while the last good chart runs" {
+  tab = open_tab("/")
+  mistyped = first_draft.replace("-> Paused", "-> Pasued")
+  write_chart(tab, mistyped)
+  tab.click("Trace")
+  tab.click("Finish an event")
+  expect place(tab) == "13 / 71"
+  tab.click("Edit chart")
+  expect tab.has_text(css(".outcome"), "Line 27: There's no state called “Pasued”.")
+  expect tab.value("Chart text") == mistyped
+}
+
+test "another machine altogether runs, and says which events and watches don't fit it" {
+  tab = open_tab("/")
+  tab.type("Step", "71")
+  write_chart(tab, `button start  state Off { on start -> On }  state On`)
+  expect lit_states(tab) == ["On"] and tab.texts(css(".keys button")) == ["start"]
+  expect queued(tab)[..2] == ["door_closed (not in the chart)", "start"]
+  expect tab.texts(css(".verdict"))[0] == "Not watching. There's no variable called “water”."
+}
+
+test "signals that never stop end the run, and the page says so" {
+  tab = open_tab("/")
+  write_chart(tab, `button door_closed  state A { on door_closed / raise door_closed }`)
+  tab.click("Finish an event")
+  expect sentence(tab).starts_with("This event is still raising signals")
+    and tab.count(css(".begun")) == 1
+}
+
+test "a click on a state opens its line in the editor" {
+  tab = open_tab("/")
+  tab.click(css(".name", text: "Locked"))
+  expect tab.is_focused("Chart text")
+  tab.press("#")
+  expect tab.value("Chart text").contains(`state Locked {#`)
+}
