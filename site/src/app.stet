@@ -1,9 +1,11 @@
 import icons { Icon }
 import extra/panes { Pane, Panes }
+import widgets/dialog
 import widgets/tooltips
 import ./bench
 import ./player
 import ./views/diagram { Diagram }
+import ./views/experiments { ExperimentMenu }
 import ./views/queue { Events }
 import ./views/side { Side }
 import ./views/transport { Transport }
@@ -20,6 +22,7 @@ view Page() {
   <div class="page">
     <header>
       <h1><Icon name={icons.washing_machine}/>"Stepping a Washer’s Statechart"</h1>
+      <ExperimentMenu/>
     </header>
     <main>
       <Panes panes={@layout} class="split-panes">
@@ -28,6 +31,7 @@ view Page() {
         }
       </Panes>
     </main>
+    <dialog.ConfirmDialog/>
     <tooltips.Tooltips/>
   </div>
 }

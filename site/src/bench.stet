@@ -5,12 +5,7 @@ import ./replay/watches { Watch, report_on }
 import ./samples
 import ./work { Work, queue_of }
 
-pub var current = Work {
-  draft: samples.first_draft,
-  source: samples.first_draft,
-  queue: queue_of(["door_closed", "start", "drum_full", "timer", "pause", "door_opened"]),
-  watches: [Watch { text: "water > 0 and not locked" }, Watch { text: "heater and water == 0" }],
-}
+pub var current = samples.experiments[0].work()
 
 // These keep a change to one part of the work from redoing what depends only on another.
 live source = @current.source

@@ -23,3 +23,8 @@ pub fn press(event: Str) {
 }
 
 pub fn rewrite(text: Str) { change(work => work.rewrite(text)) }
+
+pub fn start_over_with(fresh: Work) {
+  change(work => work = fresh)
+  player.go_to_start()
+}

@@ -55,6 +55,9 @@ pub fn go_to(place: Int) {
   @cursor = place.clamp(0, @last)
 }
 
+// The start is where the power is on, and no event has arrived.
+pub fn go_to_start() { go_to(places.end_of_turn(bench.run.steps, 0)) }
+
 pub fn finish_event() {
   go_to(first_stop(bench.stops, @at, places.next_rest(bench.run.steps, @at)))
 }

@@ -1,4 +1,59 @@
-// The charts that the page comes with.
+// The charts and the experiments that the page comes with.
+import ./replay/watches { Watch }
+import ./work { Work, queue_of }
 
 // This draft has a flaw on purpose: a pause unlocks the door, whatever is in the drum.
 pub const first_draft: Str = embed "washer.chart"
+
+pub const interlocked: Text = first_draft.replace("on unlock", "on unlock [water == 0]")
+
+pub data Experiment { key title: Text, story: Text, chart: Text, events: Text }
+
+pub const experiments: List<Experiment> = [
+  Experiment {
+    title: "Pause during a drain",
+    story: "Someone pauses with the drum still full, and pulls the door. Will it open? Press Play, or step through with the arrows.",
+    chart: first_draft,
+    events: "door_closed start drum_full timer pause door_opened",
+  },
+  Experiment {
+    title: "The same, with an interlock",
+    story: "Locked now has the guard [water == 0]. The pause still raises unlock, but the guard fails, and the door holds.",
+    chart: interlocked,
+    events: "door_closed start drum_full timer pause door_opened start",
+  },
+  Experiment {
+    title: "Resume where it left off",
+    story: "A pause leaves bookmarks on Washing and Tumbling. Start goes to Running's deep history, so the water isn't heated twice.",
+    chart: interlocked,
+    events: "door_closed start drum_full water_hot pause start",
+  },
+  Experiment {
+    title: "The inner state wins",
+    story: "Spinning and Running both listen for pause. Spinning takes the first, and brakes. At the second its guard fails, so Running gets it.",
+    chart: interlocked,
+    events: "door_closed start drum_full timer drum_empty drum_full timer drum_empty pause pause",
+  },
+  Experiment {
+    title: "A whole wash",
+    story: "A start with the door open is refused. Then comes a wash, a rinse and a spin, and the door opens on a dry floor.",
+    chart: interlocked,
+    events: "start door_closed start drum_full water_hot timer drum_empty drum_full water_hot timer drum_empty timer door_opened",
+  },
+]
+
+pub fn Experiment.work(self) -> Work {
+  Work {
+    draft: @chart,
+    source: @chart,
+    queue: queue_of(@events.words().list().map(event => "{event}")),
+    watches: [Watch { text: "water > 0 and not locked" }, Watch { text: "heater and water == 0" }],
+  }
+}
+
+// Which experiment has this work's chart and queue, if any has.
+pub fn position_of(work: Work) -> Size? {
+  experiments.find_where(
+    experiment => experiment.chart == work.source and experiment.work().queue == work.queue
+  )
+}

@@ -13,8 +13,9 @@ parallel Washer {
       on start [in Shut] / rinses = 1 -> Running
     }
     state Paused {
-      on start [in Shut] -> deep history Running
-      on cancel [in Shut] / rinses = 0 -> Draining
+      on start [not in Open] -> deep history Running
+      on cancel [not in Open]
+        / rinses = 0 -> Draining
     }
     state Done {
       on door_opened -> Idle

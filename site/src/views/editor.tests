@@ -29,7 +29,7 @@ test "a mistake is pointed out, and the text is kept while the last good chart r
   tab.click("Finish an event")
   expect place(tab) == "13 / 71"
   tab.click("Edit chart")
-  expect tab.has_text(css(".outcome"), "Line 27: There's no state called “Pasued”.")
+  expect tab.has_text(css(".outcome"), "Line 28: There's no state called “Pasued”.")
   expect tab.value("Chart text") == mistyped
 }
 

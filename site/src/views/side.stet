@@ -1,6 +1,7 @@
 // The panel beside the diagram.
 import widgets/tabs
 import ./editor { Editor, go_to_line }
+import ./experiments { Story }
 import ./trace_list { TraceList }
 import ./watch_list { WatchList }
 
@@ -11,6 +12,8 @@ table Tab | title: Str {
 
 var selected = Tab.steps
 pub live is_editing = @selected == :editor
+
+pub fn show_trace() { @selected = :steps }
 
 pub fn edit_line(line: Size) {
   @selected = :editor
@@ -30,7 +33,7 @@ pub view Side() {
       view label(tab) { {tab.title} }
     </tabs.Tabs>
     <tabs.Panel id="side" class="panel">
-      if @selected == :steps { <TraceList/> } else { <Editor/> }
+      if @selected == :steps { <Story/><TraceList/> } else { <Editor/> }
     </tabs.Panel>
     <WatchList/>
   </aside>

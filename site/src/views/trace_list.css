@@ -1,4 +1,4 @@
-ol { height: 100%; margin: 0; padding: 0; overflow: auto; list-style: none }
+ol { flex: 1; min-height: 0; margin: 0; padding: 0; overflow: auto; list-style: none }
 li { margin: 0 }
 button { display: flex; justify-content: start; align-items: baseline; gap: 8px; width: 100%; min-height: 25px; padding: 3px 12px 3px 4px; border-radius: 0; font-size: 13px; line-height: 19px; text-align: start; white-space: normal; outline-offset: -2px }
 button:hover { background: var(--muted) }

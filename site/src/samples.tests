@@ -1,0 +1,39 @@
+// Each experiment has to do what its story says.
+import ./machine/engine { run_text }
+import ./replay/narration { narrate }
+import ./replay/watches { report_on }
+
+fn summaries(index: Int) -> List<Text> {
+  run = run_text(experiments[index].chart, experiments[index].events)
+  List.filled_by(run.steps.size, at => "{narrate(run, at).tag.name} {narrate(run, at).summary}")
+}
+
+test "only the first draft trips a watch" {
+  trips = experiments.map(experiment => {
+    run = run_text(experiment.chart, experiment.events)
+    experiment.work().watches.sum(watch => report_on(watch, run).trips.size)
+  })
+
+  expect trips == [1, 0, 0, 0, 0]
+}
+
+test "the interlock holds the door, and the drain can still be resumed" {
+  expect summaries(1).has("guard [water == 0] is false") and summaries(1).has("ignored door_opened")
+  expect summaries(1).last() == "done Draining · Locked · Wet"
+}
+
+test "a resumed wash isn't heated twice" {
+  expect summaries(2).count(summary => summary == "action heater = on") == 1
+  expect summaries(2).has("enter Tumbling (remembered)")
+}
+
+test "Running loses the first pause of a spin, and gets the second" {
+  expect summaries(3).filter(summary => summary.ends_with("Running → Paused"))
+    == ["loses Running → Paused", "fire Running → Paused"]
+}
+
+test "a whole wash fills twice, and ends where it began" {
+  expect summaries(4).has("ignored start")
+    and summaries(4).count(summary => summary == "enter Filling") == 2
+  expect summaries(4).last() == "done Idle · Open · Dry"
+}

@@ -1,0 +1,47 @@
+// The ready-made experiments: a menu of them, and the story of the one that's open.
+import icons { Icon }
+import widgets/dialog
+import widgets/menus
+import ../bench
+import ../edits
+import ../samples { Experiment, experiments }
+import ./side
+
+live position = samples.position_of(bench.current)
+
+action open(experiment: Experiment) {
+  skip if running
+
+  if not experiments.any(other => other.chart == bench.current.draft) {
+    detail = "“{experiment.title}” comes with a chart of its own. Undo will bring yours back, until you leave the page."
+    if not await dialog.confirm("Replace your edited chart?", detail, accept: "Replace") { return }
+  }
+
+  edits.start_over_with(experiment.work())
+  side.show_trace()
+}
+
+pub view ExperimentMenu() {
+  <menus.Menu>
+    view label() { <Icon name={icons.flask_conical}/>"Experiments" }
+    for index, experiment in experiments {
+      <menus.RadioItem checked={@position == index} on.click={open(experiment)}>
+        {experiment.title}
+      </menus.RadioItem>
+    }
+  </menus.Menu>
+}
+
+pub view Story() {
+  index = @position else return
+
+  <section class="story" aria-label="This experiment">
+    <header>
+      <h3>{experiments[index].title}</h3>
+      if experiments.get(index + 1) is some(next) {
+        <button class="link" on.click={open(next)}>"Next experiment"</button>
+      }
+    </header>
+    <p>{experiments[index].story}</p>
+  </section>
+}

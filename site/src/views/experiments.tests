@@ -1,0 +1,33 @@
+import test_tabs { BrowserTab, css, open_tab, role, wait }
+import ../helpers { lit_states, place }
+import ./editor { write_chart }
+
+with test_tabs
+
+fn choose(tab: BrowserTab, title: Str) {
+  tab.click("Experiments")
+  tab.click(css("[role=menuitemradio]", text: title))
+}
+
+test "the next experiment begins from the start, even during a replay" {
+  tab = open_tab("/")
+  tab.click("Play")
+  wait(5s)
+  tab.click("Next experiment")
+  wait(5s)
+  expect tab.texts(css(".story h3")) == ["The same, with an interlock"] and place(tab) == "8 / 78"
+  tab.click("Queue timer")
+  expect tab.count(css(".story")) == 0
+}
+
+test "an experiment asks before it replaces an edited chart" {
+  tab = open_tab("/")
+  write_chart(tab, "state Mine")
+  choose(tab, "A whole wash")
+  tab.click("Cancel")
+  expect lit_states(tab) == ["Mine"]
+  choose(tab, "A whole wash")
+  tab.click("Replace")
+  expect lit_states(tab) == ["Idle", "Open", "Dry"]
+    and tab.texts(css(".story h3")) == ["A whole wash"]
+}
