@@ -4,8 +4,10 @@ import widgets/dialog
 import widgets/tooltips
 import ./bench
 import ./player
+import ./edits
 import ./views/diagram { Diagram }
 import ./views/experiments { ExperimentMenu }
+import ./views/icon_button { IconButton }
 import ./views/queue { Events }
 import ./views/side { Side }
 import ./views/transport { Transport }
@@ -23,6 +25,18 @@ view Page() {
     <header>
       <h1><Icon name={icons.washing_machine}/>"Stepping a Washer’s Statechart"</h1>
       <ExperimentMenu/>
+      <IconButton
+        label="Undo"
+        icon={icons.undo_2}
+        disabled={not edits.can_undo}
+        on.click={edits.undo()}
+      />
+      <IconButton
+        label="Redo"
+        icon={icons.redo_2}
+        disabled={not edits.can_redo}
+        on.click={edits.redo()}
+      />
     </header>
     <main>
       <Panes panes={@layout} class="split-panes">

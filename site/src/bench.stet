@@ -1,11 +1,22 @@
 // What the designer is working on, and the run that comes of it.
+import storage
 import ./language/parser { parse_chart }
 import ./machine/engine { run_all }
 import ./replay/watches { Watch, report_on }
 import ./samples
-import ./work { Work, queue_of }
+import ./work { Work, read_saved }
 
-pub var current = samples.experiments[0].work()
+// How many times another tab has changed the work.
+pub var outside_changes = 0
+
+live saved = storage.slot(
+  "work",
+  samples.experiments[0].work(),
+  from_text: read_saved,
+  on.outside_change: @outside_changes += 1,
+)
+
+pub live current = @saved.value
 
 // These keep a change to one part of the work from redoing what depends only on another.
 live source = @current.source
@@ -20,4 +31,4 @@ pub live reports = @watches.map(watch => report_on(watch, @run))
 pub live stops = @reports.filter(report => report.watch.is_on).flat_map(report => report.trips)
 
 // Views go through edits.stet, which also keeps the replay's place.
-pub fn replace_work(work: Work) { @current = work }
+pub fn replace_work(work: Work) { @saved.set(work) }

@@ -1,4 +1,5 @@
 // All that a designer has set up: a chart's text, the events to feed it, and what to watch for.
+import json { Json }
 import ./language/parser { parse_chart }
 import ./language/tokens { Mistake }
 import ./replay/watches { Watch }
@@ -10,6 +11,8 @@ pub data Queued { key id: Int, event: Text }
 
 // `draft` is the text as it's being typed, and `source` is the latest draft that had no mistake.
 pub data Work { draft: Text, source: Text, queue: List<Queued> = [], watches: List<Watch> = [] }
+
+pub Work is Json
 
 pub fn queue_of(events: [Text]) -> List<Queued> {
   List.filled_by(events.size, id => Queued { id, event: events[id] })
@@ -37,4 +40,13 @@ pub fn Work.rewrite(edit self, text: Str) {
 pub fn Work.mistake(self) -> Mistake? {
   _ = parse_chart(@draft) catch mistake { return mistake }
   none
+}
+
+// Saved text may have been written by hand, so it's only taken if the page could have made it.
+pub fn read_saved(text: Str) -> Work? {
+  work = try json.try_decode<Work>(text)
+  _ = parse_chart(work.source) catch _ { return none }
+  has_repeats = Set.of(work.queue.map(queued => queued.id)).size < work.queue.size
+    or Set.of(work.watches.map(watch => watch.text)).size < work.watches.size
+  if has_repeats or work.queue.size > max_queue { none } else { work }
 }

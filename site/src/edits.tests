@@ -1,0 +1,64 @@
+import json
+import test_tabs { css, open_tab, wait }
+import ./helpers { lit_states, place, queued }
+import ./samples
+import ./views/editor { write_chart }
+import ./views/watch_list { add_watch }
+import ./work { queue_of }
+
+with test_tabs
+
+test "the chart, a half-typed edit, the queue and the watches all outlast a reload" {
+  tab = open_tab("/")
+  write_chart(tab, "button go state Mine")
+  tab.press("!")
+  tab.click("Clear")
+  tab.click("Queue go")
+  add_watch(tab, "in Mine")
+  tab.reload()
+  expect lit_states(tab) == ["Mine"] and queued(tab) == ["go"] and tab.is_checked("Stop on in Mine")
+  tab.click("Edit chart")
+  expect tab.value("Chart text") == "button go state Mine!"
+}
+
+test "undo takes back a change or a burst of typing, and redo brings it again" {
+  tab = open_tab("/")
+  tab.click("Clear")
+  write_chart(tab, "state M")
+  wait(3s)
+  for key in ["i", "n", "e"] { tab.press(key) }
+
+  tab.click("Undo")
+  expect tab.value("Chart text") == "state M" and lit_states(tab) == ["M"]
+  for _ in 0..2 { tab.click("Undo") }
+  expect place(tab) == "8 / 71" and tab.is_disabled("Undo")
+  tab.click("Redo")
+  expect queued(tab).is_empty()
+}
+
+test "two tabs add to one queue, and neither can undo the other's change" {
+  (one, other) = (open_tab("/"), open_tab("/"))
+  one.click("Queue timer")
+  other.click("Queue cancel")
+  wait(1s)
+  expect queued(one)[6..] == ["timer", "cancel"] and one.is_disabled("Undo")
+}
+
+test "saved work that makes no sense gives way to the first experiment" {
+  tab = open_tab("/")
+  tab.store(:local, "work", each("nonsense", `{"draft": "", "source": "state"}`))
+  tab.reload()
+  expect place(tab) == "8 / 71"
+}
+
+test "a full queue takes no more events" {
+  tab = open_tab("/")
+  nearly_full = Work {
+    ..samples.experiments[0].work(),
+    queue: queue_of(List<Text>.filled(59, "timer")),
+  }
+
+  tab.store(:local, "work", json.encode(nearly_full))
+  tab.click("Queue start")
+  expect tab.is_disabled("Queue start") and tab.is_visible("It's full, at 60 events.")
+}
