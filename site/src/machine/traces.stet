@@ -89,6 +89,11 @@ pub fn Trace.new(take chart: Frozen<Chart>) -> Trace {
 
 pub fn Trace.last(self) -> read Step { @steps[@steps.size - 1] }
 
+// The same machine, with only its latest step on record.
+pub fn Trace.without_past(self) -> Trace {
+  Trace { chart: @chart, steps: [@last()], now: @now, offer: @offer }
+}
+
 // Whether the machine is waiting for its next event.
 pub fn Trace.is_at_rest(self) -> Bool { @last().happening is :finish }
 

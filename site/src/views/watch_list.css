@@ -1,7 +1,7 @@
 .watches { display: grid; flex: none; grid-template-columns: minmax(0, 1fr); gap: 6px; padding: 10px 12px; border-top: 1px solid var(--border) }
 h2 small { margin-inline-start: 6px; font-size: 12px; font-weight: 400; letter-spacing: 0; text-transform: none }
 ul { max-height: 26dvh; margin: 0 -6px; padding: 0; overflow: auto; list-style: none }
-li { display: flex; align-items: center; gap: 2px; margin: 0; padding: 3px 0 3px 6px; border-radius: 8px }
+li { display: flex; flex-wrap: wrap; align-items: center; gap: 2px; margin: 0; padding: 3px 0 3px 6px; border-radius: 8px }
 li.tripped { background: color-mix(in oklab, var(--alarm) 11%, transparent) }
 .about { flex: 1; min-width: 0; margin-inline-start: 8px }
 code { padding: 0; background: none; font: 12.5px var(--font-code); overflow-wrap: anywhere }

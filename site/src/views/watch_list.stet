@@ -4,7 +4,10 @@ import ../bench
 import ../edits
 import ../language/expressions { parse_condition }
 import ../player
+import ../replay/search { Finding, search }
 import ../replay/watches { Report, Watch }
+import ../work { max_queue }
+import ./finding { FindingNote }
 import ./icon_button { IconButton }
 
 pub view WatchList() {
@@ -18,7 +21,17 @@ pub view WatchList() {
 }
 
 view WatchRow(report: Report) {
+  // A finding only holds for the chart that was searched, so it's kept with that chart's text.
+  var searched: (Text, Finding)? = none
   live text = report.watch.text
+
+  fn look_for_trip() {
+    guard = parse_condition(@text, bench.chart) catch _ {
+      panic("a broken watch can't be searched")
+    }
+
+    @searched = (bench.current.source, search(bench.chart, guard.condition, max_queue))
+  }
 
   <li class.tripped={player.tripped.has(@text)}>
     <input
@@ -31,11 +44,23 @@ view WatchRow(report: Report) {
       <code>{@text}</code>
       <div class="verdict"><Verdict report={report}/></div>
     </div>
+    <button
+      class="small"
+      aria-label="Search for a way to trip {@text}"
+      data-tip="Try every order of events"
+      disabled={report.mistake is not none}
+      on.click={look_for_trip()}
+    >
+      "Search"
+    </button>
     <IconButton
       label="Remove {@text}"
       icon={icons.x}
       on.click={edits.change(work => work.watches.retain(watch => watch.text != @text))}
     />
+    if @searched is some((source, finding)) and source == bench.current.source {
+      <FindingNote watch={@text} finding={finding}/>
+    }
   </li>
 }
 

@@ -64,3 +64,22 @@ test "a mistaken or repeated watch is refused, and its text is kept" {
   expect tab.texts(role(:alert)) == ["That's already in the list."]
   expect tab.count(css(".verdict")) == 2
 }
+
+test "a search finds the shortest way to trip a watch, and replays it" {
+  tab = open_tab("/")
+  tab.click("Stop on water > 0 and not locked")
+  tab.click("Search for a way to trip water > 0 and not locked")
+  expect tab.has_text(css(".finding"), "The shortest way is door_closed → start → pause.")
+  tab.click("Play that queue")
+  wait(30s)
+  expect place(tab) == "44 / 47" and tab.count(css(".alarm")) == 1
+}
+
+test "a finding goes when the chart changes, and the interlock leaves nothing to find" {
+  tab = open_tab("/")
+  tab.click("Search for a way to trip water > 0 and not locked")
+  tab.click("Next experiment")
+  expect tab.count(css(".finding")) == 0
+  tab.click("Search for a way to trip water > 0 and not locked")
+  expect tab.has_text(css(".finding"), "No order of events can trip it.")
+}
