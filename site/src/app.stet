@@ -1,12 +1,15 @@
 import icons { Icon }
 import extra/panes { Pane, Panes }
 import widgets/dialog
+import widgets/shortcuts
 import widgets/tooltips
+import ./commands
 import ./bench
 import ./player
 import ./edits
 import ./views/diagram { Diagram }
 import ./views/experiments { ExperimentMenu }
+import ./views/help { Help }
 import ./views/icon_button { IconButton }
 import ./views/queue { Events }
 import ./views/side { Side }
@@ -21,7 +24,13 @@ live layout = [
 ]
 
 view Page() {
-  <div class="page">
+  var listener = shortcuts.Listener()
+  var shows_help = false
+
+  <div
+    class="page"
+    on.keydown={if @listener.press(event, commands.all) is some(order) { commands.obey(order) }}
+  >
     <header>
       <h1><Icon name={icons.washing_machine}/>"Stepping a Washer’s Statechart"</h1>
       <ExperimentMenu/>
@@ -37,6 +46,7 @@ view Page() {
         disabled={not edits.can_redo}
         on.click={edits.redo()}
       />
+      <IconButton label="Help" icon={icons.circle_question_mark} on.click={@shows_help = true}/>
     </header>
     <main>
       <Panes panes={@layout} class="split-panes">
@@ -45,6 +55,7 @@ view Page() {
         }
       </Panes>
     </main>
+    if @shows_help { <Help on.close={@shows_help = false}/> }
     <dialog.ConfirmDialog/>
     <tooltips.Tooltips/>
   </div>

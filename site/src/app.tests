@@ -55,3 +55,25 @@ test "a replay stops at the end, and can begin again" {
   tab.click("Replay")
   expect place(tab) == "0 / 71"
 }
+
+test "the keys move the replay, but leave a text field its own" {
+  tab = open_tab("/")
+  for key in ["shift+right", "right", "right", "left"] { tab.press(key) }
+  expect place(tab) == "14 / 71"
+  tab.press_in("Step", "right")
+  expect place(tab) == "15 / 71"
+
+  tab.type("New watch", "pump")
+  tab.press("left")
+  tab.press_in("Trace", "right")
+  wait(2s)
+  expect place(tab) == "15 / 71" and tab.value("New watch") == "pump"
+}
+
+test "the help opens and closes" {
+  tab = open_tab("/")
+  tab.click("Help")
+  expect tab.is_visible("Writing a chart")
+  tab.click("Close")
+  expect not tab.is_visible("Writing a chart")
+}
