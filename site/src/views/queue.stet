@@ -1,5 +1,6 @@
 // The buttons that queue events, and the queue itself.
 import icons { Icon }
+import page
 import extra/sortable { Sortable }
 import ../bench
 import ../edits
@@ -15,6 +16,21 @@ pub view Events() {
   </section>
 }
 
+action press(event: Text) {
+  restart if running
+
+  edits.press(event)
+  await reveal_event(bench.current.queue.size)
+}
+
+// Scrolls the queue, and nothing round it, to the row that has an event.
+fn reveal_event(turn: Int) {
+  await next_draw()
+  list = page.rect("#belt ul") else return
+  item = page.rect("#belt li:nth-child({turn})") else return
+  Window.scroll("belt", 0, (item.y - list.y).to_int() else 0)
+}
+
 view EventButtons(title: Str, origin: Origin) {
   <div class="keys" role="group" aria-label={title} data-origin={origin.name}>
     <h2>{title}</h2>
@@ -23,7 +39,7 @@ view EventButtons(title: Str, origin: Origin) {
         class="small"
         aria-label="Queue {known.name}"
         disabled={bench.current.is_queue_full()}
-        on.click={edits.press(known.name)}
+        on.click={press(known.name)}
       >
         {known.name}
       </button>
@@ -35,13 +51,21 @@ view Queue() {
   live queue = bench.current.queue
   live begun = player.step.turn
 
+  task follow_replay {
+    restart on @begun
+
+    await reveal_event(max(@begun, 1))
+  }
+
   fn keep_first(count: Int) { edits.change(work => work.queue.truncate(count)) }
 
   <div class="queue">
     <header>
       <h2>"Queue"</h2>
       <span class="hint">
-        if bench.current.is_queue_full() {
+        if not player.step.after.signals.is_empty() {
+          "Signals go first: " <strong>{player.step.after.signals.join(", ")}</strong>
+        } else if bench.current.is_queue_full() {
           "It's full, at {max_queue} events."
         } else if @queue.size > 1 {
           "Drag to reorder."
@@ -54,7 +78,7 @@ view Queue() {
         "Clear"
       </button>
     </header>
-    <div class="belt" tabindex="-1">
+    <div id="belt" class="belt" tabindex="-1">
       if @queue.is_empty() {
         <p>"Nothing is queued. Press a button or a sensor above, and the machine runs it."</p>
       }

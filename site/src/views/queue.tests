@@ -53,3 +53,19 @@ test "events can be put in another order" {
   expect queued(tab)[..3] == ["start", "door_closed", "drum_full"]
   expect tab.texts(css("#trace .ahead .summary"))[..2] == ["start", "[in Shut] is false"]
 }
+
+test "the signals that are waiting are listed ahead of the queue" {
+  tab = open_tab("/")
+  tab.type("Step", "23")
+  expect tab.texts(css(".hint")) == ["Signals go first: lock, inflow"]
+  tab.click("Step forward")
+  expect tab.texts(css(".hint")) == ["Signals go first: inflow"]
+}
+
+test "a long queue scrolls to the event that was just added" {
+  tab = open_tab("/")
+  for _ in 0..10 { tab.click("Queue door_opened") }
+  wait(1s)
+  (belt, newest) = (tab.bounding_box(css(".belt")), tab.bounding_box(css(".belt li:last-child")))
+  expect newest.y + newest.height <= belt.y + belt.height
+}
