@@ -7,3 +7,14 @@ h1 :global(svg) { width: 22px; height: 22px; color: var(--active) }
 .stage { display: grid; grid-template: auto minmax(0, 1fr) auto / minmax(0, 1fr); height: 100% }
 .picture { position: relative }
 .deck { display: grid; grid-template-columns: auto minmax(0, 1fr); gap: 8px 18px; padding: 8px 14px; border-top: 1px solid var(--border); background: var(--card) }
+
+.stacked { display: block; height: auto }
+.stacked .picture { aspect-ratio: 5 / 3; min-height: 18rem; width: 100% }
+.stacked :global(aside) { height: 42rem; border-top: 1px solid var(--border) }
+
+@media (max-width: 680px) {
+  header { gap: 0; padding-inline: 10px 4px }
+  h1 { font-size: 14px; line-height: 1.1 }
+  h1 :global(svg) { display: none }
+  .deck { grid-template-columns: minmax(0, 1fr) }
+}

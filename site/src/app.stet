@@ -8,7 +8,7 @@ import ./bench
 import ./player
 import ./edits
 import ./views/diagram { Diagram }
-import ./views/experiments { ExperimentMenu }
+import ./views/experiments { ExperimentMenu, Story }
 import ./views/help { Help }
 import ./views/icon_button { IconButton }
 import ./views/queue { Events }
@@ -23,12 +23,24 @@ live layout = [
   Pane { label: "Side panel", size: if side.is_editing { 480 } else { 370 }, least: 280 },
 ]
 
+// A narrow window has no room for two panes, so its parts are stacked.
+const narrow_window = "(max-width: 999px)"
+var is_narrow = Window.matches_media(narrow_window)
+
+task follow_window {
+  loop {
+    await Window.wait_for(["resize"])
+    @is_narrow = Window.matches_media(narrow_window)
+  }
+}
+
 view Page() {
   var listener = shortcuts.Listener()
   var shows_help = false
 
   <div
     class="page"
+    class.stacked={@is_narrow}
     on.keydown={if @listener.press(event, commands.all) is some(order) { commands.obey(order) }}
   >
     <header>
@@ -48,17 +60,27 @@ view Page() {
       />
       <IconButton label="Help" icon={icons.circle_question_mark} on.click={@shows_help = true}/>
     </header>
-    <main>
-      <Panes panes={@layout} class="split-panes">
-        view pane(index) {
-          if index == 0 { <Stage/> } else { <Side/> }
-        }
-      </Panes>
-    </main>
+    <Workspace/>
     if @shows_help { <Help on.close={@shows_help = false}/> }
     <dialog.ConfirmDialog/>
     <tooltips.Tooltips/>
   </div>
+}
+
+view Workspace() {
+  <main>
+    if @is_narrow {
+      <Story/>
+      <Stage/>
+      <Side has_story={false}/>
+    } else {
+      <Panes panes={@layout}>
+        view pane(index) {
+          if index == 0 { <Stage/> } else { <Side has_story/> }
+        }
+      </Panes>
+    }
+  </main>
 }
 
 view Stage() {

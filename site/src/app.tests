@@ -77,3 +77,16 @@ test "the help opens and closes" {
   tab.click("Close")
   expect not tab.is_visible("Writing a chart")
 }
+
+test "the page fits a phone, and a replay doesn't scroll it" {
+  tab = open_tab("/")
+  tab.resize(375, 700)
+  tab.click("Play")
+  wait(10s)
+  expect not tab.overflows_horizontally(css("html")) and tab.bounding_box(css("h1")).y >= 0.0
+}
+
+test "clicking and typing at random breaks nothing" {
+  set_time_limit(120s)
+  open_tab("/").run_random_steps(60)
+}

@@ -20,7 +20,7 @@ pub fn edit_line(line: Size) {
   go_to_line(line)
 }
 
-pub view Side() {
+pub view Side(has_story: Bool) {
   <aside>
     <tabs.Tabs
       id="side"
@@ -33,7 +33,12 @@ pub view Side() {
       view label(tab) { {tab.title} }
     </tabs.Tabs>
     <tabs.Panel id="side" class="panel">
-      if @selected == :steps { <Story/><TraceList/> } else { <Editor/> }
+      if @selected == :steps {
+        if has_story { <Story/> }
+        <TraceList/>
+      } else {
+        <Editor/>
+      }
     </tabs.Panel>
     <WatchList/>
   </aside>

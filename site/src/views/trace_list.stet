@@ -1,19 +1,24 @@
 // Every small step of the run, in order. Those that the replay hasn't reached are dimmed.
 import icons { Icon }
+import page
 import ../bench
 import ../player
 import ../replay/narration { narrate }
 
-// How many of the coming steps to keep in sight.
-const rows_ahead = 3
+// The pixels to keep in sight from the top of the current step down, so that the next few show.
+const room_below = 100.0
 
 pub view TraceList() {
   task follow_replay {
     restart on player.at
 
-    Window.reveal_row("trace", "{min(player.at + rows_ahead, player.last)}")
-    _ = await Window.next_frame()
-    Window.reveal_row("trace", "{player.at}")
+    // This scrolls only the list. On a phone, `reveal_row` would take the diagram off the screen.
+    await next_draw()
+    list = page.rect("#trace") else return
+    lowest = max(list.height - room_below, 0.0)
+    is_in_sight =
+      page.rect("#trace [aria-current=step]") is some(row) and 0.0 <= row.y - list.y <= lowest
+    if not is_in_sight { Window.scroll_to_row("trace", "{player.at}", -lowest) }
   }
 
   <ol id="trace" aria-label="Small steps">

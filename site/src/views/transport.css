@@ -13,3 +13,10 @@ input { width: 100% }
 select { width: auto }
 .count { min-width: 3.6rem; color: var(--muted-foreground); font-variant-numeric: tabular-nums; text-align: end }
 .caption { display: flex; align-items: center; gap: 10px; min-height: 2.3rem; margin: 0; font-size: 15px; line-height: 1.2 }
+
+/* Room for the longest sentence keeps the diagram from jumping at each step. */
+@media (max-width: 680px) {
+  .buttons { margin-inline-end: auto }
+  .timeline, .count { order: 1 }
+  .caption { min-height: 3.4rem; font-size: 14px }
+}
