@@ -165,7 +165,7 @@ fn room_for(chart: Chart, parent: StateId, columns: [List<StateId>]) -> Room {
     label = label_size(label_lines(transition))
     if from.x != to.x {
       room.between_columns = max(room.between_columns, round_up_to_grid(label.width + 3 * cell))
-    } else if from.y != to.y {
+    } else if from.y != to.y or is_loop_on(transition, columns[from.x][from.y]) {
       room.between_rows = max(room.between_rows, round_up_to_grid(label.height + cell))
 
       // With no other column to spill toward, a label has to fit on each side of its arrow.
@@ -176,6 +176,10 @@ fn room_for(chart: Chart, parent: StateId, columns: [List<StateId>]) -> Room {
   }
 
   room
+}
+
+fn is_loop_on(transition: Transition, state: StateId) -> Bool {
+  transition.source == state and transition.target?.state == state
 }
 
 // The column and the row of the child that is this state, or has it inside.

@@ -16,6 +16,8 @@ pub data Port { point: Point, heading: Heading, toll: Int = 0 }
 
 const stride_cost = 4
 const turn_cost = 16
+const careful_strides = 15
+const hurry_cost = 30
 
 pub type Grid { pub readonly area: Rect, tolls: List<Int> }
 
@@ -62,7 +64,7 @@ pub fn Grid.route(self, starts: [Port], ends: [Port]) -> List<Point> {
   end_tolls = Map.of(ends, end => (@slot_of(end.point, end.heading), end.toll))
   var is_done = List.filled(@tolls.size * 4, false), done = List<Visit>(), open = Heap<Visit>()
   for start in starts {
-    estimate = start.toll + least_cost(start.point, goal)
+    estimate = start.toll + cost_to_go(start.point, goal)
     open.push(
       Visit {
         point: start.point,
@@ -105,16 +107,18 @@ fn Grid.stride(self, from: Visit, position: Int, heading: Heading, goal: Rect) -
   if not @area.has(point) { return none }
 
   cost = from.cost + stride_cost + @tolls[@index_of(point)] + (if is_turn { turn_cost } else { 0 })
-  Visit { point, heading, cost, estimate: cost + least_cost(point, goal), previous: position }
+  Visit { point, heading, cost, estimate: cost + cost_to_go(point, goal), previous: position }
 }
 
-fn least_cost(point: Point, goal: Rect) -> Int {
+// Far from the goal this guesses high, so that a long route is found quickly, if less exactly.
+fn cost_to_go(point: Point, goal: Rect) -> Int {
   nearest = Point {
     x: point.x.clamp(goal.x, goal.right()),
     y: point.y.clamp(goal.y, goal.bottom()),
   }
 
-  point.distance_to(nearest) / cell * stride_cost
+  strides = point.distance_to(nearest) / cell
+  strides * stride_cost + max(strides - careful_strides, 0) * hurry_cost
 }
 
 fn bounds_of(ports: [Port]) -> Rect { Rect.around(ports.map(port => port.point)) }

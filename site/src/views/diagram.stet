@@ -12,16 +12,19 @@ import ../player
 import ../replay/spotlight { Spotlight, is_remembered, spotlight_at }
 import ./side { edit_line }
 
+// A smaller chart gets a margin, so that it isn't blown up to fill the frame.
+const least_height = 300
+
 live boxes = lay_out(bench.chart)
 live arrows = draw_arrows(bench.chart, @boxes)
 live spotlight = spotlight_at(bench.run.steps, player.at)
 
 pub view Diagram() {
-  live whole = @boxes[root].frame
+  live whole = @boxes[root].frame.grown(max(least_height - @boxes[root].frame.height, 0) / 2)
 
   <Zoomable label="Statechart" fills>
     <svg
-      viewBox="0 0 {@whole.width} {@whole.height}"
+      viewBox="{@whole.x} {@whole.y} {@whole.width} {@whole.height}"
       font-size={note_size}
       data-tag={player.narration.tag.name}
     >

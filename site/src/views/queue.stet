@@ -32,6 +32,8 @@ fn reveal_event(turn: Int) {
 }
 
 view EventButtons(title: Str, origin: Origin) {
+  if not bench.chart.events.any(known => known.origin == origin) { return }
+
   <div class="keys" role="group" aria-label={title} data-origin={origin.name}>
     <h2>{title}</h2>
     for known in bench.chart.events if known.origin == origin key known.name {
