@@ -1,4 +1,5 @@
 // The chart's text. The diagram and the run follow it as it's typed.
+import page
 import extra/code_view { CodeField, Mark }
 import ../bench
 import ../edits
@@ -15,7 +16,7 @@ pub view Editor() {
   }
 
   <div class="editor">
-    <div class="sheet">
+    <div id="sheet" class="sheet">
       // Python's colors happen to suit the comments, the numbers and the conditions.
       <CodeField
         id="chart-text"
@@ -46,8 +47,16 @@ fn marks_for(mistake: Mistake?) -> List<Mark> {
   [Mark { line: token.line, start: token.start, end: token.start + token.text.size }]
 }
 
-pub fn go_to_line(line: Size) {
+// Puts the caret at the end of a line, and scrolls until that's the fourth from the top.
+pub action go_to_line(line: Size) {
+  restart if running
+
   lines = bench.current.draft.lines()
   Window.place_caret("chart-text", lines[..min(line, lines.size)].join("\n"))
   Window.focus("chart-text")
+
+  share_above = F64(max(line - 4, 0)) / F64(lines.size + 1)
+  _ = await Window.next_frame()
+  field = page.rect("#chart-text") else return
+  Window.scroll("sheet", 0, (field.height * share_above).to_int() else 0)
 }

@@ -52,8 +52,13 @@ test "signals that never stop end the run, and the page says so" {
 
 test "a click on a state opens its line in the editor" {
   tab = open_tab("/")
-  tab.click(css(".name", text: "Locked"))
+  tab.click(css(".name", text: "Washing"))
+  wait(1s)
   expect tab.is_focused("Chart text")
+
+  // Washing is on line 51 of 95.
+  (sheet, field) = (tab.bounding_box(css("#sheet")), tab.bounding_box("Chart text"))
+  expect sheet.y < field.y + field.height * 50.0 / 95.0 < sheet.y + 100.0
   tab.press("#")
-  expect tab.value("Chart text").contains(`state Locked {#`)
+  expect tab.value("Chart text").contains(`state Washing {#`)
 }

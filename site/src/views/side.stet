@@ -1,6 +1,6 @@
 // The panel beside the diagram.
 import widgets/tabs
-import ./editor { Editor, go_to_line }
+import ./editor { Editor }
 import ./experiments { Story }
 import ./trace_list { TraceList }
 import ./watch_list { WatchList }
@@ -17,7 +17,7 @@ pub fn show_trace() { @selected = :steps }
 
 pub fn edit_line(line: Size) {
   @selected = :editor
-  go_to_line(line)
+  editor.go_to_line(line)
 }
 
 pub view Side(has_story: Bool) {
