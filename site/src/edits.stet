@@ -7,12 +7,18 @@ import ./work { Work }
 
 // Keys that come closer together than this are undone as one.
 const typing_gap = 2s
+const lull = 300ms
 
 var history = History<Work>.new(max_steps: 200)
 var last_typed: Moment? = none
 
 pub live can_undo = @history.can_undo()
 pub live can_redo = @history.can_redo()
+
+// The page may have been closed before the last of the typing was applied.
+task catch_up_with_draft {
+  if bench.current.with_draft_applied() != bench.current { apply(bench.current) }
+}
 
 // An undo from before another tab's change would erase that change.
 task follow_other_tabs {
@@ -39,21 +45,28 @@ pub fn redo() {
   if @history.redo(edit later) { adopt(later) }
 }
 
-pub fn rewrite(text: Str) {
+// The text is saved at once. A large chart is slow to draw, so that waits for a lull in the typing.
+pub action rewrite(text: Text) {
+  restart if running
+
   is_same_burst = @last_typed is some(moment) and Clock.now() - moment < typing_gap
   if not is_same_burst { @history.record(bench.current) }
 
-  var changed = copy bench.current
-  changed.rewrite(text)
-  adopt(changed)
+  bench.replace_work(Work { ..bench.current, draft: text })
   @last_typed = Clock.now()
+  await sleep(lull)
+  apply(bench.current)
 }
 
 fn adopt(changed: Work) {
-  (before, at) = (copy bench.run, player.at)
-  bench.replace_work(changed)
-  player.carry_over(before, at)
   @last_typed = none
+  apply(changed)
+}
+
+fn apply(changed: Work) {
+  (before, at) = (copy bench.run, player.at)
+  bench.replace_work(changed.with_draft_applied())
+  player.carry_over(before, at)
 }
 
 // A replay that had caught up goes straight on with the new event, as a real machine would.

@@ -62,3 +62,17 @@ test "a full queue takes no more events" {
   tab.click("Queue start")
   expect tab.is_disabled("Queue start") and tab.is_visible("It's full, at 60 events.")
 }
+
+test "typing that's interrupted by a reload still applies, and by an undo doesn't" {
+  tab = open_tab("/")
+  write_chart(tab, "state M")
+  tab.press("e")
+  tab.reload()
+  expect lit_states(tab) == ["Me"]
+
+  tab.click(css(".name", text: "Me"))
+  tab.press("w")
+  tab.click("Undo")
+  wait(1s)
+  expect lit_states(tab) == ["Me"] and tab.value("Chart text") == "state Me"
+}

@@ -9,7 +9,7 @@ pub const max_queue = 60
 // The id tells two presses of the same button apart, as they're moved about.
 pub data Queued { key id: Int, event: Text }
 
-// `draft` is the text as it's being typed, and `source` is the latest draft that had no mistake.
+// `draft` is the text as it's being typed, and `source` is the last good draft that was applied.
 pub data Work { draft: Text, source: Text, queue: List<Queued> = [], watches: List<Watch> = [] }
 
 pub Work is Json
@@ -32,9 +32,8 @@ pub fn Work.switch_watch(edit self, text: Str, is_on: Bool) {
   }
 }
 
-pub fn Work.rewrite(edit self, text: Str) {
-  @draft = text
-  if @mistake() is none { @source = text }
+pub fn Work.with_draft_applied(self) -> Work {
+  if @draft != @source and @mistake() is none { Work { ..self, source: @draft } } else { self }
 }
 
 pub fn Work.mistake(self) -> Mistake? {

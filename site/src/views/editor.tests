@@ -8,6 +8,7 @@ pub fn write_chart(tab: BrowserTab, text: Str) {
   tab.click("Edit chart")
   tab.press_in("Chart text", "control+a")
   tab.paste("Chart text", text)
+  wait(1s)
 }
 
 test "adding a guard rewinds to before the pause, which then leaves the door locked" {
