@@ -23,3 +23,7 @@ header button { min-height: 26px; font-size: 12.5px }
 .belt :global(li svg) { width: 13px; height: 13px }
 .queued { display: flex; align-items: center }
 em { color: var(--alarm) }
+
+@media (max-height: 740px) and (min-width: 1000px) {
+  .belt { height: 37px }
+}

@@ -55,3 +55,9 @@ dl div { display: flex; justify-content: space-between; gap: 8px; padding: 0 7px
 dt, dd { margin: 0; color: inherit; font: inherit }
 .nonzero dd { color: var(--foreground); font-weight: 700 }
 dl .being-set { background: color-mix(in oklab, var(--action) 16%, transparent); color: var(--action) }
+
+/* In a short window, the diagram needs the room more. */
+@media (max-height: 740px) and (min-width: 1000px) {
+  svg { width: 125px; height: 132px }
+  dl { max-height: 135px; line-height: 18px }
+}
