@@ -2,7 +2,7 @@
 import storage
 import ./language/parser { parse_chart }
 import ./machine/engine { run_all }
-import ./replay/watches { Watch, report_on }
+import ./replay/watches { report_on }
 import ./samples
 import ./work { Work, read_saved }
 

@@ -1,6 +1,6 @@
 // Reads a whole chart from its text. washer.chart shows what that looks like.
 import ../machine/charts {
-  Action, Chart, Event, Guard, History, Kind, Origin, State, Target, Transition, Variable, root,
+  Action, Chart, Event, History, Kind, Origin, State, Target, Transition, Variable, root,
 }
 import ../machine/conditions { StateId }
 import ./expressions { Names, read_action, read_event, read_guard, read_number, read_state }

@@ -1,10 +1,8 @@
 // Runs events through a chart, and records each small step in a trace.
-import ./charts { Action, Chart, Target, TransitionId, root }
-import ./entering { Way, scope_of, way_into }
+import ./charts { Chart, Target, TransitionId, root }
 import ./firing { fire, enter_inside, goes_on, has_left, is_between_transitions }
-import ./priority { Verdict, judge, wins }
-import ./snapshots { emptying_leaves_one_gap, has_no_gaps, is_only_gap, outer_is_active }
-import ./traces { Owner, Reason, Trace }
+import ./priority { Verdict, judge }
+import ./traces { Trace }
 
 // Signals can raise one another for ever, so the run is given up if one event takes this many steps
 // and still has signals waiting.

@@ -1,8 +1,8 @@
 // Takes one transition: its exits, then its own actions, and then its entries.
-import ./charts { Action, Chart, Target, TransitionId, root }
+import ./charts { Action, Chart, Target, TransitionId }
 import ./conditions { StateId }
 import ./entering { Way, scope_of, way_into }
-import ./priority { Verdict, judge, wins }
+import ./priority { wins }
 import ./snapshots { emptying_leaves_one_gap, has_no_gaps, is_only_gap, outer_is_active }
 import ./traces { Owner, Reason, Trace }
 

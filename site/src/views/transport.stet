@@ -2,7 +2,7 @@
 import icons { Icon }
 import ../bench
 import ../player { Pace }
-import ../replay/narration { narrate }
+import ../replay/narration
 import ./icon_button { IconButton }
 
 pub view Transport() {
