@@ -15,8 +15,6 @@ pub fn run_all(chart: Frozen<Chart>, queue: [Text]) -> Trace {
 
   var run = power_on(chart)
   for event in queue {
-    invariant has_ended(run)
-
     if not run.is_at_rest() { break }
     send(edit run, event)
   }

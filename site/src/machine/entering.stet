@@ -52,11 +52,7 @@ fn child_toward(chart: Chart, outer: StateId, inner: StateId) -> StateId {
   claim chart.is_child(result, outer) and chart.covers(result, inner)
 
   var child = inner
-  while chart.states[child].parent != outer {
-    invariant chart.encloses(outer, child) and chart.covers(child, inner)
-
-    child = chart.states[child].parent
-  }
+  while chart.states[child].parent != outer { child = chart.states[child].parent }
 
   child
 }

@@ -57,7 +57,6 @@ fn exit_inside(edit run: Trace, scope: StateId) {
 
   chart = run.chart
   for id in reverse scope + 1..chart.states[scope].end {
-    invariant goes_on(old run, run)
     invariant every other, was_active in (old run).now.active {
       run.now.active[other] == (was_active and not id <= other < chart.states[scope].end)
     }
@@ -122,9 +121,5 @@ fn perform(edit run: Trace, actions: [Action], owner: Owner) {
   proved require not run.is_at_rest()
   claim goes_on(old run, run) and run.now.active == (old run).now.active
 
-  for action in actions {
-    invariant goes_on(old run, run) and run.now.active == (old run).now.active
-
-    run.record(:act(action, owner))
-  }
+  for action in actions { run.record(:act(action, owner)) }
 }

@@ -47,8 +47,9 @@ pub fn judge(chart: Chart, offer: Offer) -> List<Verdict> {
 
   var verdicts = List<Verdict>()
   for id in 0..chart.transitions.size {
+    // A verdict never has to be taken back, since nothing that comes later can outrank it.
     invariant verdicts.size == id
-    invariant every done in 0..id { (verdicts[done] == :chosen) == wins(chart, offer, done) }
+      and every done in 0..id { (verdicts[done] == :chosen) == wins(chart, offer, done) }
 
     // Each enabled transition has a chosen one in its own state, or in a state inside that.
     invariant every done in 0..id {
