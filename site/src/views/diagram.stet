@@ -1,4 +1,5 @@
-// Draws the statechart as it is at the replay's step.
+// Draws the statechart as it is at the replay's step. A click on a name or an arrow is only a short
+// cut to its line in the editor, so those aren't controls for the keyboard to stop at.
 import extra/zoomable { Zoomable }
 import ../bench
 import ../diagram/arrows { Arrow, draw_arrows, history_radius }
@@ -49,6 +50,7 @@ view StateShape(id: StateId, box: StateBox) {
     <rect x={frame.x} y={frame.y} width={frame.width} height={frame.height} rx="9"/>
     <text
       class="name"
+      role="presentation"
       on.click={edit_line(state.line)}
       x={frame.x + 10}
       y={frame.y + 20}
@@ -90,6 +92,7 @@ view InitialMark(frame: Rect) {
 view ArrowShape(arrow: Arrow) {
   <g
     class="arrow"
+    role="presentation"
     on.click={edit_line(bench.chart.transitions[arrow.transition].line)}
     class.candidate={@spotlight.candidate == arrow.transition}
     class.winner={@spotlight.winner == arrow.transition}
