@@ -23,3 +23,20 @@ test "a bookmark shows where a resume would go, and not what was active before t
   tab.type("Step", "66")
   expect tab.attribute(css(".bookmark"), "data-tip") == "Draining is remembered"
 }
+
+test "deep history is marked with a star, and has a bookmark at every level" {
+  tab = open_tab("/")
+  for _ in 0..2 { tab.click("Next experiment") }
+  for _ in 0..5 { tab.click("Finish an event") }
+  expect tab.texts(css(".state:has(.bookmark) > .name")) == ["Washing", "Tumbling"]
+  expect tab.texts(css(".history text")) == ["H*"]
+}
+
+test "an outranked transition is shown beside the one that beat it" {
+  tab = open_tab("/")
+  for _ in 0..3 { tab.click("Next experiment") }
+  for _ in 0..8 { tab.click("Finish an event") }
+  for _ in 0..3 { tab.click("Step forward") }
+  expect tab.texts(css("[data-tag=loses] .candidate > text")) == ["pause"]
+  expect tab.texts(css(".note.lit")) == ["pause [speed > 400]", "/ speed = 400"]
+}
