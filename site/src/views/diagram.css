@@ -32,7 +32,7 @@ g.state.lit[data-kind] > rect { stroke: var(--tone); stroke-width: 3; fill: colo
 [data-tag=loses] .candidate text { text-decoration: line-through }
 
 @media (prefers-reduced-motion: no-preference) {
-  .winner .shaft { stroke-dasharray: 9 3; animation: march .5s linear infinite }
+  .winner .shaft { stroke-dasharray: 9 3; animation: march .5s linear 20 }
 }
 
 @keyframes march { to { stroke-dashoffset: -12 } }

@@ -40,7 +40,7 @@ svg { flex: none; width: 165px; height: 175px }
   .water { transition: translate .9s }
   .water path { animation: ripple 2.4s linear infinite }
   .door, .spill, .puddle { transition: scale .5s, opacity .3s }
-  .filling .inlet, .pumping .outlet { animation: flow .4s linear infinite }
+  .filling .inlet, .pumping .outlet { animation: flow .4s linear 50 }
   [data-motion=tumbling] .drum { animation: turn 2.6s linear infinite }
   [data-motion=spinning] .drum { animation: turn .8s linear infinite }
   [data-motion=racing] .drum { animation: turn .25s linear infinite }
