@@ -1,5 +1,5 @@
 import ../language/parser { parse_chart }
-import ../machine/model { random_chart_text }
+import ../machine/random_charts { random_chart_text }
 import ../samples
 import ./boxes { lay_out }
 

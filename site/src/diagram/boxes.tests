@@ -1,5 +1,5 @@
 import ../language/parser { parse_chart }
-import ../machine/model { random_chart_text }
+import ../machine/random_charts { random_chart_text }
 
 test "states are stacked until one starts a new column" {
   [whole, a, b, c] = lay_out(parse_chart("state A  state B  column state C")).map(box => box.frame)

@@ -2,161 +2,258 @@
 // The model has a tree of its own, and saves history as a state is left, as the textbooks do.
 import random
 import ../language/parser { parse_chart }
+import ./charts { Chart, TransitionId }
 import ./engine { run_all }
+import ./random_charts { Check, Deed, Edge, Node, chart_text, event_count, random_nodes }
+import ./traces { Step }
 
-// Node 0 is the root. The guard is `in S{guard}`, and history is 0 for none, 1 or 2 for deep.
-data Node { parent: Int, is_parallel: Bool, children: List<Int> = [], edges: List<Edge> = [] }
-data Edge { event: Int, guard: Int?, raises: Int?, target: Int?, history: Int }
+// What the model knows at one small step.
+pub data Entry { text: Text, active: Set<Int>, values: List<Int> }
 
-const event_count = 3
+// An edge is known by its node, and its place among that node's edges.
+data Choice { source: Int, place: Int }
 
-fn random_nodes(seed: u64) -> List<Node> {
-  var rng = random.new(seed)
-  var nodes: List<Node> = [Node { parent: 0, is_parallel: false }]
-  count = 2 + rng.below(12)
-  for id in 1..=count {
-    parent = rng.below(id)
-    nodes[parent].children.push(id)
-    nodes.push(Node { parent, is_parallel: rng.below(3) == 0 })
-  }
-
-  for _ in 0..count * 2 {
-    event = rng.below(event_count)
-    edge = Edge {
-      event,
-      guard: if rng.below(3) == 0 { 1 + rng.below(count) } else { none },
-      // An event only raises a later one, so that every run ends.
-      raises: if rng.below(4) == 0 and event + 1 < event_count { event + 1 } else { none },
-      target: if rng.below(5) > 0 { 1 + rng.below(count) } else { none },
-      history: rng.below(3),
-    }
-
-    source = 1 + rng.below(count)
-    nodes[source].edges.push(edge)
-  }
-
-  nodes
-}
-
-pub fn random_chart_text(seed: u64) -> Text {
-  nodes = random_nodes(seed)
-  "button e0, e1, e2 " + nodes[0].children.map(child => node_text(nodes, child)).join(" ")
-}
-
-fn node_text(nodes: [Node], id: Int) -> Text {
-  var text = "{if nodes[id].is_parallel { "parallel" } else { "state" }} S{id} \{ "
-  for edge in nodes[id].edges {
-    text += "on e{edge.event} "
-    if edge.guard is some(state) { text += "[in S{state}] " }
-    if edge.raises is some(event) { text += "/ raise e{event} " }
-    if edge.target is some(state) {
-      text += "-> {["", "history", "deep history"][edge.history]} S{state} "
-    }
-  }
-
-  for child in nodes[id].children {
-    if child % 3 == 0 { text += "column " }
-    text += node_text(nodes, child)
-  }
-
-  text + "} "
-}
-
-type Model {
+pub type Model {
   nodes: List<Node>,
   active: Set<Int> = Set(),
-  saved: Map<Int, Set<Int>> = Map(),
+  // For each node that has been left, the nodes inside it that were active until then.
+  saved: Map<Int, List<Int>> = Map(),
+  values: List<Int> = [0, 0],
   waiting: List<Int> = [],
-  log: List<Text> = [],
+  // The steps of the latest event, or of the power coming on.
+  pub readonly log: List<Entry> = [],
+  pub readonly is_stuck: Bool = false,
+}
+
+pub fn Model.new(take nodes: List<Node>) -> Model {
+  var model = Model { nodes }
+  model.active.add(0)
+  model.note("power")
+  model.enter_children(0, 0, [])
+  model.settle()
+  model
+}
+
+pub fn Model.send(edit self, event: Int) {
+  @log.clear()
+  @note("arrive e{event}")
+  @handle(event)
+  @settle()
+}
+
+fn Model.note(edit self, text: Str) { @log.push(Entry { text, active: @active, values: @values }) }
+
+fn Model.settle(edit self) {
+  while not @waiting.is_empty() {
+    if @log.size >= 1000 {
+      @is_stuck = true
+      return @note("give up")
+    }
+
+    event = @waiting.remove(0)
+    @note("signal e{event}")
+    @handle(event)
+  }
+
+  @note("finish")
+}
+
+fn Model.handle(edit self, event: Int) {
+  chosen = @select(0, event)
+  if chosen.is_empty() { @note("ignore e{event}") }
+
+  var left_by = Map<Int, Choice>()
+  for choice in chosen {
+    if left_by.get(choice.source) is some(winner) {
+      @note("preempt {choice.name()} by {winner.name()}")
+    } else {
+      for id in @follow(choice) { _ = left_by.get_or_insert(id, choice) }
+    }
+  }
+}
+
+fn Choice.name(self) -> Text { "S{@source}.{@place}" }
+
+fn Model.select(edit self, id: Int, event: Int) -> List<Choice> {
+  var chosen = List<Choice>()
+  if not @active.has(id) { return chosen }
+  node = copy @nodes[id]
+  for child in node.children { chosen.append(@select(child, event)) }
+
+  for place, edge in node.edges {
+    if edge.event != event { continue }
+    choice = Choice { source: id, place }
+    if chosen.first() is some(winner) {
+      @note("outrank {choice.name()} by {winner.name()}")
+    } else if edge.guard is some(guard) {
+      @note("test {choice.name()} {@passes(guard)}")
+      if @passes(guard) { chosen.push(choice) }
+    } else {
+      chosen.push(choice)
+    }
+  }
+
+  chosen
+}
+
+fn Model.passes(self, guard: Check) -> Bool {
+  match guard {
+    :inside(id) => @active.has(id)
+    :outside(id) => not @active.has(id)
+    :equals(variable, value) => @values[variable] == value
+    :rising => @values[0] < @values[1]
+  }
+}
+
+// Returns the nodes that were left.
+fn Model.follow(edit self, choice: Choice) -> List<Int> {
+  edge: Edge = copy @nodes[choice.source].edges[choice.place]
+  @note("fire {choice.name()}")
+  target = edge.target else {
+    @perform(edge.deeds, choice.name())
+    return []
+  }
+
+  var scope = @nodes[choice.source].parent
+  while @nodes[scope].is_parallel or not @path_to(@nodes[target].parent).has(scope) {
+    scope = @nodes[scope].parent
+  }
+
+  left = @exit_children(scope)
+  @perform(edge.deeds, choice.name())
+  remembered = (@saved.get(target) else []).filter(
+    id => edge.history == 2 or (edge.history == 1 and @nodes[id].parent == target)
+  )
+  @enter_children(scope, target, remembered)
+  left
 }
 
 fn Model.path_to(self, id: Int) -> List<Int> {
   if id == 0 { [0] } else { @path_to(@nodes[id].parent) + [id] }
 }
 
-fn Model.select(self, id: Int, event: Int) -> List<(Int, Edge)> {
-  if not @active.has(id) { return [] }
-  inner = @nodes[id].children.flat_map(child => @select(child, event))
-  if not inner.is_empty() { return inner }
-
-  for edge in @nodes[id].edges {
-    if edge.event == event and @active.has(edge.guard else 0) { return [(id, edge)] }
-  }
-
-  []
-}
-
-fn Model.exit_children(edit self, id: Int, before: Set<Int>, edit left: Set<Int>) {
+fn Model.exit_children(edit self, id: Int) -> List<Int> {
+  var left = List<Int>()
   for child in @nodes[id].children.reversed() {
     if not @active.has(child) { continue }
-    @exit_children(child, before, edit left)
-    @saved[child] = before
+    inside = @exit_children(child)
+    @saved[child] = inside
+    @perform(copy @nodes[child].exit, "exit S{child}")
     _ = @active.swap_remove(child)
-    left.add(child)
-    @log.push("-S{child}")
+    @note("leave S{child}")
+    left += inside + [child]
   }
+
+  left
 }
 
-fn Model.enter_children(edit self, id: Int, wanted: [Int]) {
-  children = copy @nodes[id].children
-  choice = children.first_where(child => wanted.has(child)) else (children.first() else return)
-  for child in children {
-    if child != choice and not @nodes[id].is_parallel { continue }
-    @active.add(child)
-    @log.push("+S{child}")
-    @enter_children(child, wanted)
-  }
-}
-
-fn Model.follow(edit self, source: Int, edge: Edge, edit left: Set<Int>) {
-  if edge.raises is some(event) { @waiting.push(event) }
-  target = edge.target else return
-
-  var scope = @nodes[source].parent
-  while @nodes[scope].is_parallel or not @path_to(@nodes[target].parent).has(scope) {
-    scope = @nodes[scope].parent
-  }
-
-  @exit_children(scope, copy @active, edit left)
-  var wanted = @path_to(target)
-  if @saved.get(target) is some(saved) {
-    for id in saved {
-      if edge.history == 1 and @nodes[id].parent == target { wanted.push(id) }
-      if edge.history == 2 and @path_to(id).has(target) { wanted.push(id) }
+fn Model.enter_children(edit self, id: Int, target: Int, remembered: [Int]) {
+  node = copy @nodes[id]
+  wanted = @path_to(target) + remembered
+  choice =
+    node.children.first_where(child => wanted.has(child)) else (node.children.first() else return)
+  for child in node.children {
+    if child != choice and not node.is_parallel { continue }
+    reason = if node.is_parallel {
+      "parallel"
+    } else if child == target {
+      "target"
+    } else if remembered.has(child) {
+      "remembered"
+    } else if wanted.has(child) {
+      "on_the_way"
+    } else {
+      "first_child"
     }
-  }
 
-  @enter_children(scope, wanted)
+    @active.add(child)
+    @note("enter S{child} {reason}")
+    @perform(copy @nodes[child].entry, "entry S{child}")
+    @enter_children(child, target, remembered)
+  }
 }
 
-fn model_log(take nodes: List<Node>, events: [Int]) -> List<Text> {
-  var model = Model { nodes }
-  model.active.add(0)
-  model.enter_children(0, [])
-  for event in events {
-    model.waiting.push(event)
-    while not model.waiting.is_empty() {
-      var left = Set<Int>()
-      next = model.waiting.remove(0)
-      for (source, edge) in model.select(0, next) {
-        if not left.has(source) { model.follow(source, edge, edit left) }
+fn Model.perform(edit self, deeds: [Deed], owner: Str) {
+  for deed in deeds {
+    match deed {
+      :set(variable, value) => @values[variable] = value
+      :mirror(variable, other) => @values[variable] = 2 - @values[other]
+      :raise(event) => @waiting.push(event)
+    }
+
+    @note("{owner} / {deed.text()}")
+  }
+}
+
+fn transition_name(chart: Chart, id: TransitionId) -> Text {
+  source = chart.transitions[id].source
+  "{chart.states[source].name}.{chart.transitions[..id].count(other => other.source == source)}"
+}
+
+// Puts one of the engine's steps as the model would.
+fn entry_for(chart: Chart, step: Step) -> Entry {
+  text = match step.happening {
+    :power_on => "power"
+    :arrive(event) => "arrive {event}"
+    :take_signal(event) => "signal {event}"
+    :test_guard(id, passed) => "test {transition_name(chart, id)} {passed}"
+    :outrank(loser, winner) =>
+      "outrank {transition_name(chart, loser)} by {transition_name(chart, winner)}"
+    :ignore(event) => "ignore {event}"
+    :fire(id) => "fire {transition_name(chart, id)}"
+    :preempt(loser, winner) =>
+      "preempt {transition_name(chart, loser)} by {transition_name(chart, winner)}"
+    :exit(id) => "leave {chart.states[id].name}"
+    :act(action, :entry(id)) => "entry {chart.states[id].name} / {action.text}"
+    :act(action, :exit(id)) => "exit {chart.states[id].name} / {action.text}"
+    :act(action, :transition(id)) => "{transition_name(chart, id)} / {action.text}"
+    :enter(id, reason) => "enter {chart.states[id].name} {reason.name}"
+    :finish => "finish"
+    :give_up => "give up"
+  }
+
+  var active = Set<Int>()
+  for id, state in chart.states {
+    if step.after.active[id] { active.add(state.name.strip_prefix("S")?.to_int() else 0) }
+  }
+
+  Entry { text, active, values: step.after.values.map(value => Int(value)) }
+}
+
+test "the engine takes the same steps as the model, with the same states and values" (seed: u64) {
+  nodes = random_nodes(seed)
+  var rng = random.new(~seed)
+  events = List.filled_by(20, _ => Int(rng.below(event_count)))
+  run = run_all(Frozen.of(parse_chart(chart_text(nodes))), events.map(event => "e{event}"))
+
+  var model = Model(nodes), expected = List<(Int, Entry)>()
+  for turn in 0..=events.size {
+    if turn > 0 { model.send(events[turn - 1]) }
+    expected += model.log.map(entry => (turn, entry))
+    if model.is_stuck { break }
+  }
+
+  for at, step in run.steps {
+    expect expected.get(at) == (step.turn, entry_for(run.chart, step))
+  }
+
+  expect run.steps.size == expected.size
+}
+
+test "the random charts come to every kind of step" {
+  var words = Set<Text>()
+  for seed in 0..60 {
+    var model = Model(random_nodes(u64(seed)))
+    for turn in 0..20 {
+      if model.is_stuck { break }
+      model.send(turn * turn / 3 % event_count)
+      for entry in model.log {
+        words.extend(entry.text.words().list().map(word => "{word}"))
       }
     }
   }
 
-  model.log
-}
-
-test "the engine leaves and enters the same states as the model, in the same order" (seed: u64) {
-  var rng = random.new(~seed)
-  events = List.filled_by(20, _ => Int(rng.below(event_count)))
-  run = run_all(Frozen.of(parse_chart(random_chart_text(seed))), events.map(event => "e{event}"))
-
-  var log = List<Text>()
-  for step in run.steps {
-    if step.happening is :exit(id) { log.push("-{run.chart.states[id].name}") }
-    if step.happening is :enter(id, _) { log.push("+{run.chart.states[id].name}") }
-  }
-
-  expect log == model_log(random_nodes(seed), events)
+  steps = "signal true false outrank ignore preempt exit entry raise give"
+  reasons = "target on_the_way first_child remembered parallel"
+  for word in "{steps} {reasons}".words() { expect words.has(word) }
 }

@@ -1,7 +1,7 @@
 import ../language/expressions { parse_condition }
 import ../language/parser { parse_chart }
 import ../machine/engine { run_all }
-import ../machine/model { random_chart_text }
+import ../machine/random_charts { random_chart_text }
 import ../samples { first_draft, interlocked }
 import ./watches { Watch, report_on }
 
@@ -37,10 +37,19 @@ test "the search agrees with running every queue of three events" (seed: u64) {
   var shortest = 4
   for code in 0..27 {
     run = run_all(chart, [code % 3, code / 3 % 3, code / 9].map(event => "e{event}"))
+    if not run.is_at_rest() { shortest = min(shortest, run.last().turn) }
     trip = report_on(Watch { text: "in S2" }, run).trips.first() else continue
     shortest = min(shortest, run.steps[trip].turn)
   }
 
-  found = if finding_for(source, "in S2") is :reachable(events) { min(events.size, 4) } else { 4 }
-  expect found == shortest
+  match finding_for(source, "in S2") {
+    :reachable(events) => {
+      expect min(events.size, 4) == shortest
+      trips = report_on(Watch { text: "in S2" }, run_all(chart, events)).trips
+      expect not trips.is_empty()
+    }
+    :endless(events) =>
+      expect min(events.size, 4) == shortest and not run_all(chart, events).is_at_rest()
+    else => expect shortest == 4
+  }
 }
