@@ -41,6 +41,17 @@ pub fn Model.send(edit self, event: Int) {
   @settle()
 }
 
+// All that the model's future depends on, once an event has finished.
+pub fn Model.situation(self) -> Text {
+  var text = @values.map(value => "{value}").join(" ")
+  for id in 1..@nodes.size {
+    memory = (@saved.get(id) else []).map(inner => "{inner}").join(" ")
+    text += if @active.has(id) { ", active" } else { ", {memory}" }
+  }
+
+  text
+}
+
 fn Model.note(edit self, text: Str) { @log.push(Entry { text, active: @active, values: @values }) }
 
 fn Model.settle(edit self) {

@@ -1,7 +1,8 @@
 import ../language/expressions { parse_condition }
 import ../language/parser { parse_chart }
 import ../machine/engine { run_all }
-import ../machine/random_charts { random_chart_text }
+import ../machine/model { Model }
+import ../machine/random_charts { Node, chart_text, event_count, random_chart_text, random_nodes }
 import ../samples { first_draft, interlocked }
 import ./watches { Watch, report_on }
 
@@ -21,6 +22,25 @@ test "a signal can't be sent from outside" {
     `button go  signal jump  state A { on go -> B  on jump -> C }  state B  state C`,
     "in C",
   ) == :unreachable(2)
+}
+
+test "two situations that differ only in what's remembered are both followed" {
+  chart = `button a, b  var n = 0  `
+    + `state Away { on a [n == 0] -> Home  on b / n = 1 -> history Home } `
+    + `state Home { on b -> Away  state One { on a [n == 0] -> Two }  state Two }`
+  expect finding_for(chart, "in Two and n == 1") == :reachable(["a", "a", "b", "b"])
+}
+
+test "so are two that differ only in what's remembered further in" {
+  chart = `button a, b  var n = 0  `
+    + `state Away { on a [n == 0] -> Home  on b / n = 1 -> deep history Home } `
+    + `state Home { on b -> Away  state Room { state One { on a [n == 0] -> Two }  state Two } }`
+  expect finding_for(chart, "in Two and n == 1") == :reachable(["a", "a", "b", "b"])
+}
+
+test "a condition that's true for only one step of an event is found" {
+  chart = `sensor go  var n = 0  state A { on go / n = 1, n = 0 }`
+  expect finding_for(chart, "n == 1") == :reachable(["go"])
 }
 
 test "a search that can't finish never says that the condition is unreachable" {
@@ -52,4 +72,54 @@ test "the search agrees with running every queue of three events" (seed: u64) {
       expect min(events.size, 4) == shortest and not run_all(chart, events).is_at_rest()
     else => expect shortest == 4
   }
+}
+
+// A state that's active, and what the two variables hold meanwhile.
+data Sight { node: Int, values: List<Int> }
+
+fn Sight.watch(self) -> Text { "in S{@node} and v0 == {@values[0]} and v1 == {@values[1]}" }
+
+// The fewest events that bring the model to each sight, in the order that they're found. This is
+// none if some event never finishes.
+fn sights_of(nodes: [Node]) -> Map<Sight, Int>? {
+  var sights = Map<Sight, Int>(), seen = Set<Text>(), turn = 0
+  var models: List<Model> = [Model(nodes)]
+  while not models.is_empty() {
+    var next = List<Model>()
+    for model in models {
+      if model.is_stuck { return none }
+      for entry in model.log[if turn == 0 { model.log.size - 1 } else { 0 }..] {
+        for node in entry.active {
+          if node > 0 {
+            _ = sights.get_or_insert(Sight { node, values: entry.values }, turn)
+          }
+        }
+      }
+
+      if not seen.add(model.situation()) { continue }
+      for event in 0..event_count {
+        next.push(model)
+        next[next.size - 1].send(event)
+      }
+    }
+
+    models = next
+    turn += 1
+  }
+
+  sights
+}
+
+test "the search finds what the model takes longest to reach, and rules out what it never does" (
+  seed: u64,
+) {
+  nodes = random_nodes(seed)
+  sights = sights_of(nodes) else return
+  source = chart_text(nodes)
+  for sight in sights.keys().reversed()[..min(sights.size, 3)] {
+    expect finding_for(source, sight.watch()) is :reachable(events) and events.size == sights[sight]
+  }
+
+  unseen = Sight { node: sights.keys().last()?.node else 1, values: [2, 1] }
+  expect (finding_for(source, unseen.watch()) is :unreachable(_)) == not sights.has(unseen)
 }
