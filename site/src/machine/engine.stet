@@ -1,8 +1,8 @@
 // Runs events through a chart, and records each small step in a trace.
 import ./charts { Chart, Target, TransitionId, root }
-import ./firing { fire, enter_inside, goes_on, has_left, is_between_transitions }
+import ./firing { fire, enter_inside, goes_on, has_left, is_between_transitions, is_same_turn }
 import ./priority { Verdict, judge }
-import ./traces { Trace }
+import ./traces { Trace, arrivals }
 
 // Signals can raise one another for ever, so the run is given up if one event takes this many steps
 // and still has signals waiting.
@@ -10,11 +10,26 @@ pub const max_steps_per_event = 1000
 
 spec fn has_ended(run: Trace) -> Bool { run.last().happening is :finish | :give_up }
 
+// The trace is of this chart, and goes back to when the power came on.
+pub spec fn is_run_of(chart: Chart, run: Trace) -> Bool {
+  identical(run.chart.value, chart)
+    and run.steps[0].happening is :power_on
+    and run.steps[0].turn == 0
+}
+
 pub fn run_all(chart: Frozen<Chart>, queue: [Text]) -> Trace {
-  claim has_ended(result)
+  claim has_ended(result) and is_run_of(chart, result)
+
+  // The events arrive in the queue's order, and all of them do unless the run is given up.
+  claim 0 <= result.last().turn <= queue.size
+    and arrivals(result.steps) == queue[..result.last().turn]
+  claim if result.is_at_rest() { arrivals(result.steps) == queue }
 
   var run = power_on(chart)
-  for event in queue {
+  for turn, event in queue {
+    invariant has_ended(run) and is_run_of(chart, run)
+    invariant run.last().turn == turn and arrivals(run.steps) == queue[..turn]
+
     if not run.is_at_rest() { break }
     send(edit run, event)
   }
@@ -23,7 +38,8 @@ pub fn run_all(chart: Frozen<Chart>, queue: [Text]) -> Trace {
 }
 
 pub fn power_on(chart: Frozen<Chart>) -> Trace {
-  claim has_ended(result)
+  claim has_ended(result) and is_run_of(chart, result)
+  claim result.last().turn == 0 and arrivals(result.steps).is_empty()
 
   var run = Trace(chart)
   enter_inside(edit run, root, Target { state: root })
@@ -33,7 +49,9 @@ pub fn power_on(chart: Frozen<Chart>) -> Trace {
 
 pub fn send(edit run: Trace, event: Str) {
   require run.is_at_rest()
-  claim has_ended(run)
+  claim has_ended(run) and identical(run.chart, old run.chart)
+  claim identical(run.steps[0], old run.steps[0]) and run.last().turn == (old run).last().turn + 1
+  claim arrivals(run.steps) == arrivals(old run.steps) + [event]
 
   first_step = run.steps.size
   run.record(:arrive(event))
@@ -43,10 +61,10 @@ pub fn send(edit run: Trace, event: Str) {
 
 fn run_to_completion(edit run: Trace, first_step: Size) {
   proved require is_between_transitions(run)
-  claim has_ended(run)
+  claim has_ended(run) and is_same_turn(old run, run)
 
   while not run.now.signals.is_empty() {
-    invariant is_between_transitions(run)
+    invariant is_between_transitions(run) and is_same_turn(old run, run)
 
     if run.steps.size - first_step >= max_steps_per_event { return run.record(:give_up) }
     run.record(:take_signal(run.now.signals[0]))
@@ -59,7 +77,7 @@ fn run_to_completion(edit run: Trace, first_step: Size) {
 // Every guard is tested before any transition fires, so all the regions see the same values.
 fn dispatch(edit run: Trace) {
   proved require is_between_transitions(run) and run.offer.active == run.now.active
-  claim is_between_transitions(run)
+  claim goes_on(old run, run) and is_between_transitions(run)
 
   verdicts = judge(run.chart, run.offer)
   record_verdicts(edit run, verdicts)

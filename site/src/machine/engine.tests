@@ -108,3 +108,11 @@ test "an event that never finishes ends the run, so that the next one never begi
   expect run.last().happening is :give_up and run.last().turn == 1
   expect run.steps.size < 1010
 }
+
+test "every event of a full queue arrives in order, even one that the chart doesn't have" {
+  queue = List.filled_by(60, turn => ["go", "go", "stop", "gone"][turn % 4])
+  run = run_text(`button go, stop  state A { on go -> A }`, queue.join(" "))
+  arrived = run.steps.filter(step => step.happening is :arrive(_))
+  expect arrived.map(step => step.happening) == queue.map(event => Happening.arrive(event))
+  expect arrived.map(step => step.turn) == List.filled_by(60, at => at + 1) and run.is_at_rest()
+}

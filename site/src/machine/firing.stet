@@ -4,13 +4,19 @@ import ./conditions { StateId }
 import ./entering { Way, scope_of, way_into }
 import ./priority { wins }
 import ./snapshots { emptying_leaves_one_gap, has_no_gaps, is_only_gap, outer_is_active }
-import ./traces { Owner, Reason, Trace }
+import ./traces { Owner, Reason, Trace, arrivals }
 
-// The run has gone on with the same event, and hasn't finished it.
-pub spec fn goes_on(before: Trace, after: Trace) -> Bool {
+// The run has only gained steps, and no event has arrived in them.
+pub spec fn is_same_turn(before: Trace, after: Trace) -> Bool {
   identical(after.chart, before.chart)
-    and identical(after.offer, before.offer)
-    and not after.is_at_rest()
+    and identical(after.steps[0], before.steps[0])
+    and after.last().turn == before.last().turn
+    and arrivals(after.steps) == arrivals(before.steps)
+}
+
+// The run has gone on with the same event or signal, and hasn't finished it.
+pub spec fn goes_on(before: Trace, after: Trace) -> Bool {
+  is_same_turn(before, after) and identical(after.offer, before.offer) and not after.is_at_rest()
 }
 
 pub spec fn is_between_transitions(run: Trace) -> Bool {

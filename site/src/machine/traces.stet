@@ -44,6 +44,14 @@ pub type Trace {
   }
   claim every at in 1..@steps.size { may_follow(@chart, @steps[at - 1], @steps[at].happening) }
   claim every at in 1..@steps.size { does_as_it_says(@steps[at - 1].after, @steps[at]) }
+  claim every at in 1..@steps.size {
+    @steps[at].turn == @steps[at - 1].turn + if @steps[at].happening is :arrive(_) { 1 } else { 0 }
+  }
+
+// The events that have come from the queue, in order.
+pub spec fn arrivals(steps: [Step]) -> [Text] {
+  steps.flat_map(step => if step.happening is :arrive(event) { [event] } else { [] })
+}
 
 pub spec fn may_follow(chart: Chart, last: Step, next: Happening) -> Bool {
   active = last.after.active
@@ -104,6 +112,7 @@ pub fn Trace.record(edit self, take happening: Happening) {
   }
 
   claim identical(@chart, old @chart) and identical(@last().happening, happening)
+  claim identical(@steps, old @steps + [@last()])
   claim does_as_it_says(old @now, @last())
   claim if happening is :arrive(event) | :take_signal(event) {
     @offer == Offer { event, active: @now.active, values: @now.values }
