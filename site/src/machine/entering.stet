@@ -1,7 +1,11 @@
 // Works out how far out a transition has to go, and which way it comes back in.
 import ./charts { Chart, Target, root }
 import ./conditions { StateId }
-import ./traces { Reason }
+import ./history { Descent, has_resumed, is_entered, reason_for }
+import ./snapshots { has_no_gaps, is_gap, is_only_gap }
+import ./traces { Reason, has_room }
+
+part proofs/entering
 
 // The child that a region starts in, if the region is entered.
 pub data Way { child: StateId, reason: Reason }
@@ -12,6 +16,11 @@ pub fn scope_of(chart: Chart, source: StateId, target: StateId) -> StateId {
   require root < source < chart.states.size and root < target < chart.states.size
   claim chart.encloses(result, source) and chart.encloses(result, target)
   claim chart.states[result].kind == :region
+  claim every id in result + 1..chart.states.size {
+    not (chart.states[id].kind == :region
+      and chart.encloses(id, source)
+      and chart.encloses(id, target))
+  }
 
   for id in reverse 1..source {
     if chart.states[id].kind == :region
@@ -24,10 +33,46 @@ pub fn scope_of(chart: Chart, source: StateId, target: StateId) -> StateId {
   root
 }
 
-pub fn way_into(chart: Chart, region: StateId, target: Target, last_child: StateId?) -> Way {
+// Returns the way into each of the chart's states.
+pub fn ways_into(chart: Chart, target: Target, memory: [StateId?]) -> List<Way> {
+  proved require memory.size == chart.states.size
+  proved require every id, last in memory {
+    if last is some(child) { chart.is_child(child, id) }
+  }
+
+  claim are_ways_in(chart, target, memory, result)
+
+  List.filled_by(chart.states.size, id => way_into(chart, id, target, memory[id]))
+}
+
+pub spec fn are_ways_in(chart: Chart, target: Target, memory: [StateId?], ways: [Way]) -> Bool {
+  opaque
+  ways.size == chart.states.size
+    and every id, way in ways { is_way_in(chart, id, target, memory[id], way) }
+}
+
+// A region is to enter just the one child, and for that reason.
+spec fn is_way_in(chart: Chart, region: StateId, target: Target, last: StateId?, way: Way) -> Bool {
+  if chart.states[region].kind == :region {
+    chart.is_child(way.child, region) and every id in 1..chart.states.size {
+      if chart.states[id].parent == region {
+        reason_for(chart, target, id, last) == if id == way.child { some(way.reason) } else { none }
+      }
+    }
+  }
+}
+
+pub fn reason_to_enter(chart: Chart, active: [Bool], ways: [Way], id: StateId) -> Reason? {
+  parent = chart.states[id].parent
+  if not active[parent] { return none }
+  if chart.states[parent].kind == :parallel { return :parallel }
+  if ways[parent].child == id { ways[parent].reason } else { none }
+}
+
+fn way_into(chart: Chart, region: StateId, target: Target, last_child: StateId?) -> Way {
   require region < chart.states.size
   proved require if last_child is some(last) { chart.is_child(last, region) }
-  claim if chart.states[region].kind == :region { chart.is_child(result.child, region) }
+  claim is_way_in(chart, region, target, last_child, result)
   claim if chart.encloses(region, target.state) {
     chart.is_child(result.child, region) and chart.covers(result.child, target.state)
   }

@@ -1,10 +1,14 @@
 // Takes one transition: its exits, then its own actions, and then its entries.
 import ./charts { Action, Chart, Target, TransitionId }
 import ./conditions { StateId }
-import ./entering { Way, scope_of, way_into }
+import ./entering {
+  entering_leaves_no_gaps, entering_resumes, has_entered, reason_to_enter, scope_of,
+  ways_decide_next, ways_into,
+}
+import ./history { Descent, has_resumed, is_entered }
 import ./priority { wins }
 import ./snapshots { emptying_leaves_one_gap, has_no_gaps, is_only_gap, outer_is_active }
-import ./traces { Owner, Reason, Trace, arrivals }
+import ./traces { Owner, Trace, arrivals }
 
 // The run has only gained steps, and no event has arrived in them.
 pub spec fn is_same_turn(before: Trace, after: Trace) -> Bool {
@@ -35,7 +39,10 @@ pub fn fire(edit run: Trace, id: TransitionId) {
   proved require id < run.chart.transitions.size and wins(run.chart, run.offer, id)
   proved require run.now.active[run.chart.transitions[id].source]
   claim goes_on(old run, run) and is_between_transitions(run)
-  claim if run.chart.transitions[id].target is some(goal) { run.now.active[goal.state] }
+  claim if run.chart.transitions[id].target is some(goal) {
+    has_resumed(run.chart, goal, (old run).now.last_child, run.now.active)
+  }
+
   claim every state, was_active in (old run).now.active {
     has_left(run.chart, id, state) or run.now.active[state] == was_active
   }
@@ -56,7 +63,7 @@ pub fn fire(edit run: Trace, id: TransitionId) {
 // A state comes before all those inside it, so going backward goes from the inside out.
 fn exit_inside(edit run: Trace, scope: StateId) {
   proved require not run.is_at_rest() and scope < run.chart.states.size
-  claim goes_on(old run, run)
+  claim goes_on(old run, run) and run.now.last_child == (old run).now.last_child
   claim every id, was_active in (old run).now.active {
     run.now.active[id] == (was_active and not run.chart.encloses(scope, id))
   }
@@ -75,57 +82,37 @@ fn exit_inside(edit run: Trace, scope: StateId) {
 
 pub fn enter_inside(edit run: Trace, scope: StateId, target: Target) {
   proved require not run.is_at_rest() and is_only_gap(run.chart, run.now.active, scope)
+  spec descent = Descent { scope, target, memory: (old run).now.last_child }
   claim goes_on(old run, run) and is_between_transitions(run)
-  claim if run.chart.covers(scope, target.state) { run.now.active[target.state] }
+  claim if run.chart.encloses(scope, target.state) {
+    has_resumed(run.chart, target, descent.memory, run.now.active)
+  }
+
   claim every id, was_active in (old run).now.active {
-    run.chart.encloses(scope, id) or run.now.active[id] == was_active
+    run.now.active[id]
+      == if run.chart.encloses(scope, id) { is_entered(run.chart, descent, id) } else { was_active }
   }
 
   chart = run.chart
-  ways =
-    List.filled_by(chart.states.size, id => way_into(chart, id, target, run.now.last_child[id]))
+  ways = ways_into(chart, target, run.now.last_child)
   for id in scope + 1..chart.states[scope].end {
     invariant goes_on(old run, run)
-    invariant every other, was_active in (old run).now.active {
-      run.now.active[other]
-        == if scope < other < id {
-          reason_to_enter(chart, run.now.active, ways, other) is not none
-        } else {
-          was_active
-        }
-    }
+    invariant has_entered(chart, descent, id, (old run).now.active, run.now.active)
 
-    invariant every other in scope..id {
-      if chart.covers(other, target.state) { run.now.active[other] }
-    }
-
-    prove if chart.covers(id, target.state) {
-      parent = chart.states[id].parent
-      run.now.active[parent] and chart.encloses(parent, target.state) and ways[parent].child == id
-    }
-
+    proof ways_decide_next(chart, descent, ways, id, (old run).now.active, run.now.active)
     reason = reason_to_enter(chart, run.now.active, ways, id) else continue
     run.record(:enter(id, reason))
     perform(edit run, chart.states[id].entry, :entry(id))
   }
 
-  prove every id in scope..chart.states[scope].end {
-    if run.now.active[id] and chart.states[id].kind == :region {
-      chart.is_child(ways[id].child, id) and run.now.active[ways[id].child]
-    }
-  }
-}
-
-fn reason_to_enter(chart: Chart, active: [Bool], ways: [Way], id: StateId) -> Reason? {
-  parent = chart.states[id].parent
-  if not active[parent] { return none }
-  if chart.states[parent].kind == :parallel { return :parallel }
-  if ways[parent].child == id { ways[parent].reason } else { none }
+  proof entering_leaves_no_gaps(chart, descent, ways, (old run).now.active, run.now.active)
+  proof entering_resumes(chart, descent, (old run).now.active, run.now.active)
 }
 
 fn perform(edit run: Trace, actions: [Action], owner: Owner) {
   proved require not run.is_at_rest()
   claim goes_on(old run, run) and run.now.active == (old run).now.active
+  claim run.now.last_child == (old run).now.last_child
 
   for action in actions { run.record(:act(action, owner)) }
 }

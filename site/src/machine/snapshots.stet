@@ -11,6 +11,14 @@ pub data Snapshot {
   signals: List<Text> = [],
 }
 
+// No state is active or remembered, and each variable has its first value.
+pub spec fn is_switched_off(chart: Chart, now: Snapshot) -> Bool {
+  (every id, is_active in now.active { is_active == (id == root) })
+    and (every last in now.last_child { last is none })
+    and now.values == chart.variables.map(variable => variable.initial)
+    and now.signals.is_empty()
+}
+
 pub fn Snapshot.switched_off(chart: Chart) -> Snapshot {
   Snapshot {
     active: List.filled_by(chart.states.size, id => id == root),
@@ -34,9 +42,18 @@ pub spec fn is_sound(chart: Chart, now: Snapshot) -> Bool {
     and now.active[root]
     and has_no_orphans(chart, now.active)
     and has_no_rivals(chart, now.active)
+    and remembers_active_children(chart, now)
     and every id, last in now.last_child {
       if last is some(child) { chart.is_child(child, id) }
     }
+}
+
+// While a region is in one of its children, that's the one that it remembers.
+spec fn remembers_active_children(chart: Chart, now: Snapshot) -> Bool {
+  every id in 1..chart.states.size {
+    parent = chart.states[id].parent
+    if now.active[id] and chart.states[parent].kind == :region { now.last_child[parent] == id }
+  }
 }
 
 // No state is active unless its parent is.

@@ -1,9 +1,9 @@
 // A trace is the record of a run, one small step after another. The machine can only change by
 // having a step recorded, and `record` only takes a step that's proved to keep the rules.
 import ./charts { Action, Chart, TransitionId, root }
-import ./conditions { StateId }
+import ./conditions { StateId, max_number }
 import ./priority { Offer, wins }
-import ./snapshots { Snapshot, has_active_child, has_no_gaps, is_sound }
+import ./snapshots { Snapshot, has_active_child, has_no_gaps, is_sound, is_switched_off }
 
 pub type Owner = entry(StateId) | exit(StateId) | transition(TransitionId)
 
@@ -42,11 +42,23 @@ pub type Trace {
   claim every step in @steps {
     if step.happening is :finish { has_no_gaps(@chart, step.after.active) }
   }
-  claim every at in 1..@steps.size { may_follow(@chart, @steps[at - 1], @steps[at].happening) }
-  claim every at in 1..@steps.size { does_as_it_says(@steps[at - 1].after, @steps[at]) }
-  claim every at in 1..@steps.size {
-    @steps[at].turn == @steps[at - 1].turn + if @steps[at].happening is :arrive(_) { 1 } else { 0 }
+  claim every step in @steps {
+    if step.happening is :power_on { is_switched_off(@chart, step.after) }
   }
+  claim is_chain(@chart, @steps)
+
+pub spec fn is_chain(chart: Chart, steps: [Step]) -> Bool {
+  opaque
+  every at in 1..steps.size { follows(chart, steps[at - 1], steps[at]) }
+}
+
+pub spec fn follows(chart: Chart, last: Step, next: Step) -> Bool {
+  may_follow(chart, last, next.happening)
+    and does_as_it_says(last.after, next)
+    and acts_as_it_says(last.after, next)
+    and remembers_entry(chart, last.after, next)
+    and next.turn == last.turn + if next.happening is :arrive(_) { 1 } else { 0 }
+}
 
 // The events that have come from the queue, in order.
 pub spec fn arrivals(steps: [Step]) -> [Text] {
@@ -69,11 +81,12 @@ pub spec fn may_follow(chart: Chart, last: Step, next: Happening) -> Bool {
     // An event isn't finished until every signal that it raised has had its turn, in order.
     :finish => has_no_gaps(chart, active) and last.after.signals.is_empty()
     :take_signal(event) => last.after.signals.first() == event
+    :power_on => false
     else => true
   }
 }
 
-spec fn has_room(chart: Chart, active: [Bool], parent: Int) -> Bool {
+pub spec fn has_room(chart: Chart, active: [Bool], parent: Int) -> Bool {
   active[parent]
     and (chart.states[parent].kind == :parallel or not has_active_child(chart, active, parent))
 }
@@ -85,6 +98,40 @@ spec fn does_as_it_says(before: Snapshot, step: Step) -> Bool {
       :exit(left) => before.active[id] and id != left
       :enter(entered, _) => before.active[id] or id == entered
       else => before.active[id]
+    }
+  }
+}
+
+// A variable only changes, and a signal is only raised, by an action that says so. A signal waits
+// until it's taken.
+spec fn acts_as_it_says(before: Snapshot, step: Step) -> Bool {
+  opaque
+  (values, signals) = (step.after.values, step.after.signals)
+  match step.happening {
+    :act(Action { effect: :assign(variable, sum), .. }, _) => signals == before.signals
+      and values.size == before.values.size
+      and every id, value in values {
+        value
+          == if id == variable {
+            sum.total(before.values).clamp(-max_number, max_number)
+          } else {
+            before.values[id]
+          }
+      }
+    :act(Action { effect: :raise(event), .. }, _) =>
+      values == before.values and signals == before.signals + [event]
+    :take_signal(event) => values == before.values and [event] + signals == before.signals
+    else => values == before.values and signals == before.signals
+  }
+}
+
+// A state remembers the child that was entered last, and nothing else changes what it remembers.
+spec fn remembers_entry(chart: Chart, before: Snapshot, step: Step) -> Bool {
+  every id, last in step.after.last_child {
+    if step.happening is :enter(child, _) and chart.is_child(child, id) {
+      last == child
+    } else {
+      last == before.last_child[id]
     }
   }
 }
@@ -113,7 +160,7 @@ pub fn Trace.record(edit self, take happening: Happening) {
 
   claim identical(@chart, old @chart) and identical(@last().happening, happening)
   claim identical(@steps, old @steps + [@last()])
-  claim does_as_it_says(old @now, @last())
+  claim does_as_it_says(old @now, @last()) and remembers_entry(@chart, old @now, @last())
   claim if happening is :arrive(event) | :take_signal(event) {
     @offer == Offer { event, active: @now.active, values: @now.values }
   } else {

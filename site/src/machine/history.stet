@@ -1,0 +1,47 @@
+// Says which states a transition enters, including the remembered ones. The engine works that out
+// in its own way, in entering.stet, and is proved to agree.
+import ./charts { Chart, Target }
+import ./conditions { StateId }
+import ./traces { Reason }
+
+// The way down from the region that a transition has emptied. `memory` has the child that each
+// state was last in.
+pub spec data Descent { scope: StateId, target: Target, memory: [StateId?] }
+
+pub spec fn is_entered(chart: Chart, descent: Descent, id: StateId) -> Bool {
+  require id < chart.states.size and descent.memory.size == chart.states.size
+  decreases id
+
+  if id <= descent.scope { return id == descent.scope }
+  parent = chart.states[id].parent
+  is_entered(chart, descent, parent)
+    and reason_for(chart, descent.target, id, descent.memory[parent]) is not none
+}
+
+// Why a state is entered along with its parent, if it is. The parent was last in `last`.
+pub spec fn reason_for(chart: Chart, target: Target, id: StateId, last: StateId?) -> Reason? {
+  opaque
+  parent = chart.states[id].parent
+  if chart.states[parent].kind == :parallel { return :parallel }
+  if id == target.state { return :target }
+  if chart.encloses(id, target.state) { return :on_the_way }
+  if chart.encloses(parent, target.state) { return none }
+  if resumes(chart, target, parent) and last is some(child) {
+    return if id == child { :remembered } else { none }
+  }
+
+  if id == parent + 1 { :first_child } else { none }
+}
+
+// History is for the target itself, and deep history for all that's inside it too.
+pub spec fn resumes(chart: Chart, target: Target, region: StateId) -> Bool {
+  (target.history != :fresh and region == target.state)
+    or (target.history == :deep and chart.encloses(target.state, region))
+}
+
+// The target is active, and each active state that it resumes is in the child that it was last in.
+pub spec fn has_resumed(chart: Chart, target: Target, memory: [StateId?], active: [Bool]) -> Bool {
+  active[target.state] and every id, last in memory {
+    if resumes(chart, target, id) and active[id] and last is some(child) { active[child] }
+  }
+}
