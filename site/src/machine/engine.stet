@@ -8,7 +8,9 @@ import ./traces { Trace, arrivals }
 // and still has signals waiting.
 pub const max_steps_per_event = 1000
 
-spec fn has_ended(run: Trace) -> Bool { run.last().happening is :finish | :give_up }
+spec fn has_ended(run: Trace) -> Bool {
+  run.last().happening is :finish | :give_up and run.due().is_empty()
+}
 
 // The trace is of this chart, and goes back to when the power came on.
 pub spec fn is_run_of(chart: Chart, run: Trace) -> Bool {
@@ -60,11 +62,11 @@ pub fn send(edit run: Trace, event: Str) {
 }
 
 fn run_to_completion(edit run: Trace, first_step: Size) {
-  proved require is_between_transitions(run)
+  proved require is_between_transitions(run) and run.due().is_empty()
   claim has_ended(run) and is_same_turn(old run, run)
 
   while not run.now.signals.is_empty() {
-    invariant is_between_transitions(run) and is_same_turn(old run, run)
+    invariant is_between_transitions(run) and run.due().is_empty() and is_same_turn(old run, run)
 
     if run.steps.size - first_step >= max_steps_per_event { return run.record(:give_up) }
     run.record(:take_signal(run.now.signals[0]))
@@ -76,15 +78,17 @@ fn run_to_completion(edit run: Trace, first_step: Size) {
 
 // Every guard is tested before any transition fires, so all the regions see the same values.
 fn dispatch(edit run: Trace) {
-  proved require is_between_transitions(run) and run.offer.active == run.now.active
-  claim goes_on(old run, run) and is_between_transitions(run)
+  proved require is_between_transitions(run)
+    and run.offer.active == run.now.active
+    and run.due().is_empty()
+  claim goes_on(old run, run) and is_between_transitions(run) and run.due().is_empty()
 
   verdicts = judge(run.chart, run.offer)
   record_verdicts(edit run, verdicts)
 
   var fired = List<TransitionId>()
   for id, verdict in verdicts {
-    invariant goes_on(old run, run) and is_between_transitions(run)
+    invariant goes_on(old run, run) and is_between_transitions(run) and run.due().is_empty()
 
     invariant every earlier in fired { earlier < id }
     invariant every state, was_active in run.offer.active {
@@ -107,11 +111,13 @@ fn dispatch(edit run: Trace) {
 }
 
 fn record_verdicts(edit run: Trace, verdicts: [Verdict]) {
-  proved require not run.is_at_rest()
-  claim goes_on(old run, run) and run.now.active == (old run).now.active
+  proved require not run.is_at_rest() and run.due().is_empty()
+  claim run.due().is_empty() and goes_on(old run, run) and run.now.active == (old run).now.active
 
   for id, verdict in verdicts {
-    invariant goes_on(old run, run) and run.now.active == (old run).now.active
+    invariant run.due().is_empty()
+      and goes_on(old run, run)
+      and run.now.active == (old run).now.active
 
     match verdict {
       :unconcerned => {}

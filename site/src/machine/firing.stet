@@ -7,8 +7,9 @@ import ./entering {
 }
 import ./history { Descent, has_resumed, is_entered }
 import ./priority { wins }
+import ./scripts { action_script, entry_script, exit_script }
 import ./snapshots { emptying_leaves_one_gap, has_no_gaps, is_only_gap, outer_is_active }
-import ./traces { Owner, Trace, arrivals }
+import ./traces { Happening, Owner, Trace, arrivals, has_just_run }
 
 // The run has only gained steps, and no event has arrived in them.
 pub spec fn is_same_turn(before: Trace, after: Trace) -> Bool {
@@ -21,6 +22,11 @@ pub spec fn is_same_turn(before: Trace, after: Trace) -> Bool {
 // The run has gone on with the same event or signal, and hasn't finished it.
 pub spec fn goes_on(before: Trace, after: Trace) -> Bool {
   is_same_turn(before, after) and identical(after.offer, before.offer) and not after.is_at_rest()
+}
+
+// The run has taken just these steps, of those that were due.
+spec fn has_taken(before: Trace, script: [Happening], after: Trace) -> Bool {
+  goes_on(before, after) and before.due() == script + after.due()
 }
 
 pub spec fn is_between_transitions(run: Trace) -> Bool {
@@ -37,8 +43,8 @@ pub fn has_left(chart: Chart, fired: TransitionId, state: StateId) -> Bool {
 pub fn fire(edit run: Trace, id: TransitionId) {
   proved require is_between_transitions(run)
   proved require id < run.chart.transitions.size and wins(run.chart, run.offer, id)
-  proved require run.now.active[run.chart.transitions[id].source]
-  claim goes_on(old run, run) and is_between_transitions(run)
+  proved require run.now.active[run.chart.transitions[id].source] and run.due().is_empty()
+  claim goes_on(old run, run) and is_between_transitions(run) and run.due().is_empty()
   claim if run.chart.transitions[id].target is some(goal) {
     has_resumed(run.chart, goal, (old run).now.last_child, run.now.active)
   }
@@ -63,13 +69,19 @@ pub fn fire(edit run: Trace, id: TransitionId) {
 // A state comes before all those inside it, so going backward goes from the inside out.
 fn exit_inside(edit run: Trace, scope: StateId) {
   proved require not run.is_at_rest() and scope < run.chart.states.size
-  claim goes_on(old run, run) and run.now.last_child == (old run).now.last_child
+  spec script =
+    exit_script((old run).chart, (old run).now.active, scope, (old run).chart.states[scope].end)
+  proved require script.is_prefix_of(run.due())
+  claim has_taken(old run, script, run) and run.now.last_child == (old run).now.last_child
   claim every id, was_active in (old run).now.active {
     run.now.active[id] == (was_active and not run.chart.encloses(scope, id))
   }
 
   chart = run.chart
   for id in reverse scope + 1..chart.states[scope].end {
+    invariant goes_on(old run, run) and run.now.last_child == (old run).now.last_child
+    invariant run.due()
+      == exit_script(chart, (old run).now.active, scope, id) + (old run).due()[script.size..]
     invariant every other, was_active in (old run).now.active {
       run.now.active[other] == (was_active and not id <= other < chart.states[scope].end)
     }
@@ -83,7 +95,9 @@ fn exit_inside(edit run: Trace, scope: StateId) {
 pub fn enter_inside(edit run: Trace, scope: StateId, target: Target) {
   proved require not run.is_at_rest() and is_only_gap(run.chart, run.now.active, scope)
   spec descent = Descent { scope, target, memory: (old run).now.last_child }
-  claim goes_on(old run, run) and is_between_transitions(run)
+  spec script = entry_script((old run).chart, descent, scope + 1)
+  proved require script.is_prefix_of(run.due())
+  claim has_taken(old run, script, run) and is_between_transitions(run)
   claim if run.chart.encloses(scope, target.state) {
     has_resumed(run.chart, target, descent.memory, run.now.active)
   }
@@ -97,6 +111,7 @@ pub fn enter_inside(edit run: Trace, scope: StateId, target: Target) {
   ways = ways_into(chart, target, run.now.last_child)
   for id in scope + 1..chart.states[scope].end {
     invariant goes_on(old run, run)
+    invariant run.due() == entry_script(chart, descent, id) + (old run).due()[script.size..]
     invariant has_entered(chart, descent, id, (old run).now.active, run.now.active)
 
     proof ways_decide_next(chart, descent, ways, id, (old run).now.active, run.now.active)
@@ -110,9 +125,17 @@ pub fn enter_inside(edit run: Trace, scope: StateId, target: Target) {
 }
 
 fn perform(edit run: Trace, actions: [Action], owner: Owner) {
-  proved require not run.is_at_rest()
-  claim goes_on(old run, run) and run.now.active == (old run).now.active
-  claim run.now.last_child == (old run).now.last_child
+  proved require not run.is_at_rest() and action_script(actions, owner).is_prefix_of(run.due())
+  claim has_taken(old run, action_script(actions, owner), run)
+    and run.now.active == (old run).now.active
+  claim run.now.last_child == (old run).now.last_child and has_just_run(run.steps, actions, owner)
 
-  for action in actions { run.record(:act(action, owner)) }
+  for done, action in actions {
+    invariant goes_on(old run, run) and run.due() == (old run).due()[done..]
+    invariant has_just_run(run.steps, actions[..done], owner)
+    invariant run.now.active == (old run).now.active
+      and run.now.last_child == (old run).now.last_child
+
+    run.record(:act(action, owner))
+  }
 }

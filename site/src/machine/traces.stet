@@ -3,6 +3,7 @@
 import ./charts { Action, Chart, TransitionId, root }
 import ./conditions { StateId, max_number }
 import ./priority { Offer, wins }
+import ./scripts { action_script, script_after }
 import ./snapshots { Snapshot, has_active_child, has_no_gaps, is_sound, is_switched_off }
 
 pub type Owner = entry(StateId) | exit(StateId) | transition(TransitionId)
@@ -25,8 +26,14 @@ pub type Happening =
   | finish
   | give_up
 
-// `turn` counts the events that have arrived from the queue, so it's 0 while the power comes on.
-pub data Step { happening: Happening, after: Snapshot, turn: Int }
+pub data Step {
+  happening: Happening,
+  after: Snapshot,
+  // This counts the events that have arrived from the queue, so it's 0 while the power comes on.
+  turn: Int,
+  // The steps that have to come next, in order.
+  due: ProofOnly<List<Happening>>,
+}
 
 pub type Trace {
   pub readonly chart: Frozen<Chart>,
@@ -40,12 +47,24 @@ pub type Trace {
   claim every step in @steps { is_sound(@chart, step.after) }
   // With the line above, this gives every active region exactly one active child after each event.
   claim every step in @steps {
-    if step.happening is :finish { has_no_gaps(@chart, step.after.active) }
+    if step.happening is :finish {
+      has_no_gaps(@chart, step.after.active) and step.due.is_empty()
+    }
   }
   claim every step in @steps {
-    if step.happening is :power_on { is_switched_off(@chart, step.after) }
+    if step.happening is :power_on {
+      is_switched_off(@chart, step.after)
+        and step.due == script_after(@chart, :power_on, step.after)
+    }
   }
   claim is_chain(@chart, @steps)
+
+// The latest steps are these actions, in order.
+pub spec fn has_just_run(steps: [Step], actions: [Action], owner: Owner) -> Bool {
+  actions.size <= steps.size and every at, action in actions {
+    steps[steps.size - actions.size + at].happening == :act(action, owner)
+  }
+}
 
 pub spec fn is_chain(chart: Chart, steps: [Step]) -> Bool {
   opaque
@@ -54,6 +73,8 @@ pub spec fn is_chain(chart: Chart, steps: [Step]) -> Bool {
 
 pub spec fn follows(chart: Chart, last: Step, next: Step) -> Bool {
   may_follow(chart, last, next.happening)
+    and is_due(last.due, next.happening)
+    and next.due == script_after(chart, next.happening, next.after) + after_first(last.due)
     and does_as_it_says(last.after, next)
     and acts_as_it_says(last.after, next)
     and remembers_entry(chart, last.after, next)
@@ -65,11 +86,21 @@ pub spec fn arrivals(steps: [Step]) -> [Text] {
   steps.flat_map(step => if step.happening is :arrive(event) { [event] } else { [] })
 }
 
+// Nothing comes before a step that's due, and no exit, action or entry comes unless it's due.
+pub spec fn is_due(due: [Happening], next: Happening) -> Bool {
+  if due.is_empty() { next is not :exit(_) | :act(_, _) | :enter(_, _) } else { next == due[0] }
+}
+
+spec fn after_first(due: [Happening]) -> [Happening] { due[min(due.size, 1)..] }
+
 pub spec fn may_follow(chart: Chart, last: Step, next: Happening) -> Bool {
   active = last.after.active
 
   // An event only arrives once the last has finished, and nothing else happens between the two.
   (next is :arrive(_)) == (last.happening is :finish) and match next {
+    // No transition fires from a state that has been left.
+    :fire(id) => id < chart.transitions.size and active[chart.transitions[id].source]
+
     // Exits run from the inside out.
     :exit(id) => root < id < active.size and active[id] and not has_active_child(chart, active, id)
 
@@ -79,7 +110,7 @@ pub spec fn may_follow(chart: Chart, last: Step, next: Happening) -> Bool {
       and has_room(chart, active, chart.states[id].parent)
 
     // An event isn't finished until every signal that it raised has had its turn, in order.
-    :finish => has_no_gaps(chart, active) and last.after.signals.is_empty()
+    :finish => has_no_gaps(chart, active) and last.after.signals.is_empty() and last.due.is_empty()
     :take_signal(event) => last.after.signals.first() == event
     :power_on => false
     else => true
@@ -138,11 +169,19 @@ spec fn remembers_entry(chart: Chart, before: Snapshot, step: Step) -> Bool {
 
 pub fn Trace.new(take chart: Frozen<Chart>) -> Trace {
   now = Snapshot.switched_off(chart)
+  spec due = script_after(chart, :power_on, now)
   offer = Offer { event: "", active: now.active, values: now.values }
-  Trace { chart, steps: [Step { happening: :power_on, after: now, turn: 0 }], now, offer }
+  Trace {
+    chart,
+    steps: [Step { happening: :power_on, after: now, turn: 0, due: proof_only(due) }],
+    now,
+    offer,
+  }
 }
 
 pub fn Trace.last(self) -> read Step { @steps[@steps.size - 1] }
+
+pub spec fn Trace.due(self) -> [Happening] { @last().due }
 
 // The same machine, with only its latest step on record.
 pub fn Trace.without_past(self) -> Trace {
@@ -153,13 +192,23 @@ pub fn Trace.without_past(self) -> Trace {
 pub fn Trace.is_at_rest(self) -> Bool { @last().happening is :finish }
 
 pub fn Trace.record(edit self, take happening: Happening) {
-  proved require may_follow(@chart, @last(), happening)
+  proved require may_follow(@chart, @last(), happening) and is_due(@due(), happening)
   proved require if happening is :fire(id) {
     id < @chart.transitions.size and wins(@chart, @offer, id)
   }
 
+  // Whatever the scripts say, no state is left or entered without all of its own actions.
+  proved require if happening is :exit(id) {
+    has_just_run(@steps, @chart.states[id].exit, :exit(id))
+  }
+
+  proved require if happening is :enter(id, _) {
+    action_script(@chart.states[id].entry, :entry(id)).is_prefix_of(after_first(@due()))
+  }
+
   claim identical(@chart, old @chart) and identical(@last().happening, happening)
   claim identical(@steps, old @steps + [@last()])
+  claim @due() == script_after(@chart, happening, @now) + after_first(old @due())
   claim does_as_it_says(old @now, @last()) and remembers_entry(@chart, old @now, @last())
   claim if happening is :arrive(event) | :take_signal(event) {
     @offer == Offer { event, active: @now.active, values: @now.values }
@@ -184,5 +233,6 @@ pub fn Trace.record(edit self, take happening: Happening) {
     @offer = Offer { event, active: @now.active, values: @now.values }
   }
 
-  @steps.push(Step { happening, after: @now, turn })
+  spec due = script_after(@chart, happening, @now) + after_first(old @due())
+  @steps.push(Step { happening, after: @now, turn, due: proof_only(due) })
 }
