@@ -1,8 +1,11 @@
 // Runs events through a chart, and records each small step in a trace.
 import ./charts { Chart, Target, TransitionId, root }
-import ./firing { fire, enter_inside, goes_on, has_left, is_between_transitions, is_same_turn }
-import ./priority { Verdict, judge }
-import ./traces { Trace, arrivals }
+import ./firing {
+  fire, enter_inside, goes_on, has_left, has_taken, is_between_transitions, is_same_turn,
+}
+import ./priority { Verdict, are_verdicts, judge, verdict_on, wins }
+import ./scripts { event_script, firing_script, first_to_leave, weighing_script }
+import ./traces { Happening, Trace, arrivals }
 
 // Signals can raise one another for ever, so the run is given up if one event takes this many steps
 // and still has signals waiting.
@@ -78,9 +81,8 @@ fn run_to_completion(edit run: Trace, first_step: Size) {
 
 // Every guard is tested before any transition fires, so all the regions see the same values.
 fn dispatch(edit run: Trace) {
-  proved require is_between_transitions(run)
-    and run.offer.active == run.now.active
-    and run.due().is_empty()
+  proved require is_between_transitions(run) and run.offer.active == run.now.active
+  proved require run.due() == event_script(run.chart, run.offer)
   claim goes_on(old run, run) and is_between_transitions(run) and run.due().is_empty()
 
   verdicts = judge(run.chart, run.offer)
@@ -88,22 +90,33 @@ fn dispatch(edit run: Trace) {
 
   var fired = List<TransitionId>()
   for id, verdict in verdicts {
-    invariant goes_on(old run, run) and is_between_transitions(run) and run.due().is_empty()
-
+    invariant goes_on(old run, run) and is_between_transitions(run)
     invariant every earlier in fired { earlier < id }
+    invariant run.due() == firing_script(run.chart, run.offer, id)
+    invariant every state in 0..run.chart.states.size {
+      fired.first_where(earlier => has_left(run.chart, earlier, state))
+        == first_to_leave(run.chart, run.offer, state, id)
+    }
+
     invariant every state, was_active in run.offer.active {
       if was_active and not run.now.active[state] {
-        any earlier in fired { has_left(run.chart, earlier, state) }
+        first_to_leave(run.chart, run.offer, state, id) is not none
       }
     }
 
     if verdict != :chosen { continue }
     spec before = run.now.active
     source = run.chart.transitions[id].source
+    spec rest = firing_script(run.chart, run.offer, id + 1)
+    prove wins(run.chart, run.offer, id)
     if fired.first_where(earlier => has_left(run.chart, earlier, source)) is some(winner) {
+      prove first_to_leave(run.chart, run.offer, source, id) == winner
+      prove run.due() == [Happening.preempt(id, winner)] + rest
       run.record(:preempt(id, winner))
       prove run.now.active == before
     } else {
+      prove first_to_leave(run.chart, run.offer, source, id) is none
+      prove run.due() == [Happening.fire(id)] + rest
       fire(edit run, id)
       fired.push(id)
     }
@@ -111,14 +124,17 @@ fn dispatch(edit run: Trace) {
 }
 
 fn record_verdicts(edit run: Trace, verdicts: [Verdict]) {
-  proved require not run.is_at_rest() and run.due().is_empty()
-  claim run.due().is_empty() and goes_on(old run, run) and run.now.active == (old run).now.active
+  spec script = weighing_script((old run).chart, (old run).offer, 0)
+  proved require not run.is_at_rest() and script.is_prefix_of(run.due())
+  proved require are_verdicts(run.chart, run.offer, verdicts)
+  claim has_taken(old run, script, run) and run.now.active == (old run).now.active
 
   for id, verdict in verdicts {
-    invariant run.due().is_empty()
-      and goes_on(old run, run)
-      and run.now.active == (old run).now.active
+    invariant goes_on(old run, run) and run.now.active == (old run).now.active
+    invariant run.due()
+      == weighing_script(run.chart, run.offer, id) + (old run).due()[script.size..]
 
+    prove verdict == verdict_on(run.chart, run.offer, id)
     match verdict {
       :unconcerned => {}
       :chosen => if run.chart.transitions[id].guard is not none {

@@ -2,6 +2,7 @@
 import ./charts { Chart, Target, root }
 import ./conditions { StateId }
 import ./history { Descent, has_resumed, is_entered, reason_for }
+import ./scripts { region_round }
 import ./snapshots { has_no_gaps, is_gap, is_only_gap }
 import ./traces { Reason, has_room }
 
@@ -16,12 +17,9 @@ pub fn scope_of(chart: Chart, source: StateId, target: StateId) -> StateId {
   require root < source < chart.states.size and root < target < chart.states.size
   claim chart.encloses(result, source) and chart.encloses(result, target)
   claim chart.states[result].kind == :region
-  claim every id in result + 1..chart.states.size {
-    not (chart.states[id].kind == :region
-      and chart.encloses(id, source)
-      and chart.encloses(id, target))
-  }
+  claim result == region_round(chart, source, target)
 
+  proof region_round_is_innermost(chart, source, target)
   for id in reverse 1..source {
     if chart.states[id].kind == :region
         and chart.encloses(id, source)

@@ -7,7 +7,7 @@ import ./entering {
 }
 import ./history { Descent, has_resumed, is_entered }
 import ./priority { wins }
-import ./scripts { action_script, entry_script, exit_script }
+import ./scripts { action_script, entry_script, exit_script, is_left_by }
 import ./snapshots { emptying_leaves_one_gap, has_no_gaps, is_only_gap, outer_is_active }
 import ./traces { Happening, Owner, Trace, arrivals, has_just_run }
 
@@ -25,7 +25,7 @@ pub spec fn goes_on(before: Trace, after: Trace) -> Bool {
 }
 
 // The run has taken just these steps, of those that were due.
-spec fn has_taken(before: Trace, script: [Happening], after: Trace) -> Bool {
+pub spec fn has_taken(before: Trace, script: [Happening], after: Trace) -> Bool {
   goes_on(before, after) and before.due() == script + after.due()
 }
 
@@ -35,6 +35,9 @@ pub spec fn is_between_transitions(run: Trace) -> Bool {
 
 // Whether a transition that has fired left a state that was active until then.
 pub fn has_left(chart: Chart, fired: TransitionId, state: StateId) -> Bool {
+  require fired < chart.transitions.size
+  claim result == is_left_by(chart, fired, state)
+
   transition = chart.transitions[fired]
   target = transition.target else return false
   chart.encloses(scope_of(chart, transition.source, target.state), state)
@@ -43,8 +46,9 @@ pub fn has_left(chart: Chart, fired: TransitionId, state: StateId) -> Bool {
 pub fn fire(edit run: Trace, id: TransitionId) {
   proved require is_between_transitions(run)
   proved require id < run.chart.transitions.size and wins(run.chart, run.offer, id)
-  proved require run.now.active[run.chart.transitions[id].source] and run.due().is_empty()
-  claim goes_on(old run, run) and is_between_transitions(run) and run.due().is_empty()
+  proved require run.now.active[run.chart.transitions[id].source]
+  proved require run.due().first() == :fire(id)
+  claim has_taken(old run, [Happening.fire(id)], run) and is_between_transitions(run)
   claim if run.chart.transitions[id].target is some(goal) {
     has_resumed(run.chart, goal, (old run).now.last_child, run.now.active)
   }

@@ -1,9 +1,9 @@
-// Lists the steps that a transition has to take, in order. A trace is proved to follow these
-// scripts, with nothing left out and nothing added. None of this is ever run.
+// Lists the steps that an event or a transition has to take, in order. A trace is proved to follow
+// these scripts, with nothing left out and nothing added. None of this is ever run.
 import ./charts { Action, Chart, Target, TransitionId, root }
 import ./conditions { StateId }
-import ./entering { scope_of }
 import ./history { Descent, is_entered, reason_for }
+import ./priority { Offer, is_enabled, verdict_on, wins }
 import ./snapshots { Snapshot }
 import ./traces { Happening, Owner }
 
@@ -14,9 +14,88 @@ pub spec fn script_after(chart: Chart, happening: Happening, now: Snapshot) -> [
       descent = Descent { scope: root, target: Target { state: root }, memory: now.last_child }
       entry_script(chart, descent, root + 1)
     }
+    :arrive(event) | :take_signal(event) =>
+      event_script(chart, Offer { event, active: now.active, values: now.values })
     :fire(id) => transition_script(chart, id, now)
     else => []
   }
+}
+
+pub spec fn event_script(chart: Chart, offer: Offer) -> [Happening] {
+  opaque
+  weighing_script(chart, offer, 0) + firing_script(chart, offer, 0)
+}
+
+// Each transition from `id` on that listens for the event is outranked, or has its guard tested. If
+// none at all is enabled, the event is then ignored.
+pub spec fn weighing_script(chart: Chart, offer: Offer, id: TransitionId) -> [Happening] {
+  require offer.active.size == chart.states.size
+  decreases chart.transitions.size - id
+
+  if id >= chart.transitions.size {
+    is_wanted = any other in 0..chart.transitions.size { is_enabled(chart, offer, other) }
+    return if is_wanted { [] } else { [Happening.ignore(offer.event)] }
+  }
+
+  rest = weighing_script(chart, offer, id + 1)
+  match verdict_on(chart, offer, id) {
+    :unconcerned => rest
+    :outranked(winner) => [Happening.outrank(id, winner)] + rest
+    _ if chart.transitions[id].guard is none => rest
+    else => [Happening.test_guard(id, is_enabled(chart, offer, id))] + rest
+  }
+}
+
+// Each chosen transition from `id` on fires, unless one that has fired has left its state.
+pub spec fn firing_script(chart: Chart, offer: Offer, id: TransitionId) -> [Happening] {
+  require offer.active.size == chart.states.size
+  decreases chart.transitions.size - id
+
+  if id >= chart.transitions.size { return [] }
+  rest = firing_script(chart, offer, id + 1)
+  if not wins(chart, offer, id) { return rest }
+  match first_to_leave(chart, offer, chart.transitions[id].source, id) {
+    some(winner) => [Happening.preempt(id, winner)] + rest
+    none => [Happening.fire(id)] + rest
+  }
+}
+
+// Of the transitions before `end`, the first that fires and leaves this state.
+pub spec fn first_to_leave(
+  chart: Chart,
+  offer: Offer,
+  state: StateId,
+  end: TransitionId,
+) -> TransitionId? {
+  require offer.active.size == chart.states.size and end <= chart.transitions.size
+  decreases end
+
+  if end == 0 { return none }
+  id = end - 1
+  if first_to_leave(chart, offer, state, id) is some(earlier) { return earlier }
+  fires = wins(chart, offer, id)
+    and first_to_leave(chart, offer, chart.transitions[id].source, id) is none
+  if fires and is_left_by(chart, id, state) { id } else { none }
+}
+
+pub spec fn is_left_by(chart: Chart, fired: TransitionId, state: StateId) -> Bool {
+  transition = chart.transitions[fired]
+  transition.target is some(target)
+    and chart.encloses(region_round(chart, transition.source, target.state), state)
+}
+
+// The innermost region that has both states inside it.
+pub spec fn region_round(chart: Chart, one: StateId, other: StateId) -> StateId {
+  require one < chart.states.size
+  claim result < chart.states.size
+  decreases one
+
+  parent = chart.states[one].parent
+  if parent == root or (chart.states[parent].kind == :region and chart.encloses(parent, other)) {
+    return parent
+  }
+
+  region_round(chart, parent, other)
 }
 
 pub spec fn transition_script(chart: Chart, id: TransitionId, now: Snapshot) -> [Happening] {
@@ -25,7 +104,7 @@ pub spec fn transition_script(chart: Chart, id: TransitionId, now: Snapshot) -> 
   own_actions = action_script(transition.actions, :transition(id))
   target = transition.target else return own_actions
 
-  scope = scope_of(chart, transition.source, target.state)
+  scope = region_round(chart, transition.source, target.state)
   exit_script(chart, now.active, scope, chart.states[scope].end)
     + own_actions
     + entry_script(chart, Descent { scope, target, memory: now.last_child }, scope + 1)

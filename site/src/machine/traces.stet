@@ -83,12 +83,17 @@ pub spec fn follows(chart: Chart, last: Step, next: Step) -> Bool {
 
 // The events that have come from the queue, in order.
 pub spec fn arrivals(steps: [Step]) -> [Text] {
+  opaque
   steps.flat_map(step => if step.happening is :arrive(event) { [event] } else { [] })
 }
 
-// Nothing comes before a step that's due, and no exit, action or entry comes unless it's due.
+// Nothing comes before a step that's due, and nothing that's for a script comes unless it's due.
 pub spec fn is_due(due: [Happening], next: Happening) -> Bool {
-  if due.is_empty() { next is not :exit(_) | :act(_, _) | :enter(_, _) } else { next == due[0] }
+  if due.is_empty() {
+    next is :arrive(_) | :take_signal(_) | :finish | :give_up
+  } else {
+    next == due[0]
+  }
 }
 
 spec fn after_first(due: [Happening]) -> [Happening] { due[min(due.size, 1)..] }
@@ -207,7 +212,13 @@ pub fn Trace.record(edit self, take happening: Happening) {
   }
 
   claim identical(@chart, old @chart) and identical(@last().happening, happening)
-  claim identical(@steps, old @steps + [@last()])
+  claim identical(@steps, old @steps + [@last()]) and identical(@steps[0], old @steps[0])
+  claim if happening is :arrive(event) {
+    @last().turn == old @last().turn + 1 and arrivals(@steps) == arrivals(old @steps) + [event]
+  } else {
+    @last().turn == old @last().turn and arrivals(@steps) == arrivals(old @steps)
+  }
+
   claim @due() == script_after(@chart, happening, @now) + after_first(old @due())
   claim does_as_it_says(old @now, @last()) and remembers_entry(@chart, old @now, @last())
   claim if happening is :arrive(event) | :take_signal(event) {

@@ -96,3 +96,22 @@ proof fn target_is_entered(chart: Chart, descent: Descent, id: StateId) {
 
   if id != descent.scope { target_is_entered(chart, descent, chart.states[id].parent) }
 }
+
+proof fn region_round_is_innermost(chart: Chart, one: StateId, other: StateId) {
+  require root < one < chart.states.size and root < other < chart.states.size
+
+  spec scope = region_round(chart, one, other)
+  claim is_region_round(chart, scope, one, other)
+  claim every id in scope + 1..chart.states.size { not is_region_round(chart, id, one, other) }
+
+  decreases one
+
+  parent = chart.states[one].parent
+  if not is_region_round(chart, parent, one, other) {
+    region_round_is_innermost(chart, parent, other)
+  }
+}
+
+spec fn is_region_round(chart: Chart, id: Int, one: StateId, other: StateId) -> Bool {
+  chart.states[id].kind == :region and chart.encloses(id, one) and chart.encloses(id, other)
+}
