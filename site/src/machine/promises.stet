@@ -1,7 +1,68 @@
 // What a designer can count on in any trace. Nothing calls these lemmas. They're worded from the
 // brief and not from the engine, so that a slip in the rules of traces.stet would show up here.
+import ./charts { Chart, TransitionId }
 import ./conditions { StateId }
-import ./traces { Trace }
+import ./priority { Offer, is_enabled, wins }
+import ./scripts { event_script, firing_script, weighing_script }
+import ./traces { Happening, Step, Trace, follows }
+
+part proofs/promises
+
+// The step at `from` brings this offer of an event or a signal, and the one at `to` moves on from
+// it.
+spec fn handles(run: Trace, offer: Offer, from: Size, to: Size) -> Bool {
+  0 < from < to < run.steps.size
+    and run.steps[from].happening is :arrive(event) | :take_signal(event)
+    and offer
+      == Offer { event, active: run.steps[from].after.active, values: run.steps[from].after.values }
+    and run.steps[to].happening is :take_signal(_) | :finish | :give_up
+}
+
+pub proof fn chosen_transition_fires_or_is_preempted(
+  run: Trace,
+  offer: Offer,
+  from: Size,
+  to: Size,
+  id: TransitionId,
+) {
+  require handles(run, offer, from, to)
+  require id < run.chart.transitions.size and wins(run.chart, offer, id)
+  claim any at in from + 1..to { is_outcome(run.steps[at].happening, id) }
+
+  outcome_is_in_script(run.chart, offer, 0, id)
+  script_is_followed(run, offer, from, to)
+}
+
+spec fn is_outcome(happening: Happening, id: TransitionId) -> Bool {
+  happening is :fire(which) | :preempt(which, _) and which == id
+}
+
+// The trace gives the guard's true value, unless the transition is outranked.
+pub proof fn guard_is_tested_or_outranked(
+  run: Trace,
+  offer: Offer,
+  from: Size,
+  to: Size,
+  id: TransitionId,
+) {
+  require handles(run, offer, from, to) and is_guarded_listener(run.chart, offer, id)
+  claim any at in from + 1..to { is_weighing(run.chart, offer, run.steps[at].happening, id) }
+
+  weighing_is_in_script(run.chart, offer, 0, id)
+  script_is_followed(run, offer, from, to)
+}
+
+spec fn is_guarded_listener(chart: Chart, offer: Offer, id: TransitionId) -> Bool {
+  chart.transitions.get(id) is some(transition)
+    and transition.event == offer.event
+    and offer.active[transition.source]
+    and transition.guard is not none
+}
+
+spec fn is_weighing(chart: Chart, offer: Offer, happening: Happening, id: TransitionId) -> Bool {
+  happening == :test_guard(id, is_enabled(chart, offer, id))
+    or (happening is :outrank(loser, _) and loser == id and not wins(chart, offer, id))
+}
 
 // A region remembers the child that it was last in, however long ago it left.
 pub proof fn last_child_is_remembered(

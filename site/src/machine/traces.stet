@@ -87,12 +87,13 @@ pub spec fn arrivals(steps: [Step]) -> [Text] {
   steps.flat_map(step => if step.happening is :arrive(event) { [event] } else { [] })
 }
 
-// Nothing comes before a step that's due, and nothing that's for a script comes unless it's due.
+// A run only moves on from an event or a signal once nothing is due. Any other step is the next
+// due.
 pub spec fn is_due(due: [Happening], next: Happening) -> Bool {
-  if due.is_empty() {
-    next is :arrive(_) | :take_signal(_) | :finish | :give_up
+  if next is :arrive(_) | :take_signal(_) | :finish | :give_up {
+    due.is_empty()
   } else {
-    next == due[0]
+    due.first() == next
   }
 }
 
@@ -115,7 +116,7 @@ pub spec fn may_follow(chart: Chart, last: Step, next: Happening) -> Bool {
       and has_room(chart, active, chart.states[id].parent)
 
     // An event isn't finished until every signal that it raised has had its turn, in order.
-    :finish => has_no_gaps(chart, active) and last.after.signals.is_empty() and last.due.is_empty()
+    :finish => has_no_gaps(chart, active) and last.after.signals.is_empty()
     :take_signal(event) => last.after.signals.first() == event
     :power_on => false
     else => true
