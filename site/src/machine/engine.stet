@@ -5,25 +5,15 @@ import ./firing {
 }
 import ./priority { Verdict, are_verdicts, judge, verdict_on, wins }
 import ./scripts { event_script, firing_script, first_to_leave, weighing_script }
-import ./traces { Happening, Trace, arrivals }
-
-// Signals can raise one another for ever, so the run is given up if one event takes this many steps
-// and still has signals waiting.
-pub const max_steps_per_event = 1000
-
-spec fn has_ended(run: Trace) -> Bool {
-  run.last().happening is :finish | :give_up and run.due().is_empty()
-}
+import ./traces { Happening, Trace, arrivals, max_steps_per_event }
 
 // The trace is of this chart, and goes back to when the power came on.
 pub spec fn is_run_of(chart: Chart, run: Trace) -> Bool {
-  identical(run.chart.value, chart)
-    and run.steps[0].happening is :power_on
-    and run.steps[0].turn == 0
+  identical(run.chart.value, chart) and run.steps[0].happening is :power_on
 }
 
 pub fn run_all(chart: Frozen<Chart>, queue: [Text]) -> Trace {
-  claim has_ended(result) and is_run_of(chart, result)
+  claim not result.is_under_way() and is_run_of(chart, result)
 
   // The events arrive in the queue's order, and all of them do unless the run is given up.
   claim 0 <= result.last().turn <= queue.size
@@ -32,7 +22,7 @@ pub fn run_all(chart: Frozen<Chart>, queue: [Text]) -> Trace {
 
   var run = power_on(chart)
   for turn, event in queue {
-    invariant has_ended(run) and is_run_of(chart, run)
+    invariant not run.is_under_way() and is_run_of(chart, run)
     invariant run.last().turn == turn and arrivals(run.steps) == queue[..turn]
 
     if not run.is_at_rest() { break }
@@ -43,35 +33,34 @@ pub fn run_all(chart: Frozen<Chart>, queue: [Text]) -> Trace {
 }
 
 pub fn power_on(chart: Frozen<Chart>) -> Trace {
-  claim has_ended(result) and is_run_of(chart, result)
+  claim not result.is_under_way() and is_run_of(chart, result)
   claim result.last().turn == 0 and arrivals(result.steps).is_empty()
 
   var run = Trace(chart)
   enter_inside(edit run, root, Target { state: root })
-  run_to_completion(edit run, 0)
+  run_to_completion(edit run)
   run
 }
 
 pub fn send(edit run: Trace, event: Str) {
   require run.is_at_rest()
-  claim has_ended(run) and identical(run.chart, old run.chart)
+  claim not run.is_under_way() and identical(run.chart, old run.chart)
   claim identical(run.steps[0], old run.steps[0]) and run.last().turn == (old run).last().turn + 1
   claim arrivals(run.steps) == arrivals(old run.steps) + [event]
 
-  first_step = run.steps.size
   run.record(:arrive(event))
   dispatch(edit run)
-  run_to_completion(edit run, first_step)
+  run_to_completion(edit run)
 }
 
-fn run_to_completion(edit run: Trace, first_step: Size) {
+fn run_to_completion(edit run: Trace) {
   proved require is_between_transitions(run) and run.due().is_empty()
-  claim has_ended(run) and is_same_turn(old run, run)
+  claim not run.is_under_way() and is_same_turn(old run, run)
 
   while not run.now.signals.is_empty() {
     invariant is_between_transitions(run) and run.due().is_empty() and is_same_turn(old run, run)
 
-    if run.steps.size - first_step >= max_steps_per_event { return run.record(:give_up) }
+    if run.last().count >= max_steps_per_event { return run.record(:give_up) }
     run.record(:take_signal(run.now.signals[0]))
     dispatch(edit run)
   }
@@ -125,7 +114,7 @@ fn dispatch(edit run: Trace) {
 
 fn record_verdicts(edit run: Trace, verdicts: [Verdict]) {
   spec script = weighing_script((old run).chart, (old run).offer, 0)
-  proved require not run.is_at_rest() and script.is_prefix_of(run.due())
+  proved require run.is_under_way() and script.is_prefix_of(run.due())
   proved require are_verdicts(run.chart, run.offer, verdicts)
   claim has_taken(old run, script, run) and run.now.active == (old run).now.active
 

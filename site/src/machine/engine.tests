@@ -109,6 +109,13 @@ test "an event that never finishes ends the run, so that the next one never begi
   expect run.steps.size < 1010
 }
 
+// Each time round takes five steps, and the arrival is the first of the event's thousand.
+test "an event is only given up if a signal is waiting at its thousandth step" {
+  chart = `button go  var n = 0  state A { on go [n < LIMIT] / n = n + 1, raise go }`
+  expect run_text(chart.replace("LIMIT", "199"), "go go").is_at_rest()
+  expect not run_text(chart.replace("LIMIT", "200"), "go").is_at_rest()
+}
+
 test "every event of a full queue arrives in order, even one that the chart doesn't have" {
   queue = List.filled_by(60, turn => ["go", "go", "stop", "gone"][turn % 4])
   run = run_text(`button go, stop  state A { on go -> A }`, queue.join(" "))

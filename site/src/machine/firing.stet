@@ -21,7 +21,7 @@ pub spec fn is_same_turn(before: Trace, after: Trace) -> Bool {
 
 // The run has gone on with the same event or signal, and hasn't finished it.
 pub spec fn goes_on(before: Trace, after: Trace) -> Bool {
-  is_same_turn(before, after) and identical(after.offer, before.offer) and not after.is_at_rest()
+  is_same_turn(before, after) and identical(after.offer, before.offer) and after.is_under_way()
 }
 
 // The run has taken just these steps, of those that were due.
@@ -30,7 +30,7 @@ pub spec fn has_taken(before: Trace, script: [Happening], after: Trace) -> Bool 
 }
 
 pub spec fn is_between_transitions(run: Trace) -> Bool {
-  not run.is_at_rest() and has_no_gaps(run.chart, run.now.active)
+  run.is_under_way() and has_no_gaps(run.chart, run.now.active)
 }
 
 // Whether a transition that has fired left a state that was active until then.
@@ -72,7 +72,7 @@ pub fn fire(edit run: Trace, id: TransitionId) {
 
 // A state comes before all those inside it, so going backward goes from the inside out.
 fn exit_inside(edit run: Trace, scope: StateId) {
-  proved require not run.is_at_rest() and scope < run.chart.states.size
+  proved require run.is_under_way() and scope < run.chart.states.size
   spec script =
     exit_script((old run).chart, (old run).now.active, scope, (old run).chart.states[scope].end)
   proved require script.is_prefix_of(run.due())
@@ -97,7 +97,7 @@ fn exit_inside(edit run: Trace, scope: StateId) {
 }
 
 pub fn enter_inside(edit run: Trace, scope: StateId, target: Target) {
-  proved require not run.is_at_rest() and is_only_gap(run.chart, run.now.active, scope)
+  proved require run.is_under_way() and is_only_gap(run.chart, run.now.active, scope)
   spec descent = Descent { scope, target, memory: (old run).now.last_child }
   spec script = entry_script((old run).chart, descent, scope + 1)
   proved require script.is_prefix_of(run.due())
@@ -129,7 +129,7 @@ pub fn enter_inside(edit run: Trace, scope: StateId, target: Target) {
 }
 
 fn perform(edit run: Trace, actions: [Action], owner: Owner) {
-  proved require not run.is_at_rest() and action_script(actions, owner).is_prefix_of(run.due())
+  proved require run.is_under_way() and action_script(actions, owner).is_prefix_of(run.due())
   claim has_taken(old run, action_script(actions, owner), run)
     and run.now.active == (old run).now.active
   claim run.now.last_child == (old run).now.last_child and has_just_run(run.steps, actions, owner)

@@ -6,6 +6,10 @@ import ./priority { Offer, wins }
 import ./scripts { action_script, script_after }
 import ./snapshots { Snapshot, has_active_child, has_no_gaps, is_sound, is_switched_off }
 
+// Signals can raise one another for ever, so the run is given up if one event takes this many steps
+// and still has signals waiting.
+pub const max_steps_per_event = 1000
+
 pub type Owner = entry(StateId) | exit(StateId) | transition(TransitionId)
 
 // Why a state was entered.
@@ -31,6 +35,8 @@ pub data Step {
   after: Snapshot,
   // This counts the events that have arrived from the queue, so it's 0 while the power comes on.
   turn: Int,
+  // This counts the turn's steps, up to and including this one.
+  count: Int,
   // The steps that have to come next, in order.
   due: ProofOnly<List<Happening>>,
 }
@@ -54,6 +60,8 @@ pub type Trace {
   claim every step in @steps {
     if step.happening is :power_on {
       is_switched_off(@chart, step.after)
+        and step.turn == 0
+        and step.count == 1
         and step.due == script_after(@chart, :power_on, step.after)
     }
   }
@@ -78,7 +86,11 @@ pub spec fn follows(chart: Chart, last: Step, next: Step) -> Bool {
     and does_as_it_says(last.after, next)
     and acts_as_it_says(last.after, next)
     and remembers_entry(chart, last.after, next)
-    and next.turn == last.turn + if next.happening is :arrive(_) { 1 } else { 0 }
+    and if next.happening is :arrive(_) {
+      next.turn == last.turn + 1 and next.count == 1
+    } else {
+      next.turn == last.turn and next.count == last.count + 1
+    }
 }
 
 // The events that have come from the queue, in order.
@@ -101,6 +113,7 @@ spec fn after_first(due: [Happening]) -> [Happening] { due[min(due.size, 1)..] }
 
 pub spec fn may_follow(chart: Chart, last: Step, next: Happening) -> Bool {
   active = last.after.active
+  if last.happening is :give_up { return false }
 
   // An event only arrives once the last has finished, and nothing else happens between the two.
   (next is :arrive(_)) == (last.happening is :finish) and match next {
@@ -117,7 +130,8 @@ pub spec fn may_follow(chart: Chart, last: Step, next: Happening) -> Bool {
 
     // An event isn't finished until every signal that it raised has had its turn, in order.
     :finish => has_no_gaps(chart, active) and last.after.signals.is_empty()
-    :take_signal(event) => last.after.signals.first() == event
+    :take_signal(event) => last.after.signals.first() == event and last.count < max_steps_per_event
+    :give_up => not last.after.signals.is_empty() and last.count >= max_steps_per_event
     :power_on => false
     else => true
   }
@@ -179,7 +193,7 @@ pub fn Trace.new(take chart: Frozen<Chart>) -> Trace {
   offer = Offer { event: "", active: now.active, values: now.values }
   Trace {
     chart,
-    steps: [Step { happening: :power_on, after: now, turn: 0, due: proof_only(due) }],
+    steps: [Step { happening: :power_on, after: now, turn: 0, count: 1, due: proof_only(due) }],
     now,
     offer,
   }
@@ -196,6 +210,8 @@ pub fn Trace.without_past(self) -> Trace {
 
 // Whether the machine is waiting for its next event.
 pub fn Trace.is_at_rest(self) -> Bool { @last().happening is :finish }
+
+pub spec fn Trace.is_under_way(self) -> Bool { @last().happening is not :finish | :give_up }
 
 pub fn Trace.record(edit self, take happening: Happening) {
   proved require may_follow(@chart, @last(), happening) and is_due(@due(), happening)
@@ -228,9 +244,9 @@ pub fn Trace.record(edit self, take happening: Happening) {
     identical(@offer, old @offer)
   }
 
-  var turn = @last().turn
+  var turn = @last().turn, count = @last().count + 1
   match happening {
-    :arrive(_) => turn += 1
+    :arrive(_) => (turn, count) = (turn + 1, 1)
     :take_signal(_) => _ = @now.signals.remove(0)
     :act(action, _) => @now.apply(action.effect)
     :exit(id) => @now.active[id] = false
@@ -246,5 +262,5 @@ pub fn Trace.record(edit self, take happening: Happening) {
   }
 
   spec due = script_after(@chart, happening, @now) + after_first(old @due())
-  @steps.push(Step { happening, after: @now, turn, due: proof_only(due) })
+  @steps.push(Step { happening, after: @now, turn, count, due: proof_only(due) })
 }
