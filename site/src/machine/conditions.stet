@@ -30,7 +30,42 @@ pub type Condition =
   | all_of(List<Condition>)
   | any_of(List<Condition>)
 
+// This and `is_met` say what a sum and a condition mean. A claim needs an answer for any position,
+// so one that isn't in the chart counts as 0 or as inactive. The code would panic there.
+pub spec fn Sum.worth(self, values: [Number]) -> Int {
+  @terms.sum(term => (if term.is_subtracted { -1 } else { 1 }) * term.operand.worth(values))
+}
+
+spec fn Operand.worth(self, values: [Number]) -> Int {
+  match self {
+    :constant(number) => number
+    :variable(id) => values.get(id) else 0
+  }
+}
+
+pub spec fn Condition.is_met(self, active: [Bool], values: [Number]) -> Bool {
+  match self {
+    :in_state(state) => active.get(state) == true
+    :switched_on(variable) => (values.get(variable) else 0) != 0
+    :compare(left, comparison, right) => {
+      excess = left.worth(values) - right.worth(values)
+      if excess < 0 {
+        comparison is :less | :at_most | :unequal
+      } else if excess > 0 {
+        comparison is :greater | :at_least | :unequal
+      } else {
+        comparison is :equal | :at_most | :at_least
+      }
+    }
+    :opposite(inner) => not inner.is_met(active, values)
+    :all_of(parts) => every part in parts { part.is_met(active, values) }
+    :any_of(parts) => any part in parts { part.is_met(active, values) }
+  }
+}
+
 pub fn Sum.total(self, values: [Number]) -> Int {
+  claim result == @worth(values)
+
   @terms.sum(term => {
     value: Int = match term.operand {
       :constant(number) => number
@@ -53,6 +88,8 @@ fn Comparison.holds(self, left: Int, right: Int) -> Bool {
 }
 
 pub fn Condition.holds(self, active: [Bool], values: [Number]) -> Bool {
+  claim result == @is_met(active, values)
+
   match self {
     :in_state(state) => active[state]
     :switched_on(variable) => values[variable] != 0

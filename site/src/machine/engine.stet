@@ -45,7 +45,8 @@ pub fn power_on(chart: Frozen<Chart>) -> Trace {
 pub fn send(edit run: Trace, event: Str) {
   require run.is_at_rest()
   claim not run.is_under_way() and identical(run.chart, old run.chart)
-  claim identical(run.steps[0], old run.steps[0]) and run.last().turn == (old run).last().turn + 1
+  claim (old run).steps.is_prefix_of(run.steps) and run.last().turn == (old run).last().turn + 1
+  claim run.steps.get((old run).steps.size) is some(first) and first.happening == :arrive(event)
   claim arrivals(run.steps) == arrivals(old run.steps) + [event]
 
   run.record(:arrive(event))

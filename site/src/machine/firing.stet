@@ -14,7 +14,7 @@ import ./traces { Happening, Owner, Trace, arrivals, has_just_run }
 // The run has only gained steps, and no event has arrived in them.
 pub spec fn is_same_turn(before: Trace, after: Trace) -> Bool {
   identical(after.chart, before.chart)
-    and identical(after.steps[0], before.steps[0])
+    and before.steps.is_prefix_of(after.steps)
     and after.last().turn == before.last().turn
     and arrivals(after.steps) == arrivals(before.steps)
 }

@@ -17,7 +17,7 @@ pub spec fn is_enabled(chart: Chart, offer: Offer, id: Int) -> Bool {
   transition.event == offer.event
     and offer.active[transition.source]
     and if transition.guard is some(guard) {
-      guard.condition.holds(offer.active, offer.values)
+      guard.condition.is_met(offer.active, offer.values)
     } else {
       true
     }

@@ -164,7 +164,7 @@ spec fn acts_as_it_says(before: Snapshot, step: Step) -> Bool {
       and every id, value in values {
         value
           == if id == variable {
-            sum.total(before.values).clamp(-max_number, max_number)
+            sum.worth(before.values).clamp(-max_number, max_number)
           } else {
             before.values[id]
           }
@@ -229,7 +229,7 @@ pub fn Trace.record(edit self, take happening: Happening) {
   }
 
   claim identical(@chart, old @chart) and identical(@last().happening, happening)
-  claim identical(@steps, old @steps + [@last()]) and identical(@steps[0], old @steps[0])
+  claim identical(@steps, old @steps + [@last()])
   claim if happening is :arrive(event) {
     @last().turn == old @last().turn + 1 and arrivals(@steps) == arrivals(old @steps) + [event]
   } else {

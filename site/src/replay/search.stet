@@ -2,10 +2,15 @@
 // turn true. Orders that lead to a situation that's been seen before aren't followed further.
 import ../machine/charts { Chart }
 import ../machine/conditions { Condition }
-import ../machine/engine { power_on, send }
+import ../machine/determinism {
+  are_alike, events_begin_alike, events_go_on_alike, runs_begin_alike, turns_only_rise,
+}
+import ../machine/engine { is_run_of, power_on, send }
 import ../machine/snapshots { Snapshot }
-import ../machine/traces { Trace }
-import ./watches { holds_at }
+import ../machine/traces { Step, Trace, follows }
+import ./watches { holds_at, is_met_at, is_watched }
+
+part proofs/search
 
 pub type Finding =
   | reachable(events: List<Text>)
@@ -15,6 +20,29 @@ pub type Finding =
   // The search was cut short, having tried every queue of up to this many events.
   | undecided(length: Int)
 
+// In no run of buttons and sensors is the condition true at a watched step of the first `length`
+// events.
+pub spec fn is_safe_for(chart: Chart, condition: Condition, length: Int) -> Bool {
+  opaque
+  every run: Trace {
+    if is_run_of(chart, run) and has_only_inputs(run) {
+      every step in run.steps {
+        if is_watched(step) and step.turn <= length { not is_met_at(condition, step) }
+      }
+    }
+  }
+}
+
+spec fn has_only_inputs(run: Trace) -> Bool {
+  every step in run.steps {
+    if step.happening is :arrive(event) { is_input(run.chart, event) }
+  }
+}
+
+spec fn is_input(chart: Chart, name: Text) -> Bool {
+  any event in chart.events { event.name == name and event.origin != :signal }
+}
+
 // A chart that counts has no end of situations, so `max_steps` keeps the search to about a second.
 pub fn search(
   chart: Frozen<Chart>,
@@ -22,15 +50,36 @@ pub fn search(
   max_length: Int,
   max_steps: Int = 200_000,
 ) -> Finding {
+  claim match result {
+    :unreachable(_) => every length: Int { is_safe_for(chart, condition, length) }
+    :undecided(length) => is_safe_for(chart, condition, length)
+    // No shorter queue would do.
+    :reachable(events) | :endless(events) =>
+      events.is_empty() or is_safe_for(chart, condition, events.size - 1)
+  }
+
   start = power_on(chart)
   if not start.is_at_rest() { return :endless([]) }
   if holds_at(condition, start.last()) { return :reachable([]) }
+  proof power_on_was_safe(chart, condition, start)
 
   var seen = Set<Snapshot>(), waiting = Deque<(Trace, List<Text>)>(), steps_taken = 0
+  spec var visits: [Visit] = [Visit { now: start.now, length: 0 }]
+  spec var done = 0
   seen.add(start.now)
   waiting.push_back((start.without_past(), []))
   while waiting.pop_front() is some((before, events)) {
-    for event in chart.events {
+    invariant is_on_course(chart, condition, visits, done) and are_seen(visits, seen)
+    invariant are_waiting(chart, visits, done, waiting.items())
+
+    proof course_shows_safety(chart, condition, visits, done)
+    prove is_safe_for(chart, condition, events.size)
+    for count, event in chart.events {
+      invariant is_on_course(chart, condition, visits, done) and are_seen(visits, seen)
+      invariant are_waiting(chart, visits, done + 1, waiting.items())
+      invariant visits[done] == Visit { now: before.now, length: events.size }
+      invariant is_explored(chart, condition, visits, visits[done], count)
+
       if event.origin == :signal { continue }
       if events.size >= max_length or steps_taken > max_steps { return :undecided(events.size) }
 
@@ -42,11 +91,23 @@ pub fn search(
       }
 
       if not run.is_at_rest() { return :endless(events + [event.name]) }
-      if seen.has(run.now) { continue }
+      proof event_was_safe(chart, condition, before.now, event.name, run)
+      if seen.has(run.now) {
+        proof old_visit_keeps_course(chart, condition, visits, done, count, run.now)
+        continue
+      }
+
+      spec visit = Visit { now: run.now, length: events.size + 1 }
+      proof new_visit_keeps_course(chart, condition, visits, done, count, visit)
+      spec visits += [visit]
       seen.add(run.now)
       waiting.push_back((run.without_past(), events + [event.name]))
     }
+
+    proof exploring_keeps_course(chart, condition, visits, done)
+    spec done += 1
   }
 
+  proof course_shows_safety(chart, condition, visits, done)
   :unreachable(seen.size)
 }

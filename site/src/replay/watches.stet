@@ -18,14 +18,23 @@ pub fn report_on(watch: Watch, run: Trace) -> Report {
   Report { watch, trips: trips_of(guard.condition, run.steps, end_of_turn(run.steps, 0)) }
 }
 
+// Watching begins at the last step of the power coming on.
+pub spec fn is_watched(step: Step) -> Bool { step.turn > 0 or step.happening is :finish | :give_up }
+
 pub fn holds_at(condition: Condition, step: Step) -> Bool {
+  claim result == is_met_at(condition, step)
+
   condition.holds(step.after.active, step.after.values)
+}
+
+pub spec fn is_met_at(condition: Condition, step: Step) -> Bool {
+  condition.is_met(step.after.active, step.after.values)
 }
 
 spec fn turns_true(condition: Condition, steps: [Step], first: Int, at: Int) -> Bool {
   first <= at < steps.size
-    and holds_at(condition, steps[at])
-    and (at == first or not holds_at(condition, steps[at - 1]))
+    and is_met_at(condition, steps[at])
+    and (at == first or not is_met_at(condition, steps[at - 1]))
 }
 
 fn trips_of(condition: Condition, steps: [Step], first: Size) -> List<Size> {
