@@ -5,10 +5,10 @@ import ../machine/conditions { Condition }
 import ../machine/determinism {
   are_alike, events_begin_alike, events_go_on_alike, runs_begin_alike, turns_only_rise,
 }
-import ../machine/engine { is_run_of, power_on, send }
+import ../machine/engine { is_run_of, power_on, run_all, send }
 import ../machine/snapshots { Snapshot }
-import ../machine/traces { Step, Trace, follows }
-import ./watches { holds_at, is_met_at, is_watched }
+import ../machine/traces { Step, Trace, arrivals, follows }
+import ./watches { holds_at, is_met_at, is_watched, trips_in }
 
 part proofs/search
 
@@ -110,4 +110,34 @@ pub fn search(
 
   proof course_shows_safety(chart, condition, visits, done)
   :unreachable(seen.size)
+}
+
+// If the search says that no order of events can trip a watch, then no replay does.
+pub proof fn ruled_out_watch_never_trips(
+  chart: Frozen<Chart>,
+  condition: Condition,
+  max_length: Int,
+  max_steps: Int,
+  queue: [Text],
+) {
+  require every event in queue { is_input(chart, event) }
+  require search(chart, condition, max_length, max_steps: max_steps) is :unreachable(_)
+  require run_all(chart, queue) returns _ and trips_in(condition, run_all(chart, queue)) returns _
+  claim trips_in(condition, run_all(chart, queue)).is_empty()
+
+  run = run_all(chart, queue)
+  trips = trips_in(condition, run)
+  prove every step in run.steps {
+    if step.happening is :arrive(event) { is_input(chart, event) }
+  } by {
+    arrival_is_listed(run.steps, step)
+  }
+
+  if trips.first() is some(trip) {
+    prove trips.has(trip)
+    prove trip < run.steps.size
+      and is_watched(run.steps[trip])
+      and is_met_at(condition, run.steps[trip])
+    safe_run_is_quiet(condition, run, trip)
+  }
 }

@@ -1,7 +1,8 @@
 // A watch is a condition that stops the replay at the very step where it turns true.
 import ../language/expressions { parse_condition }
 import ../machine/conditions { Condition }
-import ../machine/traces { Step, Trace }
+import ../machine/determinism { turns_only_rise }
+import ../machine/traces { Step, Trace, follows }
 import ./places { end_of_turn }
 
 pub data Watch { key text: Text, is_on: Bool = true }
@@ -14,11 +15,33 @@ pub fn report_on(watch: Watch, run: Trace) -> Report {
     return Report { watch, mistake: mistake.message }
   }
 
-  // Watching begins once the power is on, since before that `not in Dry` is true of any machine.
-  Report { watch, trips: trips_of(guard.condition, run.steps, end_of_turn(run.steps, 0)) }
+  Report { watch, trips: trips_in(guard.condition, run) }
 }
 
-// Watching begins at the last step of the power coming on.
+pub fn trips_in(condition: Condition, run: Trace) -> List<Size> {
+  spec is_whole = run.steps[0].happening is :power_on and not run.is_under_way()
+  claim if is_whole {
+    every at: Size {
+      result.has(at)
+        == (is_alarming(condition, run, at) and not is_alarming(condition, run, at - 1))
+    }
+  }
+
+  first = end_of_turn(run.steps, 0)
+  prove if is_whole {
+    every at in 0..run.steps.size { is_watched(run.steps[at]) == (at >= first) }
+  } by {
+    watching_begins_at(run, first)
+  }
+
+  trips_of(condition, run.steps, first)
+}
+
+spec fn is_alarming(condition: Condition, run: Trace, at: Int) -> Bool {
+  0 <= at < run.steps.size and is_watched(run.steps[at]) and is_met_at(condition, run.steps[at])
+}
+
+// Watching begins once the power is on, since before that `not in Dry` is true of any machine.
 pub spec fn is_watched(step: Step) -> Bool { step.turn > 0 or step.happening is :finish | :give_up }
 
 pub fn holds_at(condition: Condition, step: Step) -> Bool {
@@ -47,6 +70,20 @@ fn trips_of(condition: Condition, steps: [Step], first: Size) -> List<Size> {
   }
 
   trips
+}
+
+proof fn watching_begins_at(run: Trace, first: Size) {
+  require run.steps[0].happening is :power_on and not run.is_under_way()
+  require first < run.steps.size and run.steps[first].turn <= 0
+  require every later in first + 1..run.steps.size { run.steps[later].turn > 0 }
+  claim every at in 0..run.steps.size { is_watched(run.steps[at]) == (at >= first) } by {
+    if at <= first and at + 1 < run.steps.size {
+      prove follows(run.chart, run.steps[at], run.steps[at + 1])
+    }
+
+    turns_only_rise(run, 0, at)
+    if at < first { turns_only_rise(run, at + 1, first) }
+  }
 }
 
 // How far a replay gets on its way from one step to a later one.

@@ -288,3 +288,14 @@ proof fn exploring_keeps_course(chart: Chart, condition: Condition, visits: [Vis
   require is_explored(chart, condition, visits, visits[done], chart.events.size)
   claim is_on_course(chart, condition, visits, done + 1)
 }
+
+proof fn arrival_is_listed(steps: [Step], step: Step) {
+  require steps.has(step)
+  claim if step.happening is :arrive(event) { arrivals(steps).has(event) }
+}
+
+proof fn safe_run_is_quiet(condition: Condition, run: Trace, at: Size) {
+  require is_run_of(run.chart, run) and has_only_inputs(run) and at < run.steps.size
+  require is_safe_for(run.chart, condition, run.steps[at].turn)
+  claim not (is_watched(run.steps[at]) and is_met_at(condition, run.steps[at]))
+}
