@@ -101,11 +101,15 @@ view Queue() {
 view QueuedEvent(queued: Queued) {
   live turn = (bench.current.queue.find(queued) else 0) + 1
   live is_running = @turn == player.step.turn and player.step.happening is not :finish
-  live is_known = bench.chart.events.any(known => known.name == queued.event)
+
+  // An edit to the chart can leave an event in the queue that's no longer a button or a sensor.
+  live origin = bench.chart.events.first_where(known => known.name == queued.event)?.origin
 
   <span class="queued" class.begun={@turn <= player.step.turn} class.running={@is_running}>
     <span class="event">
-      {queued.event} if not @is_known { <em>" (not in the chart)"</em> }
+      {queued.event}
+      if @origin is none { <em>" (not in the chart)"</em> }
+      if @origin == :signal { <em>" (now a signal)"</em> }
     </span>
     <button
       class="plain"

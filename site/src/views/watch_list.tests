@@ -1,5 +1,6 @@
 import test_tabs { BrowserTab, css, open_tab, role, wait }
-import ../helpers { lit_states, place }
+import ../helpers { lit_states, place, queued }
+import ./editor { write_chart }
 
 with test_tabs
 
@@ -82,4 +83,27 @@ test "a finding goes when the chart changes, and the interlock leaves nothing to
   expect tab.count(css(".finding")) == 0
   tab.click("Search for a way to trip water > 0 and not locked")
   expect tab.has_text(css(".finding"), "No order of events can trip it.")
+}
+
+test "a search that's cut short, or meets endless signals, isn't shown as safe" {
+  (actions, verdict) = each(
+    ("n = n + 1", "No queue of up to 60 events trips it. Longer ones weren't all tried."),
+    ("raise go", "The search stopped at go, whose signals keep coming."),
+  )
+  tab = open_tab("/")
+  write_chart(tab, "button go  var n = 0  state A \{ on go / {actions} }")
+  add_watch(tab, "n == 61")
+  tab.click("Search for a way to trip n == 61")
+  expect tab.has_text(css(".finding"), verdict) and tab.count(css(".finding.safe")) == 0
+}
+
+test "a queued event that has become a signal is marked, since the search doesn't try it" {
+  tab = open_tab("/")
+  write_chart(tab, `button start  signal pause  state A { on pause -> B }  state B`)
+  add_watch(tab, "in B")
+  tab.click("Search for a way to trip in B")
+  expect tab.count(css(".finding.safe")) == 1
+  expect tab.texts(css(".verdict")).last() == "Turns true at step 18"
+  expect queued(tab)[1] == "start"
+  expect queued(tab)[3..5] == ["timer (not in the chart)", "pause (now a signal)"]
 }
