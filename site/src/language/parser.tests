@@ -50,3 +50,11 @@ test "half-typed text is read or refused, and never panics" (at: u16, cut: u8, t
   end = min(start + cut, text.size)
   _ = mistake_in("{text[..start]}{typed}{text[end..]}")
 }
+
+test "several entry or exit lines add up, in the order that they're written" {
+  state = parse_chart(
+    `var n = 0  state A { entry / n = 1, n = 2  exit / n = 3  entry / n = 4  exit / n = 5, n = 6 }`
+  ).states[1]
+  expect state.entry.map(action => action.text) == ["n = 1", "n = 2", "n = 4"]
+  expect state.exit.map(action => action.text) == ["n = 3", "n = 5", "n = 6"]
+}

@@ -123,3 +123,11 @@ test "every event of a full queue arrives in order, even one that the chart does
   expect arrived.map(step => step.happening) == queue.map(event => Happening.arrive(event))
   expect arrived.map(step => step.turn) == List.filled_by(60, at => at + 1) and run.is_at_rest()
 }
+
+test "a parallel state runs its own actions outside those of its parts" {
+  chart = `button go  var n = 0  state Off { on go / n = 7 -> P } `
+    + `parallel P { entry / n = 1  exit / n = 2  on go / n = 8 -> Off `
+    + `state L { entry / n = 3  exit / n = 4 }  state R { entry / n = 5  exit / n = 6 } }`
+  expect last_turn(chart, "go") == "<go, Off!, -Off, n = 7, +P, n = 1, +L, n = 3, +R, n = 5, >"
+  expect last_turn(chart, "go go") == "<go, P!, n = 6, -R, n = 4, -L, n = 2, -P, n = 8, +Off, >"
+}
