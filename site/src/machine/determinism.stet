@@ -16,10 +16,6 @@ pub proof fn runs_begin_alike(one: Trace, other: Trace) {
   require identical(one.chart.value, other.chart.value)
   require one.steps[0].happening is :power_on and other.steps[0].happening is :power_on
   claim are_alike(one.steps[0], other.steps[0])
-
-  prove one.steps[0].after.active == other.steps[0].after.active
-  prove one.steps[0].after.last_child == other.steps[0].after.last_child
-  prove one.steps[0].after == other.steps[0].after
 }
 
 pub proof fn events_begin_alike(one: Trace, at: Size, other: Trace, other_at: Size) {
@@ -29,9 +25,6 @@ pub proof fn events_begin_alike(one: Trace, at: Size, other: Trace, other_at: Si
     and one.steps[at].happening == other.steps[other_at].happening
   require one.steps[at - 1].after == other.steps[other_at - 1].after
   claim are_alike(one.steps[at], other.steps[other_at])
-
-  prove follows(one.chart, one.steps[at - 1], one.steps[at])
-  prove follows(one.chart, other.steps[other_at - 1], other.steps[other_at])
 
   same_step_has_same_effect(
     one.chart,
@@ -49,8 +42,6 @@ pub proof fn events_go_on_alike(one: Trace, at: Size, other: Trace, other_at: Si
   require are_alike(one.steps[at - 1], other.steps[other_at - 1])
   claim are_alike(one.steps[at], other.steps[other_at])
 
-  prove follows(one.chart, one.steps[at - 1], one.steps[at])
-  prove follows(one.chart, other.steps[other_at - 1], other.steps[other_at])
   prove one.steps[at].happening == other.steps[other_at].happening
 
   same_step_has_same_effect(
@@ -77,12 +68,6 @@ proof fn same_step_has_same_effect(
     and next.happening == other_next.happening
   require follows(chart, last, next) and follows(chart, other_last, other_next)
   claim next.after == other_next.after and next.due == other_next.due
-
-  prove next.after.active == other_next.after.active
-  prove next.after.last_child == other_next.after.last_child
-  prove next.after.values == other_next.after.values
-  prove next.after.signals == other_next.after.signals
-  prove next.after == other_next.after
 }
 
 pub proof fn turns_only_rise(run: Trace, from: Size, to: Size) {
@@ -94,8 +79,5 @@ pub proof fn turns_only_rise(run: Trace, from: Size, to: Size) {
 
   decreases to
 
-  if from < to {
-    prove follows(run.chart, run.steps[to - 1], run.steps[to])
-    turns_only_rise(run, from, to - 1)
-  }
+  if from < to { turns_only_rise(run, from, to - 1) }
 }

@@ -22,7 +22,6 @@ pub fn run_all(chart: Frozen<Chart>, queue: [Text]) -> Trace {
 
   var run = power_on(chart)
   for turn, event in queue {
-    invariant not run.is_under_way() and is_run_of(chart, run)
     invariant run.last().turn == turn and arrivals(run.steps) == queue[..turn]
 
     if not run.is_at_rest() { break }

@@ -3,7 +3,7 @@ import ./charts { Chart, Target, root }
 import ./conditions { StateId }
 import ./history { Descent, has_resumed, is_entered, reason_for }
 import ./scripts { region_round }
-import ./snapshots { has_no_gaps, is_gap, is_only_gap }
+import ./snapshots { has_no_gaps, is_only_gap }
 import ./traces { Reason, has_room }
 
 part proofs/entering

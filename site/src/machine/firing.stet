@@ -136,9 +136,6 @@ fn perform(edit run: Trace, actions: [Action], owner: Owner) {
 
   for done, action in actions {
     invariant goes_on(old run, run) and run.due() == (old run).due()[done..]
-    invariant has_just_run(run.steps, actions[..done], owner)
-    invariant run.now.active == (old run).now.active
-      and run.now.last_child == (old run).now.last_child
 
     run.record(:act(action, owner))
   }

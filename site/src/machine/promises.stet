@@ -4,7 +4,7 @@ import ./charts { Chart, TransitionId }
 import ./conditions { StateId }
 import ./priority { Offer, is_enabled, wins }
 import ./scripts { event_script, firing_script, weighing_script }
-import ./traces { Happening, Step, Trace, follows }
+import ./traces { Happening, Trace }
 
 part proofs/promises
 

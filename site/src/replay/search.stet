@@ -64,21 +64,24 @@ pub fn search(
   proof power_on_was_safe(chart, condition, start)
 
   var seen = Set<Snapshot>(), waiting = Deque<(Trace, List<Text>)>(), steps_taken = 0
-  spec var visits: [Visit] = [Visit { now: start.now, length: 0 }]
-  spec var done = 0
   seen.add(start.now)
   waiting.push_back((start.without_past(), []))
+
+  // For the proof, these are all that have been in `waiting`, and how many have been explored.
+  spec var visits: [Visit] = [Visit { now: start.now, length: 0 }]
+  spec var done = 0
   while waiting.pop_front() is some((before, events)) {
     invariant is_on_course(chart, condition, visits, done) and are_seen(visits, seen)
     invariant are_waiting(chart, visits, done, waiting.items())
 
     proof course_shows_safety(chart, condition, visits, done)
-    prove is_safe_for(chart, condition, events.size)
     for count, event in chart.events {
       invariant is_on_course(chart, condition, visits, done) and are_seen(visits, seen)
-      invariant are_waiting(chart, visits, done + 1, waiting.items())
       invariant visits[done] == Visit { now: before.now, length: events.size }
       invariant is_explored(chart, condition, visits, visits[done], count)
+
+      // The visit that's being explored has left the queue.
+      invariant are_waiting(chart, visits, done + 1, waiting.items())
 
       if event.origin == :signal { continue }
       if events.size >= max_length or steps_taken > max_steps { return :undecided(events.size) }
@@ -104,7 +107,6 @@ pub fn search(
       waiting.push_back((run.without_past(), events + [event.name]))
     }
 
-    proof exploring_keeps_course(chart, condition, visits, done)
     spec done += 1
   }
 
@@ -133,11 +135,5 @@ pub proof fn ruled_out_watch_never_trips(
     arrival_is_listed(run.steps, step)
   }
 
-  if trips.first() is some(trip) {
-    prove trips.has(trip)
-    prove trip < run.steps.size
-      and is_watched(run.steps[trip])
-      and is_met_at(condition, run.steps[trip])
-    safe_run_is_quiet(condition, run, trip)
-  }
+  if trips.first() is some(trip) { safe_run_is_quiet(condition, run, trip) }
 }

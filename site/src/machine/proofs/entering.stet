@@ -35,9 +35,6 @@ pub proof fn ways_decide_next(
     reason == reason_for(chart, descent.target, id, descent.memory[parent])
       and has_room(chart, active, parent)
   }
-
-  prove active[parent] == is_entered(chart, descent, parent)
-  prove is_way_in(chart, parent, descent.target, descent.memory[parent], ways[parent])
 }
 
 pub proof fn entering_leaves_no_gaps(
@@ -55,19 +52,6 @@ pub proof fn entering_leaves_no_gaps(
   require are_ways_in(chart, descent.target, descent.memory, ways)
 
   claim has_no_gaps(chart, after)
-
-  prove every id in scope..chart.states[scope].end {
-    if after[id] and chart.states[id].kind == :region {
-      chart.is_child(ways[id].child, id) and after[ways[id].child]
-    }
-  }
-
-  prove every id in scope..chart.states[scope].end { not is_gap(chart, after, id) }
-  prove every id in 0..chart.states.size {
-    if not chart.covers(scope, id) {
-      not is_gap(chart, before, id) and not is_gap(chart, after, id)
-    }
-  }
 }
 
 pub proof fn entering_resumes(chart: Chart, descent: Descent, before: [Bool], after: [Bool]) {

@@ -6,10 +6,6 @@ proof fn script_is_followed(run: Trace, offer: Offer, from: Size, to: Size) {
     any at in from + 1..to { run.steps[at].happening == happening }
   }
 
-  prove follows(run.chart, run.steps[from - 1], run.steps[from])
-  prove run.steps[from].due == event_script(run.chart, offer)
-  prove follows(run.chart, run.steps[to - 1], run.steps[to])
-  prove run.steps[to - 1].due.is_empty()
   prove every happening in run.steps[from].due {
     any at in from + 1..to { run.steps[at].happening == happening }
   } by {
@@ -23,8 +19,6 @@ proof fn due_step_comes(run: Trace, happening: Happening, from: Size, to: Size) 
   claim any at in from + 1..to + 1 { run.steps[at].happening == happening }
   decreases to - from
 
-  prove follows(run.chart, run.steps[from], run.steps[from + 1])
-
   if run.steps[from + 1].happening != happening { due_step_comes(run, happening, from + 1, to) }
 }
 
@@ -34,11 +28,7 @@ proof fn outcome_is_in_script(chart: Chart, offer: Offer, first: TransitionId, i
   claim any happening in firing_script(chart, offer, first) { is_outcome(happening, id) }
   decreases id - first
 
-  if first < id {
-    outcome_is_in_script(chart, offer, first + 1, id)
-  } else {
-    prove is_outcome(firing_script(chart, offer, id)[0], id)
-  }
+  if first < id { outcome_is_in_script(chart, offer, first + 1, id) }
 }
 
 proof fn weighing_is_in_script(chart: Chart, offer: Offer, first: TransitionId, id: TransitionId) {
@@ -50,9 +40,5 @@ proof fn weighing_is_in_script(chart: Chart, offer: Offer, first: TransitionId, 
 
   decreases id - first
 
-  if first < id {
-    weighing_is_in_script(chart, offer, first + 1, id)
-  } else {
-    prove is_weighing(chart, offer, weighing_script(chart, offer, id)[0], id)
-  }
+  if first < id { weighing_is_in_script(chart, offer, first + 1, id) }
 }

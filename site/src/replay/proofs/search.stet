@@ -78,13 +78,9 @@ proof fn ends_as_tried(condition: Condition, tried: Trace, from: Size, run: Trac
   decreases tried.steps.size - from
 
   turns_only_rise(tried, from, tried.steps.size - 1)
-  if from < tried.steps.size - 1 {
-    prove follows(tried.chart, tried.steps[from], tried.steps[from + 1])
-    if at < run.steps.size - 1 {
-      prove follows(run.chart, run.steps[at], run.steps[at + 1])
-      events_go_on_alike(tried, from + 1, run, at + 1)
-      ends_as_tried(condition, tried, from + 1, run, at + 1)
-    }
+  if from < tried.steps.size - 1 and at < run.steps.size - 1 {
+    events_go_on_alike(tried, from + 1, run, at + 1)
+    ends_as_tried(condition, tried, from + 1, run, at + 1)
   }
 }
 
@@ -96,6 +92,7 @@ proof fn power_on_was_safe(chart: Chart, condition: Condition, start: Trace) {
   prove every run: Trace {
     if is_run_of(chart, run) { ends_safely(condition, run.steps, 0, start.now) }
   } by {
+    // Every run begins as the search's own did, and so goes on as that did.
     runs_begin_alike(start, run)
     ends_as_tried(condition, start, 0, run, 0)
   }
@@ -113,7 +110,6 @@ proof fn event_was_safe(
   require every step in tried.steps { not is_met_at(condition, step) }
   claim leads_safely(chart, condition, from, event, tried.now)
 
-  prove follows(chart, tried.steps[0], tried.steps[1])
   prove every run: Trace {
     every at in 1..run.steps.size {
       if arrives_at(chart, run, at, from, event) {
@@ -171,14 +167,10 @@ proof fn run_keeps_to_visits(
   claim is_heading_for_visit(condition, visits, run.steps, at)
   decreases at
 
-  if at == 0 {
-    prove ends_safely(condition, run.steps, 0, visits[0].now)
-  } else {
+  if at > 0 {
     prove follows(run.chart, run.steps[at - 1], run.steps[at])
     run_keeps_to_visits(condition, visits, length, run, at - 1)
     if run.steps[at].happening is :arrive(event) {
-      prove is_input(run.chart, event)
-      prove arrives_at(run.chart, run, at, run.steps[at - 1].after, event)
       prove any to in visits {
         to.length <= run.steps[at].turn
           and leads_safely(run.chart, condition, run.steps[at - 1].after, event, to.now)
@@ -259,12 +251,6 @@ proof fn new_visit_keeps_course(
   require leads_safely(chart, condition, visits[done].now, chart.events[count].name, visit.now)
   claim is_on_course(chart, condition, visits + [visit], done)
   claim is_explored(chart, condition, visits + [visit], visits[done], count + 1)
-
-  prove every at in 0..done {
-    is_explored(chart, condition, visits + [visit], visits[at], chart.events.size)
-  }
-
-  prove (visits + [visit])[visits.size] == visit
 }
 
 proof fn old_visit_keeps_course(
@@ -281,12 +267,6 @@ proof fn old_visit_keeps_course(
   require any visit in visits { visit.now == now }
   require leads_safely(chart, condition, visits[done].now, chart.events[count].name, now)
   claim is_explored(chart, condition, visits, visits[done], count + 1)
-}
-
-proof fn exploring_keeps_course(chart: Chart, condition: Condition, visits: [Visit], done: Int) {
-  require is_on_course(chart, condition, visits, done) and 0 <= done < visits.size
-  require is_explored(chart, condition, visits, visits[done], chart.events.size)
-  claim is_on_course(chart, condition, visits, done + 1)
 }
 
 proof fn arrival_is_listed(steps: [Step], step: Step) {
