@@ -1,12 +1,22 @@
 // What a designer can count on in any trace. Nothing calls these lemmas. They're worded from the
 // brief and not from the engine, so that a slip in the rules of traces.stet would show up here.
-import ./charts { Chart, TransitionId }
+import ./charts { Chart, TransitionId, root }
 import ./conditions { StateId }
 import ./priority { Offer, is_enabled, wins }
 import ./scripts { event_script, firing_script, weighing_script }
 import ./traces { Happening, Trace }
 
 part proofs/promises
+
+// The claims and the code both ask `encloses` what's inside what. It agrees with the parents.
+pub proof fn enclosing_follows_parents(chart: Chart, outer: StateId, inner: StateId) {
+  require outer < chart.states.size and root < inner < chart.states.size
+
+  spec parent = chart.states[inner].parent
+  claim chart.encloses(outer, inner) == (parent == outer or chart.encloses(outer, parent))
+  claim not chart.encloses(outer, root)
+    and chart.covers(outer, inner) == (inner == outer or chart.encloses(outer, inner))
+}
 
 // The step at `from` brings this offer of an event or a signal, and the one at `to` moves on from
 // it.
