@@ -21,36 +21,42 @@ Your work is saved in the browser, and edits can be undone until you leave the p
 
 ## The rules it keeps
 
-These are proved for every chart and every queue. The machine only changes by having a step recorded, and [traces.stet](site/src/machine/traces.stet) says which steps may be.
+These are proved for every chart and every queue. The machine only changes by having a step recorded. [traces.stet](site/src/machine/traces.stet) says which steps may be, and [scripts.stet](site/src/machine/scripts.stet) which have to be.
 
 - **After each event, every active region has exactly one active child,** and an active parallel state has all of its children. Even in the middle of a transition, no region has two, and no state is active without its parent.
-- **An inner state's enabled transition wins over its parent's.** A transition is chosen exactly when it's enabled, and none is enabled further in or earlier in the same state. Only a chosen one fires, and it ends with its target active.
-- **Exits run from the inside out, and entries from the outside in.** A state is only left once nothing in it is active, and only entered while its parent is. Neither happens without a step in the trace.
-- **One event finishes before the next begins,** and it doesn't finish while a signal is waiting.
-- **A watch trips at exactly the steps where its condition turns true,** from the step where watching begins.
+- **An inner state's enabled transition wins over its parent's.** A transition is chosen exactly when it's enabled, and none is enabled further in or earlier in the same state.
+- **Every guard's test is in the trace, with its true result,** if its state is active and it's for this event. If its transition is outranked, the trace says that instead. An event is ignored just when no transition is enabled.
+- **Each chosen transition fires, and no other does,** unless an earlier one has left its state. Then the trace says that it's preempted. One that fires ends with its target active.
+- **Exits run from the inside out, and entries from the outside in.** A transition leaves every active state in the innermost region that holds both of its ends, and no other. No state is left or entered without a step in the trace.
+- **Every action runs once, in its place, and in the order that's written.** A state's exit actions come just before it's left, a transition's own between its exits and its entries, and a state's entry actions just after it's entered. Nothing else changes a variable or raises a signal.
+- **A resumed state goes back to the child that it was last in.** History does that for its target, and deep history at every level inside it too. Any other region starts in its first child, unless the target is inside it.
+- **Each queued event arrives, in order, and finishes before the next begins.** It doesn't finish while a signal is waiting, and signals go in the order that they were raised. The one exception is a run that's given up, which happens just when a signal is still waiting after an event's 1,000 steps.
+- **A watch trips at exactly the steps where its condition turns true,** from the last step of the power coming on. Sums, comparisons, `and`, `or` and `not` are worked out as [conditions.stet](site/src/machine/conditions.stet) defines them.
+- **If Search says that no order of events can trip a watch, then no queue of buttons and sensors does,** however long, at any small step. If it says that no queue up to some length does, none does. If it gives a shortest way, no shorter queue trips the watch.
 
-The proofs are about runs that return. They don't rule out a panic, and they take the meaning of a condition as given.
+The proofs are about calls that return, so they don't rule out a panic or a hang. They start from a chart and a condition that have been read, and end at the trace, a watch's list of steps and the search's finding. That the states which were read form a tree, with inner transitions first, is checked each time that a chart is read.
 
 The rest is only tested:
 
-- That every chosen transition fires unless it's preempted, which states it leaves, and which children it enters, including remembered ones. These are compared with a separate, plain interpreter on random charts.
-- That each event in the queue is delivered, that actions run in their places and do what they say, and that each guard's test is in the trace.
-- Reading a chart's text, working out a condition, the search, and the diagram's layout.
-- All that the page shows and does, including stopping at a watch, saving and undo.
+- Reading the text of a chart or a watch. The whole way from text to trace is compared, step by step, with a separate, plain interpreter on random charts that have variables, guards, actions and history.
+- That the way which Search gives does trip the watch, that a queue which it calls endless is, its count of situations, and that it comes to a verdict at all. Its findings are compared with all that the plain interpreter can reach.
+- All that the page shows and does, including handing the queue and the watches to the engine, the wording of each step and finding, the bookmarks, the diagram's layout, stopping at a watch, saving and undo.
 
 ## Where the brief is silent
 
 - All of an event's guards are tested before any transition fires. Transitions in parallel regions then fire one after another, in the order they're written. One whose state has been left by an earlier one is preempted. This differs from SCXML, which runs all of their exits first.
 - A transition to its own state, or to one inside or round it, leaves the outer state and enters it again. One with no target leaves nothing.
+- The parts of a parallel state are entered in the order they're written, and left in the opposite order.
 - A state with nothing to remember starts in its first child.
 - Watches are tested after every small step, once the power is on. So `not in Dry` can trip between an exit and an entry. Play and "Finish an event" stop for them, while the slider and the trace jump past.
 - A changed chart sends the replay back to the last finished event. A changed queue only does so if the change is to an event that has begun, and then it goes to just before that event.
+- An event stays in the queue, and is still delivered, if an edit takes it out of the chart or makes it a signal. The queue marks it. Search only tries buttons and sensors, so such a signal can trip a watch that Search has ruled out.
 - If an event still has signals waiting after 1,000 steps, the run is given up, and no later event begins.
 - A chart has at most 60 states and 120 transitions, and a queue 60 events. A number stops at ±999,999, and the replay says when one does. In a crowded chart, labels may overlap.
 
 ## The code
 
-All of it is in site/src. machine/ is the engine and its proofs, language/ reads a chart's text, diagram/ places boxes and routes arrows, and replay/ has the narration, the watches and the search. None of those has a var or a view. The page's state is in bench.stet, player.stet and edits.stet, and views/ draws it.
+All of it is in site/src. machine/ is the engine and its proofs, language/ reads a chart's text, diagram/ places boxes and routes arrows, and replay/ has the narration, the watches and the search. None of those has a var or a view. In machine/, scripts.stet, history.stet, promises.stet and determinism.stet are only for the prover, as are the lemmas in each proofs/ folder. The page's state is in bench.stet, player.stet and edits.stet, and views/ draws it.
 
 It uses Stet's look, icons, panes, zoomable, sortable, code_view, undo, dialog, tabs, menus, tooltips and shortcuts. It leaves these:
 
