@@ -34,7 +34,7 @@ These are proved for every chart and every queue. The machine only changes by ha
 - **A watch trips at exactly the steps where its condition turns true,** from the last step of the power coming on. Sums, comparisons, `and`, `or` and `not` are worked out as [conditions.stet](site/src/machine/conditions.stet) defines them.
 - **If Search says that no order of events can trip a watch, then no queue of buttons and sensors does,** however long, at any small step. If it says that no queue up to some length does, none does. If it gives a shortest way, no shorter queue trips the watch.
 
-The proofs are about calls that return, so they don't rule out a panic or a hang. They start from a chart and a condition that have been read, and end at the trace, a watch's list of steps and the search's finding. That the states which were read form a tree, with inner transitions first, is checked each time that a chart is read.
+The proofs are about calls that return, so they don't rule out a panic or a hang, and the prover takes it that each step's script can be worked out. They start from a chart and a condition that have been read, and end at the trace, a watch's list of steps and the search's finding. That the states which were read form a tree, with inner transitions first, is checked each time that a chart is read.
 
 The rest is only tested:
 
