@@ -97,13 +97,13 @@ test "a search that's cut short, or meets endless signals, isn't shown as safe" 
   expect tab.has_text(css(".finding"), verdict) and tab.count(css(".finding.safe")) == 0
 }
 
-test "a queued event that has become a signal is marked, since the search doesn't try it" {
+test "a queued event that has become a signal is marked, and trips no watch that's ruled out" {
   tab = open_tab("/")
   write_chart(tab, `button start  signal pause  state A { on pause -> B }  state B`)
   add_watch(tab, "in B")
   tab.click("Search for a way to trip in B")
   expect tab.count(css(".finding.safe")) == 1
-  expect tab.texts(css(".verdict")).last() == "Turns true at step 18"
+  expect tab.texts(css(".verdict")).last() == "Never true in this run"
   expect queued(tab)[1] == "start"
   expect queued(tab)[3..5] == ["timer (not in the chart)", "pause (now a signal)"]
 }
