@@ -7,7 +7,7 @@ import ../machine/determinism {
 }
 import ../machine/engine { is_run_of, power_on, run_all, send }
 import ../machine/snapshots { Snapshot }
-import ../machine/traces { Step, Trace, arrivals, follows }
+import ../machine/traces { Step, Trace, follows }
 import ./watches { holds_at, is_met_at, is_watched, trips_in }
 
 part proofs/search
@@ -20,27 +20,17 @@ pub type Finding =
   // The search was cut short, having tried every queue of up to this many events.
   | undecided(length: Int)
 
-// In no run of buttons and sensors is the condition true at a watched step of the first `length`
+// In no run, whatever was queued, is the condition true at a watched step of the first `length`
 // events.
 pub spec fn is_safe_for(chart: Chart, condition: Condition, length: Int) -> Bool {
   opaque
   every run: Trace {
-    if is_run_of(chart, run) and has_only_inputs(run) {
+    if is_run_of(chart, run) {
       every step in run.steps {
         if is_watched(step) and step.turn <= length { not is_met_at(condition, step) }
       }
     }
   }
-}
-
-spec fn has_only_inputs(run: Trace) -> Bool {
-  every step in run.steps {
-    if step.happening is :arrive(event) { is_input(run.chart, event) }
-  }
-}
-
-spec fn is_input(chart: Chart, name: Text) -> Bool {
-  any event in chart.events { event.name == name and event.origin != :signal }
 }
 
 // A chart that counts has no end of situations, so `max_steps` keeps the search to about a second.
@@ -114,7 +104,8 @@ pub fn search(
   :unreachable(seen.size)
 }
 
-// If the search says that no order of events can trip a watch, then no replay does.
+// If the search says that no order of events can trip a watch, then no replay does, whatever has
+// been queued.
 pub proof fn ruled_out_watch_never_trips(
   chart: Frozen<Chart>,
   condition: Condition,
@@ -122,18 +113,11 @@ pub proof fn ruled_out_watch_never_trips(
   max_steps: Int,
   queue: [Text],
 ) {
-  require every event in queue { is_input(chart, event) }
   require search(chart, condition, max_length, max_steps: max_steps) is :unreachable(_)
   require run_all(chart, queue) returns _ and trips_in(condition, run_all(chart, queue)) returns _
   claim trips_in(condition, run_all(chart, queue)).is_empty()
 
   run = run_all(chart, queue)
   trips = trips_in(condition, run)
-  prove every step in run.steps {
-    if step.happening is :arrive(event) { is_input(chart, event) }
-  } by {
-    arrival_is_listed(run.steps, step)
-  }
-
   if trips.first() is some(trip) { safe_run_is_quiet(condition, run, trip) }
 }

@@ -145,7 +145,7 @@ proof fn exploring_covers_every_run(
 
   prove every run: Trace {
     every at in 0..run.steps.size {
-      if is_run_of(chart, run) and has_only_inputs(run) and run.steps[at].turn <= length {
+      if is_run_of(chart, run) and run.steps[at].turn <= length {
         not (is_watched(run.steps[at]) and is_met_at(condition, run.steps[at]))
       }
     }
@@ -162,7 +162,7 @@ proof fn run_keeps_to_visits(
   at: Size,
 ) {
   require has_explored(run.chart, condition, visits, length)
-  require is_run_of(run.chart, run) and has_only_inputs(run)
+  require is_run_of(run.chart, run)
   require at < run.steps.size and run.steps[at].turn <= length
   claim is_heading_for_visit(condition, visits, run.steps, at)
   decreases at
@@ -269,13 +269,8 @@ proof fn old_visit_keeps_course(
   claim is_explored(chart, condition, visits, visits[done], count + 1)
 }
 
-proof fn arrival_is_listed(steps: [Step], step: Step) {
-  require steps.has(step)
-  claim if step.happening is :arrive(event) { arrivals(steps).has(event) }
-}
-
 proof fn safe_run_is_quiet(condition: Condition, run: Trace, at: Size) {
-  require is_run_of(run.chart, run) and has_only_inputs(run) and at < run.steps.size
+  require is_run_of(run.chart, run) and at < run.steps.size
   require is_safe_for(run.chart, condition, run.steps[at].turn)
   claim not (is_watched(run.steps[at]) and is_met_at(condition, run.steps[at]))
 }
