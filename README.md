@@ -25,14 +25,15 @@ These are proved for every chart and every queue. The machine only changes by ha
 
 - **After each event, every active region has exactly one active child,** and an active parallel state has all of its children. Even in the middle of a transition, no region has two, and no state is active without its parent.
 - **An inner state's enabled transition wins over its parent's.** A transition is chosen exactly when it's enabled, and none is enabled further in or earlier in the same state.
-- **Every guard's test is in the trace, with its true result,** if its state is active and it's for this event. If its transition is outranked, the trace says that instead. An event is ignored just when no transition is enabled.
+- **Every guard's test is in the trace, with its true result,** if its state is active and it's for this event. If its transition is outranked, the trace says that instead. A button, a sensor or a raised signal is ignored just when no transition is enabled.
 - **Each chosen transition fires, and no other does,** unless an earlier one has left its state. Then the trace says that it's preempted. One that fires ends with its target active.
 - **Exits run from the inside out, and entries from the outside in.** A transition leaves every active state in the innermost region that holds both of its ends, and no other. No state is left or entered without a step in the trace.
 - **Every action runs once, in its place, and in the order that's written.** A state's exit actions come just before it's left, a transition's own between its exits and its entries, and a state's entry actions just after it's entered. Nothing else changes a variable or raises a signal.
 - **A resumed state goes back to the child that it was last in.** History does that for its target, and deep history at every level inside it too. Any other region starts in its first child, unless the target is inside it.
 - **Each queued event arrives, in order, and finishes before the next begins.** It doesn't finish while a signal is waiting, and signals go in the order that they were raised. The one exception is a run that's given up, which happens just when a signal is still waiting after an event's 1,000 steps.
+- **Only buttons and sensors are heard from the queue.** Any other queued event is refused as it arrives, and changes nothing.
 - **A watch trips at exactly the steps where its condition turns true,** from the last step of the power coming on. Sums, comparisons, `and`, `or` and `not` are worked out as [conditions.stet](site/src/machine/conditions.stet) defines them.
-- **If Search says that no order of events can trip a watch, then no queue of buttons and sensors does,** however long, at any small step. If it says that no queue up to some length does, none does. If it gives a shortest way, no shorter queue trips the watch.
+- **If Search says that no order of events can trip a watch, then no queue does,** however long and whatever is in it, at any small step. If it says that no queue up to some length does, none does. If it gives a shortest way, no shorter queue trips the watch.
 
 The proofs are about calls that return, so they don't rule out a panic or a hang, and the prover takes it that each step's script can be worked out. They start from a chart and a condition that have been read, and end at the trace, a watch's list of steps and the search's finding. That the states which were read form a tree, with inner transitions first, is checked each time that a chart is read.
 
@@ -50,7 +51,7 @@ The rest is only tested:
 - A state with nothing to remember starts in its first child.
 - Watches are tested after every small step, once the power is on. So `not in Dry` can trip between an exit and an entry. Play and "Finish an event" stop for them, while the slider and the trace jump past.
 - A changed chart sends the replay back to the last finished event. A changed queue only does so if the change is to an event that has begun, and then it goes to just before that event.
-- An event stays in the queue, and is still delivered, if an edit takes it out of the chart or makes it a signal. The queue marks it. Search only tries buttons and sensors, so such a signal can trip a watch that Search has ruled out.
+- An event stays in the queue if an edit takes it out of the chart or makes it a signal. The queue marks it, and the trace shows it being refused.
 - If an event still has signals waiting after 1,000 steps, the run is given up, and no later event begins.
 - A chart has at most 60 states and 120 transitions, and a queue 60 events. A number stops at ±999,999, and the replay says when one does. In a crowded chart, labels may overlap.
 

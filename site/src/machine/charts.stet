@@ -80,6 +80,11 @@ pub fn Chart.is_child(self, child: StateId, parent: StateId) -> Bool {
   root < child < @states.size and @states[child].parent == parent
 }
 
+// Whether this is one of the buttons or sensors, which are all that can come from outside.
+pub fn Chart.has_input(self, name: Str) -> Bool {
+  @events.any(event => event.name == name and event.origin != :signal)
+}
+
 fn is_tree(states: [State]) -> Bool {
   if states.is_empty() or states[root].kind != :region or states[root].end != states.size {
     return false

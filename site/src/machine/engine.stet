@@ -49,7 +49,7 @@ pub fn send(edit run: Trace, event: Str) {
   claim arrivals(run.steps) == arrivals(old run.steps) + [event]
 
   run.record(:arrive(event))
-  dispatch(edit run)
+  if run.chart.has_input(event) { dispatch(edit run) } else { run.record(:refuse(event)) }
   run_to_completion(edit run)
 }
 

@@ -6,6 +6,7 @@ fn in_short(chart: Chart, happening: Happening) -> Text {
   match happening {
     :power_on => "power"
     :arrive(event) => "<{event}"
+    :refuse(_) => "refused"
     :take_signal(event) => "~{event}"
     :test_guard(id, passed) => "{source_of(chart, id)}?{passed}"
     :outrank(loser, _) => "{source_of(chart, loser)} outranked"
@@ -130,4 +131,11 @@ test "a parallel state runs its own actions outside those of its parts" {
     + `state L { entry / n = 3  exit / n = 4 }  state R { entry / n = 5  exit / n = 6 } }`
   expect last_turn(chart, "go") == "<go, Off!, -Off, n = 7, +P, n = 1, +L, n = 3, +R, n = 5, >"
   expect last_turn(chart, "go go") == "<go, P!, n = 6, -R, n = 4, -L, n = 2, -P, n = 8, +Off, >"
+}
+
+test "a signal is only heard when an action raises it, and not from the queue" {
+  chart = `button go  signal jump  state A { on go / raise jump  on jump -> B }  state B`
+  expect last_turn(chart, "jump") == "<jump, refused, >"
+  expect last_turn(chart, "gone") == "<gone, refused, >"
+  expect last_turn(chart, "jump go") == "<go, A!, raise jump, ~jump, A!, -A, +B, >"
 }

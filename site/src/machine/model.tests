@@ -206,6 +206,7 @@ fn entry_for(chart: Chart, step: Step) -> Entry {
   text = match step.happening {
     :power_on => "power"
     :arrive(event) => "arrive {event}"
+    :refuse(event) => "refuse {event}"
     :take_signal(event) => "signal {event}"
     :test_guard(id, passed) => "test {transition_name(chart, id)} {passed}"
     :outrank(loser, winner) =>

@@ -18,11 +18,20 @@ pub proof fn enclosing_follows_parents(chart: Chart, outer: StateId, inner: Stat
     and chart.covers(outer, inner) == (inner == outer or chart.encloses(outer, inner))
 }
 
-// The step at `from` brings this offer of an event or a signal, and the one at `to` moves on from
-// it.
+// The claims and the code both ask `has_input` which events to refuse. It lets in all that it
+// should.
+pub proof fn buttons_and_sensors_are_heard(chart: Chart) {
+  claim every event in chart.events {
+    if event.origin is :button | :sensor { chart.has_input(event.name) }
+  }
+}
+
+// The step at `from` brings this offer of a button, a sensor or a raised signal, and the one at
+// `to` moves on from it.
 spec fn handles(run: Trace, offer: Offer, from: Size, to: Size) -> Bool {
   0 < from < to < run.steps.size
     and run.steps[from].happening is :arrive(event) | :take_signal(event)
+    and (run.steps[from].happening is :take_signal(_) or run.chart.has_input(event))
     and offer
       == Offer { event, active: run.steps[from].after.active, values: run.steps[from].after.values }
     and run.steps[to].happening is :take_signal(_) | :finish | :give_up

@@ -14,6 +14,7 @@ pub spec fn script_after(chart: Chart, happening: Happening, now: Snapshot) -> [
       descent = Descent { scope: root, target: Target { state: root }, memory: now.last_child }
       entry_script(chart, descent, root + 1)
     }
+    :arrive(event) if not chart.has_input(event) => [Happening.refuse(event)]
     :arrive(event) | :take_signal(event) =>
       event_script(chart, Offer { event, active: now.active, values: now.values })
     :fire(id) => transition_script(chart, id, now)

@@ -18,6 +18,8 @@ pub type Reason = target | on_the_way | first_child | remembered | parallel
 pub type Happening =
   | power_on
   | arrive(Text)
+  // The event that has arrived isn't a button or a sensor, so no state hears of it.
+  | refuse(Text)
   | take_signal(Text)
   | test_guard(TransitionId, passed: Bool)
   | outrank(loser: TransitionId, winner: TransitionId)

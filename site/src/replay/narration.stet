@@ -28,8 +28,14 @@ pub fn narrate(run: Trace, at: Size) -> Narration {
   step = run.steps[at]
   match step.happening {
     :power_on => told(:power, "Power on", "The power comes on. No state is active yet.")
+    :arrive(event) if not chart.has_input(event) => told(:event, event, "“{event}” arrives.")
     :arrive(event) =>
       told(:event, event, "“{event}” arrives, and is offered to the innermost active states first.")
+    :refuse(event) => told(
+      :ignored,
+      event,
+      "“{event}” isn't one of the chart's buttons or sensors, so nothing changes.",
+    )
     :take_signal(event) => told(
       :signal,
       event,

@@ -47,3 +47,10 @@ test "a number that stops at its limit says so" {
   expect sentences(`var n = 1  state A { entry / n = n + 999999 }`, "")[2]
     == "A's entry action changes n from 1 to 999999, the furthest that a number goes."
 }
+
+test "a queued signal is turned away, and isn't said to be offered" {
+  expect sentences(samples.first_draft, "lock")[9..11] == [
+    "“lock” arrives.",
+    "“lock” isn't one of the chart's buttons or sensors, so nothing changes.",
+  ]
+}

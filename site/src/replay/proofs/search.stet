@@ -122,6 +122,41 @@ proof fn event_was_safe(
   }
 }
 
+// The search doesn't try an event that the machine refuses, since that changes nothing.
+proof fn refusal_is_safe(condition: Condition, run: Trace, at: Size, event: Text) {
+  require 1 < at < run.steps.size and run.steps[at].happening == :arrive(event)
+  require not run.chart.has_input(event) and not is_met_at(condition, run.steps[at - 1])
+  claim ends_safely(condition, run.steps, at, run.steps[at - 1].after)
+
+  rest = run.steps[at - 1].after
+  prove follows(run.chart, run.steps[at - 1], run.steps[at])
+  prove follows(run.chart, run.steps[at - 2], run.steps[at - 1])
+  changes_nothing(run, at - 1)
+  prove rest.signals.is_empty()
+  changes_nothing(run, at)
+  if at + 1 < run.steps.size {
+    prove follows(run.chart, run.steps[at], run.steps[at + 1])
+    prove run.steps[at + 1].happening == :refuse(event) and run.steps[at + 1].due.is_empty()
+    changes_nothing(run, at + 1)
+    if at + 2 < run.steps.size {
+      prove follows(run.chart, run.steps[at + 1], run.steps[at + 2])
+      prove run.steps[at + 2].happening is :finish
+      changes_nothing(run, at + 2)
+    }
+
+    prove ends_safely(condition, run.steps, at + 2, rest)
+  }
+
+  prove ends_safely(condition, run.steps, at + 1, rest)
+}
+
+proof fn changes_nothing(run: Trace, at: Size) {
+  require 0 < at < run.steps.size and run.steps[at].happening is :arrive(_) | :refuse(_) | :finish
+  claim run.steps[at].after == run.steps[at - 1].after
+
+  prove follows(run.chart, run.steps[at - 1], run.steps[at])
+}
+
 // The search has explored every visit that it took fewer than `length` events to make.
 spec fn has_explored(chart: Chart, condition: Condition, visits: [Visit], length: Int) -> Bool {
   visits.size > 0
@@ -171,9 +206,13 @@ proof fn run_keeps_to_visits(
     prove follows(run.chart, run.steps[at - 1], run.steps[at])
     run_keeps_to_visits(condition, visits, length, run, at - 1)
     if run.steps[at].happening is :arrive(event) {
-      prove any to in visits {
-        to.length <= run.steps[at].turn
-          and leads_safely(run.chart, condition, run.steps[at - 1].after, event, to.now)
+      if run.chart.has_input(event) {
+        prove any to in visits {
+          to.length <= run.steps[at].turn
+            and leads_safely(run.chart, condition, run.steps[at - 1].after, event, to.now)
+        }
+      } else {
+        refusal_is_safe(condition, run, at, event)
       }
     }
   }
