@@ -1,6 +1,7 @@
 import test_tabs { BrowserTab, css, open_tab, role, wait }
 import ../helpers { lit_states, place }
 import ./editor { write_chart }
+import ./watch_list { add_watch }
 
 with test_tabs
 
@@ -30,4 +31,13 @@ test "an experiment asks before it replaces an edited chart" {
   tab.click("Replace")
   expect lit_states(tab) == ["Idle", "Open", "Dry"]
     and tab.texts(css(".story h3")) == ["A whole wash"]
+}
+
+test "the next experiment asks before it drops a watch that someone has added" {
+  tab = open_tab("/")
+  add_watch(tab, "in Open and speed > 0")
+  tab.click("Next experiment")
+  expect tab.is_visible("Replace your watches?")
+  tab.click("Cancel")
+  expect tab.is_checked("Stop on in Open and speed > 0") and place(tab) == "8 / 71"
 }
