@@ -1,5 +1,6 @@
 import test_tabs { BrowserTab, css, open_tab, role, wait }
 import ../helpers { lit_states, place }
+import ../samples { first_draft }
 import ./editor { write_chart }
 import ./watch_list { add_watch }
 
@@ -40,4 +41,38 @@ test "the next experiment asks before it drops a watch that someone has added" {
   expect tab.is_visible("Replace your watches?")
   tab.click("Cancel")
   expect tab.is_checked("Stop on in Open and speed > 0") and place(tab) == "8 / 71"
+}
+
+table Part | label: Str {
+  chart    | "edited chart"
+  queue    | "queue"
+  watches  | "watches"
+}
+
+test "whatever loads a ready-made queue or chart first asks about just what it would replace" {
+  (made, loads_experiment) = (each(Part.chart, :queue, :watches), each(true, false))
+  tab = open_tab("/")
+  match made {
+    :chart => write_chart(tab, "{first_draft}# Mine")
+    :queue => tab.click("Queue cancel")
+    :watches => add_watch(tab, "pump")
+  }
+
+  before = tab.stored(:local, "work")
+  if loads_experiment {
+    choose(tab, "A whole wash")
+  } else {
+    tab.click("Search for a way to trip water > 0 and not locked")
+    tab.click("Play that queue")
+  }
+
+  if loads_experiment or made == :queue {
+    expect tab.is_visible("Replace your {made.label}?")
+    tab.click("Cancel")
+    expect tab.stored(:local, "work") == before
+  } else {
+    expect tab.count(role(:button, "Replace")) == 0 and tab.is_visible("Stop")
+    expect tab.stored(:local, "work") is some(text)
+      and text.contains(if made == :chart { "# Mine" } else { `"pump"` })
+  }
 }
