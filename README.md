@@ -17,7 +17,7 @@ It's written in Stet, whose pages are experimental, and has only been tried in C
 - **Edit the chart** as text. The diagram lays itself out, and a click on a name or an arrow goes to its line. Help lists the syntax, and [washer.chart](site/src/washer.chart) is an example.
 - **Add a watch,** such as `in Open and speed > 0`. Its **Search** button tries every order of events. It gives the shortest that trips the watch, says that none can, or says how far it got.
 
-Your work is saved in the browser, and edits can be undone until you leave the page.
+Your work is saved in the browser, and edits can be undone until you leave the page or change it in another tab. An experiment, or a queue that Search has found, asks before it replaces a chart, a queue or a watch of your own.
 
 ## The rules it keeps
 

@@ -20,7 +20,7 @@ pub live current = @saved.value
 
 // These keep a change to one part of the work from redoing what depends only on another.
 live source = @current.source
-live events = @current.queue.map(queued => queued.event)
+live events = @current.events()
 live watches = @current.watches
 
 pub live chart = Frozen.of(parse_chart(@source) catch _ { panic("a source has no mistake") })

@@ -1,8 +1,10 @@
 // Every change to the work goes through here, so that it can be undone, and so that the replay
 // keeps its place.
 import extra/undo { History }
+import widgets/dialog
 import ./bench
 import ./player
+import ./samples
 import ./work { Work }
 
 // Keys that come closer together than this are undone as one.
@@ -76,7 +78,19 @@ pub fn press(event: Str) {
   if had_caught_up and player.at < player.last { player.play_or_stop() }
 }
 
-pub fn start_over_with(fresh: Work) {
-  change(work => work = fresh)
+// Puts something ready-made in place, and goes to its start. Undo doesn't outlast the page, so this
+// asks before it drops anything of the designer's own, and returns false if they say no.
+pub fn start_over(make_change: fn(edit Work)) -> Bool {
+  var fresh = copy bench.current
+  make_change(edit fresh)
+  lost = samples.lost_parts(bench.current, fresh)
+  if not lost.is_empty() {
+    detail = "Undo will bring yours back, until you leave the page or change it in another tab."
+    question = "Replace your {lost.join(" and ")}?"
+    if not await dialog.confirm(question, detail, accept: "Replace") { return false }
+  }
+
+  change(make_change)
   player.go_to_start()
+  true
 }

@@ -57,3 +57,16 @@ pub fn position_of(work: Work) -> Size? {
     experiment => experiment.chart == work.source and experiment.work().queue == work.queue
   )
 }
+
+// Names the parts of `work` that `fresh` hasn't got, and that no experiment could bring back.
+pub fn lost_parts(work: Work, fresh: Work) -> List<Text> {
+  kept = [fresh] + experiments.map(experiment => experiment.work())
+  var parts = List<Text>()
+  if not kept.any(other => other.draft == work.draft) { parts.push("edited chart") }
+  if not kept.any(other => other.events().starts_with(work.events())) { parts.push("queue") }
+  if not work.watches.all(watch => kept.any(other => other.has_watch(watch.text))) {
+    parts.push("watches")
+  }
+
+  parts
+}

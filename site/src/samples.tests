@@ -37,3 +37,20 @@ test "a whole wash fills twice, and ends where it began" {
     and summaries(4).count(summary => summary == "enter Filling") == 2
   expect summaries(4).last() == "done Idle · Open · Dry"
 }
+
+test "only what the designer has made counts as lost" {
+  (first, last) = (experiments[0].work(), experiments[4].work())
+  expect lost_parts(first, last).is_empty() and lost_parts(last, first).is_empty()
+  expect lost_parts(Work { ..first, queue: [], watches: [] }, last).is_empty()
+
+  own = Work {
+    ..first,
+    draft: "state Half typed",
+    queue: queue_of(["cancel"]),
+    watches: first.watches + [Watch { text: "pump", is_on: false }],
+  }
+
+  expect lost_parts(own, last) == ["edited chart", "queue", "watches"]
+  expect lost_parts(own, Work { ..own, queue: queue_of(["start"]) }) == ["queue"]
+  expect lost_parts(own, own).is_empty()
+}

@@ -18,6 +18,10 @@ pub fn queue_of(events: [Text]) -> List<Queued> {
   List.filled_by(events.size, id => Queued { id, event: events[id] })
 }
 
+pub fn Work.events(self) -> List<Text> { @queue.map(queued => queued.event) }
+
+pub fn Work.has_watch(self, text: Str) -> Bool { @watches.any(watch => watch.text == text) }
+
 pub fn Work.is_queue_full(self) -> Bool { @queue.size >= max_queue }
 
 pub fn Work.enqueue(edit self, event: Str) {

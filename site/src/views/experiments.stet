@@ -1,6 +1,5 @@
 // The ready-made experiments: a menu of them, and the story of the one that's open.
 import icons { Icon }
-import widgets/dialog
 import widgets/menus
 import ../bench
 import ../edits
@@ -12,13 +11,7 @@ live position = samples.position_of(bench.current)
 action open(experiment: Experiment) {
   skip if running
 
-  if not experiments.any(other => other.chart == bench.current.draft) {
-    detail = "“{experiment.title}” comes with a chart of its own. Undo will bring yours back, until you leave the page."
-    if not await dialog.confirm("Replace your edited chart?", detail, accept: "Replace") { return }
-  }
-
-  edits.start_over_with(experiment.work())
-  side.show_trace()
+  if await edits.start_over(work => work = experiment.work()) { side.show_trace() }
 }
 
 pub view ExperimentMenu() {

@@ -5,14 +5,15 @@ import ../replay/search { Finding }
 import ../work { queue_of }
 
 pub view FindingNote(watch: Str, finding: Finding) {
-  fn play(events: [Text]) {
-    edits.change(work => {
+  action play(events: List<Text>) {
+    skip if running
+
+    is_loaded = await edits.start_over(work => {
       work.queue = queue_of(events)
       work.switch_watch(watch, true)
     })
 
-    player.go_to_start()
-    player.play_or_stop()
+    if is_loaded { player.play_or_stop() }
   }
 
   <p class="finding" class.safe={finding is :unreachable(_)} role="status">

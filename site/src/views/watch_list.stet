@@ -87,7 +87,7 @@ view NewWatch() {
       return
     }
 
-    if bench.current.watches.any(watch => watch.text == guard.text) {
+    if bench.current.has_watch(guard.text) {
       @problem = "That's already in the list."
     } else {
       edits.change(work => work.watches.push(Watch { text: guard.text }))
