@@ -107,3 +107,12 @@ test "a queued event that has become a signal is marked, and trips no watch that
   expect queued(tab)[1] == "start"
   expect queued(tab)[3..5] == ["timer (not in the chart)", "pause (now a signal)"]
 }
+
+test "a half-typed watch is kept when a tablet is turned" {
+  tab = open_tab("/")
+  tab.resize(1180, 820)
+  tab.type("New watch", "in Open and")
+  tab.resize(820, 1180)
+  wait(1s)
+  expect tab.value("New watch") == "in Open and"
+}
