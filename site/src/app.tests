@@ -1,5 +1,6 @@
-import test_tabs { css, open_tab, wait }
+import test_tabs { BrowserTab, css, open_tab, wait }
 import ./helpers { lit_states, place, sentence }
+import ./views/editor { write_chart }
 
 with test_tabs
 
@@ -84,6 +85,25 @@ test "the page fits a phone, and a replay doesn't scroll it" {
   tab.click("Play")
   wait(10s)
   expect not tab.overflows_horizontally(css("html")) and tab.bounding_box(css("h1")).y >= 0.0
+}
+
+// Every field on the screen, with what's in it.
+fn fields(tab: BrowserTab) -> List<Text> {
+  tab.screen().split('<').list()[1..].map(rest => "{rest.cut('>').0}").sorted()
+}
+
+test "no field loses what's in it when the layout changes, either way" {
+  (from, to) = each((1180, 820), (820, 1180))
+  tab = open_tab("/")
+  tab.resize(from, 820)
+  write_chart(tab, "state Half typed")
+  tab.type("New watch", "in Open and")
+  tab.type("Pace", "Slow")
+  tab.type("Step", "20")
+  before = fields(tab)
+  tab.resize(to, 820)
+  wait(1s)
+  expect before.size == 4 and fields(tab) == before
 }
 
 test "clicking and typing at random breaks nothing" {
