@@ -77,12 +77,14 @@ view Verdict(report: Report) {
   }
 }
 
+// This isn't in the view, which starts afresh when the window's width changes the layout.
+var typed = ""
+
 view NewWatch() {
-  var text = ""
   var problem: Text? = none
 
   fn add() {
-    guard = parse_condition(@text, bench.chart) catch mistake {
+    guard = parse_condition(@typed, bench.chart) catch mistake {
       @problem = mistake.message
       return
     }
@@ -91,7 +93,7 @@ view NewWatch() {
       @problem = "That's already in the list."
     } else {
       edits.change(work => work.watches.push(Watch { text: guard.text }))
-      (@text, @problem) = ("", none)
+      (@typed, @problem) = ("", none)
     }
   }
 
@@ -102,10 +104,10 @@ view NewWatch() {
       autocomplete="off"
       autocapitalize="off"
       spellcheck="false"
-      value={edit @text}
+      value={edit @typed}
       on.input={@problem = none}
     />
-    <button disabled={@text.is_blank()}>"Add watch"</button>
+    <button disabled={@typed.is_blank()}>"Add watch"</button>
   </form>
   if @problem is some(message) { <p class="danger" role="alert">{message}</p> }
 }
