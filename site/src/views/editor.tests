@@ -63,3 +63,13 @@ test "a click on a state opens its line in the editor" {
   tab.press("#")
   expect tab.value("Chart text").contains(`state Washing {#`)
 }
+
+test "after a reload, the page still says that a mistyped edit isn't what's running" {
+  tab = open_tab("/")
+  write_chart(tab, first_draft.replace("on unlock", "on unlock [water = 0]"))
+  tab.reload()
+  expect tab.screen().contains("The last chart that made sense is still running.")
+  tab.click("Line 79")
+  wait(1s)
+  expect tab.is_focused("Chart text")
+}
