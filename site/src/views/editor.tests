@@ -1,4 +1,4 @@
-import test_tabs { BrowserTab, css, open_tab, wait }
+import test_tabs { BrowserTab, css, open_tab, role, wait }
 import ../helpers { lit_states, place, queued, sentence }
 import ../samples { first_draft }
 
@@ -72,4 +72,16 @@ test "after a reload, the page still says that a mistyped edit isn't what's runn
   tab.click("Line 79")
   wait(1s)
   expect tab.is_focused("Chart text")
+}
+
+test "every tab and layout says so once while the text has a mistake, and not once it's mended" {
+  tab = open_tab("/")
+  tab.resize(each(1280, 400), 800)
+  for (text, notices) in [(`state A {`, 1), ("state A", 0)] {
+    write_chart(tab, text)
+    for title in tab.texts(role(:tab)) {
+      tab.click(title)
+      expect tab.screen().split_text("is still running").list().size - 1 == notices
+    }
+  }
 }
