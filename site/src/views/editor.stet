@@ -4,10 +4,12 @@ import extra/code_view { CodeField, Mark }
 import ../bench
 import ../edits
 import ../language/tokens { Mistake }
+import ./side
+
+pub live mistake = bench.current.mistake()
 
 pub view Editor() {
   var text = bench.current.draft
-  live mistake = bench.current.mistake()
 
   task follow_work {
     restart on bench.current.draft
@@ -27,19 +29,23 @@ pub view Editor() {
         on.input={edits.rewrite(@text)}
       />
     </div>
-    <p class="outcome" class.mistaken={@mistake is not none} role="status">
-      if @mistake is some(mistake) {
-        <button class="link" on.click={go_to_line(mistake.at.line)}>
-          "Line {mistake.at.line}"
-        </button>
-        ": {mistake.message} The last chart that made sense is still running."
-      } else {
-        states = (bench.chart.states.size - 1).with_noun("state", "states")
-        transitions = bench.chart.transitions.size.with_noun("transition", "transitions")
-        "{states} and {transitions}. Edits apply as you type."
-      }
-    </p>
+    <Outcome/>
   </div>
+}
+
+pub view Outcome() {
+  <p class="outcome" class.mistaken={@mistake is not none} role="status">
+    if @mistake is some(mistake) {
+      <button class="link" on.click={side.edit_line(mistake.at.line)}>
+        "Line {mistake.at.line}"
+      </button>
+      ": {mistake.message} The last chart that made sense is still running."
+    } else {
+      states = (bench.chart.states.size - 1).with_noun("state", "states")
+      transitions = bench.chart.transitions.size.with_noun("transition", "transitions")
+      "{states} and {transitions}. Edits apply as you type."
+    }
+  </p>
 }
 
 fn marks_for(mistake: Mistake?) -> List<Mark> {

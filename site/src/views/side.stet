@@ -1,6 +1,6 @@
 // The panel beside the diagram.
 import widgets/tabs
-import ./editor { Editor }
+import ./editor { Editor, Outcome }
 import ./experiments { Story }
 import ./trace_list { TraceList }
 import ./watch_list { WatchList }
@@ -36,6 +36,8 @@ pub view Side(has_story: Bool) {
       if @selected == :steps {
         if has_story { <Story/> }
         <TraceList/>
+        // The trace and the watches would otherwise seem to be about the text that was typed.
+        if editor.mistake is not none { <Outcome/> }
       } else {
         <Editor/>
       }
