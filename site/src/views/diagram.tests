@@ -1,4 +1,5 @@
 import test_tabs { css, open_tab }
+import ./editor { write_chart }
 
 with test_tabs
 
@@ -39,4 +40,14 @@ test "an outranked transition is shown beside the one that beat it" {
   for _ in 0..3 { tab.click("Step forward") }
   expect tab.texts(css("[data-tag=loses] .candidate > text")) == ["pause"]
   expect tab.texts(css(".note.lit")) == ["pause [speed > 400]", "/ speed = 400"]
+}
+
+test "an action that's too long to show in full is still picked out" {
+  tab = open_tab("/")
+  write_chart(
+    tab,
+    `var remaining_rinses = 2  state A { entry / remaining_rinses = remaining_rinses - 1 }`,
+  )
+  tab.type("Step", "2")
+  expect tab.texts(css(".note.lit")) == ["entry / remaining_rinses = remaining_ri…"]
 }
