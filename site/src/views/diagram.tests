@@ -1,4 +1,6 @@
 import test_tabs { css, open_tab }
+import ../machine/engine { run_text }
+import ../machine/random_charts { random_chart_text }
 import ./editor { write_chart }
 
 with test_tabs
@@ -50,4 +52,26 @@ test "an action that's too long to show in full is still picked out" {
   )
   tab.type("Step", "2")
   expect tab.texts(css(".note.lit")) == ["entry / remaining_rinses = remaining_ri…"]
+}
+
+test "a state's actions light up one at a time, from the top, and only while they run" (seed: u64) {
+  long_name = "a_variable_whose_name_leaves_little_room"
+  run = run_text(random_chart_text(seed).replace("v1", long_name), "e0 e1 e2")
+  notes =
+    lay_out(run.chart).flat_map(box => box.notes).filter(note => note.owner is not :transition(_))
+
+  var last_row = -1
+  for at, step in run.steps {
+    light = spotlight_at(run.steps, at)
+    lit = List.filled_by(notes.size, row => row).filter(row => is_lit(notes[row], light))
+    if step.happening is :act(_, owner) and owner is not :transition(_) {
+      goes_on = last_row >= 0 and notes[last_row].owner == owner
+      first = notes.find_where(note => note.owner == owner) else panic("an action has a note")
+      last_row = if goes_on { last_row + 1 } else { first }
+      expect lit == [last_row]
+    } else {
+      last_row = -1
+      expect lit.is_empty()
+    }
+  }
 }
