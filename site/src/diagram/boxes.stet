@@ -9,8 +9,9 @@ pub const name_height = 24
 pub const note_size = 11
 pub const note_height = 13
 
-// A line under a state's name, such as "entry / pump = on".
-pub data Note { text: Text, owner: Owner }
+// A line under a state's name, such as "entry / pump = on". `place` counts its owner's earlier
+// lines.
+pub data Note { text: Text, owner: Owner, place: Size }
 
 // The heading is the part at the top left that has the name and the notes.
 pub data StateBox { frame: Rect, heading: Rect, notes: List<Note> }
@@ -74,9 +75,13 @@ fn bare_box(chart: Chart, id: StateId) -> StateBox {
 
 fn notes_of(chart: Chart, id: StateId) -> List<Note> {
   state = chart.states[id]
-  var notes = state.entry.map(action => Note { text: "entry / {action.text}", owner: :entry(id) })
-  for action in state.exit {
-    notes.push(Note { text: "exit / {action.text}", owner: :exit(id) })
+  var notes = List<Note>()
+  for place, action in state.entry {
+    notes.push(Note { text: "entry / {action.text}", owner: :entry(id), place })
+  }
+
+  for place, action in state.exit {
+    notes.push(Note { text: "exit / {action.text}", owner: :exit(id), place })
   }
 
   // A transition with no target has no arrow, so it's written in its state.
@@ -84,8 +89,10 @@ fn notes_of(chart: Chart, id: StateId) -> List<Note> {
     if transition.source != id or transition.target is not none { continue }
     owner = Owner.transition(index)
     guard = transition.guard.map(it => " [{it.text}]") else ""
-    notes.push(Note { text: "{transition.event}{guard}", owner })
-    for action in transition.actions { notes.push(Note { text: "/ {action.text}", owner }) }
+    notes.push(Note { text: "{transition.event}{guard}", owner, place: 0 })
+    for at, action in transition.actions {
+      notes.push(Note { text: "/ {action.text}", owner, place: at + 1 })
+    }
   }
 
   notes.map(note => Note { ..note, text: shortened(note.text) })

@@ -1,5 +1,5 @@
 // Picks out the parts of the diagram that a step is about.
-import ../machine/charts { Action, Chart, TransitionId }
+import ../machine/charts { Chart, TransitionId }
 import ../machine/conditions { StateId }
 import ../machine/snapshots { Snapshot }
 import ../machine/traces { Owner, Step }
@@ -12,7 +12,8 @@ pub data Spotlight {
   candidate: TransitionId? = none,
   // The transition that has won, or is under way.
   winner: TransitionId? = none,
-  action: (Action, Owner)? = none,
+  // Whose action is running, and how many of theirs come before it.
+  action: (Owner, Size)? = none,
 }
 
 pub fn spotlight_at(steps: [Step], at: Size) -> Spotlight {
@@ -21,9 +22,12 @@ pub fn spotlight_at(steps: [Step], at: Size) -> Spotlight {
     :test_guard(id, _) => Spotlight { candidate: id }
     :outrank(loser, by) | :preempt(loser, by) => Spotlight { candidate: loser, winner: by }
     :exit(state) | :enter(state, _) => Spotlight { state, winner }
-    :act(action, owner) => {
+    :act(_, owner) => {
       state: StateId? = if owner is :entry(id) | :exit(id) { id } else { none }
-      Spotlight { state, winner, action: (action, owner) }
+      cause = steps[..at].find_last_where(
+        step => not (step.happening is :act(_, other) and other == owner)
+      ) else panic("a run begins with the power coming on")
+      Spotlight { state, winner, action: (owner, at - cause - 1) }
     }
     else => Spotlight { winner }
   }

@@ -77,9 +77,7 @@ view StateShape(id: StateId, box: StateBox) {
 
 fn is_lit(note: Note, light: Spotlight) -> Bool {
   if note.owner is :transition(id) { return light.candidate == id or light.winner == id }
-  light.action is some((action, owner))
-    and owner == note.owner
-    and note.text.ends_with("/ {action.text}")
+  light.action == (note.owner, note.place)
 }
 
 view InitialMark(frame: Rect) {
