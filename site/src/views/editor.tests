@@ -85,3 +85,12 @@ test "every tab and layout says so once while the text has a mistake, and not on
     }
   }
 }
+
+test "a click on a state finds its line, though a mistaken edit has pushed that down" {
+  tab = open_tab("/")
+  write_chart(tab, "var\n\n\n{first_draft}")
+  tab.click(css(".name", text: "Washing"))
+  wait(1s)
+  tab.press("#")
+  expect tab.value("Chart text").contains(`state Washing {#`)
+}
