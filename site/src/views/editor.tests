@@ -94,3 +94,24 @@ test "a click on a state finds its line, though a mistaken edit has pushed that 
   tab.press("#")
   expect tab.value("Chart text").contains(`state Washing {#`)
 }
+
+test "a click finds a name or an arrow, whether lines were added or cut, above it or below" {
+  mistyped = each(
+    first_draft.replace("on pause -> Paused", "on pause\n\n-> Pasued"),
+    first_draft.replace("sensor door_closed, door_opened\n", ""),
+    first_draft.replace("on unlock -> Shut", "on unlock\n\n-> Shtu"),
+    first_draft.replace("      on lock -> Locked\n    }\n", ""),
+  )
+  tab = open_tab("/")
+  write_chart(tab, mistyped)
+  for (target, line) in [
+    (css(".name", text: "Heating"), `state Heating {`),
+    (css(".arrow > text", text: "water_hot"), "on water_hot -> Tumbling"),
+  ] {
+    tab.click(target)
+    wait(1s)
+    tab.press("#")
+    expect tab.value("Chart text").contains("{line}#")
+    tab.press("backspace")
+  }
+}
