@@ -40,6 +40,20 @@ pub fn Work.with_draft_applied(self) -> Work {
   if @draft != @source and @mistake() is none { Work { ..self, source: @draft } } else { self }
 }
 
+// Where a line of the source has got to in the draft. One that has itself been changed keeps its
+// number.
+pub fn Work.draft_line(self, line: Size) -> Size {
+  lines = @source.lines()
+  var twins_above = lines[..line - 1].count(text => text == lines[line - 1])
+  for index, text in @draft.lines() {
+    if text != lines[line - 1] { continue }
+    if twins_above == 0 { return index + 1 }
+    twins_above -= 1
+  }
+
+  line
+}
+
 pub fn Work.mistake(self) -> Mistake? {
   _ = parse_chart(@draft) catch mistake { return mistake }
   none

@@ -20,6 +20,9 @@ live boxes = lay_out(bench.chart)
 live arrows = draw_arrows(bench.chart, @boxes)
 live spotlight = spotlight_at(bench.run.steps, player.at)
 
+// The diagram is of the last text that made sense, whose lines may since have moved.
+fn show_line(line: Size) { edit_line(bench.current.draft_line(line)) }
+
 pub view Diagram() {
   live whole = @boxes[root].frame.grown(max(least_height - @boxes[root].frame.height, 0) / 2)
 
@@ -51,7 +54,7 @@ view StateShape(id: StateId, box: StateBox) {
     <text
       class="name"
       role="presentation"
-      on.click={edit_line(state.line)}
+      on.click={show_line(state.line)}
       x={frame.x + 10}
       y={frame.y + 20}
       font-size={name_size}
@@ -91,7 +94,7 @@ view ArrowShape(arrow: Arrow) {
   <g
     class="arrow"
     role="presentation"
-    on.click={edit_line(bench.chart.transitions[arrow.transition].line)}
+    on.click={show_line(bench.chart.transitions[arrow.transition].line)}
     class.candidate={@spotlight.candidate == arrow.transition}
     class.winner={@spotlight.winner == arrow.transition}
   >
