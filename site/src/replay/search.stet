@@ -15,7 +15,7 @@ part proofs/search
 pub type Finding =
   | reachable(events: List<Text>)
   | unreachable(situations: Int)
-  // The last of these events never finishes, which the designer needs to hear of first.
+  // The run is given up at the last of these events, which the designer needs to hear of first.
   | endless(events: List<Text>)
   // The search was cut short, having tried every queue of up to this many events.
   | undecided(length: Int)

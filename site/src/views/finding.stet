@@ -1,5 +1,6 @@
 // What a search found out about a watch.
 import ../edits
+import ../machine/traces { max_steps_per_event }
 import ../player
 import ../replay/search { Finding }
 import ../work { queue_of }
@@ -29,7 +30,7 @@ fn explain(finding: Finding) -> Text {
     :reachable([]) => "It's true as soon as the power is on."
     :reachable(events) => "The shortest way is {events.join(" → ")}."
     :unreachable(count) => "No order of events can trip it. Every button and sensor was tried in the {count.with_noun("situation", "situations")} that the chart can reach."
-    :endless([]) => "There's nothing to search, since the signals never stop once the power is on."
+    :endless([]) => "There's nothing to search, since signals are still waiting {max_steps_per_event.with_commas()} steps after the power comes on."
     :endless(events) => "The search stopped at {events.join(" → ")}, whose signals keep coming."
     :undecided(length) => "No queue of up to {length.with_noun("event", "events")} trips it. Longer ones weren't all tried."
   }
