@@ -53,3 +53,13 @@ test "an action raises an event or sets a variable, and its text is tidied" {
 
   expect action_from("raise alarm") fails Mistake { .. }
 }
+
+test "each sign is read as the comparison that it stands for" {
+  limit = each(39, 40, 41)
+  for (sign, expected) in [
+    ("==", 40 == limit), ("!=", 40 != limit), ("<", 40 < limit), ("<=", 40 <= limit),
+    (">", 40 > limit), (">=", 40 >= limit),
+  ] {
+    expect answer("water {sign} {limit}") == "{expected}"
+  }
+}

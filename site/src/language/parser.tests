@@ -58,3 +58,10 @@ test "several entry or exit lines add up, in the order that they're written" {
   expect state.entry.map(action => action.text) == ["n = 1", "n = 2", "n = 4"]
   expect state.exit.map(action => action.text) == ["n = 3", "n = 5", "n = 6"]
 }
+
+test "a switch starts as it's declared" {
+  expect parse_chart("var a = on, b = off  state A").variables == [
+    Variable { name: "a", initial: 1, is_switch: true },
+    Variable { name: "b", initial: 0, is_switch: true },
+  ]
+}

@@ -54,3 +54,13 @@ test "a queued signal is turned away, and isn't said to be offered" {
     "“lock” isn't one of the chart's buttons or sensors, so nothing changes.",
   ]
 }
+
+test "a guard shows each variable that it names, wherever that is, and no other" {
+  chart = `button go  var a = 1, b = 2, c = 3, d = on  state A { on go [a > 0 + b or not d] }`
+  expect sentences(chart, "go")[4].contains(" while a is 1 and b is 2 and d is on. It's false")
+}
+
+test "a preempted transition names the one that left its state" {
+  chart = `button go  parallel P { state L { on go -> Out }  state R { on go -> R } }  state Out`
+  expect sentences(chart, "go").has("L → Out has already left R, so this transition is dropped.")
+}
