@@ -17,7 +17,7 @@ It's written in Stet, whose pages are experimental, and has only been tried in C
 - **Edit the chart** as text. The diagram lays itself out, and a click on a name or an arrow goes to its line. Help lists the syntax, and [washer.chart](site/src/washer.chart) is an example.
 - **Add a watch,** such as `in Open and speed > 0`. Its **Search** button tries every order of events. It gives the shortest that trips the watch, says that none can, or says how far it got.
 
-Your work is saved in the browser, and edits can be undone until you leave the page or change it in another tab. An experiment, or a queue that Search has found, asks before it replaces a chart, a queue or a watch of your own.
+Your work is saved in the browser, though one that crashes can lose the last minute of it. Edits can be undone until you leave the page or change it in another tab. An experiment, or a queue that Search has found, asks before it replaces a chart, a queue or a watch of your own.
 
 ## The rules it keeps
 
@@ -46,14 +46,14 @@ The rest is only tested:
 ## Where the brief is silent
 
 - All of an event's guards are tested before any transition fires. Transitions in parallel regions then fire one after another, in the order they're written. One whose state has been left by an earlier one is preempted. This differs from SCXML, which runs all of their exits first.
-- A transition to its own state, or to one inside or round it, leaves the outer state and enters it again. One with no target leaves nothing.
+- A transition to its own state, or to one inside or round it, leaves the outer state and enters it again. If that's a part of a parallel state, such as Door, then the parallel state is left too, and its other parts start again, as in SCXML. One with no target leaves nothing.
 - The parts of a parallel state are entered in the order they're written, and left in the opposite order.
 - A state with nothing to remember starts in its first child.
-- Watches are tested after every small step, once the power is on. So `not in Dry` can trip between an exit and an entry. Play and "Finish an event" stop for them, while the slider and the trace jump past.
-- A changed chart sends the replay back to the last finished event. A changed queue only does so if the change is to an event that has begun, and then it goes to just before that event.
+- Watches are tested after every small step, once the power is on. So `not in Dry` can trip between an exit and an entry, but neither a watch nor Search sees what's only true while the power is coming on. Play and "Finish an event" stop for them, while the slider and the trace jump past.
+- A changed chart sends the replay back to the last finished event. A changed queue only does so if the change is to an event that has begun, and then it goes to just before that event. Any change in another tab sends it to the start.
 - An event stays in the queue if an edit takes it out of the chart or makes it a signal. The queue marks it, and the trace shows it being refused.
 - If an event still has signals waiting after 1,000 steps, the run is given up, and no later event begins.
-- A chart has at most 60 states and 120 transitions, and a queue 60 events. A number stops at ±999,999, and the replay says when one does. In a crowded chart, labels may overlap.
+- A chart has at most 60 states and 120 transitions, and a queue 60 events. A number stops at ±999,999, and the replay says when one does. In a crowded chart, labels may overlap, and one at those limits can hold the page for a few seconds each time that it's drawn.
 
 ## The code
 

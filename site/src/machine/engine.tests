@@ -139,3 +139,8 @@ test "a signal is only heard when an action raises it, and not from the queue" {
   expect last_turn(chart, "gone") == "<gone, refused, >"
   expect last_turn(chart, "jump go") == "<go, A!, raise jump, ~jump, A!, -A, +B, >"
 }
+
+test "a transition from a parallel state's part to its own child starts the other parts again" {
+  chart = `button go  parallel P { state L { on go -> B  state A  state B }  state R }`
+  expect last_turn(chart, "go") == "<go, L!, -R, -A, -L, -P, +P, +L, +B, +R, >"
+}
