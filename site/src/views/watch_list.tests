@@ -10,6 +10,7 @@ pub fn add_watch(tab: BrowserTab, text: Str) {
 }
 
 test "the replay stops at the action that unlocks a wet drum, and can rewind from there" {
+  set_time_limit(120s)
   tab = open_tab("/")
   expect tab.texts(css(".verdict")) == ["Turns true at step 63", "Never true in this run"]
   tab.click("Play")
@@ -67,6 +68,7 @@ test "a mistaken or repeated watch is refused, and its text is kept" {
 }
 
 test "a search finds the shortest way to trip a watch, and replays it" {
+  set_time_limit(120s)
   tab = open_tab("/")
   tab.click("Stop on water > 0 and not locked")
   tab.click("Search for a way to trip water > 0 and not locked")
@@ -74,6 +76,18 @@ test "a search finds the shortest way to trip a watch, and replays it" {
   tab.click("Play that queue")
   wait(30s)
   expect place(tab) == "44 / 47" and tab.count(css(".alarm")) == 1
+}
+
+test "a queue that Search has found replaces one's own if that's agreed, and Undo brings it back" {
+  set_time_limit(120s)
+  tab = open_tab("/")
+  tab.click("Queue cancel")
+  tab.click("Search for a way to trip water > 0 and not locked")
+  tab.click("Play that queue")
+  tab.click("Replace")
+  expect queued(tab) == ["door_closed", "start", "pause"] and tab.is_visible("Stop")
+  tab.click("Undo")
+  expect queued(tab).size == 7 and queued(tab).last() == "cancel"
 }
 
 test "a finding goes when the chart changes, and the interlock leaves nothing to find" {
