@@ -140,7 +140,50 @@ test "a signal is only heard when an action raises it, and not from the queue" {
   expect last_turn(chart, "jump go") == "<go, A!, raise jump, ~jump, A!, -A, +B, >"
 }
 
-test "a transition from a parallel state's part to its own child starts the other parts again" {
-  chart = `button go  parallel P { state L { on go -> B  state A  state B }  state R }`
-  expect last_turn(chart, "go") == "<go, L!, -R, -A, -L, -P, +P, +L, +B, +R, >"
+// Gives one of the washer's charts a transition from Program to its own child.
+pub fn with_cancel(source: Str) -> Text {
+  source.replace(`state Program {`, `state Program { on cancel -> Idle`)
+}
+
+test "a cancel in Program leaves the door and the drum to themselves" {
+  (chart, queue) = (with_cancel(samples.first_draft), "door_closed start drum_full cancel")
+  expect last_turn(chart, queue)
+    == "<cancel, Program!, heater = off, -Heating, -Washing, raise unlock, -Running, -Program, "
+      + "+Program, +Idle, ~unlock, Locked!, locked = off, -Locked, +Shut, >"
+  run = run_text(chart, queue)
+  expect run.steps[46].happening == :arrive("cancel") and run.steps.size - 1 == 61
+  expect leaves(chart, queue) == "Idle Shut Wet" and run.now.values[0] == 100
+}
+
+test "with the interlock, that cancel keeps the full drum locked" {
+  (chart, queue) = (with_cancel(samples.interlocked), "door_closed start drum_full cancel")
+  run = run_text(chart, queue)
+  expect leaves(chart, queue) == "Idle Locked Wet" and run.now.values[0] == 100
+  expect run.steps.size - 1 == 59
+}
+
+test "a part restarts alone and preempts no other, unless the transition goes to another part" {
+  chart = `button a, b, c  parallel P { `
+    + `state L { on a -> L2  state L1  state L2 { on b -> L  on c -> R1 } } `
+    + `state R { state R1 { on a -> R2 }  state R2 } }`
+  expect last_turn(chart, "a") == "<a, L!, -L1, -L, +L, +L2, R1!, -R1, +R2, >"
+  expect last_turn(chart, "a b") == "<b, L2!, -L2, -L, +L, +L1, >"
+  expect leaves(chart, "a b") == "L1 R2"
+  expect last_turn(chart, "a c") == "<c, L2!, -R2, -R, -L2, -L, -P, +P, +L, +L1, +R, +R1, >"
+}
+
+test "a part of a part goes back to its own history, and no other state is left" {
+  chart = `button a, b  parallel P { parallel Q { `
+    + `state X { on b -> deep history X  state X1 { on a -> X2 }  state X2 }  state Y }  state R }`
+  expect last_turn(chart, "a b") == "<b, X!, -X2, -X, +X, +X2, >"
+  expect run_text(chart, "a b").steps.any(step => step.happening is :enter(_, :remembered))
+}
+
+test "a parallel state that's a part of another restarts alone, between its own actions" {
+  chart =
+    `button across, down, up  var n = 0  parallel P { state R { entry / n = 3  exit / n = 4 } `
+      + `parallel Q { entry / n = 1  exit / n = 2  on down -> Y `
+      + `state X { on across -> Y  on up -> Q }  state Y } }`
+  (event, source) = each(("across", "X"), ("down", "Q"), ("up", "X"))
+  expect last_turn(chart, event) == "<{event}, {source}!, -Y, -X, n = 2, -Q, +Q, n = 1, +X, +Y, >"
 }

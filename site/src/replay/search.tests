@@ -1,6 +1,6 @@
 import ../language/expressions { parse_condition }
 import ../language/parser { parse_chart }
-import ../machine/engine { run_all }
+import ../machine/engine { run_all, with_cancel }
 import ../machine/model { Model }
 import ../machine/random_charts { Node, chart_text, event_count, random_chart_text, random_nodes }
 import ../samples { first_draft, interlocked }
@@ -15,6 +15,10 @@ test "three events unlock the first draft's wet drum, and none unlock the interl
   expect finding_for(first_draft, "water > 0 and not locked")
     == :reachable(["door_closed", "start", "pause"])
   expect finding_for(interlocked, "water > 0 and not locked") is :unreachable(_)
+}
+
+test "the interlock still holds once Program can be canceled" {
+  expect finding_for(with_cancel(interlocked), "water > 0 and not locked") is :unreachable(_)
 }
 
 test "a signal can't be sent from outside" {
