@@ -125,17 +125,20 @@ fn Model.follow(edit self, choice: Choice) -> List<Int> {
     return []
   }
 
-  var scope = @nodes[choice.source].parent
-  while @nodes[scope].is_parallel or not @path_to(@nodes[target].parent).has(scope) {
-    scope = @nodes[scope].parent
-  }
-
-  left = @exit_children(scope)
+  // The innermost node that is or holds both ends restarts, unless it's a region between the two.
+  shared = @path_to(choice.source).last_where(id => @path_to(target).has(id)) else 0
+  restarts = shared == choice.source or shared == target or @nodes[shared].is_parallel
+  left = if restarts { @exit(shared) } else { @exit_children(shared) }
   @perform(edge.deeds, choice.name())
   remembered = (@saved.get(target) else []).filter(
     id => edge.history == 2 or (edge.history == 1 and @nodes[id].parent == target)
   )
-  @enter_children(scope, target, remembered)
+  if restarts {
+    @enter(shared, target, remembered)
+  } else {
+    @enter_children(shared, target, remembered)
+  }
+
   left
 }
 
@@ -146,16 +149,19 @@ fn Model.path_to(self, id: Int) -> List<Int> {
 fn Model.exit_children(edit self, id: Int) -> List<Int> {
   var left = List<Int>()
   for child in @nodes[id].children.reversed() {
-    if not @active.has(child) { continue }
-    inside = @exit_children(child)
-    @saved[child] = inside
-    @perform(copy @nodes[child].exit, "exit S{child}")
-    _ = @active.swap_remove(child)
-    @note("leave S{child}")
-    left += inside + [child]
+    if @active.has(child) { left += @exit(child) }
   }
 
   left
+}
+
+fn Model.exit(edit self, id: Int) -> List<Int> {
+  inside = @exit_children(id)
+  @saved[id] = inside
+  @perform(copy @nodes[id].exit, "exit S{id}")
+  _ = @active.swap_remove(id)
+  @note("leave S{id}")
+  inside + [id]
 }
 
 fn Model.enter_children(edit self, id: Int, target: Int, remembered: [Int]) {
@@ -164,24 +170,27 @@ fn Model.enter_children(edit self, id: Int, target: Int, remembered: [Int]) {
   choice =
     node.children.first_where(child => wanted.has(child)) else (node.children.first() else return)
   for child in node.children {
-    if child != choice and not node.is_parallel { continue }
-    reason = if node.is_parallel {
-      "parallel"
-    } else if child == target {
-      "target"
-    } else if remembered.has(child) {
-      "remembered"
-    } else if wanted.has(child) {
-      "on_the_way"
-    } else {
-      "first_child"
-    }
-
-    @active.add(child)
-    @note("enter S{child} {reason}")
-    @perform(copy @nodes[child].entry, "entry S{child}")
-    @enter_children(child, target, remembered)
+    if child == choice or node.is_parallel { @enter(child, target, remembered) }
   }
+}
+
+fn Model.enter(edit self, id: Int, target: Int, remembered: [Int]) {
+  reason = if @nodes[@nodes[id].parent].is_parallel {
+    "parallel"
+  } else if id == target {
+    "target"
+  } else if remembered.has(id) {
+    "remembered"
+  } else if @path_to(target).has(id) {
+    "on_the_way"
+  } else {
+    "first_child"
+  }
+
+  @active.add(id)
+  @note("enter S{id} {reason}")
+  @perform(copy @nodes[id].entry, "entry S{id}")
+  @enter_children(id, target, remembered)
 }
 
 fn Model.perform(edit self, deeds: [Deed], owner: Str) {

@@ -3,7 +3,7 @@
 import ./charts { Chart, TransitionId, root }
 import ./conditions { StateId }
 import ./priority { Offer, is_enabled, wins }
-import ./scripts { event_script, firing_script, weighing_script }
+import ./scripts { event_script, firing_script, is_left_by, weighing_script }
 import ./traces { Happening, Trace }
 
 part proofs/promises
@@ -104,4 +104,49 @@ pub proof fn last_child_is_remembered(
   decreases to
 
   if to > from { last_child_is_remembered(run, region, child, from, to - 1) }
+}
+
+// A transition that has both ends in one state, such as a part of a parallel state, doesn't leave
+// or enter any state outside it, or run the actions of one. It fires at `from`, and is still going
+// at `to`.
+pub proof fn transition_keeps_to_its_part(
+  run: Trace,
+  id: TransitionId,
+  part: StateId,
+  from: Size,
+  to: Size,
+) {
+  require 0 < from < to < run.steps.size and run.steps[from].happening == :fire(id)
+  require every at in from + 1..to + 1 { is_move(run.steps[at].happening) }
+  require has_both_ends_in(run.chart, id, part)
+  claim keeps_to(run.chart, part, run.steps[to].happening)
+}
+
+// The steps that a transition is made of.
+spec fn is_move(happening: Happening) -> Bool { happening is :exit(_) | :act(_, _) | :enter(_, _) }
+
+spec fn has_both_ends_in(chart: Chart, id: TransitionId, part: StateId) -> Bool {
+  part < chart.states.size
+    and chart.transitions.get(id) is some(transition)
+    and chart.covers(part, transition.source)
+    and chart.covers(part, transition.target?.state else transition.source)
+}
+
+spec fn keeps_to(chart: Chart, part: StateId, happening: Happening) -> Bool {
+  match happening {
+    :exit(state) | :enter(state, _) | :act(_, :exit(state) | :entry(state)) =>
+      chart.covers(part, state)
+    else => true
+  }
+}
+
+// Nor does it preempt a transition of any state outside that one.
+pub proof fn transition_preempts_only_in_its_part(
+  chart: Chart,
+  id: TransitionId,
+  part: StateId,
+  state: StateId,
+) {
+  require has_both_ends_in(chart, id, part) and is_left_by(chart, id, state)
+  claim chart.covers(part, state)
 }
