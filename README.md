@@ -27,7 +27,8 @@ These are proved for every chart and every queue. The machine only changes by ha
 - **An inner state's enabled transition wins over its parent's.** A transition is chosen exactly when it's enabled, and none is enabled further in or earlier in the same state.
 - **Every guard's test is in the trace, with its true result,** if its state is active and it's for this event. If its transition is outranked, the trace says that instead. A button, a sensor or a raised signal is ignored just when no transition is enabled.
 - **Each chosen transition fires, and no other does,** unless an earlier one has left its state. Then the trace says that it's preempted. One that fires ends with its target active.
-- **Exits run from the inside out, and entries from the outside in.** A transition leaves every active state in the innermost region that holds both of its ends, and no other. No state is left or entered without a step in the trace.
+- **Exits run from the inside out, and entries from the outside in.** A transition goes out as far as the innermost state that is or holds both of its ends, and leaves every active state in there. It leaves that state too, and enters it again, if it's one of the ends or is parallel. No other state is left, and none is left or entered without a step in the trace.
+- **A transition with both ends in one part of a parallel state, counting the part itself, keeps to that part.** It doesn't leave or enter any state outside it, run the actions of one, or preempt its transitions.
 - **Every action runs once, in its place, and in the order that's written.** A state's exit actions come just before it's left, a transition's own between its exits and its entries, and a state's entry actions just after it's entered. Nothing else changes a variable or raises a signal.
 - **A resumed state goes back to the child that it was last in.** History does that for its target, and deep history at every level inside it too. Any other region starts in its first child, unless the target is inside it.
 - **Each queued event arrives, in order, and finishes before the next begins.** It doesn't finish while a signal is waiting, and signals go in the order that they were raised. The one exception is a run that's given up, which happens just when a signal is still waiting after an event's 1,000 steps.
@@ -46,7 +47,8 @@ The rest is only tested:
 ## Where the brief is silent
 
 - All of an event's guards are tested before any transition fires. Transitions in parallel regions then fire one after another, in the order they're written. One whose state has been left by an earlier one is preempted. This differs from SCXML, which runs all of their exits first.
-- A transition to its own state, or to one inside or round it, leaves the outer state and enters it again. If that's a part of a parallel state, such as Door, then the parallel state is left too, and its other parts start again, as in SCXML. One with no target leaves nothing.
+- A transition to its own state, or to one inside or round it, leaves only the outer state and enters it again. That goes for a part of a parallel state too, such as Door, whose other parts carry on, unlike in SCXML. One with no target leaves nothing.
+- A transition from one part to another, or from or to the parallel state itself, restarts that parallel state. If it's a part of another, that one carries on.
 - The parts of a parallel state are entered in the order they're written, and left in the opposite order.
 - A state with nothing to remember starts in its first child.
 - Watches are tested after every small step, once the power is on. So `not in Dry` can trip between an exit and an entry, but neither a watch nor Search sees what's only true while the power is coming on. Play and "Finish an event" stop for them, while the slider and the trace jump past.

@@ -1,7 +1,7 @@
 // Runs events through a chart, and records each small step in a trace.
 import ./charts { Chart, Target, TransitionId, root }
 import ./firing {
-  fire, enter_inside, goes_on, has_left, has_taken, is_between_transitions, is_same_turn,
+  fire, enter_down_from, goes_on, has_left, has_taken, is_between_transitions, is_same_turn,
 }
 import ./priority { Verdict, are_verdicts, judge, verdict_on, wins }
 import ./scripts { event_script, firing_script, first_to_leave, weighing_script }
@@ -36,7 +36,7 @@ pub fn power_on(chart: Frozen<Chart>) -> Trace {
   claim result.last().turn == 0 and arrivals(result.steps).is_empty()
 
   var run = Trace(chart)
-  enter_inside(edit run, root, Target { state: root })
+  enter_down_from(edit run, root + 1, Target { state: root })
   run_to_completion(edit run)
   run
 }

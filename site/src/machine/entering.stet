@@ -1,34 +1,33 @@
 // Works out how far out a transition has to go, and which way it comes back in.
 import ./charts { Chart, Target, root }
 import ./conditions { StateId }
-import ./history { Descent, has_resumed, is_entered, reason_for }
-import ./scripts { region_round }
-import ./snapshots { has_no_gaps, is_only_gap }
-import ./traces { Reason, has_room }
+import ./history { Descent, has_resumed, is_entered, leads_to, reason_for }
+import ./scripts { outermost }
+import ./snapshots { can_replace, has_no_gaps, has_room, is_only_gap }
+import ./traces { Reason }
 
 part proofs/entering
 
 // The child that a region starts in, if the region is entered.
 pub data Way { child: StateId, reason: Reason }
 
-// The innermost region that has both ends of a transition inside it. The transition leaves every
-// active state in there, and touches nothing outside.
-pub fn scope_of(chart: Chart, source: StateId, target: StateId) -> StateId {
-  require root < source < chart.states.size and root < target < chart.states.size
-  claim chart.encloses(result, source) and chart.encloses(result, target)
-  claim chart.states[result].kind == :region
-  claim result == region_round(chart, source, target)
+// The outermost state that a transition leaves, if `end` is its source, or enters, if that's its
+// target. It touches nothing outside those two.
+pub fn top_of(chart: Chart, end: StateId, other: StateId) -> StateId {
+  require root < end < chart.states.size and root < other < chart.states.size
+  claim result == outermost(chart, end, other)
 
-  proof region_round_is_innermost(chart, source, target)
-  for id in reverse 1..source {
-    if chart.states[id].kind == :region
-        and chart.encloses(id, source)
-        and chart.encloses(id, target) {
-      return id
-    }
+  var top = end
+  while not chart.covers(top, other) {
+    invariant root < top < chart.states.size
+    invariant outermost(chart, top, other) == outermost(chart, end, other)
+
+    parent = chart.states[top].parent
+    if chart.states[parent].kind == :region and chart.encloses(parent, other) { break }
+    top = parent
   }
 
-  root
+  top
 }
 
 // Returns the way into each of the chart's states.

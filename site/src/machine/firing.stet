@@ -1,14 +1,14 @@
 // Takes one transition: its exits, then its own actions, and then its entries.
-import ./charts { Action, Chart, Target, TransitionId }
+import ./charts { Action, Chart, Target, TransitionId, root }
 import ./conditions { StateId }
 import ./entering {
-  entering_leaves_no_gaps, entering_resumes, has_entered, reason_to_enter, scope_of,
-  ways_decide_next, ways_into,
+  entering_leaves_no_gaps, entering_resumes, has_entered, reason_to_enter, top_of,
+  tops_share_a_place, ways_decide_next, ways_into,
 }
-import ./history { Descent, has_resumed, is_entered }
+import ./history { Descent, has_resumed, is_entered, leads_to }
 import ./priority { wins }
-import ./scripts { action_script, entry_script, exit_script, is_left_by }
-import ./snapshots { emptying_leaves_one_gap, has_no_gaps, is_only_gap, outer_is_active }
+import ./scripts { action_script, entry_script, exit_script, is_left_by, outermost }
+import ./snapshots { has_no_gaps, is_only_gap, leaving_makes_one_gap, outer_is_active }
 import ./traces { Happening, Owner, Trace, arrivals, has_just_run }
 
 // The run has only gained steps, and no event has arrived in them.
@@ -40,7 +40,13 @@ pub fn has_left(chart: Chart, fired: TransitionId, state: StateId) -> Bool {
 
   transition = chart.transitions[fired]
   target = transition.target else return false
-  chart.encloses(scope_of(chart, transition.source, target.state), state)
+  chart.covers(top_of(chart, transition.source, target.state), state)
+}
+
+spec fn may_enter(chart: Chart, fired: TransitionId, state: StateId) -> Bool {
+  transition = chart.transitions[fired]
+  transition.target is some(target)
+    and chart.covers(outermost(chart, target.state, transition.source), state)
 }
 
 pub fn fire(edit run: Trace, id: TransitionId) {
@@ -54,7 +60,9 @@ pub fn fire(edit run: Trace, id: TransitionId) {
   }
 
   claim every state, was_active in (old run).now.active {
-    has_left(run.chart, id, state) or run.now.active[state] == was_active
+    has_left(run.chart, id, state)
+      or run.now.active[state] == was_active
+      or (not was_active and may_enter(run.chart, id, state))
   }
 
   chart = copy run.chart
@@ -62,32 +70,34 @@ pub fn fire(edit run: Trace, id: TransitionId) {
   run.record(:fire(id))
   target = transition.target else return perform(edit run, transition.actions, :transition(id))
 
-  scope = scope_of(chart, transition.source, target.state)
-  proof outer_is_active(chart, (old run).now.active, scope, transition.source)
-  exit_inside(edit run, scope)
-  proof emptying_leaves_one_gap(chart, (old run).now.active, run.now.active, scope)
+  left = top_of(chart, transition.source, target.state)
+  entered = top_of(chart, target.state, transition.source)
+  proof tops_share_a_place(chart, transition.source, target.state)
+  proof outer_is_active(chart, (old run).now.active, left, transition.source)
+  exit_up_to(edit run, left)
+  proof leaving_makes_one_gap(chart, (old run).now, run.now, left, entered)
   perform(edit run, transition.actions, :transition(id))
-  enter_inside(edit run, scope, target)
+  enter_down_from(edit run, entered, target)
 }
 
 // A state comes before all those inside it, so going backward goes from the inside out.
-fn exit_inside(edit run: Trace, scope: StateId) {
-  proved require run.is_under_way() and scope < run.chart.states.size
+fn exit_up_to(edit run: Trace, top: StateId) {
+  proved require run.is_under_way() and root < top < run.chart.states.size
   spec script =
-    exit_script((old run).chart, (old run).now.active, scope, (old run).chart.states[scope].end)
+    exit_script((old run).chart, (old run).now.active, top, (old run).chart.states[top].end)
   proved require script.is_prefix_of(run.due())
   claim has_taken(old run, script, run) and run.now.last_child == (old run).now.last_child
   claim every id, was_active in (old run).now.active {
-    run.now.active[id] == (was_active and not run.chart.encloses(scope, id))
+    run.now.active[id] == (was_active and not run.chart.covers(top, id))
   }
 
   chart = run.chart
-  for id in reverse scope + 1..chart.states[scope].end {
+  for id in reverse top..chart.states[top].end {
     invariant goes_on(old run, run) and run.now.last_child == (old run).now.last_child
     invariant run.due()
-      == exit_script(chart, (old run).now.active, scope, id) + (old run).due()[script.size..]
+      == exit_script(chart, (old run).now.active, top, id) + (old run).due()[script.size..]
     invariant every other, was_active in (old run).now.active {
-      run.now.active[other] == (was_active and not id <= other < chart.states[scope].end)
+      run.now.active[other] == (was_active and not id <= other < chart.states[top].end)
     }
 
     if not run.now.active[id] { continue }
@@ -96,24 +106,25 @@ fn exit_inside(edit run: Trace, scope: StateId) {
   }
 }
 
-pub fn enter_inside(edit run: Trace, scope: StateId, target: Target) {
-  proved require run.is_under_way() and is_only_gap(run.chart, run.now.active, scope)
-  spec descent = Descent { scope, target, memory: (old run).now.last_child }
-  spec script = entry_script((old run).chart, descent, scope + 1)
+pub fn enter_down_from(edit run: Trace, top: StateId, target: Target) {
+  proved require run.is_under_way() and is_only_gap(run.chart, run.now.active, top)
+  proved require leads_to(run.chart, top, target)
+  spec descent = Descent { top, target, memory: (old run).now.last_child }
+  spec script = entry_script((old run).chart, descent, top)
   proved require script.is_prefix_of(run.due())
   claim has_taken(old run, script, run) and is_between_transitions(run)
-  claim if run.chart.encloses(scope, target.state) {
+  claim if run.chart.covers(top, target.state) {
     has_resumed(run.chart, target, descent.memory, run.now.active)
   }
 
   claim every id, was_active in (old run).now.active {
     run.now.active[id]
-      == if run.chart.encloses(scope, id) { is_entered(run.chart, descent, id) } else { was_active }
+      == if run.chart.covers(top, id) { is_entered(run.chart, descent, id) } else { was_active }
   }
 
   chart = run.chart
   ways = ways_into(chart, target, run.now.last_child)
-  for id in scope + 1..chart.states[scope].end {
+  for id in top..chart.states[top].end {
     invariant goes_on(old run, run)
     invariant run.due() == entry_script(chart, descent, id) + (old run).due()[script.size..]
     invariant has_entered(chart, descent, id, (old run).now.active, run.now.active)

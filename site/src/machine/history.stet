@@ -1,21 +1,27 @@
 // Says which states a transition enters, including the remembered ones. The engine works that out
 // in its own way, in entering.stet, and is proved to agree.
-import ./charts { Chart, Target }
+import ./charts { Chart, Target, root }
 import ./conditions { StateId }
 import ./traces { Reason }
 
-// The way down from the region that a transition has emptied. `memory` has the child that each
+// The way down from `top`, the outermost state that's entered. `memory` has the child that each
 // state was last in.
-pub spec data Descent { scope: StateId, target: Target, memory: [StateId?] }
+pub spec data Descent { top: StateId, target: Target, memory: [StateId?] }
 
 pub spec fn is_entered(chart: Chart, descent: Descent, id: StateId) -> Bool {
   require id < chart.states.size and descent.memory.size == chart.states.size
   decreases id
 
-  if id <= descent.scope { return id == descent.scope }
+  if id <= descent.top { return id == descent.top }
   parent = chart.states[id].parent
   is_entered(chart, descent, parent)
     and reason_for(chart, descent.target, id, descent.memory[parent]) is not none
+}
+
+// A descent starts at its target or round it. The power coming on has the root for its target, and
+// starts at the chart's first state.
+pub spec fn leads_to(chart: Chart, top: StateId, target: Target) -> Bool {
+  chart.covers(top, target.state) or (top == root + 1 and target == Target { state: root })
 }
 
 // Why a state is entered along with its parent, if it is. The parent was last in `last`.

@@ -1,10 +1,16 @@
 // What a designer can count on in any trace. Nothing calls these lemmas. They're worded from the
 // brief and not from the engine, so that a slip in the rules of traces.stet would show up here.
-import ./charts { Chart, TransitionId, root }
+import ./charts { Chart, Target, TransitionId, root }
 import ./conditions { StateId }
+import ./entering { outermost_is_first_stop }
+import ./history { Descent }
 import ./priority { Offer, is_enabled, wins }
-import ./scripts { event_script, firing_script, is_left_by, weighing_script }
-import ./traces { Happening, Trace }
+import ./scripts {
+  entry_script, event_script, exit_script, firing_script, is_left_by, outermost, script_after,
+  transition_script, weighing_script,
+}
+import ./snapshots { Snapshot }
+import ./traces { Happening, Trace, follows }
 
 part proofs/promises
 
@@ -116,10 +122,17 @@ pub proof fn transition_keeps_to_its_part(
   from: Size,
   to: Size,
 ) {
-  require 0 < from < to < run.steps.size and run.steps[from].happening == :fire(id)
+  require from < to < run.steps.size
+  require run.steps[0].happening is :power_on and run.steps[from].happening == :fire(id)
   require every at in from + 1..to + 1 { is_move(run.steps[at].happening) }
   require has_both_ends_in(run.chart, id, part)
   claim keeps_to(run.chart, part, run.steps[to].happening)
+
+  prove follows(run.chart, run.steps[from - 1], run.steps[from])
+  moves_come_first(run, from - 1)
+  script_keeps_to_part(run.chart, id, run.steps[from].after, part)
+  due_steps_keep_to_part(run, part, from, to - 1)
+  prove follows(run.chart, run.steps[to - 1], run.steps[to])
 }
 
 // The steps that a transition is made of.
@@ -149,4 +162,9 @@ pub proof fn transition_preempts_only_in_its_part(
 ) {
   require has_both_ends_in(chart, id, part) and is_left_by(chart, id, state)
   claim chart.covers(part, state)
+
+  transition = chart.transitions[id]
+  if transition.target is some(target) {
+    outermost_is_first_stop(chart, transition.source, target.state)
+  }
 }

@@ -11,7 +11,7 @@ import ./traces { Happening, Owner }
 pub spec fn script_after(chart: Chart, happening: Happening, now: Snapshot) -> [Happening] {
   match happening {
     :power_on => {
-      descent = Descent { scope: root, target: Target { state: root }, memory: now.last_child }
+      descent = Descent { top: root + 1, target: Target { state: root }, memory: now.last_child }
       entry_script(chart, descent, root + 1)
     }
     :arrive(event) if not chart.has_input(event) => [Happening.refuse(event)]
@@ -82,21 +82,20 @@ pub spec fn first_to_leave(
 pub spec fn is_left_by(chart: Chart, fired: TransitionId, state: StateId) -> Bool {
   transition = chart.transitions[fired]
   transition.target is some(target)
-    and chart.encloses(region_round(chart, transition.source, target.state), state)
+    and chart.covers(outermost(chart, transition.source, target.state), state)
 }
 
-// The innermost region that has both states inside it.
-pub spec fn region_round(chart: Chart, one: StateId, other: StateId) -> StateId {
-  require one < chart.states.size
+// The outermost state that a transition leaves or enters at this end of it. Going outward, that's
+// the first which is or holds the other end, or else shares a region with it.
+pub spec fn outermost(chart: Chart, end: StateId, other: StateId) -> StateId {
+  require end < chart.states.size
   claim result < chart.states.size
-  decreases one
+  decreases end
 
-  parent = chart.states[one].parent
-  if parent == root or (chart.states[parent].kind == :region and chart.encloses(parent, other)) {
-    return parent
-  }
-
-  region_round(chart, parent, other)
+  parent = chart.states[end].parent
+  if parent == root or chart.covers(end, other) { return end }
+  if chart.states[parent].kind == :region and chart.encloses(parent, other) { return end }
+  outermost(chart, parent, other)
 }
 
 pub spec fn transition_script(chart: Chart, id: TransitionId, now: Snapshot) -> [Happening] {
@@ -105,30 +104,31 @@ pub spec fn transition_script(chart: Chart, id: TransitionId, now: Snapshot) -> 
   own_actions = action_script(transition.actions, :transition(id))
   target = transition.target else return own_actions
 
-  scope = region_round(chart, transition.source, target.state)
-  exit_script(chart, now.active, scope, chart.states[scope].end)
+  left = outermost(chart, transition.source, target.state)
+  entered = outermost(chart, target.state, transition.source)
+  exit_script(chart, now.active, left, chart.states[left].end)
     + own_actions
-    + entry_script(chart, Descent { scope, target, memory: now.last_child }, scope + 1)
+    + entry_script(chart, Descent { top: entered, target, memory: now.last_child }, entered)
 }
 
-// Each active state between `scope` and `end`, last first, runs its exit actions and is then left.
-pub spec fn exit_script(chart: Chart, active: [Bool], scope: StateId, end: StateId) -> [Happening] {
+// Each active state from `top` up to `end`, last first, runs its exit actions and is then left.
+pub spec fn exit_script(chart: Chart, active: [Bool], top: StateId, end: StateId) -> [Happening] {
   require end <= chart.states.size == active.size
   decreases end
 
-  if end <= scope + 1 { return [] }
+  if end <= top { return [] }
   id = end - 1
-  rest = exit_script(chart, active, scope, id)
+  rest = exit_script(chart, active, top, id)
   if not active[id] { return rest }
   action_script(chart.states[id].exit, :exit(id)) + [Happening.exit(id)] + rest
 }
 
 // Each state from `id` on that's to be entered is entered, and then runs its entry actions.
 pub spec fn entry_script(chart: Chart, descent: Descent, id: StateId) -> [Happening] {
-  require descent.scope < chart.states.size == descent.memory.size
+  require descent.top < chart.states.size == descent.memory.size
   decreases chart.states.size - id
 
-  if id >= chart.states[descent.scope].end { return [] }
+  if id >= chart.states[descent.top].end { return [] }
   rest = entry_script(chart, descent, id + 1)
   reason =
     reason_for(chart, descent.target, id, descent.memory[chart.states[id].parent]) else return rest

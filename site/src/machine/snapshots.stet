@@ -93,14 +93,18 @@ pub spec fn has_active_child(chart: Chart, active: [Bool], parent: Int) -> Bool 
   any child in 1..chart.states.size { chart.states[child].parent == parent and active[child] }
 }
 
-// The region is active and empty, and the rest of the machine is in order.
-pub spec fn is_only_gap(chart: Chart, active: [Bool], region: StateId) -> Bool {
-  region < chart.states.size
-    and chart.states[region].kind == :region
-    and active[region]
+pub spec fn has_room(chart: Chart, active: [Bool], parent: Int) -> Bool {
+  active[parent]
+    and (chart.states[parent].kind == :parallel or not has_active_child(chart, active, parent))
+}
+
+// There's room for `top`, and the machine is in order but for the want of it.
+pub spec fn is_only_gap(chart: Chart, active: [Bool], top: StateId) -> Bool {
+  root < top < chart.states.size
+    and has_room(chart, active, chart.states[top].parent)
     and every id in 0..chart.states.size {
-      (id == region or not is_gap(chart, active, id))
-        and not (chart.encloses(region, id) and active[id])
+      (id == top or id == chart.states[top].parent or not is_gap(chart, active, id))
+        and not (chart.covers(top, id) and active[id])
     }
 }
 
@@ -118,12 +122,29 @@ pub proof fn outer_is_active(chart: Chart, active: [Bool], outer: StateId, inner
   }
 }
 
-pub proof fn emptying_leaves_one_gap(chart: Chart, before: [Bool], after: [Bool], region: StateId) {
-  require before.size == after.size == chart.states.size and has_no_gaps(chart, before)
-  require region < chart.states.size and chart.states[region].kind == :region and before[region]
-  require every id, was_active in before {
-    after[id] == (was_active and not chart.encloses(region, id))
+// Once a state has been left, it can be entered again, and so can any other child of its region.
+pub proof fn leaving_makes_one_gap(
+  chart: Chart,
+  before: Snapshot,
+  after: Snapshot,
+  left: StateId,
+  next: StateId,
+) {
+  require is_sound(chart, before) and is_sound(chart, after) and has_no_gaps(chart, before.active)
+  require root < left < chart.states.size and before.active[left]
+  require can_replace(chart, next, left)
+  require every id, was_active in before.active {
+    after.active[id] == (was_active and not chart.covers(left, id))
   }
 
-  claim is_only_gap(chart, after, region)
+  claim is_only_gap(chart, after.active, next)
+
+  prove every id in next..chart.states[next].end { not after.active[id] } by {
+    if after.active[id] { outer_is_active(chart, after.active, next, id) }
+  }
+}
+
+pub spec fn can_replace(chart: Chart, one: StateId, other: StateId) -> Bool {
+  parent = chart.states[other].parent
+  one == other or (chart.is_child(one, parent) and chart.states[parent].kind == :region)
 }

@@ -4,7 +4,7 @@ import ./charts { Action, Chart, TransitionId, root }
 import ./conditions { StateId, max_number }
 import ./priority { Offer, wins }
 import ./scripts { action_script, script_after }
-import ./snapshots { Snapshot, has_active_child, has_no_gaps, is_sound, is_switched_off }
+import ./snapshots { Snapshot, has_active_child, has_no_gaps, has_room, is_sound, is_switched_off }
 
 // Signals can raise one another for ever, so the run is given up if one event takes this many steps
 // and still has signals waiting.
@@ -139,11 +139,6 @@ pub spec fn may_follow(chart: Chart, last: Step, next: Happening) -> Bool {
   }
 }
 
-pub spec fn has_room(chart: Chart, active: [Bool], parent: Int) -> Bool {
-  active[parent]
-    and (chart.states[parent].kind == :parallel or not has_active_child(chart, active, parent))
-}
-
 // No state is left or entered without a step that says so.
 spec fn does_as_it_says(before: Snapshot, step: Step) -> Bool {
   every id, is_active in step.after.active {
@@ -178,11 +173,12 @@ spec fn acts_as_it_says(before: Snapshot, step: Step) -> Bool {
   }
 }
 
-// A state remembers the child that was entered last, and nothing else changes what it remembers.
+// A region remembers the child that was entered last, and nothing else changes what it remembers.
+// A parallel state only notes its first part, so that restarting another makes no new situation.
 spec fn remembers_entry(chart: Chart, before: Snapshot, step: Step) -> Bool {
   every id, last in step.after.last_child {
     if step.happening is :enter(child, _) and chart.is_child(child, id) {
-      last == child
+      last == if chart.states[id].kind == :parallel { id + 1 } else { child }
     } else {
       last == before.last_child[id]
     }
@@ -254,7 +250,8 @@ pub fn Trace.record(edit self, take happening: Happening) {
     :exit(id) => @now.active[id] = false
     :enter(id, _) => {
       @now.active[id] = true
-      @now.last_child[@chart.states[id].parent] = id
+      parent = @chart.states[id].parent
+      @now.last_child[parent] = if @chart.states[parent].kind == :parallel { parent + 1 } else { id }
     }
     else => {}
   }

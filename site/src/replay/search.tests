@@ -42,6 +42,11 @@ test "so are two that differ only in what's remembered further in" {
   expect finding_for(chart, "in Two and n == 1") == :reachable(["a", "a", "b", "b"])
 }
 
+test "which part of a parallel state was restarted last doesn't make another situation" {
+  chart = `button a, b  parallel P { state L { on a -> L }  state R { on b -> R } }  state Out`
+  expect finding_for(chart, "in Out") == :unreachable(1)
+}
+
 test "a condition that's true for only one step of an event is found" {
   chart = `sensor go  var n = 0  state A { on go / n = 1, n = 0 }`
   expect finding_for(chart, "n == 1") == :reachable(["go"])
@@ -83,9 +88,9 @@ data Sight { node: Int, values: List<Int> }
 
 fn Sight.watch(self) -> Text { "in S{@node} and v0 == {@values[0]} and v1 == {@values[1]}" }
 
-// The fewest events that bring the model to each sight, in the order that they're found. This is
-// none if some event never finishes.
-fn sights_of(nodes: [Node]) -> Map<Sight, Int>? {
+// The fewest events that bring the model to each sight, in the order that they're found, and how
+// many situations it can rest in. This is none if some event never finishes.
+fn sights_of(nodes: [Node]) -> (Map<Sight, Int>, Int)? {
   var sights = Map<Sight, Int>(), seen = Set<Text>(), turn = 0
   var models: List<Model> = [Model(nodes)]
   while not models.is_empty() {
@@ -111,14 +116,14 @@ fn sights_of(nodes: [Node]) -> Map<Sight, Int>? {
     turn += 1
   }
 
-  sights
+  (sights, seen.size)
 }
 
 test "the search finds what the model takes longest to reach, and rules out what it never does" (
   seed: u64,
 ) {
   nodes = random_nodes(seed)
-  sights = sights_of(nodes) else return
+  (sights, situations) = sights_of(nodes) else return
   source = chart_text(nodes)
   for sight in sights.keys().reversed()[..min(sights.size, 3)] {
     expect finding_for(source, sight.watch()) is :reachable(events) and events.size == sights[sight]
@@ -126,4 +131,5 @@ test "the search finds what the model takes longest to reach, and rules out what
 
   unseen = Sight { node: sights.keys().last()?.node else 1, values: [2, 1] }
   expect (finding_for(source, unseen.watch()) is :unreachable(_)) == not sights.has(unseen)
+  expect finding_for(source, "v0 < 0") == :unreachable(situations)
 }

@@ -11,7 +11,7 @@ pub spec fn has_entered(
   descent.memory.size == before.size == after.size == chart.states.size
     and every id in 0..chart.states.size {
       after[id]
-        == if descent.scope < id < end { is_entered(chart, descent, id) } else { before[id] }
+        == if descent.top <= id < end { is_entered(chart, descent, id) } else { before[id] }
     }
 }
 
@@ -25,7 +25,8 @@ pub proof fn ways_decide_next(
   active: [Bool],
 ) {
   require has_entered(chart, descent, id, before, active)
-  require is_only_gap(chart, before, descent.scope) and chart.encloses(descent.scope, id)
+  require is_only_gap(chart, before, descent.top) and chart.covers(descent.top, id)
+  require leads_to(chart, descent.top, descent.target)
   require are_ways_in(chart, descent.target, descent.memory, ways)
 
   spec parent = chart.states[id].parent
@@ -44,58 +45,74 @@ pub proof fn entering_leaves_no_gaps(
   before: [Bool],
   after: [Bool],
 ) {
-  spec scope = descent.scope
+  spec top = descent.top
 
-  require scope < chart.states.size
-    and has_entered(chart, descent, chart.states[scope].end, before, after)
-  require is_only_gap(chart, before, scope)
+  require top < chart.states.size
+    and has_entered(chart, descent, chart.states[top].end, before, after)
+  require is_only_gap(chart, before, top)
   require are_ways_in(chart, descent.target, descent.memory, ways)
 
   claim has_no_gaps(chart, after)
 }
 
 pub proof fn entering_resumes(chart: Chart, descent: Descent, before: [Bool], after: [Bool]) {
-  spec scope = descent.scope
+  spec top = descent.top
 
-  require scope < chart.states.size
-    and has_entered(chart, descent, chart.states[scope].end, before, after)
+  require top < chart.states.size
+    and has_entered(chart, descent, chart.states[top].end, before, after)
   require every id, last in descent.memory {
     if last is some(child) { chart.is_child(child, id) }
   }
 
-  claim if chart.encloses(scope, descent.target.state) {
+  claim if chart.covers(top, descent.target.state) {
     has_resumed(chart, descent.target, descent.memory, after)
   }
 
-  if chart.encloses(scope, descent.target.state) {
+  if chart.covers(top, descent.target.state) {
     target_is_entered(chart, descent, descent.target.state)
   }
 }
 
 proof fn target_is_entered(chart: Chart, descent: Descent, id: StateId) {
-  require descent.memory.size == chart.states.size and descent.scope < chart.states.size
-  require chart.covers(descent.scope, id) and chart.covers(id, descent.target.state)
+  require descent.memory.size == chart.states.size and descent.top < chart.states.size
+  require chart.covers(descent.top, id) and chart.covers(id, descent.target.state)
   claim is_entered(chart, descent, id)
   decreases id
 
-  if id != descent.scope { target_is_entered(chart, descent, chart.states[id].parent) }
+  if id != descent.top { target_is_entered(chart, descent, chart.states[id].parent) }
 }
 
-proof fn region_round_is_innermost(chart: Chart, one: StateId, other: StateId) {
-  require root < one < chart.states.size and root < other < chart.states.size
+// What a transition enters takes the place of what it leaves.
+pub proof fn tops_share_a_place(chart: Chart, source: StateId, target: StateId) {
+  require root < source < chart.states.size and root < target < chart.states.size
 
-  spec scope = region_round(chart, one, other)
-  claim is_region_round(chart, scope, one, other)
-  claim every id in scope + 1..chart.states.size { not is_region_round(chart, id, one, other) }
+  spec left = outermost(chart, source, target)
+  spec entered = outermost(chart, target, source)
+  claim root < left and chart.covers(left, source) and chart.covers(entered, target)
+  claim can_replace(chart, entered, left)
 
-  decreases one
+  outermost_is_first_stop(chart, source, target)
+  outermost_is_first_stop(chart, target, source)
+}
 
-  parent = chart.states[one].parent
-  if not is_region_round(chart, parent, one, other) {
-    region_round_is_innermost(chart, parent, other)
+pub proof fn outermost_is_first_stop(chart: Chart, end: StateId, other: StateId) {
+  require root < end < chart.states.size and root < other < chart.states.size
+
+  spec top = outermost(chart, end, other)
+  claim root < top and is_stop(chart, top, end, other)
+  claim every id in top + 1..chart.states.size { not is_stop(chart, id, end, other) }
+
+  decreases end
+
+  if not is_stop(chart, end, end, other) {
+    outermost_is_first_stop(chart, chart.states[end].parent, other)
   }
 }
 
-spec fn is_region_round(chart: Chart, id: Int, one: StateId, other: StateId) -> Bool {
-  chart.states[id].kind == :region and chart.encloses(id, one) and chart.encloses(id, other)
+// On the way out from `end`, there's no need to go further than this state to get to `other`.
+pub spec fn is_stop(chart: Chart, id: StateId, end: StateId, other: StateId) -> Bool {
+  parent = chart.states[id].parent
+  chart.covers(id, end)
+    and (chart.covers(id, other)
+      or (chart.states[parent].kind == :region and chart.encloses(parent, other)))
 }
