@@ -4,7 +4,7 @@ import ../machine/engine { run_all, with_cancel }
 import ../machine/model { Model }
 import ../machine/random_charts { Node, chart_text, event_count, random_chart_text, random_nodes }
 import ../samples { first_draft, interlocked }
-import ./watches { Watch, report_on }
+import ./watches { Watch, report_on, runaway, self_test }
 
 fn finding_for(source: Str, watch: Str, max_steps: Int = 200_000) -> Finding {
   chart = Frozen.of(parse_chart(source))
@@ -19,6 +19,20 @@ test "three events unlock the first draft's wet drum, and none unlock the interl
 
 test "the interlock still holds once Program can be canceled" {
   expect finding_for(with_cancel(interlocked), "water > 0 and not locked") is :unreachable(_)
+}
+
+test "a hazard that comes and goes with the power-on's signals is found" {
+  expect finding_for(self_test, "heater and water == 0") == :reachable([])
+  expect finding_for(self_test, "in Boot") == :reachable([])
+}
+
+test "so is one in a power-on that's later given up" {
+  expect finding_for(runaway, "n == 3") == :reachable([])
+  expect finding_for(runaway, "n < 0") == :endless([])
+}
+
+test "a starting state that hasn't been entered yet is no hazard" {
+  expect finding_for(first_draft, "not in Dry") == :reachable(["door_closed", "start"])
 }
 
 test "a signal can't be sent from outside" {

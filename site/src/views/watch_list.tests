@@ -1,5 +1,6 @@
 import test_tabs { BrowserTab, css, open_tab, role, wait }
 import ../helpers { lit_states, place, queued }
+import ../replay/watches { self_test }
 import ./editor { write_chart }
 
 with test_tabs
@@ -51,10 +52,30 @@ test "a watch that's added during a replay stops it, even if it's true for only 
   expect tab.count(css(".trip-mark")) == 5
 }
 
-test "a watch that's true from the start trips once the power is on" {
+test "a watch that's true from the start trips at the last entry, before the replay's start" {
   tab = open_tab("/")
   add_watch(tab, "not locked")
+  expect place(tab) == "8 / 71" and tab.count(css(".alarm")) == 0
+  tab.click("Turns true at step 7")
   expect tab.texts(css(".alarm strong")) == ["not locked"] and tab.count(css(".alarm button")) == 0
+}
+
+test "a self-test that runs the heater dry is listed, marked, stopped at and found" {
+  set_time_limit(120s)
+  tab = open_tab("/")
+  for event in queued(tab) { tab.click("Remove event 1, {event}") }
+  write_chart(tab, self_test)
+  tab.click("Trace")
+  expect place(tab) == "14 / 14" and tab.texts(css(".verdict"))[1] == "Turns true at step 7"
+  expect tab.texts(css("#trace .trips .summary")) == ["heater = on"]
+  expect tab.count(css(".trip-mark")) == 1
+
+  tab.type("Step", "0")
+  tab.click(each("Play", "Finish an event"))
+  wait(10s)
+  expect place(tab) == "7 / 14" and tab.texts(css(".alarm strong")) == ["heater and water == 0"]
+  tab.click("Search for a way to trip heater and water == 0")
+  expect tab.texts(css(".finding")) == ["It trips as the power comes on, before any event."]
 }
 
 test "a mistaken or repeated watch is refused, and its text is kept" {
