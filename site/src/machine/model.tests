@@ -22,6 +22,8 @@ pub type Model {
   waiting: List<Int> = [],
   // The steps of the latest event, or of the power coming on.
   pub readonly log: List<Entry> = [],
+  // Where in the power-on's log the starting states had all been entered.
+  pub readonly started_at: Int = 0,
   pub readonly is_stuck: Bool = false,
 }
 
@@ -30,6 +32,7 @@ pub fn Model.new(take nodes: List<Node>) -> Model {
   model.active.add(0)
   model.note("power")
   model.enter_children(0, 0, [])
+  model.started_at = model.log.size - 1
   model.settle()
   model
 }

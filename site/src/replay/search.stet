@@ -26,8 +26,8 @@ pub spec fn is_safe_for(chart: Chart, condition: Condition, length: Int) -> Bool
   opaque
   every run: Trace {
     if is_run_of(chart, run) {
-      every step in run.steps {
-        if is_watched(step) and step.turn <= length { not is_met_at(condition, step) }
+      every at, step in run.steps {
+        if is_watched(run.steps, at) and step.turn <= length { not is_met_at(condition, step) }
       }
     }
   }

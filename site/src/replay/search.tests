@@ -111,7 +111,7 @@ fn sights_of(nodes: [Node]) -> (Map<Sight, Int>, Int)? {
     var next = List<Model>()
     for model in models {
       if model.is_stuck { return none }
-      for entry in model.log[if turn == 0 { model.log.size - 1 } else { 0 }..] {
+      for entry in model.log[if turn == 0 { model.started_at } else { 0 }..] {
         for node in entry.active {
           if node > 0 {
             _ = sights.get_or_insert(Sight { node, values: entry.values }, turn)

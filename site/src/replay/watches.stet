@@ -29,7 +29,7 @@ pub fn trips_in(condition: Condition, run: Trace) -> List<Size> {
 
   first = end_of_turn(run.steps, 0)
   prove if is_whole {
-    every at in 0..run.steps.size { is_watched(run.steps[at]) == (at >= first) }
+    every at in 0..run.steps.size { is_watched(run.steps, at) == (at >= first) }
   } by {
     watching_begins_at(run, first)
   }
@@ -38,11 +38,13 @@ pub fn trips_in(condition: Condition, run: Trace) -> List<Size> {
 }
 
 spec fn is_alarming(condition: Condition, run: Trace, at: Int) -> Bool {
-  0 <= at < run.steps.size and is_watched(run.steps[at]) and is_met_at(condition, run.steps[at])
+  0 <= at < run.steps.size and is_watched(run.steps, at) and is_met_at(condition, run.steps[at])
 }
 
-// Watching begins once the power is on, since before that `not in Dry` is true of any machine.
-pub spec fn is_watched(step: Step) -> Bool { step.turn > 0 or step.happening is :finish | :give_up }
+// What's due as the power comes on is to enter the starting states and run their entry actions.
+// Watching begins at the last of those steps, since before that `not in Dry` is true of any
+// machine.
+pub spec fn is_watched(steps: [Step], at: Int) -> Bool { at >= steps[0].due.size }
 
 pub fn holds_at(condition: Condition, step: Step) -> Bool {
   claim result == is_met_at(condition, step)
@@ -76,7 +78,7 @@ proof fn watching_begins_at(run: Trace, first: Size) {
   require run.steps[0].happening is :power_on and not run.is_under_way()
   require first < run.steps.size and run.steps[first].turn <= 0
   require every later in first + 1..run.steps.size { run.steps[later].turn > 0 }
-  claim every at in 0..run.steps.size { is_watched(run.steps[at]) == (at >= first) } by {
+  claim every at in 0..run.steps.size { is_watched(run.steps, at) == (at >= first) } by {
     if at <= first and at + 1 < run.steps.size {
       prove follows(run.chart, run.steps[at], run.steps[at + 1])
     }

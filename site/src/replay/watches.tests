@@ -1,4 +1,6 @@
 import ../machine/engine { run_text, with_cancel }
+import ../machine/model { Model }
+import ../machine/random_charts { chart_text, random_nodes }
 import ../samples { first_draft }
 
 fn trips_for(source: Str, events: Str, watch: Str) -> List<Size> {
@@ -49,4 +51,27 @@ test "a cancel in Program unlocks the door on a full drum, and doesn't heat a dr
   (chart, queue) = (with_cancel(first_draft), "door_closed start drum_full cancel")
   expect trips_for(chart, queue, "water > 0 and not locked") == [58]
   expect trips_for(chart, queue, "heater and water == 0").is_empty()
+}
+
+test "a watch trips just where the model's states and values turn it true" (seed: u64) {
+  nodes = random_nodes(seed)
+  var model = Model(nodes)
+  var log = copy model.log
+  for event in [0, 1, 2] {
+    if model.is_stuck { break }
+    model.send(event)
+    log += model.log
+  }
+
+  run = run_text(chart_text(nodes), "e0 e1 e2")
+  for node in 1..nodes.size {
+    var expected = List<Size>(), was_true = false
+    for at in model.started_at..log.size {
+      is_true = log[at].active.has(node) and log[at].values[0] < 2
+      if is_true and not was_true { expected.push(at) }
+      was_true = is_true
+    }
+
+    expect report_on(Watch { text: "in S{node} and v0 < 2" }, run).trips == expected
+  }
 }

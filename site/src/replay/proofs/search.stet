@@ -12,7 +12,7 @@ spec fn ends_safely(condition: Condition, steps: [Step], at: Size, to: Snapshot)
   decreases steps.size - at
 
   if at >= steps.size { return true }
-  if is_watched(steps[at]) and is_met_at(condition, steps[at]) { return false }
+  if is_watched(steps, at) and is_met_at(condition, steps[at]) { return false }
   match steps[at].happening {
     :finish => steps[at].after == to
     :give_up => false
@@ -181,7 +181,7 @@ proof fn exploring_covers_every_run(
   prove every run: Trace {
     every at in 0..run.steps.size {
       if is_run_of(chart, run) and run.steps[at].turn <= length {
-        not (is_watched(run.steps[at]) and is_met_at(condition, run.steps[at]))
+        not (is_watched(run.steps, at) and is_met_at(condition, run.steps[at]))
       }
     }
   } by {
@@ -311,5 +311,5 @@ proof fn old_visit_keeps_course(
 proof fn safe_run_is_quiet(condition: Condition, run: Trace, at: Size) {
   require is_run_of(run.chart, run) and at < run.steps.size
   require is_safe_for(run.chart, condition, run.steps[at].turn)
-  claim not (is_watched(run.steps[at]) and is_met_at(condition, run.steps[at]))
+  claim not (is_watched(run.steps, at) and is_met_at(condition, run.steps[at]))
 }
