@@ -33,8 +33,8 @@ These are proved for every chart and every queue. The machine only changes by ha
 - **A resumed state goes back to the child that it was last in.** History does that for its target, and deep history at every level inside it too. Any other region starts in its first child, unless the target is inside it.
 - **Each queued event arrives, in order, and finishes before the next begins.** It doesn't finish while a signal is waiting, and signals go in the order that they were raised. The one exception is a run that's given up, which happens just when a signal is still waiting after an event's 1,000 steps.
 - **Only buttons and sensors are heard from the queue.** Any other queued event is refused as it arrives, and changes nothing.
-- **A watch trips at exactly the steps where its condition turns true,** from the last step of the power coming on. Sums, comparisons, `and`, `or` and `not` are worked out as [conditions.stet](site/src/machine/conditions.stet) defines them.
-- **If Search says that no order of events can trip a watch, then no queue does,** however long and whatever is in it, at any small step. If it says that no queue up to some length does, none does. If it gives a shortest way, no shorter queue trips the watch.
+- **A watch trips at exactly the steps where its condition turns true,** from the last step of entering the starting states, their entry actions included. If it's true at that step, it trips there. Sums, comparisons, `and`, `or` and `not` are worked out as [conditions.stet](site/src/machine/conditions.stet) defines them.
+- **If Search says that no order of events can trip a watch, then no queue does,** however long and whatever is in it, at any watched step, the power-on's included. If it says that no queue up to some length does, none does. If it gives a shortest way, no shorter queue trips the watch.
 
 The proofs are about calls that return, so they don't rule out a panic or a hang, and the prover takes it that each step's script can be worked out. They start from a chart and a condition that have been read, and end at the trace, a watch's list of steps and the search's finding. That the states which were read form a tree, with inner transitions first, is checked each time that a chart is read.
 
@@ -51,7 +51,8 @@ The rest is only tested:
 - A transition from one part to another, or from or to the parallel state itself, restarts that parallel state. If it's a part of another, that one carries on.
 - The parts of a parallel state are entered in the order they're written, and left in the opposite order.
 - A state with nothing to remember starts in its first child.
-- Watches are tested after every small step, once the power is on. So `not in Dry` can trip between an exit and an entry, but neither a watch nor Search sees what's only true while the power is coming on. Play and "Finish an event" stop for them, while the slider and the trace jump past.
+- Watches are tested after every small step, so `not in Dry` can trip between an exit and an entry. Play and "Finish an event" stop for them, while the slider and the trace jump past.
+- Watching begins at the last step of entering the starting states, their entry actions included, before any signal is taken. Neither a watch nor Search sees what's only true earlier, so `not in Dry` doesn't trip merely because Dry hasn't been entered yet. The replay starts where the power is on, so a trip during the power-on is behind it: click the watch's step, or rewind and play.
 - A changed chart sends the replay back to the last finished event. A changed queue only does so if the change is to an event that has begun, and then it goes to just before that event. Any change in another tab sends it to the start.
 - An event stays in the queue if an edit takes it out of the chart or makes it a signal. The queue marks it, and the trace shows it being refused.
 - If an event still has signals waiting after 1,000 steps, the run is given up, and no later event begins.

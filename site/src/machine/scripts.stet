@@ -126,6 +126,7 @@ pub spec fn exit_script(chart: Chart, active: [Bool], top: StateId, end: StateId
 // Each state from `id` on that's to be entered is entered, and then runs its entry actions.
 pub spec fn entry_script(chart: Chart, descent: Descent, id: StateId) -> [Happening] {
   require descent.top < chart.states.size == descent.memory.size
+  claim every happening in result { happening is :enter(_, _) | :act(_, :entry(_)) }
   decreases chart.states.size - id
 
   if id >= chart.states[descent.top].end { return [] }

@@ -8,7 +8,7 @@ import ../machine/determinism {
 import ../machine/engine { is_run_of, power_on, run_all, send }
 import ../machine/snapshots { Snapshot }
 import ../machine/traces { Step, Trace, follows }
-import ./watches { holds_at, is_met_at, is_watched, trips_in }
+import ./watches { holds_at, is_met_at, is_watched, only_entering_is_unwatched, trips_in }
 
 part proofs/search
 
@@ -49,8 +49,8 @@ pub fn search(
   }
 
   start = power_on(chart)
+  if not trips_in(condition, start).is_empty() { return :reachable([]) }
   if not start.is_at_rest() { return :endless([]) }
-  if holds_at(condition, start.last()) { return :reachable([]) }
   proof power_on_was_safe(chart, condition, start)
 
   var seen = Set<Snapshot>(), waiting = Deque<(Trace, List<Text>)>(), steps_taken = 0

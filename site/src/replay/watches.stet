@@ -1,9 +1,7 @@
 // A watch is a condition that stops the replay at the very step where it turns true.
 import ../language/expressions { parse_condition }
 import ../machine/conditions { Condition }
-import ../machine/determinism { turns_only_rise }
 import ../machine/traces { Step, Trace, follows }
-import ./places { end_of_turn }
 
 pub data Watch { key text: Text, is_on: Bool = true }
 
@@ -27,14 +25,31 @@ pub fn trips_in(condition: Condition, run: Trace) -> List<Size> {
     }
   }
 
-  first = end_of_turn(run.steps, 0)
-  prove if is_whole {
-    every at in 0..run.steps.size { is_watched(run.steps, at) == (at >= first) }
-  } by {
-    watching_begins_at(run, first)
+  // The condition is never true at a watched step without the watch having tripped by then.
+  claim if is_whole {
+    every at in 0..run.steps.size {
+      if is_alarming(condition, run, at) {
+        any trip in result { trip <= at }
+      }
+    }
   }
 
+  first = end_of_first_entries(run)
   trips_of(condition, run.steps, first)
+}
+
+// The last step of entering the starting states, their entry actions included.
+fn end_of_first_entries(run: Trace) -> Size {
+  claim if run.steps[0].happening is :power_on { result == run.steps[0].due.size }
+
+  next = run.steps.find_where(step => step.happening is :take_signal(_) | :finish | :give_up)
+    else panic("a run goes on from its starting states")
+  prove if run.steps[0].happening is :power_on { next - 1 == run.steps[0].due.size } by {
+    only_entering_is_unwatched(run, next - 1)
+    if next - 1 > run.steps[0].due.size { only_entering_is_unwatched(run, run.steps[0].due.size) }
+  }
+
+  next - 1
 }
 
 spec fn is_alarming(condition: Condition, run: Trace, at: Int) -> Bool {
@@ -64,6 +79,11 @@ spec fn turns_true(condition: Condition, steps: [Step], first: Int, at: Int) -> 
 
 fn trips_of(condition: Condition, steps: [Step], first: Size) -> List<Size> {
   claim every at: Size { result.has(at) == turns_true(condition, steps, first, at) }
+  claim every at in first..steps.size {
+    if is_met_at(condition, steps[at]) {
+      any trip in result { trip <= at }
+    }
+  }
 
   var trips = List<Size>()
   for at in first..steps.size {
@@ -74,18 +94,31 @@ fn trips_of(condition: Condition, steps: [Step], first: Size) -> List<Size> {
   trips
 }
 
-proof fn watching_begins_at(run: Trace, first: Size) {
-  require run.steps[0].happening is :power_on and not run.is_under_way()
-  require first < run.steps.size and run.steps[first].turn <= 0
-  require every later in first + 1..run.steps.size { run.steps[later].turn > 0 }
-  claim every at in 0..run.steps.size { is_watched(run.steps, at) == (at >= first) } by {
-    if at <= first and at + 1 < run.steps.size {
-      prove follows(run.chart, run.steps[at], run.steps[at + 1])
-    }
+// A step only goes unwatched if a starting state or one of their entry actions is still to come.
+// The first that's watched is followed by the first signal, if there is one.
+pub proof fn only_entering_is_unwatched(run: Trace, at: Size) {
+  require run.steps[0].happening is :power_on and at < run.steps.size
 
-    turns_only_rise(run, 0, at)
-    if at < first { turns_only_rise(run, at + 1, first) }
+  spec script = run.steps[0].due
+  spec step = run.steps[at]
+  claim if at <= script.size {
+    step.turn == 0
+      and step.due == script[at..]
+      and (at == 0 or step.happening is :enter(_, _) | :act(_, :entry(_)))
   }
+
+  claim if at <= script.size and run.steps.get(at + 1) is some(next) {
+    is_watched(run.steps, at) == (next.happening is :take_signal(_) | :finish | :give_up)
+  }
+
+  decreases at
+
+  if at > 0 {
+    prove follows(run.chart, run.steps[at - 1], step)
+    only_entering_is_unwatched(run, at - 1)
+  }
+
+  if at + 1 < run.steps.size { prove follows(run.chart, step, run.steps[at + 1]) }
 }
 
 // How far a replay gets on its way from one step to a later one.

@@ -27,7 +27,7 @@ pub view FindingNote(watch: Str, finding: Finding) {
 
 fn explain(finding: Finding) -> Text {
   match finding {
-    :reachable([]) => "It's true as soon as the power is on."
+    :reachable([]) => "It trips as the power comes on, before any event."
     :reachable(events) => "The shortest way is {events.join(" → ")}."
     :unreachable(count) => "No order of events can trip it. Every button and sensor was tried in the {count.with_noun("situation", "situations")} that the chart can reach."
     :endless([]) => "There's nothing to search, since signals are still waiting {max_steps_per_event.with_commas()} steps after the power comes on."

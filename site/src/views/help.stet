@@ -32,6 +32,11 @@ pub view Help(on.close) {
       <section>
         <h3>"What an event does"</h3>
         <Stages/>
+        <h3>"What a watch sees"</h3>
+        <p>
+          "Watches and Search see every small step from the last one of entering the starting states, "
+          "their entry actions included. They miss what's only true before that."
+        </p>
         <h3>"Keys"</h3>
         <shortcuts.Sheet commands={commands.all}/>
       </section>

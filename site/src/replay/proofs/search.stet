@@ -14,7 +14,7 @@ spec fn ends_safely(condition: Condition, steps: [Step], at: Size, to: Snapshot)
   if at >= steps.size { return true }
   if is_watched(steps, at) and is_met_at(condition, steps[at]) { return false }
   match steps[at].happening {
-    :finish => steps[at].after == to
+    :finish => steps[at].after == to and not is_met_at(condition, steps[at])
     :give_up => false
     else => ends_safely(condition, steps, at + 1, to)
   }
@@ -73,7 +73,10 @@ proof fn ends_as_tried(condition: Condition, tried: Trace, from: Size, run: Trac
   require are_alike(tried.steps[from], run.steps[at])
   require tried.is_at_rest() and tried.steps[from].turn == tried.last().turn
   require not is_met_at(condition, tried.last())
-  require run.steps[at].turn == 0 or every step in tried.steps { not is_met_at(condition, step) }
+  require every later in from..tried.steps.size {
+    not (is_watched(run.steps, at + later - from) and is_met_at(condition, tried.steps[later]))
+  }
+
   claim ends_safely(condition, run.steps, at, tried.now)
   decreases tried.steps.size - from
 
@@ -86,9 +89,13 @@ proof fn ends_as_tried(condition: Condition, tried: Trace, from: Size, run: Trac
 
 proof fn power_on_was_safe(chart: Chart, condition: Condition, start: Trace) {
   require is_run_of(chart, start) and start.is_at_rest() and start.last().turn == 0
-  require not is_met_at(condition, start.last())
+  require every at, step in start.steps {
+    not (is_watched(start.steps, at) and is_met_at(condition, step))
+  }
+
   claim starts_safely(chart, condition, start.now)
 
+  only_entering_is_unwatched(start, start.steps.size - 1)
   prove every run: Trace {
     if is_run_of(chart, run) { ends_safely(condition, run.steps, 0, start.now) }
   } by {
