@@ -1,6 +1,6 @@
 import ../language/expressions { parse_condition }
 import ../language/parser { parse_chart }
-import ../machine/engine { run_all, with_cancel }
+import ../machine/engine { run_all, run_text, with_cancel }
 import ../machine/model { Model }
 import ../machine/random_charts { Node, chart_text, event_count, random_chart_text, random_nodes }
 import ../samples { first_draft, interlocked }
@@ -74,25 +74,47 @@ test "a search that can't finish never says that the condition is unreachable" {
   expect finding_for(`button go  state A { on go / raise go }  state B`, "in B") == :endless(["go"])
 }
 
+pub const endless_at_b =
+  `button a, b  signal s  state A { on a -> B }  state B { on b / raise s  on s / raise s }`
+
+test "a queue that's said to be endless is given up in its last event" {
+  expect finding_for(endless_at_b, "in A and in B") == :endless(["a", "b"])
+  run = run_text(endless_at_b, "a b")
+  expect run.last().happening is :give_up and run.last().turn == 2
+}
+
+test "whichever way the search ends, its queue has every event, in the order that's needed" {
+  chart = `button a, b, c  signal s  var n = 0  state A { on b -> B }  state B { on c -> C } `
+    + `state C { on c -> D }  state D { on a / n = 1, raise s  on s / raise s }`
+  expect finding_for(chart, "n == 1") == :reachable(["b", "c", "c", "a"])
+  expect finding_for(chart, "n == 2") == :endless(["b", "c", "c", "a"])
+}
+
 test "the search agrees with running every queue of three events" (seed: u64) {
+  // The second is never true, so that the search goes on to any queue that's given up.
+  watch = Watch { text: each("in S2", "v0 < 0") }
   source = random_chart_text(seed)
   chart = Frozen.of(parse_chart(source))
   var shortest = 4
   for code in 0..27 {
     run = run_all(chart, [code % 3, code / 3 % 3, code / 9].map(event => "e{event}"))
     if not run.is_at_rest() { shortest = min(shortest, run.last().turn) }
-    trip = report_on(Watch { text: "in S2" }, run).trips.first() else continue
+    trip = report_on(watch, run).trips.first() else continue
     shortest = min(shortest, run.steps[trip].turn)
   }
 
-  match finding_for(source, "in S2") {
+  match finding_for(source, watch.text) {
     :reachable(events) => {
       expect min(events.size, 4) == shortest
-      trips = report_on(Watch { text: "in S2" }, run_all(chart, events)).trips
-      expect not trips.is_empty()
+      run = run_all(chart, events)
+      expect report_on(watch, run).trips.first() is some(trip)
+        and run.steps[trip].turn == events.size
     }
-    :endless(events) =>
-      expect min(events.size, 4) == shortest and not run_all(chart, events).is_at_rest()
+    :endless(events) => {
+      expect min(events.size, 4) == shortest
+      run = run_all(chart, events)
+      expect not run.is_at_rest() and run.last().turn == events.size
+    }
     else => expect shortest == 4
   }
 }

@@ -1,5 +1,6 @@
 import test_tabs { BrowserTab, css, open_tab, role, wait }
-import ../helpers { lit_states, place, queued }
+import ../helpers { lit_states, place, queued, sentence }
+import ../replay/search { endless_at_b }
 import ../replay/watches { self_test }
 import ./editor { write_chart }
 
@@ -130,6 +131,20 @@ test "a search that's cut short, or meets endless signals, isn't shown as safe" 
   add_watch(tab, "n == 61")
   tab.click("Search for a way to trip n == 61")
   expect tab.has_text(css(".finding"), verdict) and tab.count(css(".finding.safe")) == 0
+}
+
+test "the queue at which a search stopped is given up in its last event, when it's played" {
+  set_time_limit(120s)
+  tab = open_tab("/")
+  write_chart(tab, endless_at_b)
+  add_watch(tab, "in A and in B")
+  tab.click("Search for a way to trip in A and in B")
+  expect tab.has_text(css(".finding"), "The search stopped at a → b, whose signals keep coming.")
+  tab.click("Play that queue")
+  expect queued(tab) == ["a", "b"]
+  for _ in 0..2 { tab.click("Finish an event") }
+  expect sentence(tab).starts_with("This event is still raising signals")
+  expect tab.count(css(".begun")) == 2
 }
 
 test "a queued event that has become a signal is marked, and trips no watch that's ruled out" {
