@@ -129,6 +129,7 @@ pub proof fn transition_keeps_to_its_part(
   claim keeps_to(run.chart, part, run.steps[to].happening)
 
   prove follows(run.chart, run.steps[from - 1], run.steps[from])
+
   moves_come_first(run, from - 1)
   script_keeps_to_part(run.chart, id, run.steps[from].after, part)
   due_steps_keep_to_part(run, part, from, to - 1)

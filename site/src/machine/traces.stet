@@ -251,7 +251,11 @@ pub fn Trace.record(edit self, take happening: Happening) {
     :enter(id, _) => {
       @now.active[id] = true
       parent = @chart.states[id].parent
-      @now.last_child[parent] = if @chart.states[parent].kind == :parallel { parent + 1 } else { id }
+      @now.last_child[parent] = if @chart.states[parent].kind == :parallel {
+        parent + 1
+      } else {
+        id
+      }
     }
     else => {}
   }

@@ -10,8 +10,7 @@ pub spec fn has_entered(
 ) -> Bool {
   descent.memory.size == before.size == after.size == chart.states.size
     and every id in 0..chart.states.size {
-      after[id]
-        == if descent.top <= id < end { is_entered(chart, descent, id) } else { before[id] }
+      after[id] == if descent.top <= id < end { is_entered(chart, descent, id) } else { before[id] }
     }
 }
 

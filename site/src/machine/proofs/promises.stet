@@ -43,7 +43,8 @@ proof fn weighing_is_in_script(chart: Chart, offer: Offer, first: TransitionId, 
   if first < id { weighing_is_in_script(chart, offer, first + 1, id) }
 }
 
-// A transition's own steps are never due after any other kind, so they can't be taken for another's.
+// A transition's own steps are never due after any other kind, so they can't be taken for
+// another's.
 proof fn moves_come_first(run: Trace, at: Size) {
   require at < run.steps.size and run.steps[0].happening is :power_on
 
@@ -107,11 +108,22 @@ proof fn script_keeps_to_part(chart: Chart, id: TransitionId, now: Snapshot, par
     outermost_is_first_stop(chart, transition.source, target.state)
     outermost_is_first_stop(chart, target.state, transition.source)
     exits_keep_to_part(chart, now.active, left, chart.states[left].end, part)
-    entries_keep_to_part(chart, Descent { top: entered, target, memory: now.last_child }, entered, part)
+    entries_keep_to_part(
+      chart,
+      Descent { top: entered, target, memory: now.last_child },
+      entered,
+      part,
+    )
   }
 }
 
-proof fn exits_keep_to_part(chart: Chart, active: [Bool], top: StateId, end: StateId, part: StateId) {
+proof fn exits_keep_to_part(
+  chart: Chart,
+  active: [Bool],
+  top: StateId,
+  end: StateId,
+  part: StateId,
+) {
   require active.size == chart.states.size and part < chart.states.size
   require part <= top and end <= chart.states[part].end
   claim are_moves_in(chart, part, exit_script(chart, active, top, end))
