@@ -35,13 +35,14 @@ These are proved for every chart and every queue. The machine only changes by ha
 - **Only buttons and sensors are heard from the queue.** Any other queued event is refused as it arrives, and changes nothing.
 - **A watch trips at exactly the steps where its condition turns true,** from the last step of entering the starting states, their entry actions included. If it's true at that step, it trips there. Sums, comparisons, `and`, `or` and `not` are worked out as [conditions.stet](site/src/machine/conditions.stet) defines them.
 - **If Search says that no order of events can trip a watch, then no queue does,** however long and whatever is in it, at any watched step, the power-on's included. If it says that no queue up to some length does, none does. If it gives a shortest way, no shorter queue trips the watch.
+- **A queue that Search gives does what Search says of it.** Its replay trips the watch in its last event and no sooner, or is given up in its last event. With no events, that's as the power comes on.
 
 The proofs are about calls that return, so they don't rule out a panic or a hang, and the prover takes it that each step's script can be worked out. They start from a chart and a condition that have been read, and end at the trace, a watch's list of steps and the search's finding. That the states which were read form a tree, with inner transitions first, is checked each time that a chart is read.
 
 The rest is only tested:
 
 - Reading the text of a chart or a watch. The whole way from text to trace is compared, step by step, with a separate, plain interpreter on random charts that have variables, guards, actions and history.
-- That the way which Search gives does trip the watch, that a queue which it calls endless is, its count of situations, and that it comes to a verdict at all. Its findings are compared with all that the plain interpreter can reach.
+- Search's count of situations, that it comes to a verdict at all, and that it reports the trip when a power-on or an event both trips the watch and is given up. Its findings are compared with all that the plain interpreter can reach.
 - All that the page shows and does, including handing the queue and the watches to the engine, the wording of each step and finding, the bookmarks, the diagram's layout, stopping at a watch, saving and undo.
 
 ## Where the brief is silent

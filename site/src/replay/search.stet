@@ -7,9 +7,10 @@ import ../machine/determinism {
 }
 import ../machine/engine { is_run_of, power_on, run_all, send }
 import ../machine/snapshots { Snapshot }
-import ../machine/traces { Step, Trace, follows }
+import ../machine/traces { Step, Trace, arrivals, follows }
 import ./watches { holds_at, is_met_at, is_watched, only_entering_is_unwatched, trips_in }
 
+part proofs/replays
 part proofs/search
 
 pub type Finding =
@@ -33,6 +34,40 @@ pub spec fn is_safe_for(chart: Chart, condition: Condition, length: Int) -> Bool
   }
 }
 
+// The run has had the queue's events in order, and all of them unless it was given up.
+pub spec fn is_replay_of(chart: Chart, queue: [Text], run: Trace) -> Bool {
+  turn = run.last().turn
+  is_run_of(chart, run)
+    and not run.is_under_way()
+    and 0 <= turn <= queue.size
+    and arrivals(run.steps) == queue[..turn]
+    and (turn == queue.size or not run.is_at_rest())
+}
+
+// The condition is true at a watched step of the queue's last event, or of the power-on if it has
+// none.
+pub spec fn is_met_at_end(chart: Chart, condition: Condition, queue: [Text]) -> Bool {
+  opaque
+  every run: Trace {
+    if is_replay_of(chart, queue, run) { is_met_in_turn(condition, run, queue.size) }
+  }
+}
+
+spec fn is_met_in_turn(condition: Condition, run: Trace, turn: Int) -> Bool {
+  any at, step in run.steps {
+    step.turn == turn and is_watched(run.steps, at) and is_met_at(condition, step)
+  }
+}
+
+pub spec fn is_given_up_at_end(chart: Chart, queue: [Text]) -> Bool {
+  opaque
+  every run: Trace {
+    if is_replay_of(chart, queue, run) {
+      run.last().happening is :give_up and run.last().turn == queue.size
+    }
+  }
+}
+
 // A chart that counts has no end of situations, so `max_steps` keeps the search to about a second.
 pub fn search(
   chart: Frozen<Chart>,
@@ -48,10 +83,24 @@ pub fn search(
       events.is_empty() or is_safe_for(chart, condition, events.size - 1)
   }
 
+  claim if result is :reachable(events) { is_met_at_end(chart, condition, events) }
+  claim if result is :endless(events) { is_given_up_at_end(chart, events) }
+
   start = power_on(chart)
-  if not trips_in(condition, start).is_empty() { return :reachable([]) }
-  if not start.is_at_rest() { return :endless([]) }
+  trips = trips_in(condition, start)
+  if not trips.is_empty() {
+    prove trips.has(trips[0]) and is_sighting(condition, [], start, trips[0])
+    proof queue_meets_condition(chart, condition, [], start, 0)
+    return :reachable([])
+  }
+
+  if not start.is_at_rest() {
+    proof queue_is_given_up(chart, [], start, 0)
+    return :endless([])
+  }
+
   proof power_on_was_safe(chart, condition, start)
+  proof queue_comes_to_rest(chart, [], start, 0)
 
   var seen = Set<Snapshot>(), waiting = Deque<(Trace, List<Text>)>(), steps_taken = 0
   seen.add(start.now)
@@ -68,6 +117,7 @@ pub fn search(
     for count, event in chart.events {
       invariant is_on_course(chart, condition, visits, done) and are_seen(visits, seen)
       invariant visits[done] == Visit { now: before.now, length: events.size }
+      invariant comes_to(chart, events, before.now)
       invariant is_explored(chart, condition, visits, visits[done], count)
 
       // The visit that's being explored has left the queue.
@@ -79,11 +129,20 @@ pub fn search(
       var run = before.without_past()
       send(edit run, event.name)
       steps_taken += run.steps.size
+      spec queue = events + [event.name]
+      prove queue[..queue.size - 1] == events
+      prove is_last_turn(chart, queue, run, 1)
       if run.steps.any(step => holds_at(condition, step)) {
+        proof queue_meets_condition(chart, condition, queue, run, 1)
         return :reachable(events + [event.name])
       }
 
-      if not run.is_at_rest() { return :endless(events + [event.name]) }
+      if not run.is_at_rest() {
+        proof queue_is_given_up(chart, queue, run, 1)
+        return :endless(events + [event.name])
+      }
+
+      proof queue_comes_to_rest(chart, queue, run, 1)
       proof event_was_safe(chart, condition, before.now, event.name, run)
       if seen.has(run.now) {
         proof old_visit_keeps_course(chart, condition, visits, done, count, run.now)
@@ -120,4 +179,48 @@ pub proof fn ruled_out_watch_never_trips(
   run = run_all(chart, queue)
   trips = trips_in(condition, run)
   if trips.first() is some(trip) { safe_run_is_quiet(condition, run, trip) }
+}
+
+// If the search gives a way to trip a watch, then its replay does trip it, in its last event and no
+// sooner.
+pub proof fn found_way_trips_in_its_last_event(
+  chart: Frozen<Chart>,
+  condition: Condition,
+  max_length: Int,
+  max_steps: Int,
+  queue: [Text],
+) {
+  require search(chart, condition, max_length, max_steps: max_steps) is :reachable(events)
+    and events == queue
+  require run_all(chart, queue) returns _ and trips_in(condition, run_all(chart, queue)) returns _
+
+  spec run = run_all(chart, queue)
+  spec trips = trips_in(condition, run)
+  claim not trips.is_empty()
+  claim every trip in trips { trip < run.steps.size and run.steps[trip].turn == queue.size } by {
+    prove trips.has(trip)
+    turns_only_rise(run, 0, trip)
+    turns_only_rise(run, trip, run.steps.size - 1)
+  }
+
+  prove is_replay_of(chart, queue, run)
+}
+
+// If the search says that a queue's signals keep coming, then its replay is given up in its last
+// event.
+pub proof fn endless_queue_is_given_up_in_its_last_event(
+  chart: Frozen<Chart>,
+  condition: Condition,
+  max_length: Int,
+  max_steps: Int,
+  queue: [Text],
+) {
+  require search(chart, condition, max_length, max_steps: max_steps) is :endless(events)
+    and events == queue
+  require run_all(chart, queue) returns _
+
+  spec run = run_all(chart, queue)
+  claim run.last().happening is :give_up and run.last().turn == queue.size
+
+  prove is_replay_of(chart, queue, run)
 }

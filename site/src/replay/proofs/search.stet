@@ -268,6 +268,7 @@ spec fn are_waiting(
   0 <= first and first + waiting.size == visits.size and every at, entry in waiting {
     identical(entry.0.chart.value, chart)
       and visits[first + at] == Visit { now: entry.0.now, length: entry.1.size }
+      and comes_to(chart, entry.1, entry.0.now)
   }
 }
 
