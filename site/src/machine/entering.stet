@@ -19,7 +19,7 @@ pub fn top_of(chart: Chart, end: StateId, other: StateId) -> StateId {
 
   var top = end
   while not chart.covers(top, other) {
-    invariant root < top < chart.states.size
+    // Going one state further out doesn't change the answer.
     invariant outermost(chart, top, other) == outermost(chart, end, other)
 
     parent = chart.states[top].parent

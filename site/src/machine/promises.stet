@@ -1,6 +1,6 @@
 // What a designer can count on in any trace. Nothing calls these lemmas. They're worded from the
 // brief and not from the engine, so that a slip in the rules of traces.stet would show up here.
-import ./charts { Chart, Target, TransitionId, root }
+import ./charts { Chart, TransitionId, root }
 import ./conditions { StateId }
 import ./entering { outermost_is_first_stop }
 import ./history { Descent }
@@ -133,7 +133,6 @@ pub proof fn transition_keeps_to_its_part(
   moves_come_first(run, from - 1)
   script_keeps_to_part(run.chart, id, run.steps[from].after, part)
   due_steps_keep_to_part(run, part, from, to - 1)
-  prove follows(run.chart, run.steps[to - 1], run.steps[to])
 }
 
 // The steps that a transition is made of.

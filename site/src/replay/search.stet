@@ -221,6 +221,4 @@ pub proof fn endless_queue_is_given_up_in_its_last_event(
 
   spec run = run_all(chart, queue)
   claim run.last().happening is :give_up and run.last().turn == queue.size
-
-  prove is_replay_of(chart, queue, run)
 }

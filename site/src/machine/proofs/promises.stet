@@ -69,27 +69,7 @@ proof fn script_is_of_one_kind(chart: Chart, happening: Happening, now: Snapshot
     is_move(next) == (happening is :power_on | :fire(_))
   }
 
-  match happening {
-    :power_on => entries_keep_to_part(
-      chart,
-      Descent { top: root + 1, target: Target { state: root }, memory: now.last_child },
-      root + 1,
-      root,
-    )
-    :fire(id) => script_keeps_to_part(chart, id, now, root)
-    :arrive(event) | :take_signal(event) =>
-      choosing_has_no_moves(chart, Offer { event, active: now.active, values: now.values }, 0)
-    else => {}
-  }
-}
-
-proof fn choosing_has_no_moves(chart: Chart, offer: Offer, id: TransitionId) {
-  require offer.active.size == chart.states.size
-  claim every happening in weighing_script(chart, offer, id) { not is_move(happening) }
-  claim every happening in firing_script(chart, offer, id) { not is_move(happening) }
-  decreases chart.transitions.size - id
-
-  if id < chart.transitions.size { choosing_has_no_moves(chart, offer, id + 1) }
+  if happening is :fire(id) { script_keeps_to_part(chart, id, now, root) }
 }
 
 spec fn are_moves_in(chart: Chart, part: StateId, script: [Happening]) -> Bool {
@@ -148,8 +128,5 @@ proof fn due_steps_keep_to_part(run: Trace, part: StateId, from: Size, to: Size)
   claim every happening in run.steps[to].due { keeps_to(run.chart, part, happening) }
   decreases to
 
-  if from < to {
-    prove follows(run.chart, run.steps[to - 1], run.steps[to])
-    due_steps_keep_to_part(run, part, from, to - 1)
-  }
+  if from < to { due_steps_keep_to_part(run, part, from, to - 1) }
 }

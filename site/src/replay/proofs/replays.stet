@@ -171,8 +171,6 @@ proof fn replay_meets_condition(
   at = last - (tried.steps.size - 1 - place)
   step_goes_as_tried(chart, queue, tried, from, run, at)
   only_entering_is_unwatched(run, at)
-  if queue.is_empty() { runs_begin_alike(tried, run) }
-  prove is_watched(run.steps, at) and is_met_at(condition, run.steps[at])
 }
 
 // The step that's `back` before this one, within its turn.
@@ -185,11 +183,8 @@ proof fn steps_are_counted(run: Trace, at: Size, back: Size) {
   claim run.steps[at].count <= at + 1
   decreases at
 
-  if at > 0 {
-    prove follows(run.chart, run.steps[at - 1], run.steps[at])
-    if run.steps[at - 1].count > 0 and run.steps[at].happening is not :arrive(_) {
-      steps_are_counted(run, at - 1, max(back - 1, 0))
-    }
+  if at > 0 and run.steps[at - 1].count > 0 and run.steps[at].happening is not :arrive(_) {
+    steps_are_counted(run, at - 1, max(back - 1, 0))
   }
 }
 
@@ -204,7 +199,6 @@ proof fn replay_is_fed(chart: Chart, queue: [Text], run: Trace) {
   } by {
     turns_count_arrivals(run, at)
     prove run.steps == run.steps[..at + 1] + run.steps[at + 1..]
-    prove arrivals(run.steps) == arrivals(run.steps[..at + 1]) + arrivals(run.steps[at + 1..])
   }
 }
 
@@ -217,9 +211,5 @@ proof fn turns_count_arrivals(run: Trace, at: Size) {
 
   decreases at
 
-  prove run.steps[..at + 1] == run.steps[..at] + [run.steps[at]]
-  if at > 0 {
-    prove follows(run.chart, run.steps[at - 1], run.steps[at])
-    turns_count_arrivals(run, at - 1)
-  }
+  if at > 0 { turns_count_arrivals(run, at - 1) }
 }
