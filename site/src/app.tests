@@ -75,7 +75,7 @@ test "the help opens and closes" {
   tab = open_tab("/")
   tab.click("Help")
   expect tab.is_visible("Writing a chart")
-  expect tab.screen().contains("from the last one of entering the starting states")
+  expect tab.screen().contains("begins at the last step of entering the starting states")
   tab.click("Close")
   expect not tab.is_visible("Writing a chart")
 }

@@ -32,11 +32,6 @@ pub view Help(on.close) {
       <section>
         <h3>"What an event does"</h3>
         <Stages/>
-        <h3>"What a watch sees"</h3>
-        <p>
-          "Watches and Search see every small step from the last one of entering the starting states, "
-          "their entry actions included. They miss what's only true before that."
-        </p>
         <h3>"Keys"</h3>
         <shortcuts.Sheet commands={commands.all}/>
       </section>
@@ -48,6 +43,11 @@ pub view Help(on.close) {
         <p class="muted">
           "Click a name or an arrow in the diagram to go to its line. The drawing follows water, speed, "
           "valve, heater, pump and locked, and the states Open and Program."
+        </p>
+        <h3>"What a watch sees"</h3>
+        <p>
+          "Watching begins at the last step of entering the starting states, their entry actions included. "
+          "Neither a watch nor Search sees what's only true earlier."
         </p>
       </section>
     </div>
