@@ -19,6 +19,26 @@ It's written in Stet, whose pages are experimental, and has only been tried in C
 
 Your work is saved in the browser, though one that crashes can lose the last minute of it. Edits can be undone until you leave the page or change it in another tab. An experiment, or a queue that Search has found, asks before it replaces a chart, a queue or a watch of your own.
 
+## Scenarios
+
+A scenario is a named queue, with what's expected at each rest: which states are active, and every variable's value, at the end of the power-on and of every event.
+
+- **Keep this queue,** in the Scenarios tab, stores the whole queue, wherever the replay stands. A queue with a refused event, or whose run is given up, can't be kept. One that trips a watch can.
+- **There are at most 30.** Names are trimmed, have 1 to 60 characters (Unicode code points), and must differ. "Boot" and "boot" do.
+- **Each is checked** from the power-on, against the chart that the trace shows and the present watches, whenever either changes. The tab's title says how many fail. Checking never moves the replay.
+- **It fails at the earliest step** at which a watch trips, an event is refused, the run is given up, or the machine rests differently than expected. A watch that's switched off or has a mistake doesn't count.
+- **States and variables are matched by name.** Those that the chart didn't have when the expectation was stored aren't compared, and nor are the steps between rests. A state that's gone counts as inactive. A variable that's gone, or has changed between number and switch, is a difference.
+- **Show** loads its queue, and opens the trace at the failing step, or where the power is on if it passes.
+- **Accept** makes what happens now the expectation, new states and variables included. It can't silence a watch, and is refused for a run that couldn't be kept. Nothing else changes what a scenario expects.
+
+Scenarios are saved with the rest of the work, and every change to them can be undone. An experiment leaves them in place. Nothing asks before replacing a queue that a scenario holds, whether as its whole queue or as the start of it.
+
+## Files
+
+**Save to a file** downloads the chart as typed, the queue, the watches and the scenarios. If the text has a mistake, the last good chart goes with it, so the verdicts are the same wherever it's opened.
+
+**Open a file** replaces all four, as one change that can be undone. It asks first if anything of your own would be lost, which includes a scenario that the file has under another name or with another expectation. A file that's damaged, of another kind or over a limit is refused with a message, and changes nothing.
+
 ## The rules it keeps
 
 These are proved for every chart and every queue. The machine only changes by having a step recorded. [traces.stet](site/src/machine/traces.stet) says which steps may be, and [scripts.stet](site/src/machine/scripts.stet) which have to be.
