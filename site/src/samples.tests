@@ -18,7 +18,8 @@ test "only the first draft trips a watch" {
 }
 
 test "the interlock holds the door, and the drain can still be resumed" {
-  expect summaries(1).has("guard [water == 0] is false") and summaries(1).has("ignored door_opened")
+  expect summaries(1).has("guard Locked: [water == 0] is false")
+    and summaries(1).has("ignored door_opened")
   expect summaries(1).last() == "done Draining · Locked · Wet"
 }
 

@@ -98,7 +98,7 @@ fn narrate_guard(chart: Chart, id: TransitionId, passed: Bool, values: [Number])
 
   told(
     :guard,
-    "[{guard.text}] is {passed}",
+    "{source_name(chart, id)}: [{guard.text}] is {passed}",
     "{source_name(chart, id)} tests [{guard.text}]{given}. It's {outcome}.",
   )
 }

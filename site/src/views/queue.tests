@@ -51,7 +51,7 @@ test "events can be put in another order" {
   tab.focus(css(".belt li:first-child > button"))
   for key in ["space", "right", "space"] { tab.press(key) }
   expect queued(tab)[..3] == ["start", "door_closed", "drum_full"]
-  expect tab.texts(css("#trace .ahead .summary"))[..2] == ["start", "[in Shut] is false"]
+  expect tab.texts(css("#trace .ahead .summary"))[..2] == ["start", "Idle: [in Shut] is false"]
 }
 
 test "the signals that are waiting are listed ahead of the queue" {
