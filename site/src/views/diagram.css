@@ -1,6 +1,10 @@
 /* The layout measures its text as Arial, so the diagram keeps to fonts of that width. */
 svg { width: 100%; height: 100%; font-family: Arial, "Liberation Sans", Helvetica, sans-serif }
 
+/* The zoom buttons stand in a strip at the side, which the fitted diagram leaves clear. */
+svg { box-sizing: border-box; padding-inline-end: 40px }
+:global(.zoomable-buttons) { flex-direction: column }
+
 .state > rect { fill: var(--card); stroke: var(--line); stroke-width: 1.2; transition: fill .2s, stroke .2s }
 .state.concurrent > rect { stroke-dasharray: 5 4 }
 .state.active > rect { fill: color-mix(in oklab, var(--active) 8%, var(--card)); stroke: var(--active); stroke-width: 1.6 }

@@ -1,4 +1,4 @@
-import test_tabs { css, open_tab }
+import test_tabs { css, open_tab, wait }
 import ../machine/engine { run_text }
 import ../machine/random_charts { random_chart_text }
 import ./editor { write_chart }
@@ -73,5 +73,16 @@ test "a state's actions light up one at a time, from the top, and only while the
       last_row = -1
       expect lit.is_empty()
     }
+  }
+}
+
+test "the zoom buttons are clear of the fitted diagram" {
+  (width, height) = each((1440, 900), (1100, 700), (375, 700))
+  tab = open_tab("/")
+  tab.resize(width, height)
+  wait(1s)
+  washer = tab.bounding_box(css(".state[data-kind=parallel] > rect"))
+  for label in ["Zoom in", "Zoom out", "Show all"] {
+    expect washer.x + washer.width <= tab.bounding_box(label).x
   }
 }
