@@ -37,3 +37,28 @@ test "in the washer, no arrow or label lies over a label or a simple state" {
     }
   }
 }
+
+test "the label of an arrow between a state and one inside it lies across no border" {
+  (state, transition) = each(
+    ("Program", "on cancel -> Idle"),
+    ("Program", "on cancel [in Locked] / rinses = 0 -> Done"),
+    ("Door", "on cancel -> Shut"),
+    ("Heating", "on cancel -> Washing"),
+  )
+
+  opening = "state {state} \{"
+  chart = parse_chart(samples.first_draft.replace(opening, "{opening} {transition}"))
+  boxes = lay_out(chart)
+  arrow = draw_arrows(chart, boxes).first_where(
+    it => chart.states[chart.transitions[it.transition].source].name == state
+      and it.lines[0] == "cancel"
+  ) else panic("it has an arrow")
+  for box in boxes {
+    expect not box.frame.overlaps(arrow.label) or lies_within(arrow.label, box.frame)
+  }
+}
+
+fn lies_within(inner: Rect, outer: Rect) -> Bool {
+  outer.has(Point { x: inner.x, y: inner.y })
+    and outer.has(Point { x: inner.right(), y: inner.bottom() })
+}

@@ -102,10 +102,10 @@ fn notes_of(chart: Chart, id: StateId) -> List<Note> {
 fn arrange_children(chart: Chart, parent: StateId, edit boxes: List<StateBox>) {
   columns = columns_of(chart, parent)
   room = room_for(chart, parent, columns)
-  padding = if chart.states[parent].kind == :parallel { cell } else { 2 * cell }
-  top = max(boxes[parent].heading.height, padding)
+  padding = padding_for(chart, parent)
+  top = max(boxes[parent].heading.height, padding.height)
 
-  var x = padding, bottom = top
+  var x = padding.width, bottom = top
   for column in columns {
     width = max(room.column_width, column.map(id => boxes[id].frame.width).max() else 0)
     var y = top
@@ -123,8 +123,25 @@ fn arrange_children(chart: Chart, parent: StateId, edit boxes: List<StateBox>) {
     fill_height(chart.states[parent].kind, column, bottom, edit boxes)
   }
 
-  width = max(x - room.between_columns + padding, boxes[parent].heading.width)
-  boxes[parent].frame = Rect { width, height: bottom + padding }
+  width = max(x - room.between_columns + padding.width, boxes[parent].heading.width)
+  boxes[parent].frame = Rect { width, height: bottom + padding.height }
+}
+
+// The room inside a state's border. An arrow between that border and a state inside it may be no
+// longer than this, so its label has to fit here.
+fn padding_for(chart: Chart, parent: StateId) -> Rect {
+  least = if chart.states[parent].kind == :parallel { cell } else { 2 * cell }
+  var padding = Rect { width: least, height: least }
+  for transition in chart.transitions {
+    target = transition.target?.state else continue
+    (outer, inner) = (min(transition.source, target), max(transition.source, target))
+    if outer != parent or not chart.encloses(outer, inner) { continue }
+    label = label_size(label_lines(transition))
+    padding.width = max(padding.width, round_up_to_grid(label.width + 2 * cell))
+    padding.height = max(padding.height, round_up_to_grid(label.height + cell))
+  }
+
+  padding
 }
 
 // Makes a short column reach the bottom. A parallel state's parts tile it, and a region's states
