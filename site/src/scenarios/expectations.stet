@@ -1,0 +1,81 @@
+// How a machine was at each rest of a run, to compare with a run of another chart. A rest is the
+// end of the power-on, or of an event.
+import ../machine/charts { Chart, root }
+import ../machine/conditions { Number }
+import ../machine/snapshots { Snapshot }
+import ../machine/traces { Trace }
+
+pub data Gauge { name: Text, is_switch: Bool }
+
+// The states and the variables are known by their positions in the expectation's own lists, which
+// keeps it small enough to save at every key.
+pub data Rest { active: List<Size>, values: List<Number> }
+
+// `states` and `variables` are all that the chart had. A rest's position is its turn.
+pub data Expectation { states: List<Text>, variables: List<Gauge>, rests: List<Rest> }
+
+// Why nothing can be expected of a run. The turn is 0 for the power-on.
+pub type Obstacle = refused(turn: Int) | given_up(turn: Int)
+
+pub fn Expectation.of_run(run: Trace) -> Expectation {
+  claim fails == any step in run.steps { step.happening is :refuse(_) | :give_up }
+
+  var rests = List<Rest>()
+  for step in run.steps {
+    match step.happening {
+      :refuse(_) => fail Obstacle.refused(step.turn)
+      :give_up => fail Obstacle.given_up(step.turn)
+      :finish => rests.push(rest_of(step.after))
+      else => {}
+    }
+  }
+
+  Expectation {
+    states: run.chart.states[root + 1..].map(state => state.name),
+    variables: run.chart.variables.map(it => Gauge { name: it.name, is_switch: it.is_switch }),
+    rests,
+  }
+}
+
+fn rest_of(now: Snapshot) -> Rest {
+  var active = List<Size>()
+  for place, is_active in now.active[root + 1..] {
+    if is_active { active.push(place) }
+  }
+
+  Rest { active, values: now.values }
+}
+
+// A switch that's off isn't the number 0.
+pub type Value = number(Number) | switch(is_on: Bool)
+
+fn value_of(number: Number, is_switch: Bool) -> Value {
+  if is_switch { :switch(number != 0) } else { :number(number) }
+}
+
+pub type Difference =
+  | missing(state: Text)
+  | unexpected(state: Text)
+  // Nothing is found if the variable is gone.
+  | changed(variable: Text, expected: Value, found: Value?)
+
+// The states come first, and then the variables.
+pub fn Expectation.differences(self, turn: Int, chart: Chart, now: Snapshot) -> List<Difference> {
+  rest = @rests[turn]
+  var missing = List<Difference>(), others = List<Difference>()
+  for place, name in @states {
+    is_active = chart.states.find_where(state => state.name == name) is some(id) and now.active[id]
+    if is_active == rest.active.has(place) { continue }
+    if is_active { others.push(:unexpected(name)) } else { missing.push(:missing(name)) }
+  }
+
+  for place, gauge in @variables {
+    expected = value_of(rest.values[place], gauge.is_switch)
+    found = chart.variables
+      .find_where(variable => variable.name == gauge.name)
+      .map(id => value_of(now.values[id], chart.variables[id].is_switch))
+    if found != expected { others.push(:changed(gauge.name, expected, found)) }
+  }
+
+  missing + others
+}
