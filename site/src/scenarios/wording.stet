@@ -1,0 +1,38 @@
+// Puts a scenario's verdict into words.
+import ./expectations { Difference, Value }
+import ./verdicts { Failure }
+
+pub fn turn_text(events: [Text], turn: Int) -> Text {
+  if turn == 0 { "the power-on" } else { "event {turn}, {events[turn - 1]}" }
+}
+
+pub fn place_text(failure: Failure, events: [Text]) -> Text {
+  "Fails at step {failure.step.with_commas()}, in {turn_text(events, failure.turn)}"
+}
+
+// A sentence for each watch or difference.
+pub fn reason_texts(failure: Failure) -> List<Text> {
+  match failure.reason {
+    :trips(watches) => watches.map(watch => "The watch “{watch}” trips.")
+    :refused => ["The event is refused, since it isn't a button or a sensor."]
+    :given_up => ["The run is given up, since signals keep coming."]
+    :differs(differences) => differences.map(difference_text)
+  }
+}
+
+fn difference_text(difference: Difference) -> Text {
+  match difference {
+    :missing(state) => "{state} was expected and isn't active."
+    :unexpected(state) => "{state} is active and wasn't expected."
+    :changed(name, expected, none) => "{name} is gone, and was expected to be {value_text(expected)}."
+    :changed(name, expected, some(found)) =>
+      "{name} is {value_text(found)} and not {value_text(expected)}."
+  }
+}
+
+fn value_text(value: Value) -> Text {
+  match value {
+    :number(number) => "{number}"
+    :switch(is_on) => if is_on { "on" } else { "off" }
+  }
+}
