@@ -1,0 +1,119 @@
+// Compares verdicts with those worked out from the plain interpreter's logs, on random charts that
+// are kept and then edited.
+import random
+import ../language/parser { parse_chart }
+import ../machine/engine { run_all }
+import ../machine/model { Entry, Model }
+import ../machine/random_charts { Node, chart_text, event_count, random_nodes }
+import ../replay/watches { Watch }
+import ./expectations { Expectation }
+import ./verdicts { counted, judge }
+
+// The log of the power-on, and of each event that begins.
+fn logs_of(nodes: [Node], events: [Int]) -> List<List<Entry>> {
+  var model = Model(copy nodes)
+  var logs: List<List<Entry>> = [model.log]
+  for event in events {
+    if model.is_stuck { break }
+    model.send(event)
+    logs.push(model.log)
+  }
+
+  logs
+}
+
+// The step and the turn of the earliest failure, and what's wrong there. The watch is
+// `in S{watched} and v0 == 2`.
+fn model_verdict(kept: [Node], edited: [Node], events: [Int], watched: Int) -> Text {
+  rests = logs_of(kept, events).map(log => log[log.size - 1])
+  first_watched = Model(copy edited).started_at
+  var at = 0
+  for turn, log in logs_of(edited, events) {
+    for entry in log {
+      if at >= first_watched and entry.active.has(watched) and entry.values[0] == 2 {
+        return "{at} {turn} trips"
+      }
+
+      if entry.text == "give up" { return "{at} {turn} given up" }
+      if entry.text == "finish" {
+        states = List
+          .filled_by(kept.size, id => id)
+          .count(id => rests[turn].active.has(id) != entry.active.has(id))
+        values = [0, 1].count(id => rests[turn].values[id] != entry.values[id])
+        if states + values > 0 { return "{at} {turn} differs in {states + values}" }
+      }
+
+      at += 1
+    }
+  }
+
+  "passes"
+}
+
+// A state comes or goes, or one of them changes.
+fn edit_at_random(edit nodes: List<Node>, edit rng: random.Rng) {
+  (id, last) = (1 + rng.below(nodes.size - 1), nodes.size - 1)
+  match rng.below(5) {
+    0 => nodes[id].edges.clear()
+    1 => nodes[id].is_parallel = not nodes[id].is_parallel
+    2 => nodes[id].exit.push(:raise(rng.below(event_count)))
+    3 => {
+      nodes[id].children.insert(0, last + 1)
+      nodes.push(Node { parent: id })
+    }
+    else => {
+      parent = nodes[last].parent
+      nodes[parent].children.retain(child => child != last)
+      nodes.truncate(last)
+      for edit node in nodes {
+        node.edges.retain(
+          edge => edge.target != last
+            and edge.guard != :inside(last)
+            and edge.guard != :outside(last)
+        )
+      }
+    }
+  }
+}
+
+// Checks one edit against the model, and returns the verdict.
+fn compared_verdict(seed: u64) -> Text {
+  var rng = random.new(~seed)
+  kept = random_nodes(seed)
+  var edited = copy kept
+  edit_at_random(edit edited, edit rng)
+  events = List.filled_by(rng.below(12), _ => Int(rng.below(event_count)))
+  watched = 1 + rng.below(kept.size - 1)
+
+  queue = events.map(event => "e{event}")
+  expected = Expectation.of_run(run_all(Frozen.of(parse_chart(chart_text(kept))), queue)) catch _ {
+    expect logs_of(kept, events).any(log => log[log.size - 1].text == "give up")
+    return "can't be kept"
+  }
+
+  chart = Frozen.of(parse_chart(chart_text(edited)))
+  watches = counted([Watch { text: "in S{watched} and v0 == 2" }], chart)
+  verdict = match judge(queue, expected, chart, watches) {
+    :passes => "passes"
+    :fails_at(failure) => "{failure.step} {failure.turn} " + match failure.reason {
+      :trips(_) => "trips"
+      :refused => "refused"
+      :given_up => "given up"
+      :differs(differences) => "differs in {differences.size}"
+    }
+  }
+
+  expect verdict == model_verdict(kept, edited, events, watched)
+  verdict
+}
+
+test "a scenario fails just where the model says, after a random edit" (seed: u64) {
+  _ = compared_verdict(seed)
+}
+
+test "the random edits come to every verdict but a refusal" {
+  verdicts = List.filled_by(300, seed => compared_verdict(u64(seed)))
+  for kind in ["passes", "trips", "given up", "differs in 1", "differs in 3", "can't be kept"] {
+    expect verdicts.any(verdict => verdict.ends_with(kind))
+  }
+}
