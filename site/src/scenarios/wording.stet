@@ -1,8 +1,9 @@
-// Puts a scenario's verdict into words.
+// Puts verdicts and refusals into words.
 import ./expectations { Difference, Value }
+import ./shelves { Refusal, max_name, max_scenarios }
 import ./verdicts { Failure }
 
-pub fn turn_text(events: [Text], turn: Int) -> Text {
+fn turn_text(events: [Text], turn: Int) -> Text {
   if turn == 0 { "the power-on" } else { "event {turn}, {events[turn - 1]}" }
 }
 
@@ -34,5 +35,19 @@ fn value_text(value: Value) -> Text {
   match value {
     :number(number) => "{number}"
     :switch(is_on) => if is_on { "on" } else { "off" }
+  }
+}
+
+// `events` is the queue that was to be kept or accepted.
+pub fn refusal_text(refusal: Refusal, events: [Text]) -> Text {
+  match refusal {
+    :blank_name => "A scenario needs a name."
+    :long_name => "A name can have at most {max_name} characters."
+    :taken_name(name) => "There's already a scenario called “{name}”."
+    :full => "There can be at most {max_scenarios} scenarios. Remove one first."
+    :cannot_run(:refused(turn)) =>
+      "This run can't be kept: {turn_text(events, turn)}, is refused, since it isn't a button or a sensor."
+    :cannot_run(:given_up(turn)) =>
+      "This run can't be kept: it's given up in {turn_text(events, turn)}, since signals keep coming."
   }
 }

@@ -1,0 +1,76 @@
+// The scenarios that a designer has kept, in the order that they were kept.
+import json { Json }
+import unicode
+import ../machine/charts { Chart }
+import ../machine/engine { run_all }
+import ./expectations { Expectation, Obstacle }
+
+pub const max_scenarios = 30
+pub const max_name = 60
+
+pub data Scenario { key name: Text, events: List<Text>, expected: Expectation }
+
+pub type Refusal = blank_name | long_name | taken_name(Text) | full | cannot_run(Obstacle)
+
+// These claims are also tested as a saved shelf is read.
+pub type Shelf { pub readonly all: List<Scenario> = [] }
+  claim @all.size <= max_scenarios
+  claim every scenario in @all { 1 <= scenario.name.char_count() <= max_name }
+  // allow(slow-guard): the first claim keeps the list short.
+  claim every later in 0..@all.size {
+    every earlier in 0..later { @all[earlier].name != @all[later].name }
+  }
+
+pub Shelf is Json
+
+pub fn Shelf.new() -> Shelf { Shelf {} }
+
+pub fn Shelf.find(self, name: Str) -> Size? { @all.find_where(scenario => scenario.name == name) }
+
+// The name as it would be stored, if no scenario but the one at `own` has it.
+fn Shelf.free_name(self, typed: Str, own: Size? = none) -> Text {
+  name = unicode.trim(typed)
+  if name.char_count() == 0 { fail Refusal.blank_name }
+  if name.char_count() > max_name { fail Refusal.long_name }
+  if @find(name) is some(place) and place != own { fail Refusal.taken_name(name) }
+  name
+}
+
+fn expectation_on(chart: Frozen<Chart>, events: [Text]) -> Expectation {
+  Expectation.of_run(run_all(chart, events)) catch obstacle { fail Refusal.cannot_run(obstacle) }
+}
+
+pub fn Shelf.keep(edit self, typed: Str, events: [Text], chart: Frozen<Chart>) {
+  claim if fails { identical(self, old self) } else { (old @all).is_prefix_of(@all) }
+
+  if @all.size >= max_scenarios { fail Refusal.full }
+  name = @free_name(typed)
+  @all.push(Scenario { name, events, expected: expectation_on(chart, events) })
+}
+
+pub fn Shelf.accept(edit self, place: Size, chart: Frozen<Chart>) {
+  require place < @all.size
+  claim if fails { identical(self, old self) }
+  claim @all == (old @all).with_item_at(place, Scenario {
+    ..(old @all)[place],
+    expected: @all[place].expected,
+  })
+
+  @all[place].expected = expectation_on(chart, @all[place].events)
+}
+
+pub fn Shelf.rename(edit self, place: Size, typed: Str) {
+  require place < @all.size
+  claim if fails { identical(self, old self) }
+  claim @all
+    == (old @all).with_item_at(place, Scenario { ..(old @all)[place], name: @all[place].name })
+
+  @all[place].name = @free_name(typed, own: place)
+}
+
+pub fn Shelf.remove(edit self, place: Size) {
+  require place < @all.size
+  claim @all == (old @all).without(place)
+
+  _ = @all.remove(place)
+}
