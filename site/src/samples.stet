@@ -51,6 +51,13 @@ pub fn Experiment.work(self) -> Work {
   }
 }
 
+// An experiment has no scenarios of its own, and leaves the designer's in place.
+pub fn Experiment.load_into(self, edit work: Work) {
+  claim identical(work.scenarios, old work.scenarios)
+
+  work = Work { ..@work(), scenarios: work.scenarios }
+}
+
 // Which experiment has this work's chart and queue, if any has.
 pub fn position_of(work: Work) -> Size? {
   experiments.find_where(
@@ -63,7 +70,8 @@ pub fn lost_parts(work: Work, fresh: Work) -> List<Text> {
   kept = [fresh] + experiments.map(experiment => experiment.work())
   var parts = List<Text>()
   if not kept.any(other => other.draft == work.draft) { parts.push("edited chart") }
-  if not kept.any(other => other.events().starts_with(work.events())) { parts.push("queue") }
+  queues = kept.map(other => other.events()) + fresh.scenarios.all.map(scenario => scenario.events)
+  if not queues.any(events => events.starts_with(work.events())) { parts.push("queue") }
   if not work.watches.all(watch => kept.any(other => other.has_watch(watch.text))) {
     parts.push("watches")
   }

@@ -1,4 +1,5 @@
 // Each experiment has to do what its story says.
+import ./language/parser { parse_chart }
 import ./machine/engine { run_text }
 import ./replay/narration { narrate }
 import ./replay/watches { report_on }
@@ -54,4 +55,16 @@ test "only what the designer has made counts as lost" {
   expect lost_parts(own, last) == ["edited chart", "queue", "watches"]
   expect lost_parts(own, Work { ..own, queue: queue_of(["start"]) }) == ["queue"]
   expect lost_parts(own, own).is_empty()
+}
+
+test "an experiment leaves the scenarios, so a queue that one holds isn't lost" {
+  var own = Work { ..experiments[0].work(), queue: queue_of(["cancel", "cancel"]) }
+  own.scenarios.keep("Twice", own.events(), Frozen.of(parse_chart(first_draft)))
+  var fresh = copy own
+  experiments[4].load_into(edit fresh)
+  expect fresh.scenarios == own.scenarios and fresh.queue == experiments[4].work().queue
+  expect lost_parts(own, fresh).is_empty()
+
+  own.enqueue("cancel")
+  expect lost_parts(own, fresh) == ["queue"]
 }

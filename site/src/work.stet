@@ -1,8 +1,10 @@
-// All that a designer has set up: a chart's text, the events to feed it, and what to watch for.
+// All that a designer has set up: a chart's text, the events to feed it, what to watch for, and the
+// scenarios to check it against.
 import json { Json }
 import ./language/parser { parse_chart }
 import ./language/tokens { Mistake }
 import ./replay/watches { Watch }
+import ./scenarios/shelves { Shelf }
 
 pub const max_queue = 60
 
@@ -10,7 +12,13 @@ pub const max_queue = 60
 pub data Queued { key id: Int, event: Text }
 
 // `draft` is the text as it's being typed, and `source` is the last good draft that was applied.
-pub data Work { draft: Text, source: Text, queue: List<Queued> = [], watches: List<Watch> = [] }
+pub data Work {
+  draft: Text,
+  source: Text,
+  queue: List<Queued> = [],
+  watches: List<Watch> = [],
+  scenarios: Shelf = Shelf(),
+}
 
 pub Work is Json
 
@@ -65,5 +73,7 @@ pub fn read_saved(text: Str) -> Work? {
   _ = parse_chart(work.source) catch _ { return none }
   has_repeats = Set.of(work.queue.map(queued => queued.id)).size < work.queue.size
     or Set.of(work.watches.map(watch => watch.text)).size < work.watches.size
-  if has_repeats or work.queue.size > max_queue { none } else { work }
+  is_too_long = work.queue.size > max_queue
+    or work.scenarios.all.any(scenario => scenario.events.size > max_queue)
+  if has_repeats or is_too_long { none } else { work }
 }

@@ -14,6 +14,13 @@ pub data Rest { active: List<Size>, values: List<Number> }
 // `states` and `variables` are all that the chart had. A rest's position is its turn.
 pub data Expectation { states: List<Text>, variables: List<Gauge>, rests: List<Rest> }
 
+// Whether it has just the rests of a queue this long, and they agree with its lists.
+pub fn Expectation.fits(self, event_count: Size) -> Bool {
+  @rests.size == event_count + 1 and @rests.all(
+    rest => rest.values.size == @variables.size and rest.active.all(place => place < @states.size)
+  )
+}
+
 // Why nothing can be expected of a run. The turn is 0 for the power-on.
 pub type Obstacle = refused(turn: Int) | given_up(turn: Int)
 

@@ -16,6 +16,7 @@ pub type Refusal = blank_name | long_name | taken_name(Text) | full | cannot_run
 pub type Shelf { pub readonly all: List<Scenario> = [] }
   claim @all.size <= max_scenarios
   claim every scenario in @all { 1 <= scenario.name.char_count() <= max_name }
+  claim every scenario in @all { scenario.expected.fits(scenario.events.size) }
   // allow(slow-guard): the first claim keeps the list short.
   claim every later in 0..@all.size {
     every earlier in 0..later { @all[earlier].name != @all[later].name }

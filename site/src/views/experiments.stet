@@ -11,7 +11,7 @@ live position = samples.position_of(bench.current)
 action open(experiment: Experiment) {
   skip if running
 
-  if await edits.start_over(work => work = experiment.work()) { side.show_trace() }
+  if await edits.start_over(work => experiment.load_into(edit work)) { side.show_trace() }
 }
 
 pub view ExperimentMenu() {
