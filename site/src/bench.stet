@@ -21,7 +21,8 @@ pub live current = @saved.value
 // These keep a change to one part of the work from redoing what depends only on another.
 live source = @current.source
 live events = @current.events()
-live watches = @current.watches
+pub live watches = @current.watches
+pub live scenarios = @current.scenarios
 
 pub live chart = Frozen.of(parse_chart(@source) catch _ { panic("a source has no mistake") })
 pub live run = Frozen.of(run_all(@chart, @events))

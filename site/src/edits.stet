@@ -31,7 +31,8 @@ task follow_other_tabs {
   player.go_to_start()
 }
 
-pub fn change(make_change: fn(edit Work)) {
+// A change that fails leaves the work as it was.
+pub fn change<E>(make_change: fn(edit Work) fails E) {
   var changed = copy bench.current
   @history.change(edit changed, make_change)
   adopt(changed)

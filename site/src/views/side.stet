@@ -2,12 +2,14 @@
 import widgets/tabs
 import ./editor { Editor, Outcome }
 import ./experiments { Story }
+import ./scenario_list { ScenarioList, Tally }
 import ./trace_list { TraceList }
 import ./watch_list { WatchList }
 
 table Tab | title: Str {
   steps   | "Trace"
   editor  | "Edit chart"
+  scenarios | "Scenarios"
 }
 
 var selected = Tab.steps
@@ -30,17 +32,22 @@ pub view Side(has_story: Bool) {
       selected={@selected}
       on.select={@selected = value}
     >
-      view label(tab) { {tab.title} }
+      view label(tab) {
+        {tab.title}
+        if tab == :scenarios { <Tally/> }
+      }
     </tabs.Tabs>
     <tabs.Panel id="side" class="panel">
-      if @selected == :steps {
-        if has_story { <Story/> }
-        <TraceList/>
-        // The trace and the watches would otherwise seem to be about the text that was typed.
-        if editor.mistake is not none { <Outcome/> }
-      } else {
-        <Editor/>
+      match @selected {
+        :steps => {
+          if has_story { <Story/> }
+          <TraceList/>
+        }
+        :editor => <Editor/>
+        :scenarios => <ScenarioList/>
       }
+      // The trace and the watches would otherwise seem to be about the text that was typed.
+      if not @is_editing and editor.mistake is not none { <Outcome/> }
     </tabs.Panel>
     <WatchList/>
   </aside>

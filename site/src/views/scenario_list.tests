@@ -1,0 +1,131 @@
+import json
+import test_tabs { BrowserTab, css, open_tab, role, wait }
+import ../helpers { place }
+import ../language/parser { parse_chart }
+import ../samples { experiments, interlocked }
+import ../scenarios/verdicts { endless_pair, pair }
+import ../work { Work, queue_of }
+import ./editor { write_chart }
+
+with test_tabs
+
+pub fn open_scenarios(tab: BrowserTab) { tab.click(css("[role=tab]:last-child")) }
+
+pub fn keep(tab: BrowserTab, name: Str) {
+  open_scenarios(tab)
+  tab.type("Scenario name", name)
+  tab.click("Keep this queue")
+  wait(1s)
+}
+
+pub fn results(tab: BrowserTab) -> List<Text> {
+  open_scenarios(tab)
+  wait(1s)
+  tab.texts(css(".result"))
+}
+
+fn names(tab: BrowserTab) -> List<Text> { tab.texts(css(".scenario h3")) }
+
+pub fn open_with(work: Work) -> BrowserTab {
+  tab = open_tab("/")
+  tab.store(:local, "work", json.encode(work))
+  wait(1s)
+  tab
+}
+
+// The chart with the interlock and the usual watches, with Drain, Resume and Wash kept on it.
+pub fn three_kept() -> Work {
+  var work = experiments[4].work()
+  for (name, at) in [("Drain", 1), ("Resume", 2), ("Wash", 4)] {
+    work.scenarios.keep(name, experiments[at].work().events(), Frozen.of(parse_chart(interlocked)))
+  }
+
+  work
+}
+
+pub const shallow: Text = interlocked.replace("deep history", "history")
+pub const all_pass: List<Text> = ["Passes", "Passes", "Passes"]
+pub const resume_fails: List<Text> = ["Passes", "Fails at step 76, in event 6, start", "Passes"]
+
+test "the tab's title shows a failure while the chart is edited, and the tab says why" {
+  tab = open_with(three_kept())
+  expect results(tab) == all_pass and tab.texts(css(".tally")) == ["0 failing"]
+  write_chart(tab, shallow)
+  expect tab.texts(css("[role=tab]")) == ["Trace", "Edit chart", "Scenarios 1 failing"]
+  expect results(tab) == resume_fails and place(tab).starts_with("8 /")
+  expect tab.texts(css(".reason")) == [
+    "Tumbling was expected and isn't active.",
+    "Heating is active and wasn't expected.",
+    "speed is 0 and not 50.",
+    "heater is on and not off.",
+  ]
+
+  write_chart(tab, interlocked)
+  expect results(tab) == all_pass
+}
+
+test "a mistake in the text leaves the verdicts, which are said to be for the last good chart" {
+  tab = open_with(three_kept())
+  write_chart(tab, interlocked.replace("speed = 50", "speed = 60"))
+  failures: List<Text> = [
+    "Passes",
+    "Fails at step 52, in event 4, water_hot",
+    "Fails at step 56, in event 5, water_hot",
+  ]
+  expect results(tab) == failures and tab.count(css(".caveat")) == 0
+  write_chart(tab, "{interlocked}!")
+  expect results(tab) == failures
+  expect tab.texts(css(".caveat"))
+    == ["The text has a mistake, so these verdicts are for the last good chart."]
+}
+
+test "the whole queue is kept wherever the replay stands, even if it trips a watch" {
+  tab = open_tab("/")
+  tab.click("Clear")
+  for event in ["door_closed", "start", "pause"] { tab.click("Queue {event}") }
+  tab.type("Step", "0")
+  keep(tab, " Early ")
+  expect names(tab) == ["Early"] and tab.texts(css(".scenario small")) == ["3 events"]
+  expect results(tab) == ["Fails at step 44, in event 3, pause"] and place(tab).starts_with("0 /")
+  expect tab.texts(css(".reason")) == ["The watch “water > 0 and not locked” trips."]
+  expect tab.value("Scenario name") == ""
+  tab.click("Undo")
+  expect names(tab).is_empty() and tab.count(css(".tally")) == 0
+}
+
+// Pair and Boot, on a chart that the usual watches don't fit.
+fn open_with_pair() -> BrowserTab {
+  tab = open_with(Work { ..experiments[0].work(), draft: pair, source: pair, queue: [] })
+  keep(tab, "Boot")
+  for event in ["a", "b"] { tab.click("Queue {event}") }
+  keep(tab, "Pair")
+  tab
+}
+
+test "watches with mistakes aren't counted, and a queue that can't run isn't kept" {
+  tab = open_with_pair()
+  expect results(tab) == ["Passes", "Passes"]
+  expect tab.texts(css(".caveat"))
+    == ["2 watches aren't counted, since they're switched off or have mistakes."]
+
+  write_chart(tab, pair.replace("a, b", "a"))
+  keep(tab, "Again")
+  expect tab.has_text(role(:alert), "can't be kept: event 2, b, is refused")
+  expect results(tab) == ["Passes", "Fails at step 9, in event 2, b"]
+
+  write_chart(tab, endless_pair)
+  keep(tab, "Again")
+  expect tab.has_text(role(:alert), "can't be kept: it's given up in event 2, b")
+  expect results(tab) == ["Passes", "Fails at step 1,010, in event 2, b"]
+  tab.click("Clear")
+  expect tab.count(role(:alert)) == 0
+}
+
+test "two tabs keep scenarios on one shelf" {
+  (one, other) = (open_tab("/"), open_tab("/"))
+  keep(one, "Mine")
+  keep(other, "Yours")
+  keep(one, "Yours")
+  expect names(one) == ["Mine", "Yours"] and names(other) == ["Mine", "Yours"]
+  expect one.texts(role(:alert)) == ["There's already a scenario called “Yours”."]
+}
