@@ -1,15 +1,10 @@
-import test_tabs { BrowserTab, css, open_tab, role, wait }
-import ../helpers { lit_states, place }
+import test_tabs { css, open_tab, role, wait }
+import ../helpers { choose, lit_states, place }
 import ../samples { first_draft }
 import ./editor { write_chart }
 import ./watch_list { add_watch }
 
 with test_tabs
-
-fn choose(tab: BrowserTab, title: Str) {
-  tab.click("Experiments")
-  tab.click(css("[role=menuitemradio]", text: title))
-}
 
 test "the next experiment begins from the start, even during a replay" {
   tab = open_tab("/")

@@ -17,3 +17,6 @@ h3 { flex: 1; min-width: 0; margin: 0; font-size: 14px; line-height: 20px; overf
 small { flex: none; color: var(--muted-foreground) }
 .result { color: var(--tone) }
 .failing .result { font-weight: 600 }
+.actions { display: flex; flex-wrap: wrap; gap: 4px; margin-top: 4px }
+.actions button { min-height: 26px; font-size: 12.5px }
+.scenario form { margin-top: 4px }

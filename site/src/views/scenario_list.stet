@@ -3,10 +3,13 @@ import icons { Icon }
 import ../bench
 import ../checker
 import ../edits
+import ../player
 import ../scenarios/shelves { Scenario }
-import ../scenarios/verdicts { Verdict }
+import ../scenarios/verdicts { Failure, Verdict }
 import ../scenarios/wording { place_text, reason_texts, refusal_text }
+import ../work { queue_of }
 import ./editor
+import ./side
 
 // This goes in the tab's title, so that it's seen while the chart is edited.
 pub view Tally() {
@@ -32,7 +35,9 @@ pub view ScenarioList() {
       <Caveats/>
     }
     <ul tabindex="-1">
-      for scenario in bench.scenarios.all { <ScenarioRow scenario={scenario}/> }
+      for place, scenario in bench.scenarios.all {
+        <ScenarioRow place={place} scenario={scenario}/>
+      }
     </ul>
   </section>
 }
@@ -81,8 +86,43 @@ view Caveats() {
   }
 }
 
-view ScenarioRow(scenario: Scenario) {
+action show(scenario: Scenario) {
+  skip if running
+
+  if not await edits.start_over(work => work.queue = queue_of(scenario.events)) { return }
+  if checker.verdict_on(scenario) is :fails_at(failure) { player.go_to(failure.step) }
+  side.show_trace()
+}
+
+// The scenario that's being renamed, and what has been typed for it.
+var renamed: Text? = none
+var new_name = ""
+
+task stop_renaming_what_has_gone {
+  restart on bench.scenarios
+
+  if @renamed is some(name) and bench.scenarios.find(name) is none { @renamed = none }
+}
+
+view ScenarioRow(place: Size, scenario: Scenario) {
+  var problem: Text? = none
+  var was_accepted = false
   live verdict = checker.by_name.get(scenario.name)
+
+  task forget_accepting {
+    restart on bench.current.source, bench.watches
+
+    (@problem, @was_accepted) = (none, false)
+  }
+
+  fn accept() {
+    edits.change(work => work.scenarios.accept(place, bench.chart)) catch refusal {
+      @problem = refusal_text(refusal, scenario.events)
+      return
+    }
+
+    @was_accepted = true
+  }
 
   <li class="scenario" class.failing={@verdict is :fails_at(_)}>
     <header>
@@ -91,7 +131,59 @@ view ScenarioRow(scenario: Scenario) {
       <small>{scenario.events.size.with_noun("event", "events")}</small>
     </header>
     if @verdict is some(verdict) { <Outcome verdict={verdict} events={scenario.events}/> }
+    if @renamed == scenario.name {
+      <RenameForm place={place}/>
+    } else {
+      <div class="actions">
+        <RowButton verb="Show" name={scenario.name} on.click={show(scenario)}/>
+        <RowButton verb="Accept" name={scenario.name} on.click={accept()}/>
+        <RowButton
+          verb="Rename"
+          name={scenario.name}
+          on.click={(@renamed, @new_name) = (scenario.name, scenario.name)}
+        />
+        <RowButton
+          verb="Remove"
+          name={scenario.name}
+          on.click={edits.change(work => work.scenarios.remove(place))}
+        />
+      </div>
+    }
+    if @problem is some(message) { <p class="danger" role="alert">{message}</p> }
+    if @was_accepted and @verdict is :fails_at(Failure { reason: :trips(_), .. }) {
+      <p class="muted" role="status">"Accept can't silence a watch."</p>
+    }
   </li>
+}
+
+view RowButton(verb: Str, name: Str, ...button) {
+  <button type="button" class="small" aria-label="{verb} {name}" ...>{verb}</button>
+}
+
+view RenameForm(place: Size) {
+  var problem: Text? = none
+
+  fn rename() {
+    edits.change(work => work.scenarios.rename(place, @new_name)) catch refusal {
+      @problem = refusal_text(refusal, [])
+      return
+    }
+
+    @renamed = none
+  }
+
+  <form on.submit={rename()} on.keydown.escape={@renamed = none}>
+    <input
+      aria-label="New name"
+      autocomplete="off"
+      autofocus
+      value={edit @new_name}
+      on.input={@problem = none}
+    />
+    <button>"Rename"</button>
+    <button type="button" class="ghost" on.click={@renamed = none}>"Cancel"</button>
+  </form>
+  if @problem is some(message) { <p class="danger" role="alert">{message}</p> }
 }
 
 view Outcome(verdict: Verdict, events: [Text]) {

@@ -1,6 +1,6 @@
 import json
 import test_tabs { BrowserTab, css, open_tab, role, wait }
-import ../helpers { place }
+import ../helpers { choose, place, queued }
 import ../language/parser { parse_chart }
 import ../samples { experiments, interlocked }
 import ../scenarios/verdicts { endless_pair, pair }
@@ -102,7 +102,7 @@ fn open_with_pair() -> BrowserTab {
   tab
 }
 
-test "watches with mistakes aren't counted, and a queue that can't run isn't kept" {
+test "watches with mistakes aren't counted, and a queue that can't run isn't kept or accepted" {
   tab = open_with_pair()
   expect results(tab) == ["Passes", "Passes"]
   expect tab.texts(css(".caveat"))
@@ -111,6 +111,9 @@ test "watches with mistakes aren't counted, and a queue that can't run isn't kep
   write_chart(tab, pair.replace("a, b", "a"))
   keep(tab, "Again")
   expect tab.has_text(role(:alert), "can't be kept: event 2, b, is refused")
+  expect results(tab) == ["Passes", "Fails at step 9, in event 2, b"]
+  tab.click("Accept Pair")
+  expect tab.has_text(css(".scenario [role=alert]"), "can't be kept: event 2, b, is refused")
   expect results(tab) == ["Passes", "Fails at step 9, in event 2, b"]
 
   write_chart(tab, endless_pair)
@@ -128,4 +131,104 @@ test "two tabs keep scenarios on one shelf" {
   keep(one, "Yours")
   expect names(one) == ["Mine", "Yours"] and names(other) == ["Mine", "Yours"]
   expect one.texts(role(:alert)) == ["There's already a scenario called “Yours”."]
+}
+
+test "Show opens the trace at the failing step, or at the start" {
+  tab = open_with(Work { ..three_kept(), draft: shallow, source: shallow })
+  open_scenarios(tab)
+  tab.click("Show Resume")
+  expect queued(tab) == experiments[2].work().events() and place(tab) == "76 / 76"
+  expect tab.texts(css("[aria-current=step] .summary")) == ["Heating · Locked · Wet"]
+  open_scenarios(tab)
+  tab.click("Show Drain")
+  expect queued(tab) == experiments[1].work().events() and place(tab) == "8 / 78"
+}
+
+test "Show asks before it replaces a queue, unless a scenario holds that" {
+  tab = open_tab("/")
+  tab.click("Clear")
+  for event in ["door_closed", "start", "pause"] { tab.click("Queue {event}") }
+  keep(tab, "Early")
+  tab.click("Clear")
+  for _ in 0..2 { tab.click("Queue cancel") }
+  tab.click("Show Early")
+  expect tab.is_visible("Replace your queue?")
+  tab.click("Cancel")
+  expect queued(tab) == ["cancel", "cancel"] and names(tab) == ["Early"]
+
+  keep(tab, "Twice")
+  tab.click("Show Early")
+  expect queued(tab) == ["door_closed", "start", "pause"] and place(tab).starts_with("44 /")
+  expect tab.texts(css(".alarm strong")) == ["water > 0 and not locked"]
+}
+
+test "Accept makes a scenario pass, and can be undone" {
+  tab = open_with(three_kept())
+  write_chart(tab, shallow)
+  open_scenarios(tab)
+  tab.click("Accept Resume")
+  expect results(tab) == all_pass
+  tab.click("Undo")
+  expect results(tab) == resume_fails
+}
+
+test "an experiment leaves the scenarios, and Accept can't silence a watch" {
+  tab = open_with(three_kept())
+  choose(tab, "Pause during a drain")
+  (tripped, differs) =
+    ("Fails at step 63, in event 5, pause", "Fails at step 66, in event 5, pause")
+  expect results(tab) == [tripped, tripped, "Passes"] and tab.count(css(".caveat")) == 0
+
+  tab.click("Stop on water > 0 and not locked")
+  expect results(tab) == [differs, differs, "Passes"]
+  expect tab.texts(css(".caveat"))
+    == ["1 watch isn't counted, since it's switched off or has a mistake."]
+  tab.click("Accept Drain")
+  expect results(tab) == ["Passes", differs, "Passes"]
+
+  tab.click("Stop on water > 0 and not locked")
+  tab.click("Accept Resume")
+  expect results(tab) == [tripped, tripped, "Passes"]
+  expect tab.texts(css(".scenario [role=status]")) == ["Accept can't silence a watch."]
+}
+
+test "a bad name is refused for keeping and for renaming, and a good one can be undone" {
+  tab = open_with_pair()
+  tab.click("Rename Pair")
+  for (name, message) in [
+    (" Boot ", "There's already a scenario called “Boot”."),
+    (" ", "A scenario needs a name."),
+    ("{"x".repeat(61)}", "A name can have at most 60 characters."),
+  ] {
+    keep(tab, name)
+    tab.type("New name", name)
+    tab.press("enter")
+    expect tab.texts(role(:alert)) == [message, message] and names(tab) == ["Boot", "Pair"]
+  }
+
+  tab.type("New name", " Both ")
+  tab.press("enter")
+  expect names(tab) == ["Boot", "Both"] and results(tab) == ["Passes", "Passes"]
+  tab.click("Undo")
+  expect names(tab) == ["Boot", "Pair"] and not tab.is_visible("New name")
+}
+
+test "30 scenarios are kept in order, through a removal that's undone and a reload" {
+  var work = three_kept()
+  for count in 4..30 {
+    work.scenarios.keep("{count}", [], Frozen.of(parse_chart(interlocked)))
+  }
+
+  tab = open_with(Work { ..work, draft: shallow, source: shallow })
+  keep(tab, "30")
+  keep(tab, "31")
+  expect tab.texts(role(:alert)) == ["There can be at most 30 scenarios. Remove one first."]
+
+  all = work.scenarios.all.map(scenario => scenario.name) + ["30"]
+  tab.click("Remove Resume")
+  expect names(tab) == all[..1] + all[2..] and tab.texts(css(".tally")) == ["0 failing"]
+  tab.click("Undo")
+  expect names(tab) == all and results(tab)[..3] == resume_fails
+  tab.reload()
+  expect results(tab)[..3] == resume_fails and names(tab) == all
 }
