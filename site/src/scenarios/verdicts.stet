@@ -8,8 +8,8 @@ import ./expectations { Difference, Expectation }
 
 pub type Reason = trips(watches: List<Text>) | refused | given_up | differs(List<Difference>)
 
-// The turn is the event's number, or 0 for the power-on.
-pub data Failure { step: Size, turn: Int, reason: Reason }
+// The turn is the event's number. In the power-on it's 0, and there's no event.
+pub data Failure { step: Size, turn: Int, event: Text?, reason: Reason }
 
 pub type Verdict = passes | fails_at(Failure)
 
@@ -28,14 +28,16 @@ pub fn judge(
   chart: Frozen<Chart>,
   watches: [Guard],
 ) -> Verdict {
-  judge_run(run_all(chart, events), expected, watches)
-}
-
-fn judge_run(run: Trace, expected: Expectation, watches: [Guard]) -> Verdict {
+  run = run_all(chart, events)
   trips = watches.map(watch => trips_in(watch.condition, run))
   for at, step in run.steps {
     reason = reason_at(run, at, expected, watches, trips) else continue
-    return :fails_at(Failure { step: at, turn: step.turn, reason })
+    return :fails_at(Failure {
+      step: at,
+      turn: step.turn,
+      event: events.get(step.turn - 1),
+      reason,
+    })
   }
 
   :passes

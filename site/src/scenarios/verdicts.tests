@@ -10,7 +10,7 @@ fn verdict_on(kept_on: Str, queue: Str, source: Str, watches: [Watch] = usual_wa
   (chart, events) = (Frozen.of(parse_chart(source)), queue.words().list().map(word => "{word}"))
   expected = Expectation.of_run(run_text(kept_on, queue))
   :fails_at(failure) = judge(events, expected, chart, counted(watches, chart)) else return "Passes"
-  "{place_text(failure, events)}: {reason_texts(failure).join(" ")}"
+  "{place_text(failure)}: {reason_texts(failure).join(" ")}"
 }
 
 // The verdicts on Drain, Resume and Wash, which were kept on the chart with the interlock.

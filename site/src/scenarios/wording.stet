@@ -3,12 +3,12 @@ import ./expectations { Difference, Value }
 import ./shelves { Refusal, max_name, max_scenarios }
 import ./verdicts { Failure }
 
-fn turn_text(events: [Text], turn: Int) -> Text {
-  if turn == 0 { "the power-on" } else { "event {turn}, {events[turn - 1]}" }
+fn turn_text(turn: Int, event: Text?) -> Text {
+  if event is some(name) { "event {turn}, {name}" } else { "the power-on" }
 }
 
-pub fn place_text(failure: Failure, events: [Text]) -> Text {
-  "Fails at step {failure.step.with_commas()}, in {turn_text(events, failure.turn)}"
+pub fn place_text(failure: Failure) -> Text {
+  "Fails at step {failure.step.with_commas()}, in {turn_text(failure.turn, failure.event)}"
 }
 
 // A sentence for each watch or difference.
@@ -46,8 +46,8 @@ pub fn refusal_text(refusal: Refusal, events: [Text]) -> Text {
     :taken_name(name) => "There's already a scenario called “{name}”."
     :full => "There can be at most {max_scenarios} scenarios. Remove one first."
     :cannot_run(:refused(turn)) =>
-      "This run can't be kept: {turn_text(events, turn)}, is refused, since it isn't a button or a sensor."
+      "This run can't be kept: {turn_text(turn, events.get(turn - 1))}, is refused, since it isn't a button or a sensor."
     :cannot_run(:given_up(turn)) =>
-      "This run can't be kept: it's given up in {turn_text(events, turn)}, since signals keep coming."
+      "This run can't be kept: it's given up in {turn_text(turn, events.get(turn - 1))}, since signals keep coming."
   }
 }

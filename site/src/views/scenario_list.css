@@ -20,3 +20,4 @@ small { flex: none; color: var(--muted-foreground) }
 .actions { display: flex; flex-wrap: wrap; gap: 4px; margin-top: 4px }
 .actions button { min-height: 26px; font-size: 12.5px }
 .scenario form { margin-top: 4px }
+.stale .result, .stale .reason, .stale header :global(svg) { opacity: .4 }

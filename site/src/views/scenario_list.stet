@@ -16,7 +16,9 @@ pub view Tally() {
   if bench.scenarios.all.is_empty() { return }
 
   " "
-  if checker.failing > 0 {
+  if checker.is_checking {
+    <span class="tally badge">"checking…"</span>
+  } else if checker.failing > 0 {
     <span class="tally badge danger">"{checker.failing} failing"</span>
   } else {
     <span class="tally badge success">"0 failing"</span>
@@ -34,7 +36,7 @@ pub view ScenarioList() {
     } else {
       <Caveats/>
     }
-    <ul tabindex="-1">
+    <ul tabindex="-1" class.stale={checker.is_checking}>
       for place, scenario in bench.scenarios.all {
         <ScenarioRow place={place} scenario={scenario}/>
       }
@@ -126,11 +128,11 @@ view ScenarioRow(place: Size, scenario: Scenario) {
 
   <li class="scenario" class.failing={@verdict is :fails_at(_)}>
     <header>
-      <Icon name={if @verdict is :passes { icons.circle_check } else { icons.circle_x }}/>
+      <Icon name={icon_for(@verdict)}/>
       <h3>{scenario.name}</h3>
       <small>{scenario.events.size.with_noun("event", "events")}</small>
     </header>
-    if @verdict is some(verdict) { <Outcome verdict={verdict} events={scenario.events}/> }
+    <Outcome verdict={@verdict}/>
     if @renamed == scenario.name {
       <RenameForm place={place}/>
     } else {
@@ -186,11 +188,20 @@ view RenameForm(place: Size) {
   if @problem is some(message) { <p class="danger" role="alert">{message}</p> }
 }
 
-view Outcome(verdict: Verdict, events: [Text]) {
+fn icon_for(verdict: Verdict?) -> icons.Drawing {
   match verdict {
+    none => icons.circle_dashed
+    :passes => icons.circle_check
+    :fails_at(_) => icons.circle_x
+  }
+}
+
+view Outcome(verdict: Verdict?) {
+  match verdict {
+    none => <p class="muted">"Checking…"</p>
     :passes => <p class="result">"Passes"</p>
     :fails_at(failure) => {
-      <p class="result">{place_text(failure, events)}</p>
+      <p class="result">{place_text(failure)}</p>
       for at, reason in reason_texts(failure) key at { <p class="reason">{reason}</p> }
     }
   }

@@ -213,6 +213,34 @@ test "a bad name is refused for keeping and for renaming, and a good one can be 
   expect names(tab) == ["Boot", "Pair"] and not tab.is_visible("New name")
 }
 
+// 30 scenarios of 60 events, each of which resumes a wash as Resume does.
+pub fn full_shelf() -> Work {
+  events = experiments[2].work().events() + List<Text>.filled(54, "timer")
+  var work = experiments[2].work()
+  for count in 1..=30 {
+    work.scenarios.keep("{count}", events, Frozen.of(parse_chart(interlocked)))
+  }
+
+  work
+}
+
+test "a long check leaves the page free, and starts again if the work changes meanwhile" {
+  set_time_limit(120s)
+  tab = open_with(full_shelf())
+  write_chart(tab, shallow)
+  expect tab.texts(css(".tally")) == ["30 failing"]
+  tab.click("Undo")
+  expect tab.texts(css(".tally")) == ["checking…"]
+  wait(10ms)
+  tab.click("Redo")
+  expect tab.texts(css(".tally")) == ["checking…"]
+  always(() => not tab.is_visible("0 failing"), () => wait(1s))
+  expect tab.texts(css(".tally")) == ["30 failing"]
+  tab.click("Undo")
+  wait(1s)
+  expect tab.texts(css(".tally")) == ["0 failing"]
+}
+
 test "30 scenarios are kept in order, through a removal that's undone and a reload" {
   var work = three_kept()
   for count in 4..30 {
