@@ -67,13 +67,22 @@ pub fn Work.mistake(self) -> Mistake? {
   none
 }
 
+pub type Flaw = bad_chart(Mistake) | long_queue | repeats
+
+// Why the page couldn't have made this work, if it couldn't.
+pub fn Work.flaw(self) -> Flaw? {
+  _ = parse_chart(@source) catch mistake { return :bad_chart(mistake) }
+  if @queue.size > max_queue or @scenarios.all.any(scenario => scenario.events.size > max_queue) {
+    return :long_queue
+  }
+
+  has_repeats = Set.of(@queue.map(queued => queued.id)).size < @queue.size
+    or Set.of(@watches.map(watch => watch.text)).size < @watches.size
+  if has_repeats { :repeats } else { none }
+}
+
 // Saved text may have been written by hand, so it's only taken if the page could have made it.
 pub fn read_saved(text: Str) -> Work? {
   work = try json.try_decode<Work>(text)
-  _ = parse_chart(work.source) catch _ { return none }
-  has_repeats = Set.of(work.queue.map(queued => queued.id)).size < work.queue.size
-    or Set.of(work.watches.map(watch => watch.text)).size < work.watches.size
-  is_too_long = work.queue.size > max_queue
-    or work.scenarios.all.any(scenario => scenario.events.size > max_queue)
-  if has_repeats or is_too_long { none } else { work }
+  if work.flaw() is none { work } else { none }
 }

@@ -26,6 +26,21 @@ pub Shelf is Json
 
 pub fn Shelf.new() -> Shelf { Shelf {} }
 
+// Returns none unless the page could have kept these.
+pub fn Shelf.of(take all: List<Scenario>) -> Shelf? {
+  claim if result is some(shelf) { shelf.all == all }
+
+  if all.size > max_scenarios { return none }
+  for place, scenario in all {
+    if not 1 <= scenario.name.char_count() <= max_name { return none }
+    if unicode.trim(scenario.name) != scenario.name { return none }
+    if not scenario.expected.fits(scenario.events.size) { return none }
+    if all[..place].any(earlier => earlier.name == scenario.name) { return none }
+  }
+
+  Shelf { all }
+}
+
 pub fn Shelf.find(self, name: Str) -> Size? { @all.find_where(scenario => scenario.name == name) }
 
 // The name as it would be stored, if no scenario but the one at `own` has it.
