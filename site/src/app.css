@@ -13,7 +13,7 @@ h1 :global(svg) { width: 22px; height: 22px; color: var(--active) }
 .stacked :global(aside) { height: 42rem; border-top: 1px solid var(--border) }
 
 @media (max-width: 680px) {
-  header { gap: 0; padding-inline: 10px 4px }
+  header { flex-wrap: wrap; justify-content: end; gap: 4px 0; padding-inline: 10px 4px }
   h1 { font-size: 14px; line-height: 1.1 }
   h1 :global(svg) { display: none }
   .deck { grid-template-columns: minmax(0, 1fr) }

@@ -2,6 +2,7 @@ import icons { Icon }
 import extra/panes { Pane, Panes }
 import widgets/dialog
 import widgets/shortcuts
+import widgets/toasts
 import widgets/tooltips
 import ./commands
 import ./bench
@@ -9,6 +10,7 @@ import ./player
 import ./edits
 import ./views/diagram { Diagram }
 import ./views/experiments { ExperimentMenu, Story }
+import ./views/files { FileButtons }
 import ./views/help { Help }
 import ./views/icon_button { IconButton }
 import ./views/queue { Events }
@@ -46,6 +48,7 @@ view Page() {
     <header>
       <h1><Icon name={icons.washing_machine}/>"Stepping a Washer’s Statechart"</h1>
       <ExperimentMenu/>
+      <FileButtons/>
       <IconButton
         label="Undo"
         icon={icons.undo_2}
@@ -63,6 +66,7 @@ view Page() {
     <Workspace/>
     if @shows_help { <Help on.close={@shows_help = false}/> }
     <dialog.ConfirmDialog/>
+    <toasts.ToastList/>
     <tooltips.Tooltips/>
   </div>
 }

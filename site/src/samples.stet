@@ -76,5 +76,9 @@ pub fn lost_parts(work: Work, fresh: Work) -> List<Text> {
     parts.push("watches")
   }
 
+  if not work.scenarios.all.all(scenario => fresh.scenarios.all.has(scenario)) {
+    parts.push("scenarios")
+  }
+
   parts
 }

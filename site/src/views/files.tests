@@ -1,0 +1,86 @@
+import test_tabs { BrowserTab, css, open_tab, role, wait }
+import ../helpers { place, queued }
+import ../samples { experiments, first_draft }
+import ../work_file { write_file }
+import ./editor { write_chart }
+import ./scenario_list { full_shelf, keep, open_with, results, resume_fails, shallow, three_kept }
+import ./watch_list { add_watch }
+
+with test_tabs
+
+fn open_file(tab: BrowserTab, contents: [u8]) {
+  tab.add_file("work.json", "application/json", contents)
+  tab.type(css("input[type=file]"), "work.json")
+  wait(1s)
+}
+
+fn saved_file(tab: BrowserTab) -> Text {
+  tab.click("Save to a file")
+  wait(2s)
+  tab.downloads().last()?.text() else panic("nothing was downloaded")
+}
+
+test "a file opens elsewhere with the same work and verdicts, as one change" {
+  set_time_limit(120s)
+  typed = each(shallow, "{shallow}state Half typed")
+  here = open_with(three_kept())
+  write_chart(here, shallow)
+  write_chart(here, typed)
+  add_watch(here, "pump")
+  here.click("Stop on pump")
+  file = saved_file(here)
+
+  there = open_tab("/", browser: "colleague")
+  open_file(there, file)
+  expect results(there) == resume_fails and queued(there) == queued(here)
+  expect there.texts(css(".watches code")) == here.texts(css(".watches code"))
+  expect not there.is_checked("Stop on pump") and saved_file(there) == file
+  there.click("Edit chart")
+  expect there.value("Chart text") == typed
+
+  there.click("Undo")
+  expect there.value("Chart text") == first_draft and there.is_disabled("Undo")
+  expect queued(there) == experiments[0].work().events() and results(there).is_empty()
+}
+
+test "a damaged file, or one of another kind, is refused and changes nothing" {
+  tab = open_tab("/")
+  tab.type("Step", "20")
+  whole = write_file(three_kept())
+  for contents in [whole.bytes[..whole.size / 2], "".bytes, first_draft.bytes, [255, 254, 0]] {
+    open_file(tab, contents)
+  }
+
+  other = "“work.json” wasn't opened. It isn't a file that “Save to a file” made. ×"
+  expect tab.texts(css(".toast"))
+    == [other, other, other, "“work.json” wasn't opened. It's damaged. ×"]
+  expect place(tab) == "20 / 71" and tab.is_disabled("Undo") and tab.stored(:local, "work") is none
+}
+
+test "a file asks before it drops a scenario, or what one has been told to expect" {
+  set_time_limit(120s)
+  tab = open_with(three_kept())
+  write_chart(tab, shallow)
+  file = saved_file(tab)
+  open_file(tab, file)
+  expect results(tab) == resume_fails and tab.count(role(:button, "Replace")) == 0
+
+  if each(true, false) { keep(tab, "Mine") } else { tab.click("Accept Resume") }
+  before = tab.stored(:local, "work")
+  open_file(tab, file)
+  expect tab.is_visible("Replace your scenarios?")
+  tab.click("Cancel")
+  expect tab.stored(:local, "work") == before
+
+  open_file(tab, file)
+  tab.click("Replace")
+  expect results(tab) == resume_fails
+}
+
+test "a file with 30 full scenarios opens, and outlasts a reload" {
+  set_time_limit(120s)
+  tab = open_tab("/")
+  open_file(tab, write_file(full_shelf()))
+  tab.reload()
+  expect results(tab) == List<Text>.filled(30, "Passes")
+}
