@@ -8,3 +8,4 @@ li { display: flex; align-items: baseline; gap: 10px; margin: 0 }
 .phrases { display: block; margin: 0 }
 dt { color: var(--primary-text); font: 700 13px var(--font-code) }
 dd { margin: 0 0 9px }
+p + p { margin-top: 8px }

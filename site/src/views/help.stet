@@ -1,8 +1,9 @@
-// Explains how a chart runs, and how to write one.
+// Explains how a chart runs, how to write one, and how to keep and share the work.
 import icons
 import widgets/dialog { Dialog }
 import widgets/shortcuts
 import ../commands
+import ../scenarios/shelves { max_scenarios }
 import ./icon_button { IconButton }
 
 const phrases: List<(Text, Text)> = [
@@ -50,8 +51,40 @@ pub view Help(on.close) {
           "Neither a watch nor Search sees what's only true earlier."
         </p>
       </section>
+      <AboutScenarios/>
+      <AboutFiles/>
     </div>
   </Dialog>
+}
+
+view AboutScenarios() {
+  <section>
+    <h3>"Keeping scenarios"</h3>
+    <p>
+      "In the Scenarios tab, “Keep this queue” stores the whole queue under a name, with the states "
+      "and values that are expected after the power-on and after each event. You can keep {max_scenarios}."
+    </p>
+    <p>
+      "Each is replayed whenever the chart or a watch changes. It fails at the first step where a "
+      "watch trips, an event is refused, the run is given up, or the machine rests differently. "
+      "States and variables are matched by name, and new ones aren't compared."
+    </p>
+    <p>
+      "Show opens the trace at that step. Accept makes what happens now the expectation, but can't "
+      "silence a watch."
+    </p>
+  </section>
+}
+
+view AboutFiles() {
+  <section>
+    <h3>"Sharing a file"</h3>
+    <p>"“Save to a file” downloads the chart as typed, the queue, the watches and the scenarios."</p>
+    <p>
+      "“Open a file” replaces all four, as one change that can be undone. It asks first if anything "
+      "of your own would be lost. A file that's damaged, of another kind or over a limit changes nothing."
+    </p>
+  </section>
 }
 
 view Stages() {
