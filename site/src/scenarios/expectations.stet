@@ -3,7 +3,7 @@
 import ../machine/charts { Chart, root }
 import ../machine/conditions { Number }
 import ../machine/snapshots { Snapshot }
-import ../machine/traces { Trace }
+import ../machine/traces { Step, Trace, follows }
 
 pub data Gauge { name: Text, is_switch: Bool }
 
@@ -15,20 +15,37 @@ pub data Rest { active: List<Size>, values: List<Number> }
 pub data Expectation { states: List<Text>, variables: List<Gauge>, rests: List<Rest> }
 
 // Whether it has just the rests of a queue this long, and they agree with its lists.
-pub fn Expectation.fits(self, event_count: Size) -> Bool {
-  @rests.size == event_count + 1 and @rests.all(
-    rest => rest.values.size == @variables.size and rest.active.all(place => place < @states.size)
-  )
+pub fn Expectation.fits(self, event_count: Int) -> Bool {
+  @rests.size - 1 == event_count and @rests.all(rest => rest.fits(@states.size, @variables.size))
+}
+
+fn Rest.fits(self, state_count: Size, variable_count: Size) -> Bool {
+  @values.size == variable_count and @active.all(place => place < state_count)
 }
 
 // Why nothing can be expected of a run. The turn is 0 for the power-on.
 pub type Obstacle = refused(turn: Int) | given_up(turn: Int)
 
 pub fn Expectation.of_run(run: Trace) -> Expectation {
+  proved require run.steps[0].happening is :power_on and not run.is_under_way()
   claim fails == any step in run.steps { step.happening is :refuse(_) | :give_up }
+  claim if succeeds { result.fits(run.last().turn) and result.is_copy_of(run) }
 
   var rests = List<Rest>()
-  for step in run.steps {
+  for at, step in run.steps {
+    invariant rests.size == if at == 0 { 0 } else { rests_by(run.steps[at - 1]) }
+    invariant every rest in rests {
+      rest.fits(run.chart.states.size - 1, run.chart.variables.size)
+    }
+
+    invariant every earlier in run.steps[..at] {
+      if earlier.happening is :finish {
+        rests.get(earlier.turn) is some(rest) and rest.is_copy_of(earlier.after)
+      }
+    }
+
+    proof step_has_every_variable(run, at)
+    prove if at > 0 { follows(run.chart, run.steps[at - 1], step) }
     match step.happening {
       :refuse(_) => fail Obstacle.refused(step.turn)
       :give_up => fail Obstacle.given_up(step.turn)
@@ -44,7 +61,44 @@ pub fn Expectation.of_run(run: Trace) -> Expectation {
   }
 }
 
+// It has the chart's names, and just what the run had at each rest.
+pub spec fn Expectation.is_copy_of(self, run: Trace) -> Bool {
+  @states == run.chart.states[root + 1..].map(state => state.name)
+    and @variables.size == run.chart.variables.size
+    and (every id, variable in run.chart.variables {
+      @variables[id].name == variable.name and @variables[id].is_switch == variable.is_switch
+    })
+    and every step in run.steps {
+      if step.happening is :finish {
+        @rests.get(step.turn) is some(rest) and rest.is_copy_of(step.after)
+      }
+    }
+}
+
+spec fn Rest.is_copy_of(self, now: Snapshot) -> Bool {
+  @values == now.values
+    and every place: Size { @active.has(place) == (now.active.get(place + 1) == true) }
+}
+
+// How many rests a run has had, up to and including this step.
+spec fn rests_by(step: Step) -> Int {
+  step.turn + (if step.happening is :finish { 1 } else { 0 })
+}
+
+proof fn step_has_every_variable(run: Trace, at: Size) {
+  require run.steps[0].happening is :power_on and at < run.steps.size
+  claim run.steps[at].after.values.size == run.chart.variables.size
+  decreases at
+
+  if at > 0 {
+    prove follows(run.chart, run.steps[at - 1], run.steps[at])
+    step_has_every_variable(run, at - 1)
+  }
+}
+
 fn rest_of(now: Snapshot) -> Rest {
+  claim result.is_copy_of(now)
+
   var active = List<Size>()
   for place, is_active in now.active[root + 1..] {
     if is_active { active.push(place) }

@@ -53,6 +53,8 @@ fn Shelf.free_name(self, typed: Str, own: Size? = none) -> Text {
 }
 
 fn expectation_on(chart: Frozen<Chart>, events: [Text]) -> Expectation {
+  claim if succeeds { result.fits(events.size) }
+
   Expectation.of_run(run_all(chart, events)) catch obstacle { fail Refusal.cannot_run(obstacle) }
 }
 

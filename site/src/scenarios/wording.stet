@@ -25,7 +25,8 @@ fn difference_text(difference: Difference) -> Text {
   match difference {
     :missing(state) => "{state} was expected and isn't active."
     :unexpected(state) => "{state} is active and wasn't expected."
-    :changed(name, expected, none) => "{name} is gone, and was expected to be {value_text(expected)}."
+    :changed(name, expected, none) =>
+      "{name} is gone, and was expected to be {value_text(expected)}."
     :changed(name, expected, some(found)) =>
       "{name} is {value_text(found)} and not {value_text(expected)}."
   }
@@ -45,9 +46,7 @@ pub fn refusal_text(refusal: Refusal, events: [Text]) -> Text {
     :long_name => "A name can have at most {max_name} characters."
     :taken_name(name) => "There's already a scenario called “{name}”."
     :full => "There can be at most {max_scenarios} scenarios. Remove one first."
-    :cannot_run(:refused(turn)) =>
-      "This run can't be kept: {turn_text(turn, events.get(turn - 1))}, is refused, since it isn't a button or a sensor."
-    :cannot_run(:given_up(turn)) =>
-      "This run can't be kept: it's given up in {turn_text(turn, events.get(turn - 1))}, since signals keep coming."
+    :cannot_run(:refused(turn)) => "This run can't be kept: {turn_text(turn, events.get(turn - 1))}, is refused, since it isn't a button or a sensor."
+    :cannot_run(:given_up(turn)) => "This run can't be kept: it's given up in {turn_text(turn, events.get(turn - 1))}, since signals keep coming."
   }
 }

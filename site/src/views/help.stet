@@ -79,7 +79,9 @@ view AboutScenarios() {
 view AboutFiles() {
   <section>
     <h3>"Sharing a file"</h3>
-    <p>"“Save to a file” downloads the chart as typed, the queue, the watches and the scenarios."</p>
+    <p>
+      "“Save to a file” downloads the chart as typed, the queue, the watches and the scenarios."
+    </p>
     <p>
       "“Open a file” replaces all four, as one change that can be undone. It asks first if anything "
       "of your own would be lost. A file that's damaged, of another kind or over a limit changes nothing."

@@ -6,9 +6,9 @@ import ./scenario_list { ScenarioList, Tally }
 import ./trace_list { TraceList }
 import ./watch_list { WatchList }
 
-table Tab | title: Str {
-  steps   | "Trace"
-  editor  | "Edit chart"
+table Tab   | title: Str {
+  steps     | "Trace"
+  editor    | "Edit chart"
   scenarios | "Scenarios"
 }
 
