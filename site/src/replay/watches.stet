@@ -52,7 +52,7 @@ fn end_of_first_entries(run: Trace) -> Size {
   next - 1
 }
 
-spec fn is_alarming(condition: Condition, run: Trace, at: Int) -> Bool {
+pub spec fn is_alarming(condition: Condition, run: Trace, at: Int) -> Bool {
   0 <= at < run.steps.size and is_watched(run.steps, at) and is_met_at(condition, run.steps[at])
 }
 

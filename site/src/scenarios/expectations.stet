@@ -120,8 +120,52 @@ pub type Difference =
   // Nothing is found if the variable is gone.
   | changed(variable: Text, expected: Value, found: Value?)
 
+// A state that's gone isn't active.
+spec fn is_active_in(chart: Chart, now: Snapshot, name: Str) -> Bool {
+  chart.states.find_where(state => state.name == name) is some(id) and now.active.get(id) == true
+}
+
+spec fn is_value_in(chart: Chart, now: Snapshot, name: Str, value: Value?) -> Bool {
+  id = chart.variables.find_where(variable => variable.name == name) else return value is none
+  stands_for(value, now.values.get(id), chart.variables[id].is_switch)
+}
+
+spec fn stands_for(value: Value?, stored: Number?, is_switch: Bool) -> Bool {
+  match value {
+    none => false
+    :number(number) => not is_switch and stored == number
+    :switch(is_on) => is_switch and is_on == (stored != 0)
+  }
+}
+
+// Only the expectation's own states and variables can differ from it.
+pub spec fn Expectation.has_difference(
+  self,
+  turn: Int,
+  chart: Chart,
+  now: Snapshot,
+  difference: Difference,
+) -> Bool {
+  rest = @rests.get(turn) else return false
+  match difference {
+    :missing(name) => not is_active_in(chart, now, name)
+      and any place, state in @states { state == name and rest.active.has(place) }
+    :unexpected(name) => is_active_in(chart, now, name)
+      and any place, state in @states { state == name and not rest.active.has(place) }
+    :changed(name, expected, found) => found != expected
+      and is_value_in(chart, now, name, found)
+      and any place, gauge in @variables {
+        gauge.name == name and stands_for(expected, rest.values.get(place), gauge.is_switch)
+      }
+  }
+}
+
 // The states come first, and then the variables.
 pub fn Expectation.differences(self, turn: Int, chart: Chart, now: Snapshot) -> List<Difference> {
+  claim every difference: Difference {
+    result.has(difference) == @has_difference(turn, chart, now, difference)
+  }
+
   rest = @rests[turn]
   var missing = List<Difference>(), others = List<Difference>()
   for place, name in @states {

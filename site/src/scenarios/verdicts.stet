@@ -2,8 +2,8 @@
 import ../language/expressions { parse_condition }
 import ../machine/charts { Chart, Guard }
 import ../machine/engine { run_all }
-import ../machine/traces { Trace }
-import ../replay/watches { Watch, trips_in }
+import ../machine/traces { Trace, arrivals }
+import ../replay/watches { Watch, is_alarming, trips_in }
 import ./expectations { Difference, Expectation }
 
 pub type Reason = trips(watches: List<Text>) | refused | given_up | differs(List<Difference>)
@@ -13,8 +13,55 @@ pub data Failure { step: Size, turn: Int, event: Text?, reason: Reason }
 
 pub type Verdict = passes | fails_at(Failure)
 
+spec fn trips_at(watch: Guard, run: Trace, at: Int) -> Bool {
+  is_alarming(watch.condition, run, at) and not is_alarming(watch.condition, run, at - 1)
+}
+
+// The four ways in which a scenario fails.
+pub spec fn is_failing_step(run: Trace, at: Int, expected: Expectation, watches: [Guard]) -> Bool {
+  step = run.steps[at]
+  (any watch in watches { trips_at(watch, run, at) })
+    or step.happening is :refuse(_) | :give_up
+    or (step.happening is :finish and any difference: Difference {
+      expected.has_difference(step.turn, run.chart, step.after, difference)
+    })
+}
+
+// The reason is true of the step, and leaves out no watch or difference.
+spec fn is_reason(
+  reason: Reason,
+  run: Trace,
+  at: Int,
+  expected: Expectation,
+  watches: [Guard],
+) -> Bool {
+  step = run.steps[at]
+  match reason {
+    :trips(texts) => not texts.is_empty() and every text: Text {
+      texts.has(text) == any watch in watches { watch.text == text and trips_at(watch, run, at) }
+    }
+    :refused => step.happening is :refuse(_)
+    :given_up => step.happening is :give_up
+    :differs(differences) => step.happening is :finish
+      and not differences.is_empty()
+      and every difference: Difference {
+        differences.has(difference)
+          == expected.has_difference(step.turn, run.chart, step.after, difference)
+      }
+  }
+}
+
 // The watches that are switched on, and have no mistake on this chart.
 pub fn counted(watches: [Watch], chart: Chart) -> List<Guard> {
+  claim every guard: Guard {
+    result.has(guard) == any watch in watches {
+      watch.is_on
+        and watch.text == guard.text
+        and parse_condition(watch.text, chart) returns parsed
+        and parsed.condition == guard.condition
+    }
+  }
+
   watches.filter_map(watch => {
     if not watch.is_on { return none }
     guard = parse_condition(watch.text, chart) catch _ { return none }
@@ -28,6 +75,25 @@ pub fn judge(
   chart: Frozen<Chart>,
   watches: [Guard],
 ) -> Verdict {
+  spec replay = run_all(chart, events)
+  claim (result is :passes)
+    == every at in 0..replay.steps.size { not is_failing_step(replay, at, expected, watches) }
+  claim if result is :fails_at(failure) {
+    failure.step < replay.steps.size
+      and is_failing_step(replay, failure.step, expected, watches)
+      and (every at in 0..failure.step { not is_failing_step(replay, at, expected, watches) })
+      and is_reason(failure.reason, replay, failure.step, expected, watches)
+      and failure.turn == replay.steps[failure.step].turn
+      and failure.event == events.get(failure.turn - 1)
+  }
+
+  // A pass hides no hazard: every event was run, and no watch was true at any watched step.
+  claim if result is :passes {
+    arrivals(replay.steps) == events and every watch in watches {
+      every at in 0..replay.steps.size { not is_alarming(watch.condition, replay, at) }
+    }
+  }
+
   run = run_all(chart, events)
   trips = watches.map(watch => trips_in(watch.condition, run))
   for at, step in run.steps {
@@ -51,6 +117,11 @@ fn reason_at(
   watches: [Guard],
   trips: [List<Size>],
 ) -> Reason? {
+  proved require at < run.steps.size and trips.size == watches.size
+  proved require every place, watch in watches { trips[place].has(at) == trips_at(watch, run, at) }
+  claim (result is not none) == is_failing_step(run, at, expected, watches)
+  claim if result is some(reason) { is_reason(reason, run, at, expected, watches) }
+
   var tripped = List<Text>()
   for place, watch in watches {
     if trips[place].has(at) { tripped.push(watch.text) }
