@@ -33,18 +33,24 @@ pub fn Work.has_watch(self, text: Str) -> Bool { @watches.any(watch => watch.tex
 pub fn Work.is_queue_full(self) -> Bool { @queue.size >= max_queue }
 
 pub fn Work.enqueue(edit self, event: Str) {
+  claim identical(@scenarios, old @scenarios)
+
   if @is_queue_full() { return }
   id = (@queue.map(queued => queued.id).max() else 0) + 1
   @queue.push(Queued { id, event })
 }
 
 pub fn Work.switch_watch(edit self, text: Str, is_on: Bool) {
+  claim identical(@scenarios, old @scenarios)
+
   for edit watch in @watches {
     if watch.text == text { watch.is_on = is_on }
   }
 }
 
 pub fn Work.with_draft_applied(self) -> Work {
+  claim identical(result.scenarios, @scenarios)
+
   if @draft != @source and @mistake() is none { Work { ..self, source: @draft } } else { self }
 }
 

@@ -184,3 +184,28 @@ pub fn Expectation.differences(self, turn: Int, chart: Chart, now: Snapshot) -> 
 
   missing + others
 }
+
+// The parser refuses a chart that uses a name twice.
+pub spec fn has_distinct_names(chart: Chart) -> Bool {
+  (every id, state in chart.states {
+    chart.states.find_where(other => other.name == state.name) == id
+  })
+    and every id, variable in chart.variables {
+      chart.variables.find_where(other => other.name == variable.name) == id
+    }
+}
+
+// What has just been kept or accepted has no difference from the run that it came from.
+pub proof fn copy_has_no_difference(
+  expected: Expectation,
+  run: Trace,
+  at: Size,
+  difference: Difference,
+) {
+  require expected.is_copy_of(run) and has_distinct_names(run.chart)
+  require run.steps[0].happening is :power_on
+  require at < run.steps.size and run.steps[at].happening is :finish
+  claim not expected.has_difference(run.steps[at].turn, run.chart, run.steps[at].after, difference)
+
+  step_has_every_variable(run, at)
+}

@@ -3,6 +3,7 @@ import json { Json }
 import unicode
 import ../machine/charts { Chart }
 import ../machine/engine { run_all }
+import ../machine/traces { Trace }
 import ./expectations { Expectation, Obstacle }
 
 pub const max_scenarios = 30
@@ -43,6 +44,11 @@ pub fn Shelf.of(take all: List<Scenario>) -> Shelf? {
 
 pub fn Shelf.find(self, name: Str) -> Size? { @all.find_where(scenario => scenario.name == name) }
 
+spec fn Shelf.is_free(self, name: Str, own: Size?) -> Bool {
+  1 <= name.char_count() <= max_name
+    and every place, scenario in @all { place == own or scenario.name != name }
+}
+
 // The name as it would be stored, if no scenario but the one at `own` has it.
 fn Shelf.free_name(self, typed: Str, own: Size? = none) -> Text {
   name = unicode.trim(typed)
@@ -52,14 +58,33 @@ fn Shelf.free_name(self, typed: Str, own: Size? = none) -> Text {
   name
 }
 
+spec fn is_obstructed(run: Trace) -> Bool {
+  any step in run.steps { step.happening is :refuse(_) | :give_up }
+}
+
 fn expectation_on(chart: Frozen<Chart>, events: [Text]) -> Expectation {
-  claim if succeeds { result.fits(events.size) }
+  claim fails == is_obstructed(run_all(chart, events))
+  claim if succeeds {
+    result.fits(events.size) and result.is_copy_of(run_all(chart, events))
+  }
 
   Expectation.of_run(run_all(chart, events)) catch obstacle { fail Refusal.cannot_run(obstacle) }
 }
 
 pub fn Shelf.keep(edit self, typed: Str, events: [Text], chart: Frozen<Chart>) {
-  claim if fails { identical(self, old self) } else { (old @all).is_prefix_of(@all) }
+  spec run = run_all(chart, events)
+  claim succeeds
+    == (old @all.size < max_scenarios
+      and (old self).is_free(unicode.trim(typed), none)
+      and not is_obstructed(run))
+  claim if fails { identical(self, old self) }
+  claim if succeeds {
+    @all.last() is some(kept)
+      and @all == old @all + [kept]
+      and kept.name == unicode.trim(typed)
+      and kept.events == events
+      and kept.expected.is_copy_of(run)
+  }
 
   if @all.size >= max_scenarios { fail Refusal.full }
   name = @free_name(typed)
@@ -68,7 +93,9 @@ pub fn Shelf.keep(edit self, typed: Str, events: [Text], chart: Frozen<Chart>) {
 
 pub fn Shelf.accept(edit self, place: Size, chart: Frozen<Chart>) {
   require place < @all.size
-  claim if fails { identical(self, old self) }
+  spec run = run_all(chart, (old @all)[place].events)
+  claim fails == is_obstructed(run)
+  claim if fails { identical(self, old self) } else { @all[place].expected.is_copy_of(run) }
   claim @all == (old @all).with_item_at(place, Scenario {
     ..(old @all)[place],
     expected: @all[place].expected,
@@ -79,7 +106,8 @@ pub fn Shelf.accept(edit self, place: Size, chart: Frozen<Chart>) {
 
 pub fn Shelf.rename(edit self, place: Size, typed: Str) {
   require place < @all.size
-  claim if fails { identical(self, old self) }
+  claim succeeds == (old self).is_free(unicode.trim(typed), place)
+  claim if fails { identical(self, old self) } else { @all[place].name == unicode.trim(typed) }
   claim @all
     == (old @all).with_item_at(place, Scenario { ..(old @all)[place], name: @all[place].name })
 
