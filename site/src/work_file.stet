@@ -21,7 +21,32 @@ Contents is Json { is_saved = true }
 
 pub type Problem = other_kind | damaged | many_scenarios | long_name | flawed(Flaw)
 
+// It has all of the work but the queue's ids, which only tell its events apart on the page.
+spec fn Contents.holds(self, work: Work) -> Bool {
+  @kind == our_kind
+    and @draft == work.draft
+    and @source == work.source
+    and @queue == work.queue.map(queued => queued.event)
+    and @watches == work.watches
+    and @scenarios == work.scenarios.all
+}
+
+// A verdict depends only on the source, the watches and the scenario, so those come back the same.
+pub proof fn file_gives_back_the_work(work: Work) {
+  require work.flaw() is none
+  require write_file(work) returns _
+
+  spec text = write_file(work)
+  claim not (read_file(text) fails _)
+  claim if read_file(text) returns opened {
+    opened == Work { ..work, queue: opened.queue }
+      and opened.queue.map(queued => queued.event) == work.queue.map(queued => queued.event)
+  }
+}
+
 pub fn write_file(work: Work) -> Text {
+  claim any contents: Contents { json.spells(result, contents) and contents.holds(work) }
+
   json.encode(Contents {
     kind: our_kind,
     draft: work.draft,
@@ -34,21 +59,37 @@ pub fn write_file(work: Work) -> Text {
 
 pub fn read_file(text: Str) -> Work fails Problem {
   claim if succeeds { result.flaw() is none }
+  claim every contents: Contents {
+    every work: Work {
+      if json.spells(text, contents) and contents.holds(work) and work.flaw() returns none {
+        succeeds and contents.holds(result)
+      }
+    }
+  }
 
   contents = json.decode_strict<Contents>(text) catch _ {
     fail if text.contains(our_kind) { Problem.damaged } else { Problem.other_kind }
   }
 
-  if contents.kind != our_kind { fail :other_kind }
-  if contents.scenarios.size > max_scenarios { fail :many_scenarios }
-  if contents.scenarios.any(scenario => scenario.name.char_count() > max_name) { fail :long_name }
+  contents.unpack()
+}
+
+fn Contents.unpack(self) -> Work fails Problem {
+  claim if succeeds { @holds(result) and result.flaw() is none }
+  claim every work: Work {
+    if @holds(work) and work.flaw() returns none { succeeds }
+  }
+
+  if @kind != our_kind { fail :other_kind }
+  if @scenarios.size > max_scenarios { fail :many_scenarios }
+  if @scenarios.any(scenario => scenario.name.char_count() > max_name) { fail :long_name }
 
   work = Work {
-    draft: contents.draft,
-    source: contents.source,
-    queue: queue_of(contents.queue),
-    watches: contents.watches,
-    scenarios: Shelf.of(contents.scenarios) else fail :damaged,
+    draft: @draft,
+    source: @source,
+    queue: queue_of(@queue),
+    watches: @watches,
+    scenarios: Shelf.of(@scenarios) else fail :damaged,
   }
 
   if work.flaw() is some(flaw) { fail :flawed(flaw) }

@@ -17,6 +17,7 @@ pub type Refusal = blank_name | long_name | taken_name(Text) | full | cannot_run
 pub type Shelf { pub readonly all: List<Scenario> = [] }
   claim @all.size <= max_scenarios
   claim every scenario in @all { 1 <= scenario.name.char_count() <= max_name }
+  claim every scenario in @all { unicode.trim(scenario.name) == scenario.name }
   claim every scenario in @all { scenario.expected.fits(scenario.events.size) }
   // allow(slow-guard): the first claim keeps the list short.
   claim every later in 0..@all.size {
@@ -30,6 +31,9 @@ pub fn Shelf.new() -> Shelf { Shelf {} }
 // Returns none unless the page could have kept these.
 pub fn Shelf.of(take all: List<Scenario>) -> Shelf? {
   claim if result is some(shelf) { shelf.all == all }
+  claim every shelf: Shelf {
+    if shelf.all == all { result is not none }
+  }
 
   if all.size > max_scenarios { return none }
   for place, scenario in all {
