@@ -38,12 +38,6 @@ pub fn Expectation.of_run(run: Trace) -> Expectation {
       rest.fits(run.chart.states.size - 1, run.chart.variables.size)
     }
 
-    invariant every earlier in run.steps[..at] {
-      if earlier.happening is :finish {
-        rests.get(earlier.turn) is some(rest) and rest.is_copy_of(earlier.after)
-      }
-    }
-
     proof step_has_every_variable(run, at)
     prove if at > 0 { follows(run.chart, run.steps[at - 1], step) }
     match step.happening {
@@ -206,6 +200,4 @@ pub proof fn copy_has_no_difference(
   require run.steps[0].happening is :power_on
   require at < run.steps.size and run.steps[at].happening is :finish
   claim not expected.has_difference(run.steps[at].turn, run.chart, run.steps[at].after, difference)
-
-  step_has_every_variable(run, at)
 }
