@@ -132,7 +132,7 @@ view ScenarioRow(place: Size, scenario: Scenario) {
       <h3>{scenario.name}</h3>
       <small>{scenario.events.size.with_noun("event", "events")}</small>
     </header>
-    <Outcome verdict={@verdict}/>
+    <VerdictNote verdict={@verdict}/>
     if @renamed == scenario.name {
       <RenameForm place={place}/>
     } else {
@@ -196,7 +196,7 @@ fn icon_for(verdict: Verdict?) -> icons.Drawing {
   }
 }
 
-view Outcome(verdict: Verdict?) {
+view VerdictNote(verdict: Verdict?) {
   match verdict {
     none => <p class="muted">"Checking…"</p>
     :passes => <p class="result">"Passes"</p>

@@ -4,8 +4,9 @@ import ../helpers { choose, place, queued }
 import ../language/parser { parse_chart }
 import ../samples { experiments, interlocked }
 import ../scenarios/verdicts { endless_pair, pair }
-import ../work { Work, queue_of }
+import ../work { Work, read_saved }
 import ./editor { write_chart }
+import ./watch_list { add_watch }
 
 with test_tabs
 
@@ -259,4 +260,43 @@ test "30 scenarios are kept in order, through a removal that's undone and a relo
   expect names(tab) == all and results(tab)[..3] == resume_fails
   tab.reload()
   expect results(tab)[..3] == resume_fails and names(tab) == all
+}
+
+test "no change to the chart, the queue or the watches changes a scenario" {
+  set_time_limit(120s)
+  tab = open_with(three_kept())
+  choose(tab, "Pause during a drain")
+  tab.click("Search for a way to trip water > 0 and not locked")
+  tab.click("Play that queue")
+  add_watch(tab, "pump")
+  for label in ["Stop on pump", "Remove pump", "Queue timer", "Remove event 2, start", "Clear"] {
+    tab.click(label)
+  }
+
+  write_chart(tab, "state Another")
+  tab.reload()
+  expect tab.stored(:local, "work") is some(text)
+    and read_saved(text)?.scenarios == three_kept().scenarios
+}
+
+test "half-typed names outlast a change of layout, and the tab fits a phone" {
+  tab = open_with(Work { ..three_kept(), draft: shallow, source: shallow })
+  keep(tab, "W".repeat(60))
+  tab.click("Rename Wash")
+  tab.type("New name", "Whole")
+  tab.type("Scenario name", "Half")
+  tab.resize(375, 700)
+  wait(1s)
+  expect tab.value("New name") == "Whole" and tab.value("Scenario name") == "Half"
+  expect not tab.overflows_horizontally(css("html"))
+    and not tab.overflows_horizontally(css(".scenarios ul"))
+  tab.press_in("New name", "escape")
+  expect names(tab)[2] == "Wash" and not tab.is_visible("New name")
+}
+
+test "clicking and typing at random among scenarios breaks nothing" {
+  set_time_limit(120s)
+  tab = open_with(three_kept())
+  open_scenarios(tab)
+  tab.run_random_steps(40)
 }
