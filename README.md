@@ -16,8 +16,9 @@ It's written in Stet, whose pages are experimental, and has only been tried in C
 - **Queue events** with the buttons under the diagram, and drag them into another order.
 - **Edit the chart** as text. The diagram lays itself out, and a click on a name or an arrow goes to its line. Help lists the syntax, and [washer.chart](site/src/washer.chart) is an example.
 - **Add a watch,** such as `in Open and speed > 0`. Its **Search** button tries every order of events. It gives the shortest that trips the watch, says that none can, or says how far it got.
+- **Keep a queue as a scenario,** and see which later edits break it. **Save to a file** to hand the work to a colleague.
 
-Your work is saved in the browser, though one that crashes can lose the last minute of it. Edits can be undone until you leave the page or change it in another tab. An experiment, or a queue that Search has found, asks before it replaces a chart, a queue or a watch of your own.
+Your work is saved in the browser, though one that crashes can lose the last minute of it. Edits can be undone until you leave the page or change it in another tab. An experiment, a file, or a queue from Search or a scenario asks before it replaces anything of your own.
 
 ## Scenarios
 
@@ -25,7 +26,7 @@ A scenario is a named queue, with what's expected at each rest: which states are
 
 - **Keep this queue,** in the Scenarios tab, stores the whole queue, wherever the replay stands. A queue with a refused event, or whose run is given up, can't be kept. One that trips a watch can.
 - **There are at most 30.** Names are trimmed, have 1 to 60 characters (Unicode code points), and must differ. "Boot" and "boot" do.
-- **Each is checked** from the power-on, against the chart that the trace shows and the present watches, whenever either changes. The tab's title says how many fail. Checking never moves the replay.
+- **Each is checked** from the power-on, against the chart that the trace shows and the present watches, whenever either changes. The tab's title says how many fail. Checking never moves the replay. Many long scenarios take a moment, during which the title says so and the old verdicts are dimmed.
 - **It fails at the earliest step** at which a watch trips, an event is refused, the run is given up, or the machine rests differently than expected. A watch that's switched off or has a mistake doesn't count.
 - **States and variables are matched by name.** Those that the chart didn't have when the expectation was stored aren't compared, and nor are the steps between rests. A state that's gone counts as inactive. A variable that's gone, or has changed between number and switch, is a difference.
 - **Show** loads its queue, and opens the trace at the failing step, or where the power is on if it passes.
@@ -56,14 +57,19 @@ These are proved for every chart and every queue. The machine only changes by ha
 - **A watch trips at exactly the steps where its condition turns true,** from the last step of entering the starting states, their entry actions included. If it's true at that step, it trips there. Sums, comparisons, `and`, `or` and `not` are worked out as [conditions.stet](site/src/machine/conditions.stet) defines them.
 - **If Search says that no order of events can trip a watch, then no queue does,** however long and whatever is in it, at any watched step, the power-on's included. If it says that no queue up to some length does, none does. If it gives a shortest way, no shorter queue trips the watch.
 - **A queue that Search gives does what Search says of it.** Its replay trips the watch in its last event and no sooner, or is given up in its last event. With no events, that's as the power comes on.
+- **A scenario passes exactly when its replay has none of the four failures.** Otherwise it's reported at the earliest, with its event, and with every watch that trips there or every difference. Just the watches that are on and can be read count. If it passes, all of its events were run, and none of those watches was true at any watched step.
+- **Keep and Accept store just what the run had at each rest,** so that run then has no difference, given that no two states or variables share a name. Keep, Accept and Rename are refused just for the reasons above, and then change nothing. None of them, nor Remove, changes another scenario, and Rename changes only the name. There are never more than 30, or two with one name.
+- **Applying an edited chart, queuing an event, switching a watch and loading an experiment change no scenario.** For the page's other edits, that's only tested.
+- **A saved file is never refused, and gives back the same chart, queue, watches and scenarios,** which are all that a verdict depends on. That's for any work whose last good chart can be read, whose queues are within their limit, and that has no watch or place in the queue twice. That the page only makes such work is tested.
 
-The proofs are about calls that return, so they don't rule out a panic or a hang, and the prover takes it that each step's script can be worked out. They start from a chart and a condition that have been read, and end at the trace, a watch's list of steps and the search's finding. That the states which were read form a tree, with inner transitions first, is checked each time that a chart is read.
+The proofs are about calls that return, so they don't rule out a panic or a hang, and the prover takes it that each step's script can be worked out. They start from a chart and a condition that have been read, and end at the trace, a watch's list of steps, the search's finding, a scenario's verdict and a file's text. They take the browser's JSON parser on trust. That the states which were read form a tree, with inner transitions first, is checked each time that a chart is read.
 
 The rest is only tested:
 
 - Reading the text of a chart or a watch. The whole way from text to trace is compared, step by step, with a separate, plain interpreter on random charts that have variables, guards, actions and history.
 - Search's count of situations, that it comes to a verdict at all, and that it reports the trip when a power-on or an event both trips the watch and is given up. Its findings are compared with all that the plain interpreter can reach.
-- All that the page shows and does, including handing the queue and the watches to the engine, the wording of each step and finding, the bookmarks, the diagram's layout, stopping at a watch, saving and undo.
+- That a bad file is refused. A file has no checksum, so a change that leaves it well formed, such as another digit, isn't noticed.
+- All that the page shows and does, including handing the queue, the watches and the scenarios to the engine, checking again after each change, the wording of each step, finding and verdict, the bookmarks, the diagram's layout, stopping at a watch, asking before a loss, saving and undo. Verdicts are also compared with the plain interpreter's, on random edits of random charts.
 
 ## Where the brief is silent
 
@@ -81,12 +87,12 @@ The rest is only tested:
 
 ## The code
 
-All of it is in site/src. machine/ is the engine and its proofs, language/ reads a chart's text, diagram/ places boxes and routes arrows, and replay/ has the narration, the watches and the search. None of those has a var or a view. In machine/, scripts.stet, history.stet, promises.stet and determinism.stet are only for the prover, as are the lemmas in each proofs/ folder. The page's state is in bench.stet, player.stet and edits.stet, and views/ draws it.
+All of it is in site/src. machine/ is the engine and its proofs, language/ reads a chart's text, diagram/ places boxes and routes arrows, replay/ has the narration, the watches and the search, and scenarios/ keeps and judges scenarios. None of those has a var or a view. In machine/, scripts.stet, history.stet, promises.stet and determinism.stet are only for the prover, as are the lemmas in each proofs/ folder. work_file.stet writes and reads a file. The page's state is in bench.stet, player.stet, checker.stet and edits.stet, and views/ draws it.
 
-It uses Stet's look, icons, panes, zoomable, sortable, code_view, undo, dialog, tabs, menus, tooltips and shortcuts. It leaves these:
+It uses Stet's look, icons, panes, zoomable, sortable, code_view, undo, dialog, tabs, menus, toasts, uploads, tooltips and shortcuts. It leaves these:
 
-- **data_table:** the trace is a sequence with a cursor, and sorting or filtering it would hide the order that it's there to show.
+- **data_table:** the trace is a sequence with a cursor, and sorting or filtering it would hide the order that it's there to show. The scenarios stay in the order that they were kept, and each is a few sentences in a narrow panel, with no columns.
 - **tree_view:** the diagram already shows how the states nest, along with the arrows.
 - **combobox:** a watch is a whole condition, and isn't picked from a list.
-- **toasts:** a tripped watch belongs to a step, so its notice comes and goes with that step and not with a timer.
+- **toasts, for a watch:** a tripped watch belongs to a step, so its notice comes and goes with that step and not with a timer.
 - **filters:** guards need `in State`, sums, and names that are checked against the chart.
