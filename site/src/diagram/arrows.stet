@@ -99,6 +99,10 @@ fn route_between(
     ends.retain(port => port.heading.dx == 0)
   }
 
+  // Just inside a state's sides, there's no room for a label.
+  if chart.encloses(source, target) { starts.retain(port => port.heading.dx == 0) }
+  if chart.encloses(target, source) { ends.retain(port => port.heading.dx == 0) }
+
   // An arrow that cut through a state it has nothing to do with would seem to enter it.
   var strangers = List<Rect>()
   for id, box in boxes {

@@ -102,10 +102,11 @@ fn notes_of(chart: Chart, id: StateId) -> List<Note> {
 fn arrange_children(chart: Chart, parent: StateId, edit boxes: List<StateBox>) {
   columns = columns_of(chart, parent)
   room = room_for(chart, parent, columns)
-  padding = padding_for(chart, parent)
-  top = max(boxes[parent].heading.height, padding.height)
+  padding = if chart.states[parent].kind == :parallel { cell } else { 2 * cell }
+  margin = max(padding, room.at_border)
+  top = max(boxes[parent].heading.height, margin)
 
-  var x = padding.width, bottom = top
+  var x = padding, bottom = top
   for column in columns {
     width = max(room.column_width, column.map(id => boxes[id].frame.width).max() else 0)
     var y = top
@@ -123,25 +124,8 @@ fn arrange_children(chart: Chart, parent: StateId, edit boxes: List<StateBox>) {
     fill_height(chart.states[parent].kind, column, bottom, edit boxes)
   }
 
-  width = max(x - room.between_columns + padding.width, boxes[parent].heading.width)
-  boxes[parent].frame = Rect { width, height: bottom + padding.height }
-}
-
-// The room inside a state's border. An arrow between that border and a state inside it may be no
-// longer than this, so its label has to fit here.
-fn padding_for(chart: Chart, parent: StateId) -> Rect {
-  least = if chart.states[parent].kind == :parallel { cell } else { 2 * cell }
-  var padding = Rect { width: least, height: least }
-  for transition in chart.transitions {
-    target = transition.target?.state else continue
-    (outer, inner) = (min(transition.source, target), max(transition.source, target))
-    if outer != parent or not chart.encloses(outer, inner) { continue }
-    label = label_size(label_lines(transition))
-    padding.width = max(padding.width, round_up_to_grid(label.width + 2 * cell))
-    padding.height = max(padding.height, round_up_to_grid(label.height + cell))
-  }
-
-  padding
+  width = max(x - room.between_columns + padding, boxes[parent].heading.width)
+  boxes[parent].frame = Rect { width, height: bottom + margin }
 }
 
 // Makes a short column reach the bottom. A parallel state's parts tile it, and a region's states
@@ -178,12 +162,21 @@ fn columns_of(chart: Chart, parent: StateId) -> List<List<StateId>> {
 }
 
 // The room that a state's children have to leave for the labels of the arrows between them.
-type Room { between_columns: Int, between_rows: Int, column_width: Int = 0 }
+type Room { between_columns: Int, between_rows: Int, at_border: Int = 0, column_width: Int = 0 }
 
 fn room_for(chart: Chart, parent: StateId, columns: [List<StateId>]) -> Room {
   least = if chart.states[parent].kind == :parallel { cell } else { 3 * cell }
   var room = Room { between_columns: least, between_rows: least }
   for transition in chart.transitions {
+    // An arrow between the parent and a state inside it meets the parent's top or its bottom.
+    if joins_inside(chart, transition, parent) {
+      size = label_size(label_lines(transition))
+      room.at_border = max(room.at_border, round_up_to_grid(size.height + cell))
+      if columns.size == 1 {
+        room.column_width = max(room.column_width, round_up_to_grid(2 * (size.width + cell)))
+      }
+    }
+
     from = place_in(chart, columns, transition.source) else continue
     to = place_in(chart, columns, transition.target?.state else continue) else continue
     label = label_size(label_lines(transition))
@@ -200,6 +193,11 @@ fn room_for(chart: Chart, parent: StateId, columns: [List<StateId>]) -> Room {
   }
 
   room
+}
+
+fn joins_inside(chart: Chart, transition: Transition, outer: StateId) -> Bool {
+  target = transition.target?.state else return false
+  min(transition.source, target) == outer and chart.encloses(outer, max(transition.source, target))
 }
 
 fn is_loop_on(transition: Transition, state: StateId) -> Bool {

@@ -22,3 +22,10 @@ test "a box lies within its parent's, below the heading, and clear of every unre
     }
   }
 }
+
+test "the room for labels doesn't widen a deep chart at every level" {
+  event = "a_rather_long_event_name_of_many_letters"
+  opened = List.filled_by(59, at => "state S{at} \{ on {event} -> S{at + 1}").join(" ")
+  chart = parse_chart("button {event} {opened} state S59 {"}".repeat(59)}")
+  expect lay_out(chart)[root].frame.width < 3000
+}
