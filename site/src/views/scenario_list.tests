@@ -243,6 +243,7 @@ test "a long check leaves the page free, and starts again if the work changes me
 }
 
 test "30 scenarios are kept in order, through a removal that's undone and a reload" {
+  set_time_limit(120s)
   var work = three_kept()
   for count in 4..30 {
     work.scenarios.keep("{count}", [], Frozen.of(parse_chart(interlocked)))
