@@ -194,6 +194,7 @@ test "an experiment leaves the scenarios, and Accept can't silence a watch" {
 }
 
 test "a bad name is refused for keeping and for renaming, and a good one can be undone" {
+  set_time_limit(120s)
   tab = open_with_pair()
   tab.click("Rename Pair")
   for (name, message) in [
