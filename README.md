@@ -20,6 +20,16 @@ It's written in Stet, whose pages are experimental, and has only been tried in C
 
 Your work is saved in the browser, though one that crashes can lose the last minute of it. Edits can be undone until you leave the page or change it in another tab. An experiment, a file, or a queue from Search or a scenario asks before it replaces anything of your own.
 
+## Watches that look only at rest
+
+`in Running and not in Locked` trips as soon as a wash starts, since Running is entered a few steps before its lock signal is taken. Nobody could pull the door in that instant. Tick **Only at rest** in the watch's row, and its condition is tested only at rests.
+
+- **A rest** is the end of the power-on or of an event, once all of its signals are taken. One that's given up has none.
+- **The watch trips** at a rest where it's true and wasn't at the rest before, or at the power-on's rest if it's true there. What's true between rests makes no difference.
+- **It's a trip like any other** for Play, "Finish an event", the alarm, Search and scenarios. Search's finding is only shown while the box is as it was for that search. If a scenario also differs at that rest, its verdict names the watch.
+- **The box starts unticked,** also in work and files that were saved before there was one. It's separate from switching the watch on and off, and a condition is still listed only once.
+- **Ticking or unticking it** doesn't move the replay, can be undone, and is saved with the work and in a file. An experiment or a file asks before it changes the box, unless an experiment could bring that watch back as it was.
+
 ## Scenarios
 
 A scenario is a named queue, with what's expected at each rest: which states are active, and every variable's value, at the end of the power-on and of every event.
@@ -78,8 +88,8 @@ The rest is only tested:
 - A transition from one part to another, or from or to the parallel state itself, restarts that parallel state. If it's a part of another, that one carries on.
 - The parts of a parallel state are entered in the order they're written, and left in the opposite order.
 - A state with nothing to remember starts in its first child.
-- Watches are tested after every small step, so `not in Dry` can trip between an exit and an entry. Play and "Finish an event" stop for them, while the slider and the trace jump past.
-- Watching begins at the last step of entering the starting states, their entry actions included, before any signal is taken. Neither a watch nor Search sees what's only true earlier, so `not in Dry` doesn't trip merely because Dry hasn't been entered yet. The replay starts where the power is on, so a trip during the power-on is behind it: click the watch's step, or rewind and play.
+- Watches that aren't only at rest are tested after every small step, so `not in Dry` can trip between an exit and an entry. Play and "Finish an event" stop for them, while the slider and the trace jump past.
+- Watching begins at the last step of entering the starting states, their entry actions included, before any signal is taken. Neither a watch nor Search sees what's only true earlier, so `not in Dry` doesn't trip merely because Dry hasn't been entered yet. The replay starts where the power is on, so a trip during the power-on is behind it: click the watch's step, or rewind and play. A trip at the power-on's rest is at that very step, so its alarm shows at once.
 - A changed chart sends the replay back to the last finished event. A changed queue only does so if the change is to an event that has begun, and then it goes to just before that event. Any change in another tab sends it to the start.
 - An event stays in the queue if an edit takes it out of the chart or makes it a signal. The queue marks it, and the trace shows it being refused.
 - If an event still has signals waiting after 1,000 steps, the run is given up, and no later event begins.
