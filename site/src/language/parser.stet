@@ -146,7 +146,16 @@ fn read_transition(edit reader: Reader, names: Names, source: StateId) -> Transi
   }
 
   if reader.peek() == "/" { transition.actions = read_actions(edit reader, names) }
-  if reader.eat("->") { transition.target = read_target(edit reader, names) }
+  if reader.eat("->") {
+    transition.target = read_target(edit reader, names)
+    if reader.eat("/") {
+      fail Mistake {
+        message: "Actions go before the arrow, as in “on a / n = 1 -> B”.",
+        at: reader.previous(),
+      }
+    }
+  }
+
   transition
 }
 

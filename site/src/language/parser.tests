@@ -35,6 +35,20 @@ test "a mistake is explained, with its line" {
   expect mistake_in(`state A {`).ends_with("the “}” that closes A, but the text ends here.")
 }
 
+// The text from the token that a mistake points at, to the end of its one line.
+fn text_from_mistake(text: Str) -> Text {
+  _ = parse_chart(text) catch mistake { return text[mistake.at.start..] }
+  ""
+}
+
+test "actions after the arrow are refused at their slash, and are said to go before it" {
+  late = `button a var n = 0 state A { on a -> B / n = 1 } state B`
+  expect mistake_in(late) == "1: Actions go before the arrow, as in “on a / n = 1 -> B”."
+  expect text_from_mistake(late) == `/ n = 1 } state B`
+  expect mistake_in(late.replace("-> B", "/ n = 2 -> deep history B")) == mistake_in(late)
+  expect mistake_in(`button a var n = 0 state A { on a / n = 1 -> B } state B`) == "none"
+}
+
 test "a chart can reach its limits, but not pass them" {
   states = List.filled_by(60, i => "state S{i} ").join("")
   expect mistake_in(states) == "none"
