@@ -49,6 +49,30 @@ test "actions after the arrow are refused at their slash, and are said to go bef
   expect mistake_in(`button a var n = 0 state A { on a / n = 1 -> B } state B`) == "none"
 }
 
+test "a name with another letter is refused at that letter, and is told what it may have" {
+  (text, letter) = each(
+    ("button a state Tür", "ü"),
+    ("state Über", "Ü"),
+    ("state Tu\u{308}r", "\u{308}"),
+    ("state T state Tür", "ü"),
+    ("var größe = 0 state A", "ö"),
+    ("button onü state A", "ü"),
+    (`button a state A { on a -> 门 }`, "门"),
+  )
+
+  expect mistake_in(text)
+    == "1: A name may only have the letters A to Z in either case, digits and underscores, "
+      + "so it can't have “{letter}”."
+  expect text_from_mistake(text).starts_with(letter)
+}
+
+test "a sign, a comment or a letter that stands apart isn't taken for part of a name" {
+  expect mistake_in("state Tuer_2# Tür") == "none"
+  expect mistake_in(`button a state A { on a→A }`).starts_with("1: Expected “on”")
+  expect mistake_in("state T ü").starts_with("1: Expected “state”")
+  expect mistake_in("state T\n       ü").starts_with("2: Expected “state”")
+}
+
 test "a chart can reach its limits, but not pass them" {
   states = List.filled_by(60, i => "state S{i} ").join("")
   expect mistake_in(states) == "none"

@@ -1,5 +1,6 @@
 // Splits a chart's text into words and signs, and hands them to the parsers one at a time.
 import scan
+import unicode
 
 // Lines count from 1, and `start` counts bytes from the beginning of the line.
 pub data Token { text: Text, line: Size, start: Size }
@@ -69,10 +70,36 @@ pub fn Reader.digits(edit self) -> Token {
 }
 
 pub fn Reader.name(edit self, what: Str) -> Token {
+  if @stray_letter() is some(letter) {
+    fail Mistake {
+      message: "A name may only have the letters A to Z in either case, digits and underscores, so it can't have “{letter.text}”.",
+      at: letter,
+    }
+  }
+
   is_word = @peek().bytes.first() is some(first) and word_bytes.has(first)
   if not is_word or @is_at_digits() or keywords.has(@peek()) { fail @expected(what) }
   @position += 1
   @previous()
+}
+
+// A letter or an accent that no name may have, in the word that comes next. It's a token of its
+// own, so `Tür` would otherwise be read as the name `T`.
+fn Reader.stray_letter(self) -> Token? {
+  first = try @tokens.get(@position)
+  if first.is_stray_letter() { return first }
+
+  second = try @tokens.get(@position + 1)
+  is_joined = second.line == first.line and second.start == first.start + first.text.size
+  if word_bytes.has(first.text[0]) and is_joined and second.is_stray_letter() {
+    second
+  } else {
+    none
+  }
+}
+
+fn Token.is_stray_letter(self) -> Bool {
+  not word_bytes.has(@text[0]) and @text.chars.any(unicode.is_word_char)
 }
 
 pub fn Reader.expected(self, what: Str) -> Mistake {
