@@ -1,14 +1,13 @@
 // Tries every order of buttons and sensors, shortest first, to see whether a condition can ever
 // turn true. Orders that lead to a situation that's been seen before aren't followed further.
 import ../machine/charts { Chart }
-import ../machine/conditions { Condition }
 import ../machine/determinism {
   are_alike, events_begin_alike, events_go_on_alike, runs_begin_alike, turns_only_rise,
 }
 import ../machine/engine { is_run_of, power_on, run_all, send }
 import ../machine/snapshots { Snapshot }
 import ../machine/traces { Step, Trace, arrivals, follows }
-import ./watches { holds_at, is_met_at, is_watched, only_entering_is_unwatched, trips_in }
+import ./watches { Lookout, holds_at, is_met_at, is_watched, only_entering_is_unwatched, trips_in }
 
 part proofs/replays
 part proofs/search
@@ -23,12 +22,12 @@ pub type Finding =
 
 // In no run, whatever was queued, is the condition true at a watched step of the first `length`
 // events.
-pub spec fn is_safe_for(chart: Chart, condition: Condition, length: Int) -> Bool {
+pub spec fn is_safe_for(chart: Chart, lookout: Lookout, length: Int) -> Bool {
   opaque
   every run: Trace {
     if is_run_of(chart, run) {
       every at, step in run.steps {
-        if is_watched(run.steps, at) and step.turn <= length { not is_met_at(condition, step) }
+        if is_watched(run.steps, at) and step.turn <= length { not is_met_at(lookout, step) }
       }
     }
   }
@@ -46,16 +45,16 @@ pub spec fn is_replay_of(chart: Chart, queue: [Text], run: Trace) -> Bool {
 
 // The condition is true at a watched step of the queue's last event, or of the power-on if it has
 // none.
-pub spec fn is_met_at_end(chart: Chart, condition: Condition, queue: [Text]) -> Bool {
+pub spec fn is_met_at_end(chart: Chart, lookout: Lookout, queue: [Text]) -> Bool {
   opaque
   every run: Trace {
-    if is_replay_of(chart, queue, run) { is_met_in_turn(condition, run, queue.size) }
+    if is_replay_of(chart, queue, run) { is_met_in_turn(lookout, run, queue.size) }
   }
 }
 
-spec fn is_met_in_turn(condition: Condition, run: Trace, turn: Int) -> Bool {
+spec fn is_met_in_turn(lookout: Lookout, run: Trace, turn: Int) -> Bool {
   any at, step in run.steps {
-    step.turn == turn and is_watched(run.steps, at) and is_met_at(condition, step)
+    step.turn == turn and is_watched(run.steps, at) and is_met_at(lookout, step)
   }
 }
 
@@ -71,26 +70,26 @@ pub spec fn is_given_up_at_end(chart: Chart, queue: [Text]) -> Bool {
 // A chart that counts has no end of situations, so `max_steps` keeps the search to about a second.
 pub fn search(
   chart: Frozen<Chart>,
-  condition: Condition,
+  lookout: Lookout,
   max_length: Int,
   max_steps: Int = 200_000,
 ) -> Finding {
   claim match result {
-    :unreachable(_) => every length: Int { is_safe_for(chart, condition, length) }
-    :undecided(length) => is_safe_for(chart, condition, length)
+    :unreachable(_) => every length: Int { is_safe_for(chart, lookout, length) }
+    :undecided(length) => is_safe_for(chart, lookout, length)
     // No shorter queue would do.
     :reachable(events) | :endless(events) =>
-      events.is_empty() or is_safe_for(chart, condition, events.size - 1)
+      events.is_empty() or is_safe_for(chart, lookout, events.size - 1)
   }
 
-  claim if result is :reachable(events) { is_met_at_end(chart, condition, events) }
+  claim if result is :reachable(events) { is_met_at_end(chart, lookout, events) }
   claim if result is :endless(events) { is_given_up_at_end(chart, events) }
 
   start = power_on(chart)
-  trips = trips_in(condition, start)
+  trips = trips_in(lookout, start)
   if not trips.is_empty() {
-    prove trips.has(trips[0]) and is_sighting(condition, [], start, trips[0])
-    proof queue_meets_condition(chart, condition, [], start, 0)
+    prove trips.has(trips[0]) and is_sighting(lookout, [], start, trips[0])
+    proof queue_meets_condition(chart, lookout, [], start, 0)
     return :reachable([])
   }
 
@@ -99,7 +98,7 @@ pub fn search(
     return :endless([])
   }
 
-  proof power_on_was_safe(chart, condition, start)
+  proof power_on_was_safe(chart, lookout, start)
   proof queue_comes_to_rest(chart, [], start, 0)
 
   var seen = Set<Snapshot>(), waiting = Deque<(Trace, List<Text>)>(), steps_taken = 0
@@ -110,15 +109,15 @@ pub fn search(
   spec var visits: [Visit] = [Visit { now: start.now, length: 0 }]
   spec var done = 0
   while waiting.pop_front() is some((before, events)) {
-    invariant is_on_course(chart, condition, visits, done) and are_seen(visits, seen)
+    invariant is_on_course(chart, lookout, visits, done) and are_seen(visits, seen)
     invariant are_waiting(chart, visits, done, waiting.items())
 
-    proof course_shows_safety(chart, condition, visits, done)
+    proof course_shows_safety(chart, lookout, visits, done)
     for count, event in chart.events {
-      invariant is_on_course(chart, condition, visits, done) and are_seen(visits, seen)
+      invariant is_on_course(chart, lookout, visits, done) and are_seen(visits, seen)
       invariant visits[done] == Visit { now: before.now, length: events.size }
       invariant comes_to(chart, events, before.now)
-      invariant is_explored(chart, condition, visits, visits[done], count)
+      invariant is_explored(chart, lookout, visits, visits[done], count)
 
       // The visit that's being explored has left the queue.
       invariant are_waiting(chart, visits, done + 1, waiting.items())
@@ -132,8 +131,8 @@ pub fn search(
       spec queue = events + [event.name]
       prove queue[..queue.size - 1] == events
       prove is_last_turn(chart, queue, run, 1)
-      if run.steps.any(step => holds_at(condition, step)) {
-        proof queue_meets_condition(chart, condition, queue, run, 1)
+      if run.steps.any(step => holds_at(lookout, step)) {
+        proof queue_meets_condition(chart, lookout, queue, run, 1)
         return :reachable(events + [event.name])
       }
 
@@ -143,14 +142,14 @@ pub fn search(
       }
 
       proof queue_comes_to_rest(chart, queue, run, 1)
-      proof event_was_safe(chart, condition, before.now, event.name, run)
+      proof event_was_safe(chart, lookout, before.now, event.name, run)
       if seen.has(run.now) {
-        proof old_visit_keeps_course(chart, condition, visits, done, count, run.now)
+        proof old_visit_keeps_course(chart, lookout, visits, done, count, run.now)
         continue
       }
 
       spec visit = Visit { now: run.now, length: events.size + 1 }
-      proof new_visit_keeps_course(chart, condition, visits, done, count, visit)
+      proof new_visit_keeps_course(chart, lookout, visits, done, count, visit)
       spec visits += [visit]
       seen.add(run.now)
       waiting.push_back((run.without_past(), events + [event.name]))
@@ -159,7 +158,7 @@ pub fn search(
     spec done += 1
   }
 
-  proof course_shows_safety(chart, condition, visits, done)
+  proof course_shows_safety(chart, lookout, visits, done)
   :unreachable(seen.size)
 }
 
@@ -167,35 +166,35 @@ pub fn search(
 // been queued.
 pub proof fn ruled_out_watch_never_trips(
   chart: Frozen<Chart>,
-  condition: Condition,
+  lookout: Lookout,
   max_length: Int,
   max_steps: Int,
   queue: [Text],
 ) {
-  require search(chart, condition, max_length, max_steps: max_steps) is :unreachable(_)
-  require run_all(chart, queue) returns _ and trips_in(condition, run_all(chart, queue)) returns _
-  claim trips_in(condition, run_all(chart, queue)).is_empty()
+  require search(chart, lookout, max_length, max_steps: max_steps) is :unreachable(_)
+  require run_all(chart, queue) returns _ and trips_in(lookout, run_all(chart, queue)) returns _
+  claim trips_in(lookout, run_all(chart, queue)).is_empty()
 
   run = run_all(chart, queue)
-  trips = trips_in(condition, run)
-  if trips.first() is some(trip) { safe_run_is_quiet(condition, run, trip) }
+  trips = trips_in(lookout, run)
+  if trips.first() is some(trip) { safe_run_is_quiet(lookout, run, trip) }
 }
 
 // If the search gives a way to trip a watch, then its replay does trip it, in its last event and no
 // sooner.
 pub proof fn found_way_trips_in_its_last_event(
   chart: Frozen<Chart>,
-  condition: Condition,
+  lookout: Lookout,
   max_length: Int,
   max_steps: Int,
   queue: [Text],
 ) {
-  require search(chart, condition, max_length, max_steps: max_steps) is :reachable(events)
+  require search(chart, lookout, max_length, max_steps: max_steps) is :reachable(events)
     and events == queue
-  require run_all(chart, queue) returns _ and trips_in(condition, run_all(chart, queue)) returns _
+  require run_all(chart, queue) returns _ and trips_in(lookout, run_all(chart, queue)) returns _
 
   spec run = run_all(chart, queue)
-  spec trips = trips_in(condition, run)
+  spec trips = trips_in(lookout, run)
   claim not trips.is_empty()
   claim every trip in trips { trip < run.steps.size and run.steps[trip].turn == queue.size } by {
     prove trips.has(trip)
@@ -210,12 +209,12 @@ pub proof fn found_way_trips_in_its_last_event(
 // event.
 pub proof fn endless_queue_is_given_up_in_its_last_event(
   chart: Frozen<Chart>,
-  condition: Condition,
+  lookout: Lookout,
   max_length: Int,
   max_steps: Int,
   queue: [Text],
 ) {
-  require search(chart, condition, max_length, max_steps: max_steps) is :endless(events)
+  require search(chart, lookout, max_length, max_steps: max_steps) is :endless(events)
     and events == queue
   require run_all(chart, queue) returns _
 

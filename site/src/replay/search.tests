@@ -1,4 +1,3 @@
-import ../language/expressions { parse_condition }
 import ../language/parser { parse_chart }
 import ../machine/engine { run_all, run_text, with_cancel }
 import ../machine/model { Model }
@@ -8,7 +7,7 @@ import ./watches { Watch, report_on, runaway, self_test }
 
 fn finding_for(source: Str, watch: Str, max_steps: Int = 200_000) -> Finding {
   chart = Frozen.of(parse_chart(source))
-  search(chart, parse_condition(watch, chart).condition, 60, max_steps: max_steps)
+  search(chart, Watch { text: watch }.read_for(chart), 60, max_steps: max_steps)
 }
 
 test "three events unlock the first draft's wet drum, and none unlock the interlocked one's" {

@@ -1,41 +1,48 @@
 // A watch is a condition that stops the replay at the very step where it turns true.
 import ../language/expressions { parse_condition }
+import ../machine/charts { Chart }
 import ../machine/conditions { Condition }
 import ../machine/traces { Step, Trace, follows }
 
 pub data Watch { key text: Text, is_on: Bool = true }
 
+// A watch whose text has been read, for one chart.
+pub data Lookout { text: Text, condition: Condition }
+
+pub fn Watch.read_for(self, chart: Chart) -> Lookout {
+  Lookout { text: @text, condition: parse_condition(@text, chart).condition }
+}
+
 // What a watch makes of one run. An edit to the chart can leave it with a name that's gone.
 pub data Report { watch: Watch, trips: List<Size> = [], mistake: Text? = none }
 
 pub fn report_on(watch: Watch, run: Trace) -> Report {
-  guard = parse_condition(watch.text, run.chart) catch mistake {
+  lookout = watch.read_for(run.chart) catch mistake {
     return Report { watch, mistake: mistake.message }
   }
 
-  Report { watch, trips: trips_in(guard.condition, run) }
+  Report { watch, trips: trips_in(lookout, run) }
 }
 
-pub fn trips_in(condition: Condition, run: Trace) -> List<Size> {
+pub fn trips_in(lookout: Lookout, run: Trace) -> List<Size> {
   spec is_whole = run.steps[0].happening is :power_on and not run.is_under_way()
   claim if is_whole {
     every at: Size {
-      result.has(at)
-        == (is_alarming(condition, run, at) and not is_alarming(condition, run, at - 1))
+      result.has(at) == (is_alarming(lookout, run, at) and not is_alarming(lookout, run, at - 1))
     }
   }
 
   // The condition is never true at a watched step without the watch having tripped by then.
   claim if is_whole {
     every at in 0..run.steps.size {
-      if is_alarming(condition, run, at) {
+      if is_alarming(lookout, run, at) {
         any trip in result { trip <= at }
       }
     }
   }
 
   first = end_of_first_entries(run)
-  trips_of(condition, run.steps, first)
+  trips_of(lookout, run.steps, first)
 }
 
 // The last step of entering the starting states, their entry actions included.
@@ -52,8 +59,8 @@ fn end_of_first_entries(run: Trace) -> Size {
   next - 1
 }
 
-pub spec fn is_alarming(condition: Condition, run: Trace, at: Int) -> Bool {
-  0 <= at < run.steps.size and is_watched(run.steps, at) and is_met_at(condition, run.steps[at])
+pub spec fn is_alarming(lookout: Lookout, run: Trace, at: Int) -> Bool {
+  0 <= at < run.steps.size and is_watched(run.steps, at) and is_met_at(lookout, run.steps[at])
 }
 
 // What's due as the power comes on is to enter the starting states and run their entry actions.
@@ -61,34 +68,34 @@ pub spec fn is_alarming(condition: Condition, run: Trace, at: Int) -> Bool {
 // machine.
 pub spec fn is_watched(steps: [Step], at: Int) -> Bool { at >= steps[0].due.size }
 
-pub fn holds_at(condition: Condition, step: Step) -> Bool {
-  claim result == is_met_at(condition, step)
+pub fn holds_at(lookout: Lookout, step: Step) -> Bool {
+  claim result == is_met_at(lookout, step)
 
-  condition.holds(step.after.active, step.after.values)
+  lookout.condition.holds(step.after.active, step.after.values)
 }
 
-pub spec fn is_met_at(condition: Condition, step: Step) -> Bool {
-  condition.is_met(step.after.active, step.after.values)
+pub spec fn is_met_at(lookout: Lookout, step: Step) -> Bool {
+  lookout.condition.is_met(step.after.active, step.after.values)
 }
 
-spec fn turns_true(condition: Condition, steps: [Step], first: Int, at: Int) -> Bool {
+spec fn turns_true(lookout: Lookout, steps: [Step], first: Int, at: Int) -> Bool {
   first <= at < steps.size
-    and is_met_at(condition, steps[at])
-    and (at == first or not is_met_at(condition, steps[at - 1]))
+    and is_met_at(lookout, steps[at])
+    and (at == first or not is_met_at(lookout, steps[at - 1]))
 }
 
-fn trips_of(condition: Condition, steps: [Step], first: Size) -> List<Size> {
-  claim every at: Size { result.has(at) == turns_true(condition, steps, first, at) }
+fn trips_of(lookout: Lookout, steps: [Step], first: Size) -> List<Size> {
+  claim every at: Size { result.has(at) == turns_true(lookout, steps, first, at) }
   claim every at in first..steps.size {
-    if is_met_at(condition, steps[at]) {
+    if is_met_at(lookout, steps[at]) {
       any trip in result { trip <= at }
     }
   }
 
   var trips = List<Size>()
   for at in first..steps.size {
-    held_before = at > first and holds_at(condition, steps[at - 1])
-    if holds_at(condition, steps[at]) and not held_before { trips.push(at) }
+    held_before = at > first and holds_at(lookout, steps[at - 1])
+    if holds_at(lookout, steps[at]) and not held_before { trips.push(at) }
   }
 
   trips

@@ -1,9 +1,9 @@
 // Replays a scenario, and finds the earliest step at which it fails.
 import ../language/expressions { parse_condition }
-import ../machine/charts { Chart, Guard }
+import ../machine/charts { Chart }
 import ../machine/engine { run_all }
 import ../machine/traces { Trace, arrivals }
-import ../replay/watches { Watch, is_alarming, trips_in }
+import ../replay/watches { Lookout, Watch, is_alarming, trips_in }
 import ./expectations { Difference, Expectation }
 
 pub type Reason = trips(watches: List<Text>) | refused | given_up | differs(List<Difference>)
@@ -13,12 +13,17 @@ pub data Failure { step: Size, turn: Int, event: Text?, reason: Reason }
 
 pub type Verdict = passes | fails_at(Failure)
 
-spec fn trips_at(watch: Guard, run: Trace, at: Int) -> Bool {
-  is_alarming(watch.condition, run, at) and not is_alarming(watch.condition, run, at - 1)
+spec fn trips_at(watch: Lookout, run: Trace, at: Int) -> Bool {
+  is_alarming(watch, run, at) and not is_alarming(watch, run, at - 1)
 }
 
 // The four ways in which a scenario fails.
-pub spec fn is_failing_step(run: Trace, at: Int, expected: Expectation, watches: [Guard]) -> Bool {
+pub spec fn is_failing_step(
+  run: Trace,
+  at: Int,
+  expected: Expectation,
+  watches: [Lookout],
+) -> Bool {
   step = run.steps[at]
   (any watch in watches { trips_at(watch, run, at) })
     or step.happening is :refuse(_) | :give_up
@@ -33,7 +38,7 @@ spec fn is_reason(
   run: Trace,
   at: Int,
   expected: Expectation,
-  watches: [Guard],
+  watches: [Lookout],
 ) -> Bool {
   step = run.steps[at]
   match reason {
@@ -52,20 +57,19 @@ spec fn is_reason(
 }
 
 // The watches that are switched on, and have no mistake on this chart.
-pub fn counted(watches: [Watch], chart: Chart) -> List<Guard> {
-  claim every guard: Guard {
-    result.has(guard) == any watch in watches {
+pub fn counted(watches: [Watch], chart: Chart) -> List<Lookout> {
+  claim every lookout: Lookout {
+    result.has(lookout) == any watch in watches {
       watch.is_on
-        and watch.text == guard.text
+        and watch.text == lookout.text
         and parse_condition(watch.text, chart) returns parsed
-        and parsed.condition == guard.condition
+        and parsed.condition == lookout.condition
     }
   }
 
   watches.filter_map(watch => {
     if not watch.is_on { return none }
-    guard = parse_condition(watch.text, chart) catch _ { return none }
-    Guard { text: watch.text, condition: guard.condition }
+    watch.read_for(chart) catch _ { return none }
   })
 }
 
@@ -73,7 +77,7 @@ pub fn judge(
   events: [Text],
   expected: Expectation,
   chart: Frozen<Chart>,
-  watches: [Guard],
+  watches: [Lookout],
 ) -> Verdict {
   spec replay = run_all(chart, events)
   claim (result is :passes)
@@ -90,12 +94,12 @@ pub fn judge(
   // A pass hides no hazard: every event was run, and no watch was true at any watched step.
   claim if result is :passes {
     arrivals(replay.steps) == events and every watch in watches {
-      every at in 0..replay.steps.size { not is_alarming(watch.condition, replay, at) }
+      every at in 0..replay.steps.size { not is_alarming(watch, replay, at) }
     }
   }
 
   run = run_all(chart, events)
-  trips = watches.map(watch => trips_in(watch.condition, run))
+  trips = watches.map(watch => trips_in(watch, run))
   for at, step in run.steps {
     reason = reason_at(run, at, expected, watches, trips) else continue
     return :fails_at(Failure {
@@ -114,7 +118,7 @@ fn reason_at(
   run: Trace,
   at: Size,
   expected: Expectation,
-  watches: [Guard],
+  watches: [Lookout],
   trips: [List<Size>],
 ) -> Reason? {
   proved require at < run.steps.size and trips.size == watches.size

@@ -1,7 +1,6 @@
-import ../language/expressions { parse_condition }
 import ../language/parser { parse_chart }
 import ../replay/search { search }
-import ../replay/watches { runaway }
+import ../replay/watches { Watch, runaway }
 
 test "a power-on that's given up is only said to leave nothing to search if it trips no watch" {
   chart = Frozen.of(parse_chart(runaway))
@@ -9,13 +8,13 @@ test "a power-on that's given up is only said to leave nothing to search if it t
     ("n == 3", "It trips as the power comes on, before any event."),
     ("n < 0", "There's nothing to search"),
   )
-  expect explain(search(chart, parse_condition(watch, chart).condition, 60)).starts_with(opening)
+  expect explain(search(chart, Watch { text: watch }.read_for(chart), 60)).starts_with(opening)
 }
 
 test "signals that would stop in the end aren't said to go on for ever" {
   chart = parse_chart(
     `signal go  var n = 0  state A { entry / raise go  on go [n < 200] / n = n + 1, raise go }`
   )
-  expect explain(search(Frozen.of(chart), :opposite(:in_state(1)), 60))
+  expect explain(search(Frozen.of(chart), Watch { text: "not in A" }.read_for(chart), 60))
     == "There's nothing to search, since signals are still waiting 1,000 steps after the power comes on."
 }

@@ -26,11 +26,11 @@ view WatchRow(report: Report) {
   live text = report.watch.text
 
   fn look_for_trip() {
-    guard = parse_condition(@text, bench.chart) catch _ {
+    lookout = report.watch.read_for(bench.chart) catch _ {
       panic("a broken watch can't be searched")
     }
 
-    @searched = (bench.current.source, search(bench.chart, guard.condition, max_queue))
+    @searched = (bench.current.source, search(bench.chart, lookout, max_queue))
   }
 
   <li class.tripped={player.tripped.has(@text)}>

@@ -124,35 +124,35 @@ proof fn queue_is_given_up(chart: Chart, queue: [Text], tried: Trace, from: Size
 
 proof fn queue_meets_condition(
   chart: Chart,
-  condition: Condition,
+  lookout: Lookout,
   queue: [Text],
   tried: Trace,
   from: Size,
 ) {
   require is_last_turn(chart, queue, tried, from)
-  require any place in 0..tried.steps.size { is_sighting(condition, queue, tried, place) }
-  claim is_met_at_end(chart, condition, queue)
+  require any place in 0..tried.steps.size { is_sighting(lookout, queue, tried, place) }
+  claim is_met_at_end(chart, lookout, queue)
 
   prove every run: Trace {
     every place in 0..tried.steps.size {
-      if is_replay_of(chart, queue, run) and is_sighting(condition, queue, tried, place) {
-        is_met_in_turn(condition, run, queue.size)
+      if is_replay_of(chart, queue, run) and is_sighting(lookout, queue, tried, place) {
+        is_met_in_turn(lookout, run, queue.size)
       }
     }
   } by {
     if place < from { changes_nothing(tried, 1) }
-    replay_meets_condition(chart, condition, queue, tried, from, max(place, from), run)
+    replay_meets_condition(chart, lookout, queue, tried, from, max(place, from), run)
   }
 }
 
-spec fn is_sighting(condition: Condition, queue: [Text], tried: Trace, place: Int) -> Bool {
-  is_met_at(condition, tried.steps[place])
+spec fn is_sighting(lookout: Lookout, queue: [Text], tried: Trace, place: Int) -> Bool {
+  is_met_at(lookout, tried.steps[place])
     and (not queue.is_empty() or is_watched(tried.steps, place))
 }
 
 proof fn replay_meets_condition(
   chart: Chart,
-  condition: Condition,
+  lookout: Lookout,
   queue: [Text],
   tried: Trace,
   from: Size,
@@ -160,8 +160,8 @@ proof fn replay_meets_condition(
   run: Trace,
 ) {
   require is_last_turn(chart, queue, tried, from) and is_replay_of(chart, queue, run)
-  require from <= place < tried.steps.size and is_sighting(condition, queue, tried, place)
-  claim is_met_in_turn(condition, run, queue.size)
+  require from <= place < tried.steps.size and is_sighting(lookout, queue, tried, place)
+  claim is_met_in_turn(lookout, run, queue.size)
 
   last = run.steps.size - 1
   replay_is_fed(chart, queue, run)
