@@ -10,6 +10,12 @@ test "work that was saved before there were scenarios opens with none" {
     and work.scenarios.all.is_empty()
 }
 
+test "a watch that was saved before there was a box isn't only at rest" {
+  saved = `{"draft":"state A","source":"state A","watches":[{"text":"in A","is_on":false}]}`
+  expect read_saved(saved)?.watches
+    == [Watch { text: "in A", is_on: false, is_only_at_rest: false }]
+}
+
 test "saved scenarios are read back, unless the page couldn't have made them" {
   source = "button a var n = 7 state A"
   var work = Work { draft: source, source }

@@ -37,6 +37,12 @@ test "a file gives back the work, whatever has been typed" (
   expect read_file(write_file(work)) == work
 }
 
+test "a file from before there was a box opens, with no watch only at rest" {
+  text = `{"kind":"washer-statechart-work","draft":"state A","source":"state A","queue":[],`
+    + `"watches":[{"text":"in A","is_on":true}],"scenarios":[]}`
+  expect read_file(text).watches == [Watch { text: "in A", is_only_at_rest: false }]
+}
+
 test "a file at every limit is opened" {
   work = work_with(30, List<Text>.filled(60, "a"))
   expect read_file(write_file(work)) == work

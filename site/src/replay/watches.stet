@@ -1,16 +1,18 @@
-// A watch is a condition that stops the replay at the very step where it turns true.
+// A watch is a condition that stops the replay at the very step where it turns true. One
+// that's only at rest looks at no step but those at which the power-on or an event finishes.
 import ../language/expressions { parse_condition }
 import ../machine/charts { Chart }
 import ../machine/conditions { Condition }
 import ../machine/traces { Step, Trace, follows }
 
-pub data Watch { key text: Text, is_on: Bool = true }
+pub data Watch { key text: Text, is_on: Bool = true, is_only_at_rest: Bool = false }
 
 // A watch whose text has been read, for one chart.
-pub data Lookout { text: Text, condition: Condition }
+pub data Lookout { text: Text, condition: Condition, is_only_at_rest: Bool }
 
 pub fn Watch.read_for(self, chart: Chart) -> Lookout {
-  Lookout { text: @text, condition: parse_condition(@text, chart).condition }
+  condition = parse_condition(@text, chart).condition
+  Lookout { text: @text, condition, is_only_at_rest: @is_only_at_rest }
 }
 
 // What a watch makes of one run. An edit to the chart can leave it with a name that's gone.
@@ -27,12 +29,10 @@ pub fn report_on(watch: Watch, run: Trace) -> Report {
 pub fn trips_in(lookout: Lookout, run: Trace) -> List<Size> {
   spec is_whole = run.steps[0].happening is :power_on and not run.is_under_way()
   claim if is_whole {
-    every at: Size {
-      result.has(at) == (is_alarming(lookout, run, at) and not is_alarming(lookout, run, at - 1))
-    }
+    every at: Size { result.has(at) == trips_at(lookout, run, at) }
   }
 
-  // The condition is never true at a watched step without the watch having tripped by then.
+  // The condition is never true where the watch looks without the watch having tripped by then.
   claim if is_whole {
     every at in 0..run.steps.size {
       if is_alarming(lookout, run, at) {
@@ -59,6 +59,17 @@ fn end_of_first_entries(run: Trace) -> Size {
   next - 1
 }
 
+pub spec fn trips_at(lookout: Lookout, run: Trace, at: Int) -> Bool {
+  is_alarming(lookout, run, at)
+    and not is_alarming(lookout, run, look_before(lookout, run.steps, at))
+}
+
+// The step that the watch looked at last, which is -1 if there's none.
+spec fn look_before(lookout: Lookout, steps: [Step], at: Int) -> Int {
+  if not lookout.is_only_at_rest { return at - 1 }
+  steps[..at].find_last_where(step => step.happening is :finish) else -1
+}
+
 pub spec fn is_alarming(lookout: Lookout, run: Trace, at: Int) -> Bool {
   0 <= at < run.steps.size and is_watched(run.steps, at) and is_met_at(lookout, run.steps[at])
 }
@@ -68,20 +79,29 @@ pub spec fn is_alarming(lookout: Lookout, run: Trace, at: Int) -> Bool {
 // machine.
 pub spec fn is_watched(steps: [Step], at: Int) -> Bool { at >= steps[0].due.size }
 
+fn Lookout.looks_at(self, step: Step) -> Bool { not @is_only_at_rest or step.happening is :finish }
+
 pub fn holds_at(lookout: Lookout, step: Step) -> Bool {
   claim result == is_met_at(lookout, step)
 
-  lookout.condition.holds(step.after.active, step.after.values)
+  lookout.looks_at(step) and lookout.condition.holds(step.after.active, step.after.values)
 }
 
+// The watch looks at this step, and its condition is true there.
 pub spec fn is_met_at(lookout: Lookout, step: Step) -> Bool {
-  lookout.condition.is_met(step.after.active, step.after.values)
+  (not lookout.is_only_at_rest or step.happening is :finish)
+    and lookout.condition.is_met(step.after.active, step.after.values)
 }
 
 spec fn turns_true(lookout: Lookout, steps: [Step], first: Int, at: Int) -> Bool {
   first <= at < steps.size
     and is_met_at(lookout, steps[at])
-    and (at == first or not is_met_at(lookout, steps[at - 1]))
+    and not was_met(lookout, steps, first, at)
+}
+
+spec fn was_met(lookout: Lookout, steps: [Step], first: Int, at: Int) -> Bool {
+  before = look_before(lookout, steps, at)
+  before >= first and is_met_at(lookout, steps[before])
 }
 
 fn trips_of(lookout: Lookout, steps: [Step], first: Size) -> List<Size> {
@@ -92,10 +112,12 @@ fn trips_of(lookout: Lookout, steps: [Step], first: Size) -> List<Size> {
     }
   }
 
-  var trips = List<Size>()
+  var trips = List<Size>(), held_before = false
   for at in first..steps.size {
-    held_before = at > first and holds_at(lookout, steps[at - 1])
-    if holds_at(lookout, steps[at]) and not held_before { trips.push(at) }
+    if not lookout.looks_at(steps[at]) { continue }
+    holds = holds_at(lookout, steps[at])
+    if holds and not held_before { trips.push(at) }
+    held_before = holds
   }
 
   trips

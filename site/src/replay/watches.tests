@@ -1,10 +1,14 @@
 import ../machine/engine { run_text, with_cancel }
-import ../machine/model { Model }
-import ../machine/random_charts { chart_text, random_nodes }
-import ../samples { first_draft }
+import ../machine/model { Entry, Model }
+import ../machine/random_charts { chart_text, event_count, random_nodes }
+import ../samples { experiments, first_draft }
 
 fn trips_for(source: Str, events: Str, watch: Str) -> List<Size> {
   report_on(Watch { text: watch }, run_text(source, events)).trips
+}
+
+fn rest_trips_for(source: Str, events: Str, watch: Str) -> List<Size> {
+  report_on(Watch { text: watch, is_only_at_rest: true }, run_text(source, events)).trips
 }
 
 // A's entry actions end at step 3, and the power is on at step 4. Each `go` then takes five steps,
@@ -51,6 +55,81 @@ test "a cancel in Program unlocks the door on a full drum, and doesn't heat a dr
   (chart, queue) = (with_cancel(first_draft), "door_closed start drum_full cancel")
   expect trips_for(chart, queue, "water > 0 and not locked") == [58]
   expect trips_for(chart, queue, "heater and water == 0").is_empty()
+}
+
+test "at rest, the washer's false alarms go, and its real ones come at the end of their events" {
+  cases: List<(Int, Text, List<Size>, List<Size>)> = [
+    (4, "in Draining and not pump", [62, 70, 109, 116], []),
+    (4, "heater", [46, 93], [49, 96]),
+    (4, "in Wet", [36, 83], [38]),
+    (0, "water > 0 and not locked", [63], [66]),
+  ]
+
+  for (at, watch, anywhere, at_rest) in cases {
+    expect trips_for(experiments[at].chart, experiments[at].events, watch) == anywhere
+    expect rest_trips_for(experiments[at].chart, experiments[at].events, watch) == at_rest
+  }
+}
+
+test "at rest, a watch doesn't trip again for having been false between two rests" {
+  chart = `button a, b var n = 0 state A { entry / n = 1 exit / n = 0 on a -> A on b -> B } `
+    + `state B { on b -> A }`
+  expect trips_for(chart, "a b b a", "n == 1") == [2, 9, 21, 28]
+  expect rest_trips_for(chart, "a b b a", "n == 1") == [3, 22]
+  expect trips_for(chart, "a b b a", "n == 0") == [6, 13, 25]
+  expect rest_trips_for(chart, "a b b a", "n == 0") == [16]
+}
+
+pub const passing_through =
+  `button a signal s var n = 0 state A { entry / raise s on s -> B } state B { on a -> A }`
+
+test "a rest comes only once every signal is taken, the power-on's too" {
+  expect trips_for(passing_through, "a", "in A") == [2, 11]
+  expect rest_trips_for(passing_through, "a", "in A").is_empty()
+  expect trips_for(passing_through, "a", "in B") == [6, 16]
+  expect rest_trips_for(passing_through, "a", "in B") == [7]
+}
+
+pub const stuck_in_b =
+  `button a, b signal s state A { on a -> B } state B { entry / raise s on s / raise s }`
+
+test "an event or a power-on that's given up has no rest" {
+  expect run_text(stuck_in_b, "b a").steps.size - 1 == 1007
+  expect trips_for(stuck_in_b, "b a", "in B") == [9]
+  expect rest_trips_for(stuck_in_b, "b a", "in B").is_empty()
+  expect rest_trips_for(runaway, "", "in A").is_empty()
+}
+
+test "a refused event ends in a rest like the one before, so it trips nothing" {
+  expect rest_trips_for(passing_through, "gone s a", "in B") == [7]
+}
+
+test "at rest, a watch trips just where the model ends a turn with it newly true" (
+  seed: u64,
+  presses: [u8; 8],
+) {
+  nodes = random_nodes(seed)
+  events = presses.map(press => Int(press) % event_count)
+  var model = Model(nodes), rests = List<(Size, Entry)>(), steps = 0
+  for turn in 0..=events.size {
+    if turn > 0 { model.send(events[turn - 1]) }
+    if model.is_stuck { break }
+    steps += model.log.size
+    rests.push((steps - 1, model.log[model.log.size - 1]))
+  }
+
+  run = run_text(chart_text(nodes), events.map(event => "e{event}").join(" "))
+  for node in 1..nodes.size {
+    var expected = List<Size>(), was_true = false
+    for (at, entry) in rests {
+      is_true = entry.active.has(node) and entry.values[0] < 2
+      if is_true and not was_true { expected.push(at) }
+      was_true = is_true
+    }
+
+    watch = Watch { text: "in S{node} and v0 < 2", is_only_at_rest: true }
+    expect report_on(watch, run).trips == expected
+  }
 }
 
 test "a watch trips just where the model's states and values turn it true" (seed: u64) {

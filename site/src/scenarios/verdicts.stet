@@ -3,7 +3,7 @@ import ../language/expressions { parse_condition }
 import ../machine/charts { Chart }
 import ../machine/engine { run_all }
 import ../machine/traces { Trace, arrivals }
-import ../replay/watches { Lookout, Watch, is_alarming, trips_in }
+import ../replay/watches { Lookout, Watch, is_alarming, trips_at, trips_in }
 import ./expectations { Difference, Expectation }
 
 pub type Reason = trips(watches: List<Text>) | refused | given_up | differs(List<Difference>)
@@ -12,10 +12,6 @@ pub type Reason = trips(watches: List<Text>) | refused | given_up | differs(List
 pub data Failure { step: Size, turn: Int, event: Text?, reason: Reason }
 
 pub type Verdict = passes | fails_at(Failure)
-
-spec fn trips_at(watch: Lookout, run: Trace, at: Int) -> Bool {
-  is_alarming(watch, run, at) and not is_alarming(watch, run, at - 1)
-}
 
 // The four ways in which a scenario fails.
 pub spec fn is_failing_step(
@@ -62,6 +58,7 @@ pub fn counted(watches: [Watch], chart: Chart) -> List<Lookout> {
     result.has(lookout) == any watch in watches {
       watch.is_on
         and watch.text == lookout.text
+        and watch.is_only_at_rest == lookout.is_only_at_rest
         and parse_condition(watch.text, chart) returns parsed
         and parsed.condition == lookout.condition
     }
@@ -91,7 +88,7 @@ pub fn judge(
       and failure.event == events.get(failure.turn - 1)
   }
 
-  // A pass hides no hazard: every event was run, and no watch was true at any watched step.
+  // A pass hides no hazard: every event was run, and no watch was true where it looks.
   claim if result is :passes {
     arrivals(replay.steps) == events and every watch in watches {
       every at in 0..replay.steps.size { not is_alarming(watch, replay, at) }
