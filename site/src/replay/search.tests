@@ -3,11 +3,12 @@ import ../machine/engine { run_all, run_text, with_cancel }
 import ../machine/model { Model }
 import ../machine/random_charts { Node, chart_text, event_count, random_chart_text, random_nodes }
 import ../samples { first_draft, interlocked }
-import ./watches { Watch, report_on, runaway, self_test }
+import ./watches { Watch, passing_through, report_on, runaway, self_test, stuck_in_b }
 
-fn finding_for(source: Str, watch: Str, max_steps: Int = 200_000) -> Finding {
+fn finding_for(source: Str, text: Str, max_steps: Int = 200_000, at_rest: Bool = false) -> Finding {
   chart = Frozen.of(parse_chart(source))
-  search(chart, Watch { text: watch }.read_for(chart), 60, max_steps: max_steps)
+  watch = Watch { text, is_only_at_rest: at_rest }
+  search(chart, watch.read_for(chart), 60, max_steps: max_steps)
 }
 
 test "three events unlock the first draft's wet drum, and none unlock the interlocked one's" {
@@ -65,6 +66,25 @@ test "a condition that's true for only one step of an event is found" {
   expect finding_for(chart, "n == 1") == :reachable(["go"])
 }
 
+test "for a watch that's only at rest, what's true between rests isn't found" {
+  unlocked = "in Running and not in Locked"
+  expect finding_for(interlocked, unlocked) == :reachable(["door_closed", "start"])
+  expect finding_for(interlocked, unlocked, at_rest: true) is :unreachable(_)
+  expect finding_for(passing_through, "in A", at_rest: true) == :unreachable(1)
+  expect finding_for(passing_through, "in B", at_rest: true) == :reachable([])
+}
+
+test "the shortest way to a rest can be longer than the shortest to a step" {
+  chart = `button a  var n = 0  state A { on a / n = 1, n = 0 -> B }  state B { on a / n = 1 }`
+  expect finding_for(chart, "n == 1") == :reachable(["a"])
+  expect finding_for(chart, "n == 1", at_rest: true) == :reachable(["a", "a"])
+}
+
+test "what's given up is no way to trip a watch that's only at rest" {
+  expect finding_for(stuck_in_b, "in B", at_rest: true) == :endless(["a"])
+  expect finding_for(runaway, "in A", at_rest: true) == :endless([])
+}
+
 test "a search that can't finish never says that the condition is unreachable" {
   counter = `button go  var n = 0  state A { on go / n = n + 1 }`
   expect finding_for(counter, "n == 60") == :reachable(List<Text>.filled(60, "go"))
@@ -91,7 +111,7 @@ test "whichever way the search ends, its queue has every event, in the order tha
 
 test "the search agrees with running every queue of three events" (seed: u64) {
   // The second is never true, so that the search goes on to any queue that's given up.
-  watch = Watch { text: each("in S2", "v0 < 0") }
+  watch = Watch { text: each("in S2", "v0 < 0"), is_only_at_rest: each(false, true) }
   source = random_chart_text(seed)
   chart = Frozen.of(parse_chart(source))
   var shortest = 4
@@ -102,7 +122,7 @@ test "the search agrees with running every queue of three events" (seed: u64) {
     shortest = min(shortest, run.steps[trip].turn)
   }
 
-  match finding_for(source, watch.text) {
+  match finding_for(source, watch.text, at_rest: watch.is_only_at_rest) {
     :reachable(events) => {
       expect min(events.size, 4) == shortest
       run = run_all(chart, events)
@@ -125,7 +145,7 @@ fn Sight.watch(self) -> Text { "in S{@node} and v0 == {@values[0]} and v1 == {@v
 
 // The fewest events that bring the model to each sight, in the order that they're found, and how
 // many situations it can rest in. This is none if some event never finishes.
-fn sights_of(nodes: [Node]) -> (Map<Sight, Int>, Int)? {
+fn sights_of(nodes: [Node], at_rest: Bool) -> (Map<Sight, Int>, Int)? {
   var sights = Map<Sight, Int>(), seen = Set<Text>(), turn = 0
   var models: List<Model> = [Model(nodes)]
   while not models.is_empty() {
@@ -133,6 +153,7 @@ fn sights_of(nodes: [Node]) -> (Map<Sight, Int>, Int)? {
     for model in models {
       if model.is_stuck { return none }
       for entry in model.log[if turn == 0 { model.started_at } else { 0 }..] {
+        if at_rest and entry.text != "finish" { continue }
         for node in entry.active {
           if node > 0 {
             _ = sights.get_or_insert(Sight { node, values: entry.values }, turn)
@@ -158,13 +179,16 @@ test "the search finds what the model takes longest to reach, and rules out what
   seed: u64,
 ) {
   nodes = random_nodes(seed)
-  (sights, situations) = sights_of(nodes) else return
+  at_rest = each(false, true)
+  (sights, situations) = sights_of(nodes, at_rest) else return
   source = chart_text(nodes)
   for sight in sights.keys().reversed()[..min(sights.size, 3)] {
-    expect finding_for(source, sight.watch()) is :reachable(events) and events.size == sights[sight]
+    expect finding_for(source, sight.watch(), at_rest: at_rest) is :reachable(events)
+      and events.size == sights[sight]
   }
 
   unseen = Sight { node: sights.keys().last()?.node else 1, values: [2, 1] }
-  expect (finding_for(source, unseen.watch()) is :unreachable(_)) == not sights.has(unseen)
-  expect finding_for(source, "v0 < 0") == :unreachable(situations)
+  expect (finding_for(source, unseen.watch(), at_rest: at_rest) is :unreachable(_))
+    == not sights.has(unseen)
+  expect finding_for(source, "v0 < 0", at_rest: at_rest) == :unreachable(situations)
 }

@@ -24,13 +24,14 @@ fn logs_of(nodes: [Node], events: [Int]) -> List<List<Entry>> {
 
 // The step and the turn of the earliest failure, and what's wrong there. The watch is
 // `in S{watched} and v0 == 2`.
-fn model_verdict(kept: [Node], edited: [Node], events: [Int], watched: Int) -> Text {
+fn model_verdict(kept: [Node], edited: [Node], events: [Int], watched: Int, at_rest: Bool) -> Text {
   rests = logs_of(kept, events).map(log => log[log.size - 1])
   first_watched = Model(copy edited).started_at
   var at = 0
   for turn, log in logs_of(edited, events) {
     for entry in log {
-      if at >= first_watched and entry.active.has(watched) and entry.values[0] == 2 {
+      is_seen = if at_rest { entry.text == "finish" } else { at >= first_watched }
+      if is_seen and entry.active.has(watched) and entry.values[0] == 2 {
         return "{at} {turn} trips"
       }
 
@@ -77,7 +78,7 @@ fn edit_at_random(edit nodes: List<Node>, edit rng: random.Rng) {
 }
 
 // Checks one edit against the model, and returns the verdict.
-fn compared_verdict(seed: u64) -> Text {
+fn compared_verdict(seed: u64, at_rest: Bool) -> Text {
   var rng = random.new(~seed)
   kept = random_nodes(seed)
   var edited = copy kept
@@ -92,7 +93,7 @@ fn compared_verdict(seed: u64) -> Text {
   }
 
   chart = Frozen.of(parse_chart(chart_text(edited)))
-  watches = counted([Watch { text: "in S{watched} and v0 == 2" }], chart)
+  watches = counted([Watch { text: "in S{watched} and v0 == 2", is_only_at_rest: at_rest }], chart)
   verdict = match judge(queue, expected, chart, watches) {
     :passes => "passes"
     :fails_at(failure) => "{failure.step} {failure.turn} " + match failure.reason {
@@ -103,16 +104,17 @@ fn compared_verdict(seed: u64) -> Text {
     }
   }
 
-  expect verdict == model_verdict(kept, edited, events, watched)
+  expect verdict == model_verdict(kept, edited, events, watched, at_rest)
   verdict
 }
 
 test "a scenario fails just where the model says, after a random edit" (seed: u64) {
-  _ = compared_verdict(seed)
+  for at_rest in [false, true] { _ = compared_verdict(seed, at_rest) }
 }
 
 test "the random edits come to every verdict but a refusal" {
-  verdicts = List.filled_by(300, seed => compared_verdict(u64(seed)))
+  at_rest = each(false, true)
+  verdicts = List.filled_by(300, seed => compared_verdict(u64(seed), at_rest))
   for kind in ["passes", "trips", "given up", "differs in 1", "differs in 3", "can't be kept"] {
     expect verdicts.any(verdict => verdict.ends_with(kind))
   }

@@ -113,3 +113,17 @@ test "a rest that differs comes before a later watch or refusal" {
   expect verdict_on(pair, "a", pair.replace("n = 0", "n = 1"), watches: [Watch { text: "in B" }])
     == "Fails at step 2, in the power-on: n is 1 and not 0."
 }
+
+test "a watch that's only at rest fails a scenario at a rest, and nowhere else" {
+  unlocked = Watch { text: "in Running and not in Locked" }
+  expect verdicts_on(interlocked, watches: [unlocked]).all(verdict => verdict.ends_with("trips."))
+  expect verdicts_on(interlocked, watches: [Watch { ..unlocked, is_only_at_rest: true }])
+    == ["Passes", "Passes", "Passes"]
+  expect verdicts_on(interlocked, watches: [Watch { text: "heater", is_only_at_rest: true }])[2]
+    == "Fails at step 49, in event 4, drum_full: The watch “heater” trips."
+}
+
+test "a watch is named before a difference at the same rest" {
+  expect verdicts_on(first_draft, watches: [Watch { ..usual_watches[0], is_only_at_rest: true }])[0]
+    == "Fails at step 66, in event 5, pause: The watch “water > 0 and not locked” trips."
+}
