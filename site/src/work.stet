@@ -48,6 +48,17 @@ pub fn Work.switch_watch(edit self, text: Str, is_on: Bool) {
   }
 }
 
+pub fn Work.set_only_at_rest(edit self, text: Str, is_only_at_rest: Bool) {
+  claim identical(self, Work { ..old self, watches: @watches })
+  claim @watches.size == old @watches.size and every at, watch in old @watches {
+    @watches[at] == if watch.text == text { Watch { ..watch, is_only_at_rest } } else { watch }
+  }
+
+  for edit watch in @watches {
+    if watch.text == text { watch.is_only_at_rest = is_only_at_rest }
+  }
+}
+
 pub fn Work.with_draft_applied(self) -> Work {
   claim identical(result.scenarios, @scenarios)
 

@@ -6,7 +6,7 @@ import ../samples { experiments, interlocked }
 import ../scenarios/verdicts { endless_pair, pair }
 import ../work { Work, read_saved }
 import ./editor { write_chart }
-import ./watch_list { add_watch }
+import ./watch_list { add_watch, click_box }
 
 with test_tabs
 
@@ -63,6 +63,15 @@ test "the tab's title shows a failure while the chart is edited, and the tab say
 
   write_chart(tab, interlocked)
   expect results(tab) == all_pass
+}
+
+test "scenarios are checked again when a watch's box changes" {
+  set_time_limit(120s)
+  tab = open_with(three_kept())
+  add_watch(tab, "in Running and not in Locked")
+  expect results(tab)[2] == "Fails at step 23, in event 3, start"
+  click_box(tab, "in Running and not in Locked")
+  expect results(tab) == all_pass and tab.count(css(".caveat")) == 0
 }
 
 test "a mistake in the text leaves the verdicts, which are said to be for the last good chart" {

@@ -3,8 +3,10 @@ h2 small { margin-inline-start: 6px; font-size: 12px; font-weight: 400; letter-s
 ul { max-height: 26dvh; margin: 0 -6px; padding: 0; overflow: auto; list-style: none }
 li { display: flex; flex-wrap: wrap; align-items: center; gap: 2px; margin: 0; padding: 3px 0 3px 6px; border-radius: 8px }
 li.tripped { background: color-mix(in oklab, var(--alarm) 11%, transparent) }
-.about { flex: 1; min-width: 0; margin-inline-start: 8px }
-code { padding: 0; background: none; font: 12.5px var(--font-code); overflow-wrap: anywhere }
+.about { display: flex; flex-basis: 100%; align-items: start; justify-content: space-between; gap: 8px; padding-inline: 26px 6px }
+label { display: flex; flex: none; align-items: center; gap: 5px; color: var(--muted-foreground); font-size: 12px; font-weight: 400 }
+label input { margin: 0 }
+code { flex: 1; min-width: 0; margin-inline-start: 8px; padding: 0; background: none; font: 12.5px var(--font-code); overflow-wrap: anywhere }
 .verdict { color: var(--muted-foreground); font-size: 12px }
 .verdict .link { color: var(--alarm); font-size: inherit }
 form { display: flex; flex-direction: row; gap: 6px }

@@ -21,8 +21,9 @@ pub view WatchList() {
 }
 
 view WatchRow(report: Report) {
-  // A finding only holds for the chart that was searched, so it's kept with that chart's text.
-  var searched: (Text, Finding)? = none
+  // A finding only holds for the chart's text and the box as they were, so it's kept with those.
+  var searched: ((Text, Bool), Finding)? = none
+  live question = (bench.current.source, report.watch.is_only_at_rest)
   live text = report.watch.text
 
   fn look_for_trip() {
@@ -30,7 +31,7 @@ view WatchRow(report: Report) {
       panic("a broken watch can't be searched")
     }
 
-    @searched = (bench.current.source, search(bench.chart, lookout, max_queue))
+    @searched = (@question, search(bench.chart, lookout, max_queue))
   }
 
   <li class.tripped={player.tripped.has(@text)}>
@@ -40,10 +41,7 @@ view WatchRow(report: Report) {
       checked={report.watch.is_on}
       on.change={edits.change(work => work.switch_watch(@text, checked))}
     />
-    <div class="about">
-      <code>{@text}</code>
-      <div class="verdict"><Verdict report={report}/></div>
-    </div>
+    <code>{@text}</code>
     <button
       class="small"
       aria-label="Search for a way to trip {@text}"
@@ -58,10 +56,26 @@ view WatchRow(report: Report) {
       icon={icons.x}
       on.click={edits.change(work => work.watches.retain(watch => watch.text != @text))}
     />
-    if @searched is some((source, finding)) and source == bench.current.source {
+    <div class="about">
+      <div class="verdict"><Verdict report={report}/></div>
+      <RestBox watch={report.watch}/>
+    </div>
+    if @searched is some((asked, finding)) and asked == @question {
       <FindingNote watch={@text} finding={finding}/>
     }
   </li>
+}
+
+view RestBox(watch: Watch) {
+  <label data-tip="Look only once an event has finished">
+    <input
+      type="checkbox"
+      aria-label="Only at rest: {watch.text}"
+      checked={watch.is_only_at_rest}
+      on.change={edits.change(work => work.set_only_at_rest(watch.text, checked))}
+    />
+    "Only at rest"
+  </label>
 }
 
 view Verdict(report: Report) {
@@ -72,6 +86,8 @@ view Verdict(report: Report) {
     if report.trips.size > 1 {
       ", and {(report.trips.size - 1).with_noun("more time", "more times")}"
     }
+  } else if report.watch.is_only_at_rest {
+    "Never true at rest in this run"
   } else {
     "Never true in this run"
   }

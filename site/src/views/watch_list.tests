@@ -1,5 +1,5 @@
 import test_tabs { BrowserTab, css, open_tab, role, wait }
-import ../helpers { lit_states, place, queued, sentence }
+import ../helpers { choose, lit_states, place, queued, sentence }
 import ../replay/search { endless_at_b }
 import ../replay/watches { self_test }
 import ./editor { write_chart }
@@ -10,6 +10,8 @@ pub fn add_watch(tab: BrowserTab, text: Str) {
   tab.type("New watch", text)
   tab.click("Add watch")
 }
+
+pub fn click_box(tab: BrowserTab, watch: Str) { tab.click("Only at rest: {watch}") }
 
 test "the replay stops at the action that unlocks a wet drum, and can rewind from there" {
   set_time_limit(120s)
@@ -165,4 +167,111 @@ test "a half-typed watch is kept when a tablet is turned" {
   tab.resize(820, 1180)
   wait(1s)
   expect tab.value("New watch") == "in Open and"
+}
+
+const unlocked = "water > 0 and not locked"
+
+test "ticking the box silences a false alarm, and Play goes on to the end" {
+  set_time_limit(120s)
+  watch = "in Running and not in Locked"
+  tab = open_tab("/")
+  choose(tab, "A whole wash")
+  add_watch(tab, watch)
+  expect not tab.is_checked("Only at rest: {watch}")
+  expect tab.texts(css(".verdict"))[2] == "Turns true at step 23"
+  click_box(tab, watch)
+  expect tab.texts(css(".verdict"))
+    == ["Never true in this run", "Never true in this run", "Never true at rest in this run"]
+  tab.type("Pace", "Fast")
+  tab.click("Play")
+  wait(20s)
+  expect place(tab) == "146 / 146" and tab.count(css(".trip-mark")) == 0
+
+  add_watch(tab, watch)
+  expect tab.texts(role(:alert)) == ["That's already in the list."]
+}
+
+test "a trip at a rest stops the replay with the alarm, and can be rewound" {
+  set_time_limit(120s)
+  tab = open_tab("/")
+  click_box(tab, unlocked)
+  tab.type("Step", "53")
+  tab.click(each("Play", "Finish an event"))
+  wait(10s)
+  expect place(tab) == "66 / 71" and tab.texts(css(".alarm strong")) == [unlocked]
+  expect tab.texts(css("#trace .trips .index")) == ["66"] and tab.count(css(".trip-mark")) == 1
+  tab.click("Rewind to before pause")
+  expect place(tab) == "53 / 71" and tab.count(css(".alarm")) == 0
+}
+
+test "the box doesn't move the replay, can be undone, and outlasts a reload" {
+  set_time_limit(120s)
+  tab = open_tab("/")
+  tab.type("Step", "20")
+  click_box(tab, unlocked)
+  expect place(tab) == "20 / 71" and tab.texts(css(".verdict"))[0] == "Turns true at step 66"
+  tab.click("Undo")
+  expect place(tab) == "20 / 71" and tab.texts(css(".verdict"))[0] == "Turns true at step 63"
+  expect not tab.is_checked("Only at rest: {unlocked}")
+  tab.click("Redo")
+  tab.reload()
+  expect tab.is_checked("Only at rest: {unlocked}") and tab.is_checked("Stop on {unlocked}")
+
+  tab.type("Step", "63")
+  click_box(tab, unlocked)
+  expect place(tab) == "63 / 71" and tab.texts(css(".alarm strong")) == [unlocked]
+}
+
+test "each watch has its own box, which is separate from switching it off" {
+  set_time_limit(120s)
+  tab = open_tab("/")
+  choose(tab, "A whole wash")
+  for watch in ["heater", "in Wet"] { add_watch(tab, watch) }
+  click_box(tab, "heater")
+  expect tab.texts(css(".verdict"))[2..]
+    == ["Turns true at step 49, and 1 more time", "Turns true at step 36, and 1 more time"]
+  click_box(tab, "in Wet")
+  expect tab.texts(css(".verdict"))[3] == "Turns true at step 38"
+
+  tab.click("Stop on heater")
+  tab.click("Turns true at step 38")
+  tab.type("Pace", "Fast")
+  tab.click("Play")
+  wait(20s)
+  expect place(tab) == "146 / 146"
+  tab.click("Stop on heater")
+  expect tab.is_checked("Stop on heater") and tab.is_checked("Only at rest: heater")
+}
+
+test "a trip at the power-on's rest shows its alarm where the replay starts" {
+  tab = open_tab("/")
+  add_watch(tab, "in Dry")
+  click_box(tab, "in Dry")
+  expect place(tab) == "8 / 71" and tab.texts(css(".alarm strong")) == ["in Dry"]
+  expect tab.count(css(".alarm button")) == 0
+}
+
+test "a finding goes when the box changes, and the next search follows the box" {
+  set_time_limit(120s)
+  watch = "in Running and not in Locked"
+  tab = open_tab("/")
+  add_watch(tab, watch)
+  tab.click("Search for a way to trip {watch}")
+  expect tab.has_text(css(".finding"), "The shortest way is door_closed → start.")
+  click_box(tab, watch)
+  expect tab.count(css(".finding")) == 0
+  tab.click("Search for a way to trip {watch}")
+  expect tab.has_text(css(".finding"), "No order of events can trip it.")
+  tab.click("Undo")
+  expect tab.count(css(".finding")) == 0
+}
+
+test "a queue that Search has found for a watch that's only at rest plays to that rest" {
+  set_time_limit(120s)
+  tab = open_tab("/")
+  click_box(tab, unlocked)
+  tab.click("Search for a way to trip {unlocked}")
+  tab.click("Play that queue")
+  wait(30s)
+  expect place(tab) == "47 / 47" and tab.texts(css(".alarm strong")) == [unlocked]
 }
