@@ -72,7 +72,7 @@ pub fn lost_parts(work: Work, fresh: Work) -> List<Text> {
   if not kept.any(other => other.draft == work.draft) { parts.push("edited chart") }
   queues = kept.map(other => other.events()) + fresh.scenarios.all.map(scenario => scenario.events)
   if not queues.any(events => events.starts_with(work.events())) { parts.push("queue") }
-  if not work.watches.all(watch => kept.any(other => other.has_watch(watch.text))) {
+  if not work.watches.all(watch => kept.any(other => other.has_watch_like(watch))) {
     parts.push("watches")
   }
 

@@ -57,6 +57,19 @@ test "only what the designer has made counts as lost" {
   expect lost_parts(own, own).is_empty()
 }
 
+test "a box that would change counts as lost, unless an experiment could bring it back" {
+  plain = experiments[0].work()
+  var ticked = copy plain
+  ticked.set_only_at_rest("heater and water == 0", true)
+  expect lost_parts(ticked, plain) == ["watches"]
+  expect lost_parts(ticked, ticked).is_empty() and lost_parts(plain, ticked).is_empty()
+
+  own = Work { ..plain, watches: [Watch { text: "pump" }] }
+  expect lost_parts(own, Work { ..own, watches: [Watch { text: "pump", is_only_at_rest: true }] })
+    == ["watches"]
+  expect lost_parts(own, Work { ..own, watches: [Watch { text: "pump", is_on: false }] }).is_empty()
+}
+
 test "an experiment leaves the scenarios, so a queue that one holds isn't lost" {
   var own = Work { ..experiments[0].work(), queue: queue_of(["cancel", "cancel"]) }
   own.scenarios.keep("Twice", own.events(), Frozen.of(parse_chart(first_draft)))

@@ -4,7 +4,7 @@ import ../samples { experiments, first_draft }
 import ../work_file { write_file }
 import ./editor { write_chart }
 import ./scenario_list { full_shelf, keep, open_with, results, resume_fails, shallow, three_kept }
-import ./watch_list { add_watch }
+import ./watch_list { add_watch, click_box }
 
 with test_tabs
 
@@ -75,6 +75,22 @@ test "a file asks before it drops a scenario, or what one has been told to expec
   open_file(tab, file)
   tab.click("Replace")
   expect results(tab) == resume_fails
+}
+
+test "a file carries a watch's box, and asks before it unticks one" {
+  set_time_limit(120s)
+  watch = "heater and water == 0"
+  tab = open_tab("/")
+  unticked = saved_file(tab)
+  click_box(tab, watch)
+  ticked = saved_file(tab)
+
+  open_file(tab, unticked)
+  expect tab.is_visible("Replace your watches?")
+  tab.click("Replace")
+  expect not tab.is_checked("Only at rest: {watch}")
+  open_file(tab, ticked)
+  expect tab.is_checked("Only at rest: {watch}")
 }
 
 test "a file with 30 full scenarios opens, and outlasts a reload" {
