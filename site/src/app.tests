@@ -76,6 +76,7 @@ test "the help opens and closes" {
   tab.click("Help")
   expect tab.is_visible("Writing a chart")
   expect tab.screen().contains("begins at the last step of entering the starting states")
+  expect tab.screen().contains("Tick “Only at rest”, and a watch is tested only at the end of")
   expect tab.is_visible("Keeping scenarios") and tab.is_visible("Sharing a file")
   tab.click("Close")
   expect not tab.is_visible("Writing a chart")

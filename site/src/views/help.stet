@@ -50,6 +50,12 @@ pub view Help(on.close) {
           "Watching begins at the last step of entering the starting states, their entry actions included. "
           "Neither a watch nor Search sees what's only true earlier."
         </p>
+        <p>
+          "Tick “Only at rest”, and a watch is tested only at the end of the power-on and of each event, "
+          "once every signal is taken. What's given up has no rest. The watch trips at a rest where "
+          "it's true and wasn't at the rest before, or at the power-on's if it's true there. Search and "
+          "scenarios go by the box too."
+        </p>
       </section>
       <AboutScenarios/>
       <AboutFiles/>
