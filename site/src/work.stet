@@ -47,6 +47,9 @@ pub fn Work.enqueue(edit self, event: Str) {
 
 pub fn Work.switch_watch(edit self, text: Str, is_on: Bool) {
   claim identical(@scenarios, old @scenarios)
+  claim @watches.size == old @watches.size and every at, watch in old @watches {
+    @watches[at] == if watch.text == text { Watch { ..watch, is_on } } else { watch }
+  }
 
   for edit watch in @watches {
     if watch.text == text { watch.is_on = is_on }

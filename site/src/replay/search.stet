@@ -131,7 +131,9 @@ pub fn search(
       spec queue = events + [event.name]
       prove queue[..queue.size - 1] == events
       prove is_last_turn(chart, queue, run, 1)
-      if run.steps.any(step => holds_at(lookout, step)) {
+
+      // The first step is the rest that the event starts from, where the watch has already looked.
+      if run.steps[1..].any(step => holds_at(lookout, step)) {
         proof queue_meets_condition(chart, lookout, queue, run, 1)
         return :reachable(events + [event.name])
       }

@@ -3,6 +3,7 @@
 import ../language/expressions { parse_condition }
 import ../machine/charts { Chart }
 import ../machine/conditions { Condition }
+import ../machine/determinism { turns_only_rise }
 import ../machine/traces { Step, Trace, follows }
 
 pub data Watch { key text: Text, is_on: Bool = true, is_only_at_rest: Bool = false }
@@ -19,8 +20,26 @@ pub fn Watch.read_for(self, chart: Chart) -> Lookout {
 pub data Report { watch: Watch, trips: List<Size> = [], mistake: Text? = none }
 
 pub fn report_on(watch: Watch, run: Trace) -> Report {
+  // A watch that's only at rest never trips in the middle of an event, or of the power-on.
+  claim if watch.is_only_at_rest
+      and run.steps[0].happening is :power_on
+      and not run.is_under_way() {
+    every trip in result.trips {
+      trip < run.steps.size
+        and run.steps[trip].happening is :finish
+        and run.steps[trip].after.signals.is_empty()
+        and run.steps[trip].due.is_empty()
+    }
+  }
+
   lookout = watch.read_for(run.chart) catch mistake {
     return Report { watch, mistake: mistake.message }
+  }
+
+  prove every at in 1..run.steps.size {
+    if run.steps[at].happening is :finish { run.steps[at].after.signals.is_empty() }
+  } by {
+    prove follows(run.chart, run.steps[at - 1], run.steps[at])
   }
 
   Report { watch, trips: trips_in(lookout, run) }
@@ -105,6 +124,7 @@ spec fn was_met(lookout: Lookout, steps: [Step], first: Int, at: Int) -> Bool {
 }
 
 fn trips_of(lookout: Lookout, steps: [Step], first: Size) -> List<Size> {
+  proved require first < steps.size
   claim every at: Size { result.has(at) == turns_true(lookout, steps, first, at) }
   claim every at in first..steps.size {
     if is_met_at(lookout, steps[at]) {
@@ -114,6 +134,15 @@ fn trips_of(lookout: Lookout, steps: [Step], first: Size) -> List<Size> {
 
   var trips = List<Size>(), held_before = false
   for at in first..steps.size {
+    invariant held_before == was_met(lookout, steps, first, at)
+    invariant every trip: Size {
+      trips.has(trip) == (trip < at and turns_true(lookout, steps, first, trip))
+    }
+
+    invariant if held_before {
+      any trip in trips { trip < at }
+    }
+
     if not lookout.looks_at(steps[at]) { continue }
     holds = holds_at(lookout, steps[at])
     if holds and not held_before { trips.push(at) }
@@ -148,6 +177,49 @@ pub proof fn only_entering_is_unwatched(run: Trace, at: Size) {
   }
 
   if at + 1 < run.steps.size { prove follows(run.chart, step, run.steps[at + 1]) }
+}
+
+// The rule for a watch that's only at rest, in terms of the rests alone. Each is known by its turn,
+// and the power-on's has none before it.
+pub proof fn rest_trips_if_newly_true(lookout: Lookout, run: Trace, at: Size) {
+  require lookout.is_only_at_rest and run.steps[0].happening is :power_on and at < run.steps.size
+
+  spec step = run.steps[at]
+  claim trips_at(lookout, run, at)
+    == (is_true_rest(lookout.condition, step) and every other in run.steps {
+      not (other.turn == step.turn - 1 and is_true_rest(lookout.condition, other))
+    })
+
+  only_entering_is_unwatched(run, at)
+  rest_before_ends_the_turn_before(lookout, run, at)
+  before = look_before(lookout, run.steps, at)
+  if before >= 0 { only_entering_is_unwatched(run, before) }
+  prove every other in 0..run.steps.size {
+    if run.steps[other].happening is :finish and run.steps[other].turn == step.turn - 1 {
+      other == before
+    }
+  } by {
+    turns_only_rise(run, 0, other)
+    if before >= 0 { turns_only_rise(run, min(other, before), max(other, before)) }
+  }
+}
+
+spec fn is_true_rest(condition: Condition, step: Step) -> Bool {
+  step.happening is :finish and condition.is_met(step.after.active, step.after.values)
+}
+
+proof fn rest_before_ends_the_turn_before(lookout: Lookout, run: Trace, at: Size) {
+  require lookout.is_only_at_rest and run.steps[0].happening is :power_on and at < run.steps.size
+
+  spec before = look_before(lookout, run.steps, at)
+  claim run.steps[at].turn == if before < 0 { 0 } else { run.steps[before].turn + 1 }
+
+  decreases at
+
+  if at > 0 {
+    prove follows(run.chart, run.steps[at - 1], run.steps[at])
+    rest_before_ends_the_turn_before(lookout, run, at - 1)
+  }
 }
 
 // How far a replay gets on its way from one step to a later one.

@@ -130,18 +130,17 @@ proof fn queue_meets_condition(
   from: Size,
 ) {
   require is_last_turn(chart, queue, tried, from)
-  require any place in 0..tried.steps.size { is_sighting(lookout, queue, tried, place) }
+  require any place in from..tried.steps.size { is_sighting(lookout, queue, tried, place) }
   claim is_met_at_end(chart, lookout, queue)
 
   prove every run: Trace {
-    every place in 0..tried.steps.size {
+    every place in from..tried.steps.size {
       if is_replay_of(chart, queue, run) and is_sighting(lookout, queue, tried, place) {
         is_met_in_turn(lookout, run, queue.size)
       }
     }
   } by {
-    if place < from { changes_nothing(tried, 1) }
-    replay_meets_condition(chart, lookout, queue, tried, from, max(place, from), run)
+    replay_meets_condition(chart, lookout, queue, tried, from, place, run)
   }
 }
 

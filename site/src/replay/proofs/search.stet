@@ -108,7 +108,7 @@ proof fn power_on_was_safe(chart: Chart, lookout: Lookout, start: Trace) {
 proof fn event_was_safe(chart: Chart, lookout: Lookout, from: Snapshot, event: Text, tried: Trace) {
   require arrives_at(chart, tried, 1, from, event)
   require tried.is_at_rest() and tried.last().turn == tried.steps[0].turn + 1
-  require every step in tried.steps { not is_met_at(lookout, step) }
+  require every at in 1..tried.steps.size { not is_met_at(lookout, tried.steps[at]) }
   claim leads_safely(chart, lookout, from, event, tried.now)
 
   prove every run: Trace {
