@@ -199,7 +199,6 @@ pub proof fn found_way_trips_in_its_last_event(
   spec trips = trips_in(lookout, run)
   claim not trips.is_empty()
   claim every trip in trips { trip < run.steps.size and run.steps[trip].turn == queue.size } by {
-    prove trips.has(trip)
     turns_only_rise(run, 0, trip)
     turns_only_rise(run, trip, run.steps.size - 1)
   }

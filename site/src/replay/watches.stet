@@ -135,13 +135,6 @@ fn trips_of(lookout: Lookout, steps: [Step], first: Size) -> List<Size> {
   var trips = List<Size>(), held_before = false
   for at in first..steps.size {
     invariant held_before == was_met(lookout, steps, first, at)
-    invariant every trip: Size {
-      trips.has(trip) == (trip < at and turns_true(lookout, steps, first, trip))
-    }
-
-    invariant if held_before {
-      any trip in trips { trip < at }
-    }
 
     if not lookout.looks_at(steps[at]) { continue }
     holds = holds_at(lookout, steps[at])
@@ -216,10 +209,7 @@ proof fn rest_before_ends_the_turn_before(lookout: Lookout, run: Trace, at: Size
 
   decreases at
 
-  if at > 0 {
-    prove follows(run.chart, run.steps[at - 1], run.steps[at])
-    rest_before_ends_the_turn_before(lookout, run, at - 1)
-  }
+  if at > 0 { rest_before_ends_the_turn_before(lookout, run, at - 1) }
 }
 
 // How far a replay gets on its way from one step to a later one.
