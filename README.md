@@ -15,7 +15,7 @@ It's written in Stet, whose pages are experimental, and has only been tried in C
 - **Step** with the arrow keys, the slider or a click in the trace.
 - **Queue events** with the buttons under the diagram, and drag them into another order.
 - **Edit the chart** as text. The diagram lays itself out, and a click on a name or an arrow goes to its line. Help lists the syntax, and [washer.chart](site/src/washer.chart) is an example.
-- **Add a watch,** such as `in Open and speed > 0`. Its **Search** button tries every order of events. It gives the shortest that trips the watch, says that none can, or says how far it got.
+- **Add a watch,** such as `in Open and speed > 0`. Tick **Only at rest** to leave out what's true only in the middle of an event. Its **Search** button tries every order of events. It gives the shortest that trips the watch, says that none can, or says how far it got.
 - **Keep a queue as a scenario,** and see which later edits break it. **Save to a file** to hand the work to a colleague.
 
 Your work is saved in the browser, though one that crashes can lose the last minute of it. Edits can be undone until you leave the page or change it in another tab. An experiment, a file, or a queue from Search or a scenario asks before it replaces anything of your own.
@@ -64,11 +64,13 @@ These are proved for every chart and every queue. The machine only changes by ha
 - **A resumed state goes back to the child that it was last in.** History does that for its target, and deep history at every level inside it too. Any other region starts in its first child, unless the target is inside it.
 - **Each queued event arrives, in order, and finishes before the next begins.** It doesn't finish while a signal is waiting, and signals go in the order that they were raised. The one exception is a run that's given up, which happens just when a signal is still waiting after an event's 1,000 steps.
 - **Only buttons and sensors are heard from the queue.** Any other queued event is refused as it arrives, and changes nothing.
-- **A watch trips at exactly the steps where its condition turns true,** from the last step of entering the starting states, their entry actions included. If it's true at that step, it trips there. Sums, comparisons, `and`, `or` and `not` are worked out as [conditions.stet](site/src/machine/conditions.stet) defines them.
-- **If Search says that no order of events can trip a watch, then no queue does,** however long and whatever is in it, at any watched step, the power-on's included. If it says that no queue up to some length does, none does. If it gives a shortest way, no shorter queue trips the watch.
+- **A watch that's only at rest trips at exactly the rests where its condition has turned true,** the power-on's included. It never trips in the middle of an event, or while a signal is waiting.
+- **Any other watch trips at exactly the steps where its condition turns true,** from the last step of entering the starting states, their entry actions included. If it's true at that step, it trips there. Sums, comparisons, `and`, `or` and `not` are worked out as [conditions.stet](site/src/machine/conditions.stet) defines them.
+- **If Search says that no order of events can trip a watch, then no queue does,** however long and whatever is in it, at any watched step, the power-on's included. If it says that no queue up to some length does, none does. If it gives a shortest way, no shorter queue trips the watch. For a watch that's only at rest, here and below, the watched steps are the rests.
 - **A queue that Search gives does what Search says of it.** Its replay trips the watch in its last event and no sooner, or is given up in its last event. With no events, that's as the power comes on.
 - **A scenario passes exactly when its replay has none of the four failures.** Otherwise it's reported at the earliest, with its event, and with every watch that trips there or every difference. Just the watches that are on and can be read count. If it passes, all of its events were run, and none of those watches was true at any watched step.
 - **Keep and Accept store just what the run had at each rest,** so that run then has no difference, given that no two states or variables share a name. Keep, Accept and Rename are refused just for the reasons above, and then change nothing. None of them, nor Remove, changes another scenario, and Rename changes only the name. There are never more than 30, or two with one name.
+- **Ticking or unticking a watch's box changes nothing else in the work,** and switching a watch on or off leaves its box alone.
 - **Applying an edited chart, queuing an event, switching a watch and loading an experiment change no scenario.** For the page's other edits, that's only tested.
 - **A saved file is never refused, and gives back the same chart, queue, watches and scenarios,** which are all that a verdict depends on. That's for any work whose last good chart can be read, whose queues are within their limit, and that has no watch or place in the queue twice. That the page only makes such work is tested.
 
@@ -77,9 +79,10 @@ The proofs are about calls that return, so they don't rule out a panic or a hang
 The rest is only tested:
 
 - Reading the text of a chart or a watch. The whole way from text to trace is compared, step by step, with a separate, plain interpreter on random charts that have variables, guards, actions and history.
-- Search's count of situations, that it comes to a verdict at all, and that it reports the trip when a power-on or an event both trips the watch and is given up. Its findings are compared with all that the plain interpreter can reach.
+- Search's count of situations, that it comes to a verdict at all, and that it reports the trip when a power-on or an event both trips the watch and is given up. Its findings are compared with all that the plain interpreter can reach, at any step and at rests.
+- That work and files from before there was an "Only at rest" box open with it unticked.
 - That a bad file is refused. A file has no checksum, so a change that leaves it well formed, such as another digit, isn't noticed.
-- All that the page shows and does, including handing the queue, the watches and the scenarios to the engine, checking again after each change, the wording of each step, finding and verdict, the bookmarks, the diagram's layout, stopping at a watch, asking before a loss, saving and undo. Verdicts are also compared with the plain interpreter's, on random edits of random charts.
+- All that the page shows and does, including handing the queue, the watches and the scenarios to the engine, checking again after each change, the wording of each step, finding and verdict, the bookmarks, the diagram's layout, stopping at a watch, keeping the replay's place, asking before a loss, saving and undo. Verdicts are also compared with the plain interpreter's, on random edits of random charts.
 
 ## Where the brief is silent
 

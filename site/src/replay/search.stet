@@ -20,7 +20,7 @@ pub type Finding =
   // The search was cut short, having tried every queue of up to this many events.
   | undecided(length: Int)
 
-// In no run, whatever was queued, is the condition true at a watched step of the first `length`
+// In no run, whatever was queued, is the condition true where the watch looks in the first `length`
 // events.
 pub spec fn is_safe_for(chart: Chart, lookout: Lookout, length: Int) -> Bool {
   opaque
@@ -43,8 +43,8 @@ pub spec fn is_replay_of(chart: Chart, queue: [Text], run: Trace) -> Bool {
     and (turn == queue.size or not run.is_at_rest())
 }
 
-// The condition is true at a watched step of the queue's last event, or of the power-on if it has
-// none.
+// The condition is true where the watch looks in the queue's last event, or in the power-on if it
+// has none.
 pub spec fn is_met_at_end(chart: Chart, lookout: Lookout, queue: [Text]) -> Bool {
   opaque
   every run: Trace {
