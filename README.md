@@ -52,37 +52,52 @@ Scenarios are saved with the rest of the work, and every change to them can be u
 
 ## The rules it keeps
 
-These are proved for every chart and every queue. The machine only changes by having a step recorded. [traces.stet](site/src/machine/traces.stet) says which steps may be, and [scripts.stet](site/src/machine/scripts.stet) which have to be.
+These rules are proved for every chart and every queue. Reading the text that you type, and showing the results on the page, are [only tested](#whats-only-tested).
 
-- **After each event, every active region has exactly one active child,** and an active parallel state has all of its children. Even in the middle of a transition, no region has two, and no state is active without its parent.
-- **An inner state's enabled transition wins over its parent's.** A transition is chosen exactly when it's enabled, and none is enabled further in or earlier in the same state.
+### Running a chart
+
+- **When an event finishes, every active region has exactly one active child,** and an active parallel state has all of its children. Even in the middle of a transition, no region has two, and no state is active without its parent.
+- **An inner state's enabled transition wins over its parent's.** A transition is enabled if it's for this event, its state is active, and any guard is true. It's chosen unless an enabled one outranks it, by being further in or earlier in the same state.
 - **Every guard's test is in the trace, with its true result,** if its state is active and it's for this event. If its transition is outranked, the trace says that instead. A button, a sensor or a raised signal is ignored just when no transition is enabled.
 - **Each chosen transition fires, and no other does,** unless an earlier one has left its state. Then the trace says that it's preempted. One that fires ends with its target active.
-- **Exits run from the inside out, and entries from the outside in.** A transition goes out as far as the innermost state that is or holds both of its ends, and leaves every active state in there. It leaves that state too, and enters it again, if it's one of the ends or is parallel. No other state is left, and none is left or entered without a step in the trace.
-- **A transition with both ends in one part of a parallel state, counting the part itself, keeps to that part.** It doesn't leave or enter any state outside it, run the actions of one, or preempt its transitions.
+- **Exits run from the inside out, and entries from the outside in.** Take the innermost state that holds both ends of a transition, which may be one of the ends. Every active state inside it is left. It's left too, and entered again, if it's one of the ends or is parallel. No other state is left, and none is left or entered without a step in the trace.
+- **A transition within one part of a parallel state keeps to that part,** even if it starts or ends at the part itself. No state outside the part is left or entered, runs its actions, or has a transition preempted.
 - **Every action runs once, in its place, and in the order that's written.** A state's exit actions come just before it's left, a transition's own between its exits and its entries, and a state's entry actions just after it's entered. Nothing else changes a variable or raises a signal.
 - **A resumed state goes back to the child that it was last in.** History does that for its target, and deep history at every level inside it too. Any other region starts in its first child, unless the target is inside it.
 - **Each queued event arrives, in order, and finishes before the next begins.** It doesn't finish while a signal is waiting, and signals go in the order that they were raised. The one exception is a run that's given up, which happens just when a signal is still waiting after an event's 1,000 steps.
 - **Only buttons and sensors are heard from the queue.** Any other queued event is refused as it arrives, and changes nothing.
+
+### Watches and Search
+
+Watching begins at the last step of entering the starting states, their entry actions included. The *watched steps* are all those from there on, or just the rests for a watch that's only at rest. Nothing here covers what's true at any other step.
+
 - **A watch that's only at rest trips at exactly the rests where its condition has turned true,** the power-on's included. It never trips in the middle of an event, or while a signal is waiting.
-- **Any other watch trips at exactly the steps where its condition turns true,** from the last step of entering the starting states, their entry actions included. If it's true at that step, it trips there. Sums, comparisons, `and`, `or` and `not` are worked out as [conditions.stet](site/src/machine/conditions.stet) defines them.
-- **If Search says that no order of events can trip a watch, then no queue does,** however long and whatever is in it, at any watched step, the power-on's included. If it says that no queue up to some length does, none does. If it gives a shortest way, no shorter queue trips the watch. For a watch that's only at rest, here and below, the watched steps are the rests.
+- **Any other watch trips at exactly the steps where its condition turns true,** and at the first watched step if it's true there. Sums, comparisons, `and`, `or` and `not` are worked out as [conditions.stet](site/src/machine/conditions.stet) defines them.
+- **If Search says that no order of events can trip a watch, then no queue does,** however long it is, and nor does the power-on. If it says that no queue up to some length does, none does. If it gives a shortest way, no shorter queue trips the watch.
 - **A queue that Search gives does what Search says of it.** Its replay trips the watch in its last event and no sooner, or is given up in its last event. With no events, that's as the power comes on.
-- **A scenario passes exactly when its replay has none of the four failures.** Otherwise it's reported at the earliest, with its event, and with every watch that trips there or every difference. Just the watches that are on and can be read count. If it passes, all of its events were run, and none of those watches was true at any watched step.
-- **Keep and Accept store just what the run had at each rest,** so that run then has no difference, given that no two states or variables share a name. Keep, Accept and Rename are refused just for the reasons above, and then change nothing. None of them, nor Remove, changes another scenario, and Rename changes only the name. There are never more than 30, or two with one name.
+
+### Scenarios and files
+
+- **A scenario fails exactly when a watch trips, an event is refused, the run is given up, or a rest isn't as expected.** The verdict gives the earliest such step and its event, with every watch that trips there or every difference. A watch counts if it's on and has no mistake.
+- **If a scenario passes, all of its events were run,** and no watch that counts was true at any watched step.
+- **Keep and Accept store just what the run had at each rest,** so that run then has no difference. This assumes that no two states, and no two variables, share a name.
+- **Keep, Accept and Rename are refused only for the reasons under [Scenarios](#scenarios),** and then change nothing. None of them, nor Remove, changes another scenario, and Rename changes only the name. There are never more than 30 scenarios, or two with one name.
 - **Ticking or unticking a watch's box changes nothing else in the work,** and switching a watch on or off leaves its box alone.
 - **Applying an edited chart, queuing an event, switching a watch and loading an experiment change no scenario.** For the page's other edits, that's only tested.
-- **A saved file is never refused, and gives back the same chart, queue, watches and scenarios,** which are all that a verdict depends on. That's for any work whose last good chart can be read, whose queues are within their limit, and that has no watch or place in the queue twice. That the page only makes such work is tested.
+- **A saved file opens with the same chart, queue, watches and scenarios,** which are all that a verdict depends on. The proof leaves out one check, which refuses a file whose last good chart can't be read, whose queues are too long, or that lists a watch twice. That this check never refuses work that you've saved is only tested.
 
-The proofs are about calls that return, so they don't rule out a panic or a hang, and the prover takes it that each step's script can be worked out. They start from a chart and a condition that have been read, and end at the trace, a watch's list of steps, the search's finding, a scenario's verdict and a file's text. They take the browser's JSON parser on trust. That the states which were read form a tree, with inner transitions first, is checked each time that a chart is read.
+### What the proofs assume
 
-The rest is only tested:
+They don't rule out a crash or a hang. They trust the browser's JSON parser, and assume that the list of steps that an event has to take can always be worked out. [scripts.stet](site/src/machine/scripts.stet) defines that list, and [traces.stet](site/src/machine/traces.stet) says which step may follow which. That a chart's states form a tree, with inner transitions listed first, is checked each time that it's read.
 
-- Reading the text of a chart or a watch. The whole way from text to trace is compared, step by step, with a separate, plain interpreter on random charts that have variables, guards, actions and history.
+### What's only tested
+
+- Reading the text of a chart or a watch, which includes keeping things in the order that they're written and refusing a name that's used twice. The whole way from text to trace is compared, step by step, with a separate, plain interpreter on random charts that have variables, guards, actions and history.
 - Search's count of situations, that it comes to a verdict at all, and that it reports the trip when a power-on or an event both trips the watch and is given up. Its findings are compared with all that the plain interpreter can reach, at any step and at rests.
 - That work and files from before there was an "Only at rest" box open with it unticked.
 - That a bad file is refused. A file has no checksum, so a change that leaves it well formed, such as another digit, isn't noticed.
-- All that the page shows and does, including handing the queue, the watches and the scenarios to the engine, checking again after each change, the wording of each step, finding and verdict, the bookmarks, the diagram's layout, stopping at a watch, keeping the replay's place, asking before a loss, saving and undo. Verdicts are also compared with the plain interpreter's, on random edits of random charts.
+- All that the page shows and does, including handing the queue, the watches and the scenarios to the engine, passing a watch's trips on to its row and the alarm, checking again after each change, the wording of each step, finding and verdict, the bookmarks, the diagram's layout, stopping at a watch, keeping the replay's place, asking before a loss, saving and undo. [REVIEWS.md](REVIEWS.md) has cases where asking and undo fall short.
+- The whole way from an edit to a scenario's verdict, which is compared with the plain interpreter's on random edits of random charts.
 
 ## Where the brief is silent
 
