@@ -1,12 +1,14 @@
 import json
 import test_tabs { css, open_tab, wait }
-import ./helpers { lit_states, place, queued }
+import ./helpers { choose, lit_states, place, queued }
 import ./samples
 import ./views/editor { write_chart }
 import ./views/watch_list { add_watch }
 import ./work { queue_of }
 
 with test_tabs
+
+const mine = `button a state Mine { on a -> Other } state Other`
 
 test "the chart, a half-typed edit, the queue and the watches all outlast a reload" {
   tab = open_tab("/")
@@ -75,4 +77,25 @@ test "typing that's interrupted by a reload still applies, and by an undo doesn'
   tab.click("Undo")
   wait(1s)
   expect lit_states(tab) == ["Me"] and tab.value("Chart text") == "state Me"
+}
+
+test "undo brings back a replaced chart after 200 more edits, and redo comes all the way forward" {
+  set_time_limit(5m)
+  tab = open_tab("/")
+  write_chart(tab, mine)
+  choose(tab, "A whole wash")
+  tab.click("Replace")
+  for _ in 0..4 {
+    tab.click("Clear")
+    for _ in 0..49 { tab.click("Queue timer") }
+  }
+
+  tab.click("Edit chart")
+  for _ in 0..201 { tab.click("Undo") }
+  expect tab.value("Chart text") == mine
+  tab.click("Undo")
+  expect tab.value("Chart text") == samples.first_draft and tab.is_disabled("Undo")
+  for _ in 0..202 { tab.click("Redo") }
+  expect tab.value("Chart text") == samples.interlocked
+  expect queued(tab) == List<Text>.filled(49, "timer")
 }
