@@ -1,10 +1,14 @@
 import json
-import test_tabs { css, open_tab, wait }
+import random
+import test_tabs { BrowserTab, css, open_tab, role, wait }
 import ./helpers { choose, lit_states, place, queued }
 import ./samples
 import ./views/editor { write_chart }
+import ./views/files { open_file }
+import ./views/scenario_list { full_shelf, keep, open_with, results, three_kept }
 import ./views/watch_list { add_watch }
-import ./work { queue_of }
+import ./work { queue_of, read_saved }
+import ./work_file { write_file }
 
 with test_tabs
 
@@ -98,4 +102,72 @@ test "undo brings back a replaced chart after 200 more edits, and redo comes all
   for _ in 0..202 { tab.click("Redo") }
   expect tab.value("Chart text") == samples.interlocked
   expect queued(tab) == List<Text>.filled(49, "timer")
+}
+
+fn stored_work(tab: BrowserTab) -> Work {
+  text = tab.stored(:local, "work") else return samples.experiments[0].work()
+  read_saved(text) else panic("what the page saves can be read")
+}
+
+fn is_asking(tab: BrowserTab) -> Bool { tab.count(role(:button, "Replace")) > 0 }
+
+type Edit = queue | paste | mistype | watch | scenario | experiment | file
+
+// The number makes each text and name differ from those before it.
+fn make(tab: BrowserTab, kind: Edit, number: Int) {
+  match kind {
+    :queue => tab.click("Queue timer")
+    :paste => write_chart(tab, "{samples.interlocked}# {number}")
+    :mistype => write_chart(tab, "state {number}")
+    :watch => add_watch(tab, "water > {number}")
+    :scenario => keep(tab, "{number}")
+    :experiment => choose(tab, "A whole wash")
+    :file => open_file(tab, write_file(three_kept()))
+  }
+
+  if is_asking(tab) { tab.click("Replace") }
+  wait(3s)
+}
+
+test "undo goes back through every version of the work, and redo forward" {
+  set_time_limit(5m)
+  var session = Edit.all[..] + Edit.all, order = random.new(each(1, 2, 3))
+  order.shuffle(edit session)
+
+  tab = open_tab("/")
+  var versions: List<Work> = [stored_work(tab)]
+  for number, kind in session {
+    make(tab, kind, number)
+    if stored_work(tab) != versions.last() { versions.push(stored_work(tab)) }
+  }
+
+  for earlier in reverse versions[..versions.size - 1] {
+    tab.click("Undo")
+    expect stored_work(tab) == earlier
+  }
+
+  expect tab.is_disabled("Undo")
+  for later in versions[1..] {
+    tab.click("Redo")
+    expect stored_work(tab) == later
+  }
+
+  expect tab.is_disabled("Redo")
+}
+
+test "every edit of a long session can be undone, and the steps share what they didn't change" {
+  set_time_limit(20m)
+  tab = open_with(full_shelf())
+  tab.click("Queue cancel")
+  (before, memory) = (stored_work(tab), tab.memory())
+  for count in 0..1000 {
+    tab.click(if count % 4 == 0 { "Clear" } else { "Queue timer" })
+  }
+
+  // As text, the scenarios alone take over 100 KB.
+  expect (tab.memory() - memory) / 1000 < 3000
+  for _ in 0..1000 { tab.press("control+z") }
+  expect stored_work(tab) == before and results(tab).size == 30
+  tab.click("Undo")
+  expect stored_work(tab) == full_shelf() and tab.is_disabled("Undo")
 }

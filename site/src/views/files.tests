@@ -8,13 +8,13 @@ import ./watch_list { add_watch, click_box }
 
 with test_tabs
 
-fn open_file(tab: BrowserTab, contents: [u8]) {
+pub fn open_file(tab: BrowserTab, contents: [u8]) {
   tab.add_file("work.json", "application/json", contents)
   tab.type(css("input[type=file]"), "work.json")
   wait(1s)
 }
 
-fn saved_file(tab: BrowserTab) -> Text {
+pub fn saved_file(tab: BrowserTab) -> Text {
   tab.click("Save to a file")
   wait(2s)
   tab.downloads().last()?.text() else panic("nothing was downloaded")
