@@ -11,7 +11,8 @@ import ./work { Work }
 const typing_gap = 2s
 const lull = 300ms
 
-var history = History<Work>.new(max_steps: 200)
+// No step is ever forgotten. Each costs little, since it shares the parts that it didn't change.
+var history = History<Work>.new(max_steps: Size.largest())
 var last_typed: Moment? = none
 
 pub live can_undo = @history.can_undo()
