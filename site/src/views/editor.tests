@@ -1,5 +1,5 @@
 import test_tabs { BrowserTab, css, open_tab, role, wait }
-import ../helpers { lit_states, place, queued, sentence }
+import ../helpers { is_in_view, lit_states, place, queued, sentence }
 import ../samples { first_draft }
 
 with test_tabs
@@ -114,4 +114,60 @@ test "a click finds a name or an arrow, whether lines were added or cut, above i
     expect tab.value("Chart text").contains("{line}#")
     tab.press("backspace")
   }
+}
+
+pub fn type_at_end(tab: BrowserTab, text: Str) {
+  tab.click("Edit chart")
+  tab.press_in("Chart text", "control+end")
+  for key in text.chars {
+    tab.press(if key == ' ' { "space" } else { "{key}" })
+  }
+}
+
+test "the undo keys bring back just what was typed or pasted, after the button or another tab" {
+  set_time_limit(120s)
+  tab = open_tab("/")
+  type_at_end(tab, "state Off")
+  tab.click("Undo")
+  type_at_end(tab, "state Idle2")
+  for _ in 0..5 { tab.press("control+z") }
+  expect tab.value("Chart text") == first_draft
+  for _ in 0..5 { tab.press("control+shift+z") }
+  expect tab.value("Chart text") == "{first_draft}state Idle2"
+
+  wait(3s)
+  write_chart(tab, "button a state Mine")
+  tab.press("control+z")
+  expect tab.value("Chart text") == "{first_draft}state Idle2"
+  tab.press("control+shift+z")
+  expect tab.value("Chart text") == "button a state Mine"
+
+  for title in ["Trace", "Edit chart"] { tab.click(title) }
+  tab.press_in("Chart text", "control+z")
+  expect tab.value("Chart text") == "{first_draft}state Idle2" and tab.is_focused("Chart text")
+}
+
+test "an undo key takes the caret to the change, and into view" {
+  set_time_limit(120s)
+  tab = open_tab("/")
+  tab.resize(each(1440, 400), 720)
+  write_chart(tab, first_draft.replace("speed = 50", "speed = 60"))
+  tab.press("control+home")
+  tab.press("control+z")
+  wait(1s)
+  expect tab.value("Chart text") == first_draft
+  expect is_in_view(tab, css(".code-line", text: "entry / speed = 50"), within: css("#sheet"))
+  tab.press("#")
+  expect tab.value("Chart text") == first_draft.replace("speed = 50", "speed = 5#0")
+}
+
+test "the undo key in the field for a new watch leaves the chart and the watches alone" {
+  set_time_limit(120s)
+  tab = open_tab("/")
+  type_at_end(tab, "state Off")
+  tab.type("New watch", "pump")
+  tab.press("enter")
+  for _ in 0..5 { tab.press("control+z") }
+  expect tab.value("Chart text") == "{first_draft}state Off"
+  expect tab.is_checked("Stop on pump") and tab.is_focused("New watch")
 }
