@@ -3,9 +3,9 @@ import random
 import test_tabs { BrowserTab, css, open_tab, role, wait }
 import ./helpers { choose, lit_states, place, queued }
 import ./samples
-import ./views/editor { write_chart }
+import ./views/editor { type_at_end, write_chart }
 import ./views/files { open_file }
-import ./views/scenario_list { full_shelf, keep, open_with, results, three_kept }
+import ./views/scenario_list { full_shelf, keep, open_scenarios, open_with, results, three_kept }
 import ./views/watch_list { add_watch }
 import ./work { queue_of, read_saved }
 import ./work_file { write_file }
@@ -111,12 +111,13 @@ fn stored_work(tab: BrowserTab) -> Work {
 
 fn is_asking(tab: BrowserTab) -> Bool { tab.count(role(:button, "Replace")) > 0 }
 
-type Edit = queue | paste | mistype | watch | scenario | experiment | file
+type Edit = queue | typing | paste | mistype | watch | scenario | experiment | file
 
 // The number makes each text and name differ from those before it.
 fn make(tab: BrowserTab, kind: Edit, number: Int) {
   match kind {
     :queue => tab.click("Queue timer")
+    :typing => type_at_end(tab, " #")
     :paste => write_chart(tab, "{samples.interlocked}# {number}")
     :mistype => write_chart(tab, "state {number}")
     :watch => add_watch(tab, "water > {number}")
@@ -129,10 +130,17 @@ fn make(tab: BrowserTab, kind: Edit, number: Int) {
   wait(3s)
 }
 
-test "undo goes back through every version of the work, and redo forward" {
+// Presses the button, or else one of its keys in the editor, which has to keep the focus.
+fn step(tab: BrowserTab, edit rng: random.Rng, button: Str, keys: [Str]) {
+  key = keys.get(rng.below(keys.size + 1)) else return tab.click(button)
+  tab.press_in("Chart text", key)
+  expect tab.is_focused("Chart text")
+}
+
+test "undo goes back through every version of the work, and redo forward, by key or by button" {
   set_time_limit(5m)
-  var session = Edit.all[..] + Edit.all, order = random.new(each(1, 2, 3))
-  order.shuffle(edit session)
+  var session = Edit.all[..] + Edit.all, rng = random.new(each(1, 2, 3))
+  rng.shuffle(edit session)
 
   tab = open_tab("/")
   var versions: List<Work> = [stored_work(tab)]
@@ -141,15 +149,16 @@ test "undo goes back through every version of the work, and redo forward" {
     if stored_work(tab) != versions.last() { versions.push(stored_work(tab)) }
   }
 
+  tab.click("Edit chart")
   for earlier in reverse versions[..versions.size - 1] {
-    tab.click("Undo")
-    expect stored_work(tab) == earlier
+    step(tab, edit rng, "Undo", ["control+z", "meta+z"])
+    expect stored_work(tab) == earlier and tab.value("Chart text") == earlier.draft
   }
 
   expect tab.is_disabled("Undo")
   for later in versions[1..] {
-    tab.click("Redo")
-    expect stored_work(tab) == later
+    step(tab, edit rng, "Redo", ["control+shift+z", "control+y"])
+    expect stored_work(tab) == later and tab.value("Chart text") == later.draft
   }
 
   expect tab.is_disabled("Redo")
@@ -170,4 +179,41 @@ test "every edit of a long session can be undone, and the steps share what they 
   expect stored_work(tab) == before and results(tab).size == 30
   tab.click("Undo")
   expect stored_work(tab) == full_shelf() and tab.is_disabled("Undo")
+}
+
+test "in any other field, the undo keys change that field's text and nothing else" {
+  set_time_limit(5m)
+  (focused, other) = each(
+    ("New watch", "Chart text"),
+    ("New watch", "Scenario name"),
+    ("Scenario name", "New name"),
+    ("New name", "New watch"),
+  )
+  tab = open_with(three_kept())
+  if other == "Chart text" {
+    tab.click("Edit chart")
+  } else {
+    open_scenarios(tab)
+    tab.click("Rename Wash")
+  }
+
+  tab.press_in(other, "x")
+  tab.press_in(focused, "y")
+  wait(1s)
+  (work, others_text, own_text) = (stored_work(tab), tab.value(other), tab.value(focused))
+  for key in ["control+z", "control+shift+z", "control+y"] {
+    for _ in 0..3 {
+      tab.press(key)
+      expect tab.value(other) == others_text and stored_work(tab) == work
+      expect tab.is_focused(focused) and (tab.value(focused) == own_text) == (key != "control+z")
+    }
+  }
+}
+
+test "the browser's own undo doesn't reach the editor from a dialog or a button" {
+  tab = open_tab("/")
+  type_at_end(tab, "#")
+  tab.click("Help")
+  for key in ["control+z", "escape", "control+y"] { tab.press(key) }
+  expect stored_work(tab).draft == "{samples.first_draft}#" and tab.is_focused("Help")
 }
