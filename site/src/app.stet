@@ -9,6 +9,7 @@ import ./bench
 import ./player
 import ./edits
 import ./views/diagram { Diagram }
+import ./views/editor
 import ./views/experiments { ExperimentMenu, Story }
 import ./views/files { FileButtons }
 import ./views/help { Help }
@@ -44,6 +45,7 @@ view Page() {
     class="page"
     class.stacked={@is_narrow}
     on.keydown={if @listener.press(event, commands.all) is some(order) { commands.obey(order) }}
+    on.beforeinput={editor.confine_browser_undo(event.handle)}
   >
     <header>
       <h1><Icon name={icons.washing_machine}/>"Stepping a Washer’s Statechart"</h1>

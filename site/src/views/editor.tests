@@ -171,3 +171,26 @@ test "the undo key in the field for a new watch leaves the chart and the watches
   expect tab.value("Chart text") == "{first_draft}state Off"
   expect tab.is_checked("Stop on pump") and tab.is_focused("New watch")
 }
+
+test end_of_change {
+  "speed = 60", "speed = 50", 0 => 9
+  "a\nc", "a\nb\nc", 2          => 4
+  "a\nb\nc", "a\nc", 4          => 2
+  "a\nb\nc", "a\nc", 3          => 1
+  "1200", "120", 4              => 3
+  "1200", "120", 0              => 2
+  "# ũ!", "# é!", 0             => 4
+  "state A", "", 7              => 0
+  "", "state A", 0              => 7
+}
+
+test "an undo key leaves the caret alone if the text stays, and Enter still keeps the indent" {
+  tab = open_tab("/")
+  write_chart(tab, "# 🧺\n  state A")
+  tab.click("Clear")
+  for key in ["left", "control+z", "M", "control+z", "N", "end", "enter"] {
+    tab.press_in("Chart text", key)
+  }
+
+  expect tab.value("Chart text") == "# 🧺\n  state NA\n  " and queued(tab).size == 6
+}
