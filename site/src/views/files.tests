@@ -1,5 +1,5 @@
 import test_tabs { BrowserTab, css, open_tab, role, wait }
-import ../helpers { place, queued }
+import ../helpers { lit_states, place, queued }
 import ../samples { experiments, first_draft }
 import ../work_file { write_file }
 import ./editor { write_chart }
@@ -99,4 +99,31 @@ test "a file with 30 full scenarios opens, and outlasts a reload" {
   open_file(tab, write_file(full_shelf()))
   tab.reload()
   expect results(tab) == List<Text>.filled(30, "Passes")
+}
+
+test "a question that's left open is asked again, naming all that another tab has added" {
+  set_time_limit(120s)
+  tab = open_tab("/")
+  file = saved_file(tab)
+  add_watch(tab, "pump")
+  open_file(tab, file)
+  expect tab.is_visible("Replace your watches?")
+
+  other = open_tab("/")
+  write_chart(other, "button a state Mine")
+  other.click("Clear")
+  keep(other, "Boot")
+  before = tab.stored(:local, "work")
+  tab.click("Replace")
+  expect tab.stored(:local, "work") == before
+  expect tab.is_visible("Replace your edited chart and watches and scenarios?")
+
+  if each(true, false) {
+    tab.click("Cancel")
+    expect lit_states(tab) == ["Mine"] and tab.is_checked("Stop on pump")
+    expect results(tab) == ["Passes"]
+  } else {
+    tab.click("Replace")
+    expect saved_file(tab) == file
+  }
 }
