@@ -2,10 +2,14 @@ import json
 import random
 import test_tabs { BrowserTab, css, open_tab, role, wait }
 import ./helpers { choose, lit_states, place, queued }
+import ./language/parser { parse_chart }
+import ./replay/watches { Watch }
 import ./samples
 import ./views/editor { type_at_end, write_chart }
 import ./views/files { open_file }
-import ./views/scenario_list { full_shelf, keep, open_scenarios, open_with, results, three_kept }
+import ./views/scenario_list {
+  full_shelf, keep, open_scenarios, open_with, results, shallow, three_kept,
+}
 import ./views/watch_list { add_watch }
 import ./work { queue_of, read_saved }
 import ./work_file { write_file }
@@ -216,4 +220,57 @@ test "the browser's own undo doesn't reach the editor from a dialog or a button"
   tab.click("Help")
   for key in ["control+z", "escape", "control+y"] { tab.press(key) }
   expect stored_work(tab).draft == "{samples.first_draft}#" and tab.is_focused("Help")
+}
+
+type Offer = file | experiment | search | scenario
+type Meanwhile = chart | longer_queue | watch | scenario | shorter_queue | fewer_watches | nothing
+
+// With a queue and a watch of one's own at stake, these are the parts that the next question has to
+// name, or none if nothing more would be lost.
+table asked_again(offer: Offer, meanwhile: Meanwhile) -> Str? {
+  :file or :experiment | :chart                  => "edited chart and queue and watches"
+  :file or :experiment | :longer_queue or :watch => "queue and watches"
+  :file                | :scenario               => "queue and watches and scenarios"
+  :search or :scenario | :longer_queue           => "queue"
+  _                    | _                       => none
+}
+
+test "every question is asked again just when more would be lost than when it was asked" {
+  set_time_limit(5m)
+  (offer, meanwhile) = (each(Offer.all), each(Meanwhile.all))
+  var work = Work { ..three_kept(), queue: queue_of(["cancel", "cancel"]) }
+  work.watches.push(Watch { text: "pump" })
+  tab = open_with(work)
+  match offer {
+    :file => open_file(tab, write_file(three_kept()))
+    :experiment => choose(tab, "Pause during a drain")
+    :search => {
+      for label in ["Search for a way to trip pump", "Play that queue"] { tab.click(label) }
+    }
+    :scenario => {
+      open_scenarios(tab)
+      tab.click("Show Drain")
+    }
+  }
+
+  match meanwhile {
+    :chart => (work.draft, work.source) = (shallow, shallow)
+    :longer_queue => work.enqueue("start")
+    :watch => work.watches.push(Watch { text: "valve" })
+    :scenario => work.scenarios.keep("Boot", [], Frozen.of(parse_chart(shallow)))
+    :shorter_queue => work.queue.truncate(1)
+    :fewer_watches => work.watches.clear()
+    :nothing => {}
+  }
+
+  tab.store(:local, "work", json.encode(work))
+  tab.click("Replace")
+  if asked_again(offer, meanwhile) is some(parts) {
+    expect stored_work(tab) == work and tab.is_visible("Replace your {parts}?")
+    tab.click("Replace")
+  }
+
+  expect not is_asking(tab) and not queued(tab).has("cancel")
+  tab.click("Undo")
+  expect stored_work(tab) == work
 }
