@@ -4,7 +4,7 @@ import extra/undo { History }
 import widgets/dialog
 import ./bench
 import ./player
-import ./samples
+import ./samples { Loss }
 import ./work { Work }
 
 // Keys that come closer together than this are undone as one.
@@ -83,16 +83,24 @@ pub fn press(event: Str) {
 // Puts something ready-made in place, and goes to its start. Undo doesn't outlast the page, so this
 // asks before it drops anything of the designer's own, and returns false if they say no.
 pub fn start_over(make_change: fn(edit Work)) -> Bool {
-  var fresh = copy bench.current
-  make_change(edit fresh)
-  lost = samples.lost_parts(bench.current, fresh)
-  if not lost.is_empty() {
-    detail = "Undo will bring yours back, until you leave the page or change it in another tab."
-    question = "Replace your {lost.join(" and ")}?"
-    if not await dialog.confirm(question, detail, accept: "Replace") { return false }
+  // Another tab can add to the work while a question is open, so each yes is checked afterward.
+  var agreed = Loss {}
+  loop {
+    var fresh = copy bench.current
+    make_change(edit fresh)
+    loss = samples.loss_of(bench.current, fresh)
+    if agreed.covers(loss) { break }
+    if not await agrees_to(loss, is_asked_again: agreed != Loss {}) { return false }
+    agreed = loss
   }
 
   change(make_change)
   player.go_to_start()
   true
+}
+
+fn agrees_to(loss: Loss, is_asked_again: Bool) -> Bool {
+  why = if is_asked_again { "Your work has changed since you were asked. " } else { "" }
+  detail = "{why}Undo will bring yours back, until you leave the page or change it in another tab."
+  await dialog.confirm("Replace your {loss.parts().join(" and ")}?", detail, accept: "Replace")
 }

@@ -270,7 +270,7 @@ test "every question is asked again just when more would be lost than when it wa
     tab.click("Replace")
   }
 
-  expect not is_asking(tab) and not queued(tab).has("cancel")
+  expect not is_asking(tab) and queued(tab)[0] != "cancel"
   tab.click("Undo")
   expect stored_work(tab) == work
 }

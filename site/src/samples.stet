@@ -1,5 +1,6 @@
 // The charts and the experiments that the page comes with.
 import ./replay/watches { Watch }
+import ./scenarios/shelves { Scenario }
 import ./work { Work, queue_of }
 
 // This draft has a flaw on purpose: a pause unlocks the door, whatever is in the drum.
@@ -65,20 +66,40 @@ pub fn position_of(work: Work) -> Size? {
   )
 }
 
-// Names the parts of `work` that `fresh` hasn't got, and that no experiment could bring back.
-pub fn lost_parts(work: Work, fresh: Work) -> List<Text> {
+// What a designer would lose of their own. `charts` are texts, and a queue goes as a whole.
+pub data Loss {
+  charts: List<Text> = [],
+  queue: List<Text> = [],
+  watches: List<Watch> = [],
+  scenarios: List<Scenario> = [],
+}
+
+// What `work` has that `fresh` hasn't got, and that no experiment could bring back.
+pub fn loss_of(work: Work, fresh: Work) -> Loss {
   kept = [fresh] + experiments.map(experiment => experiment.work())
-  var parts = List<Text>()
-  if not kept.any(other => other.draft == work.draft) { parts.push("edited chart") }
+  var loss = Loss {}
+  if not kept.any(other => other.draft == work.draft) { loss.charts.push(work.draft) }
   queues = kept.map(other => other.events()) + fresh.scenarios.all.map(scenario => scenario.events)
-  if not queues.any(events => events.starts_with(work.events())) { parts.push("queue") }
-  if not work.watches.all(watch => kept.any(other => other.has_watch_like(watch))) {
-    parts.push("watches")
-  }
+  if not queues.any(events => events.starts_with(work.events())) { loss.queue = work.events() }
+  loss.watches = work.watches.filter(watch => not kept.any(other => watch.is_among(other.watches)))
+  loss.scenarios = work.scenarios.all.filter(scenario => not fresh.scenarios.all.has(scenario))
+  loss
+}
 
-  if not work.scenarios.all.all(scenario => fresh.scenarios.all.has(scenario)) {
-    parts.push("scenarios")
-  }
+// Whether someone who has agreed to this has also agreed to lose all of `other`.
+pub fn Loss.covers(self, other: Loss) -> Bool {
+  other.charts.all(chart => @charts.has(chart))
+    and @queue.starts_with(other.queue)
+    and other.watches.all(watch => watch.is_among(@watches))
+    and other.scenarios.all(scenario => @scenarios.has(scenario))
+}
 
+// What a question calls them.
+pub fn Loss.parts(self) -> List<Text> {
+  var parts = List<Text>()
+  if not @charts.is_empty() { parts.push("edited chart") }
+  if not @queue.is_empty() { parts.push("queue") }
+  if not @watches.is_empty() { parts.push("watches") }
+  if not @scenarios.is_empty() { parts.push("scenarios") }
   parts
 }

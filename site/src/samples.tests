@@ -40,6 +40,8 @@ test "a whole wash fills twice, and ends where it began" {
   expect summaries(4).last() == "done Idle · Open · Dry"
 }
 
+fn lost_parts(work: Work, fresh: Work) -> List<Text> { loss_of(work, fresh).parts() }
+
 test "only what the designer has made counts as lost" {
   (first, last) = (experiments[0].work(), experiments[4].work())
   expect lost_parts(first, last).is_empty() and lost_parts(last, first).is_empty()

@@ -30,11 +30,6 @@ pub fn Work.events(self) -> List<Text> { @queue.map(queued => queued.event) }
 
 pub fn Work.has_watch(self, text: Str) -> Bool { @watches.any(watch => watch.text == text) }
 
-// Whether one of its watches trips just where this one does, once both are switched on.
-pub fn Work.has_watch_like(self, other: Watch) -> Bool {
-  @watches.any(watch => watch.text == other.text and watch.is_only_at_rest == other.is_only_at_rest)
-}
-
 pub fn Work.is_queue_full(self) -> Bool { @queue.size >= max_queue }
 
 pub fn Work.enqueue(edit self, event: Str) {

@@ -8,6 +8,11 @@ import ../machine/traces { Step, Trace, follows }
 
 pub data Watch { key text: Text, is_on: Bool = true, is_only_at_rest: Bool = false }
 
+// Whether one of these trips just where it does, once both are switched on.
+pub fn Watch.is_among(self, others: [Watch]) -> Bool {
+  others.any(other => other.text == @text and other.is_only_at_rest == @is_only_at_rest)
+}
+
 // A watch whose text has been read, for one chart.
 pub data Lookout { text: Text, condition: Condition, is_only_at_rest: Bool }
 
