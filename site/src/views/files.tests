@@ -127,3 +127,28 @@ test "a question that's left open is asked again, naming all that another tab ha
     expect saved_file(tab) == file
   }
 }
+
+fn leave_running_with_empty_editor(tab: BrowserTab, chart: Str) {
+  write_chart(tab, chart)
+  for key in ["control+a", "backspace"] { tab.press(key) }
+  wait(1s)
+}
+
+test "a file asks before it replaces the last good chart, though the editor's text is the same" {
+  set_time_limit(120s)
+  tab = open_tab("/")
+  leave_running_with_empty_editor(tab, "state First")
+  file = saved_file(tab)
+  open_file(tab, file)
+  expect tab.count(role(:button, "Replace")) == 0
+
+  leave_running_with_empty_editor(tab, "state Second")
+  open_file(tab, file)
+  expect tab.is_visible("Replace your edited chart?")
+  tab.click("Cancel")
+  tab.reload()
+  expect lit_states(tab) == ["Second"]
+  open_file(tab, file)
+  tab.click("Replace")
+  expect lit_states(tab) == ["First"]
+}
