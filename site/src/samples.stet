@@ -103,3 +103,41 @@ pub fn Loss.parts(self) -> List<Text> {
   if not @scenarios.is_empty() { parts.push("scenarios") }
   parts
 }
+
+// Where a part of the work can still be had from, once `fresh` has taken its place.
+spec fn still_to_hand(fresh: Work) -> [Work] {
+  [fresh] + experiments.map(experiment => experiment.work())
+}
+
+// Every part of the work can still be had, unless the question named it and it was agreed to.
+pub proof fn nothing_goes_unasked(work: Work, fresh: Work, agreed: Loss) {
+  require agreed.covers(loss_of(work, fresh))
+
+  spec named = agreed.parts()
+  claim (named.has("edited chart") and agreed.charts.has(work.draft))
+    or any other in still_to_hand(fresh) { other.draft == work.draft }
+  claim (named.has("edited chart") and agreed.charts.has(work.source))
+    or any other in still_to_hand(fresh) { other.source == work.source }
+  claim (named.has("queue") and agreed.queue.starts_with(work.events()))
+    or (any other in still_to_hand(fresh) { other.events().starts_with(work.events()) })
+    or any scenario in fresh.scenarios.all { scenario.events.starts_with(work.events()) }
+  claim every watch in work.watches {
+    (named.has("watches") and has_either_way(agreed.watches, watch))
+      or any other in still_to_hand(fresh) { has_either_way(other.watches, watch) }
+  }
+
+  claim every scenario in work.scenarios.all {
+    (named.has("scenarios") and agreed.scenarios.has(scenario)) or fresh.scenarios.all.has(scenario)
+  }
+}
+
+// A watch isn't lost by being switched on or off.
+spec fn has_either_way(watches: [Watch], watch: Watch) -> Bool {
+  watches.has(Watch { ..watch, is_on: true }) or watches.has(Watch { ..watch, is_on: false })
+}
+
+// Nothing is asked if nothing would change, and one yes is enough while the work stays as it is.
+pub proof fn nothing_is_asked_in_vain(work: Work, fresh: Work) {
+  claim Loss {}.covers(loss_of(work, work))
+  claim loss_of(work, fresh).covers(loss_of(work, fresh))
+}
