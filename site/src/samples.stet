@@ -66,7 +66,8 @@ pub fn position_of(work: Work) -> Size? {
   )
 }
 
-// What a designer would lose of their own. `charts` are texts, and a queue goes as a whole.
+// What a designer would lose of their own. `charts` may have the editor's text and the last good
+// chart, and a queue goes as a whole.
 pub data Loss {
   charts: List<Text> = [],
   queue: List<Text> = [],
@@ -79,6 +80,7 @@ pub fn loss_of(work: Work, fresh: Work) -> Loss {
   kept = [fresh] + experiments.map(experiment => experiment.work())
   var loss = Loss {}
   if not kept.any(other => other.draft == work.draft) { loss.charts.push(work.draft) }
+  if not kept.any(other => other.source == work.source) { loss.charts.push(work.source) }
   queues = kept.map(other => other.events()) + fresh.scenarios.all.map(scenario => scenario.events)
   if not queues.any(events => events.starts_with(work.events())) { loss.queue = work.events() }
   loss.watches = work.watches.filter(watch => not kept.any(other => watch.is_among(other.watches)))

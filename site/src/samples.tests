@@ -59,6 +59,12 @@ test "only what the designer has made counts as lost" {
   expect lost_parts(own, own).is_empty()
 }
 
+test "the last good chart counts as lost, unless an experiment could bring it back" {
+  emptied = Work { ..experiments[0].work(), draft: "" }
+  own = Work { ..emptied, source: "state Mine" }
+  expect lost_parts(own, emptied) == ["edited chart"] and lost_parts(emptied, own).is_empty()
+}
+
 test "a box that would change counts as lost, unless an experiment could bring it back" {
   plain = experiments[0].work()
   var ticked = copy plain

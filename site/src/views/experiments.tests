@@ -29,6 +29,16 @@ test "an experiment asks before it replaces an edited chart" {
     and tab.texts(css(".story h3")) == ["A whole wash"]
 }
 
+test "nothing asks about a chart that has just been typed over, and is about to stop running" {
+  tab = open_tab("/")
+  write_chart(tab, "state Mine")
+  tab.press("control+a")
+  tab.paste("Chart text", first_draft)
+  expect lit_states(tab) == ["Mine"]
+  choose(tab, "A whole wash")
+  expect tab.texts(css(".story h3")) == ["A whole wash"]
+}
+
 test "the next experiment asks before it drops a watch that someone has added" {
   tab = open_tab("/")
   add_watch(tab, "in Open and speed > 0")
