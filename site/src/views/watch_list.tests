@@ -1,5 +1,5 @@
 import test_tabs { BrowserTab, css, open_tab, role, wait }
-import ../helpers { choose, lit_states, place, queued, sentence }
+import ../helpers { choose, is_in_view, lit_states, place, queued, sentence }
 import ../replay/search { endless_at_b }
 import ../replay/watches { self_test }
 import ./editor { write_chart }
@@ -274,4 +274,25 @@ test "a queue that Search has found for a watch that's only at rest plays to tha
   tab.click("Play that queue")
   wait(30s)
   expect place(tab) == "47 / 47" and tab.texts(css(".alarm strong")) == [unlocked]
+}
+
+fn is_in_list(tab: BrowserTab, target: Str, window_height: Int) -> Bool {
+  is_in_view(tab, target, within: css(".watches ul"), window_height: window_height)
+}
+
+test "the last watch's answer and a fifth watch come into view, and the replay stays put" {
+  set_time_limit(120s)
+  (width, height) = each((1440, 900), (1280, 720))
+  tab = open_tab("/")
+  tab.resize(width, height)
+  for watch in ["in Open and speed > 0", "in Running and not in Locked"] { add_watch(tab, watch) }
+  tab.click("Search for a way to trip in Running and not in Locked")
+  expect tab.texts(css(".finding")) == ["The shortest way is door_closed → start. Play that queue"]
+  expect is_in_list(tab, css(".finding"), height)
+  for watch in ["pump", "valve"] {
+    add_watch(tab, watch)
+    expect is_in_list(tab, css(".watches li:last-child"), height)
+  }
+
+  expect place(tab) == "8 / 71"
 }
