@@ -1,6 +1,6 @@
 import json
 import test_tabs { BrowserTab, css, open_tab, role, wait }
-import ../helpers { choose, place, queued }
+import ../helpers { choose, is_in_view, place, queued }
 import ../language/parser { parse_chart }
 import ../samples { experiments, interlocked }
 import ../scenarios/verdicts { endless_pair, pair }
@@ -310,4 +310,29 @@ test "clicking and typing at random among scenarios breaks nothing" {
   tab = open_with(three_kept())
   open_scenarios(tab)
   tab.run_random_steps(40)
+}
+
+test "a scenario that's kept, and the answer to Accept or Rename, come into view in a long list" {
+  set_time_limit(120s)
+  var work = Work { ..three_kept(), draft: pair, source: pair, queue: [] }
+  for count in 4..9 {
+    work.scenarios.keep("{count}", [], Frozen.of(parse_chart(pair)))
+  }
+
+  tab = open_with(work)
+  tab.resize(each(1280, 375), 720)
+  list = css(".scenarios ul")
+  keep(tab, "Last")
+  expect is_in_view(tab, css(".scenario:last-child"), within: list)
+
+  // This chart refuses Wash's events.
+  tab.focus("Accept Wash")
+  tab.scroll_by(list, 0.0, 2000.0)
+  tab.press("enter")
+  expect is_in_view(tab, css(".scenario:nth-child(3) [role=alert]"), within: list)
+
+  tab.click("Rename Last")
+  tab.type("New name", "Wash")
+  tab.press("enter")
+  expect is_in_view(tab, css(".scenario:last-child [role=alert]"), within: list)
 }

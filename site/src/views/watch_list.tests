@@ -296,3 +296,25 @@ test "the last watch's answer and a fifth watch come into view, and the replay s
 
   expect place(tab) == "8 / 71"
 }
+
+test "every watch that's added, and every answer, is in view wherever the list was scrolled to" {
+  set_time_limit(5m)
+  (width, height) = each((1440, 900), (1000, 600), (375, 700))
+  watches: List<Text> = ["pump", "speed < 0", "in Done", "heater or valve or pump or rinses > 0"]
+  tab = open_tab("/")
+  tab.resize(width, height)
+  for watch in watches {
+    add_watch(tab, watch)
+    expect is_in_list(tab, css(".watches li:last-child"), height)
+  }
+
+  // The second time, each answer is there already. A key doesn't scroll the list as a click would.
+  for _ in 0..2 {
+    for place, watch in watches {
+      tab.focus("Search for a way to trip {watch}")
+      tab.scroll_by(css(".watches ul"), 0.0, -2000.0)
+      tab.press("enter")
+      expect is_in_list(tab, css(".watches li:nth-child({place + 3}) .finding"), height)
+    }
+  }
+}
