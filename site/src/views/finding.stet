@@ -5,7 +5,7 @@ import ../player
 import ../replay/search { Finding }
 import ../work { queue_of }
 
-pub view FindingNote(watch: Str, finding: Finding) {
+pub view FindingNote(watch: Str, finding: Finding, ...p) {
   action play(events: List<Text>) {
     skip if running
 
@@ -17,7 +17,7 @@ pub view FindingNote(watch: Str, finding: Finding) {
     if is_loaded { player.play_or_stop() }
   }
 
-  <p class="finding" class.safe={finding is :unreachable(_)} role="status">
+  <p class="finding" class.safe={finding is :unreachable(_)} role="status" ...>
     {explain(finding)}
     if finding is :reachable(events) | :endless(events) and not events.is_empty() {
       " " <button class="link" on.click={play(events)}>"Play that queue"</button>

@@ -64,6 +64,7 @@ view KeepForm() {
     }
 
     @typed = ""
+    Window.scroll_into_view("scenario-{bench.scenarios.all.size - 1}")
   }
 
   <div class="keep">
@@ -118,6 +119,8 @@ view ScenarioRow(place: Size, scenario: Scenario) {
   }
 
   fn accept() {
+    // This waits for the answer to be drawn, if there is one.
+    Window.scroll_into_view("accept-answer-{place}")
     edits.change(work => work.scenarios.accept(place, bench.chart)) catch refusal {
       @problem = refusal_text(refusal, scenario.events)
       return
@@ -126,7 +129,7 @@ view ScenarioRow(place: Size, scenario: Scenario) {
     @was_accepted = true
   }
 
-  <li class="scenario" class.failing={@verdict is :fails_at(_)}>
+  <li id="scenario-{place}" class="scenario" class.failing={@verdict is :fails_at(_)}>
     <header>
       <Icon name={icon_for(@verdict)}/>
       <h3>{scenario.name}</h3>
@@ -151,9 +154,10 @@ view ScenarioRow(place: Size, scenario: Scenario) {
         />
       </div>
     }
-    if @problem is some(message) { <p class="danger" role="alert">{message}</p> }
-    if @was_accepted and @verdict is :fails_at(Failure { reason: :trips(_), .. }) {
-      <p class="muted" role="status">"Accept can't silence a watch."</p>
+    if @problem is some(message) {
+      <p id="accept-answer-{place}" class="danger" role="alert">{message}</p>
+    } else if @was_accepted and @verdict is :fails_at(Failure { reason: :trips(_), .. }) {
+      <p id="accept-answer-{place}" class="muted" role="status">"Accept can't silence a watch."</p>
     }
   </li>
 }
@@ -168,6 +172,7 @@ view RenameForm(place: Size) {
   fn rename() {
     edits.change(work => work.scenarios.rename(place, @new_name)) catch refusal {
       @problem = refusal_text(refusal, [])
+      Window.scroll_into_view("rename-problem")
       return
     }
 
@@ -185,7 +190,9 @@ view RenameForm(place: Size) {
     <button>"Rename"</button>
     <button type="button" class="ghost" on.click={@renamed = none}>"Cancel"</button>
   </form>
-  if @problem is some(message) { <p class="danger" role="alert">{message}</p> }
+  if @problem is some(message) {
+    <p id="rename-problem" class="danger" role="alert">{message}</p>
+  }
 }
 
 fn icon_for(verdict: Verdict?) -> icons.Drawing {

@@ -14,13 +14,15 @@ pub view WatchList() {
   <section class="watches" aria-label="Watches">
     <h2>"Watches " <small>"stop the replay when they turn true"</small></h2>
     <ul tabindex="-1">
-      for report in bench.reports key report.watch.text { <WatchRow report={report}/> }
+      for place, report in bench.reports key report.watch.text {
+        <WatchRow place={place} report={report}/>
+      }
     </ul>
     <NewWatch/>
   </section>
 }
 
-view WatchRow(report: Report) {
+view WatchRow(place: Size, report: Report) {
   // A finding only holds for the chart's text and the box as they were, so it's kept with those.
   var searched: ((Text, Bool), Finding)? = none
   live question = (bench.current.source, report.watch.is_only_at_rest)
@@ -32,9 +34,10 @@ view WatchRow(report: Report) {
     }
 
     @searched = (@question, search(bench.chart, lookout, max_queue))
+    Window.scroll_into_view("finding-{place}")
   }
 
-  <li class.tripped={player.tripped.has(@text)}>
+  <li id="watch-{place}" class.tripped={player.tripped.has(@text)}>
     <input
       type="checkbox"
       aria-label="Stop on {@text}"
@@ -61,7 +64,7 @@ view WatchRow(report: Report) {
       <RestBox watch={report.watch}/>
     </div>
     if @searched is some((asked, finding)) and asked == @question {
-      <FindingNote watch={@text} finding={finding}/>
+      <FindingNote id="finding-{place}" watch={@text} finding={finding}/>
     }
   </li>
 }
@@ -110,6 +113,7 @@ view NewWatch() {
     } else {
       edits.change(work => work.watches.push(Watch { text: guard.text }))
       (@typed, @problem) = ("", none)
+      Window.scroll_into_view("watch-{bench.watches.size - 1}")
     }
   }
 
