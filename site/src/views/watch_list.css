@@ -1,6 +1,6 @@
 .watches { display: grid; flex: none; grid-template-columns: minmax(0, 1fr); gap: 6px; padding: 10px 12px; border-top: 1px solid var(--border) }
 h2 small { margin-inline-start: 6px; font-size: 12px; font-weight: 400; letter-spacing: 0; text-transform: none }
-ul { max-height: 26dvh; margin: 0 -6px; padding: 0; overflow: auto; list-style: none }
+ul { max-height: 26dvh; margin: 0 -6px; padding: 0; overflow: auto; scroll-padding-block: 5px; list-style: none }
 li { display: flex; flex-wrap: wrap; align-items: center; gap: 2px; margin: 0; padding: 3px 0 3px 6px; border-radius: 8px }
 li.tripped { background: color-mix(in oklab, var(--alarm) 11%, transparent) }
 .about { display: flex; flex-basis: 100%; align-items: start; justify-content: space-between; gap: 8px; padding-inline: 26px 6px }
