@@ -18,7 +18,15 @@ It's written in Stet, whose pages are experimental, and has only been tried in C
 - **Add a watch,** such as `in Open and speed > 0`. Tick **Only at rest** to leave out what's true only in the middle of an event. Its **Search** button tries every order of events. It gives the shortest that trips the watch, says that none can, or says how far it got.
 - **Keep a queue as a scenario,** and see which later edits break it. **Save to a file** to hand the work to a colleague.
 
-Your work is saved in the browser, though one that crashes can lose the last minute of it. Edits can be undone until you leave the page or change it in another tab. An experiment, a file, or a queue from Search or a scenario asks before it replaces anything of your own.
+Your work is saved in the browser, though one that crashes can lose the last minute of it. A watch or a scenario that you've just added is scrolled into view, and so is the answer to Search, Accept or Rename. An answer that's taller than its list shows from its start.
+
+## Undoing and replacing
+
+- **Every edit can be undone and redone,** however many there have been, until you leave the page or change it in another tab. Typing with no pause of two seconds is one edit.
+- **In the editor, Ctrl+Z and Ctrl+Shift+Z do what the Undo and Redo buttons do,** and Ctrl+Y redoes too. The editor keeps the focus. If its text changes, the caret goes to the end of the change, and into view.
+- **In any other text field,** those keys can only change that field's own text.
+- **An experiment, a file, or a queue from Search or a scenario asks before it replaces anything of your own.** Your chart is both the editor's text and the last good chart, which may still be running.
+- **Replace drops only what would have been lost when the question was asked.** If another tab has added to that, it asks again and names all of it. So a question about your watches comes again if there's one more of them, but not if there's one fewer.
 
 ## Watches that look only at rest
 
@@ -86,6 +94,13 @@ Watching begins at the last step of entering the starting states, their entry ac
 - **Applying an edited chart, queuing an event, switching a watch and loading an experiment change no scenario.** For the page's other edits, that's only tested.
 - **A saved file opens with the same chart, queue, watches and scenarios,** which are all that a verdict depends on. The proof leaves out one check, which refuses a file whose last good chart can't be read, whose queues are too long, or that lists a watch twice. That this check never refuses work that you've saved is only tested.
 
+### Asking before a loss
+
+- **What a question is about leaves nothing out.** The editor's text, the last good chart, the queue, each watch and each scenario is either among what was agreed to, under a part that the question names, or is still there afterward or in an experiment. A queue counts as there if it's the start of one that is, or of a scenario's, and a watch whether it's on or off.
+- **There's nothing to ask if nothing would change,** and one yes is enough while the work stays as it is.
+
+That's the working out of what would be lost. That the page shows the question, and works it out again after each yes, is only tested.
+
 ### What the proofs assume
 
 They don't rule out a crash or a hang. They trust the browser's JSON parser, and assume that the list of steps that an event has to take can always be worked out. [scripts.stet](site/src/machine/scripts.stet) defines that list, and [traces.stet](site/src/machine/traces.stet) says which step may follow which. That a chart's states form a tree, with inner transitions listed first, is checked each time that it's read.
@@ -96,7 +111,7 @@ They don't rule out a crash or a hang. They trust the browser's JSON parser, and
 - Search's count of situations, that it comes to a verdict at all, and that it reports the trip when a power-on or an event both trips the watch and is given up. Its findings are compared with all that the plain interpreter can reach, at any step and at rests.
 - That work and files from before there was an "Only at rest" box open with it unticked.
 - That a bad file is refused. A file has no checksum, so a change that leaves it well formed, such as another digit, isn't noticed.
-- All that the page shows and does, including handing the queue, the watches and the scenarios to the engine, passing a watch's trips on to its row and the alarm, checking again after each change, the wording of each step, finding and verdict, the bookmarks, the diagram's layout, stopping at a watch, keeping the replay's place, asking before a loss, saving and undo. [REVIEWS.md](REVIEWS.md) has cases where asking and undo fall short.
+- All that the page shows and does, including handing the queue, the watches and the scenarios to the engine, passing a watch's trips on to its row and the alarm, checking again after each change, the wording of each step, finding and verdict, the bookmarks, the diagram's layout, stopping at a watch, keeping the replay's place, asking before a loss, scrolling into view, saving, undo and its keys. The longest session that's tested has 1,000 edits, and its speed was only measured by hand.
 - The whole way from an edit to a scenario's verdict, which is compared with the plain interpreter's on random edits of random charts.
 
 ## Where the brief is silent
@@ -115,7 +130,7 @@ They don't rule out a crash or a hang. They trust the browser's JSON parser, and
 
 ## The code
 
-All of it is in site/src. machine/ is the engine and its proofs, language/ reads a chart's text, diagram/ places boxes and routes arrows, replay/ has the narration, the watches and the search, and scenarios/ keeps and judges scenarios. None of those has a var or a view. In machine/, scripts.stet, history.stet, promises.stet and determinism.stet are only for the prover, as are the lemmas in each proofs/ folder. work_file.stet writes and reads a file. The page's state is in bench.stet, player.stet, checker.stet and edits.stet, and views/ draws it.
+All of it is in site/src. machine/ is the engine and its proofs, language/ reads a chart's text, diagram/ places boxes and routes arrows, replay/ has the narration, the watches and the search, and scenarios/ keeps and judges scenarios. None of those has a var or a view. In machine/, scripts.stet, history.stet, promises.stet and determinism.stet are only for the prover, as are the lemmas in each proofs/ folder. work_file.stet writes and reads a file, and samples.stet has the experiments and works out what a change would lose. The page's state is in bench.stet, player.stet, checker.stet and edits.stet, and views/ draws it.
 
 It uses Stet's look, icons, panes, zoomable, sortable, code_view, undo, dialog, tabs, menus, toasts, uploads, tooltips and shortcuts. It leaves these:
 
