@@ -71,6 +71,21 @@ test "the keys move the replay, but leave a text field its own" {
   expect place(tab) == "15 / 71" and tab.value("New watch") == "pump"
 }
 
+test "the keys rewind an event, play and stop, with the focus on no control" {
+  tab = open_tab("/")
+  tab.type("Pace", "Slow")
+  tab.type("Step", "20")
+  tab.click(css("h1"))
+  tab.press("shift+left")
+  expect place(tab) == "13 / 71"
+  tab.press("p")
+  expect place(tab) == "14 / 71" and tab.texts(css(".play")) == ["Stop"]
+  tab.press("p")
+  expect tab.texts(css(".play")) == ["Play"]
+  wait(5s)
+  expect place(tab) == "14 / 71"
+}
+
 test "the help opens and closes" {
   tab = open_tab("/")
   tab.click("Help")

@@ -1,7 +1,8 @@
 import test_tabs { css, open_tab, wait }
+import ../helpers { lit_states, place }
 import ../machine/engine { run_text }
 import ../machine/random_charts { random_chart_text }
-import ./editor { write_chart }
+import ./editor { start_with_chart, write_chart }
 
 with test_tabs
 
@@ -33,6 +34,33 @@ test "deep history is marked with a star, and has a bookmark at every level" {
   for _ in 0..5 { tab.click("Finish an event") }
   expect tab.texts(css(".state:has(.bookmark) > .name")) == ["Washing", "Tumbling"]
   expect tab.texts(css(".history text")) == ["H*"]
+}
+
+test "plain history has no star, and a bookmark on only the child" {
+  tab = open_tab("/")
+  start_with_chart(
+    tab,
+    `button a, b state Away { on a -> history Home } `
+      + `state Home { on b -> Away state One { on a -> Two } state Two { state Inner } }`,
+  )
+  for event in ["a", "a", "b"] { tab.click("Queue {event}") }
+  wait(15s)
+  expect place(tab) == "21 / 21" and lit_states(tab) == ["Away"]
+  expect tab.texts(css(".history text")) == ["H"]
+  expect tab.texts(css(".state:has(.bookmark) > .name")) == ["Two"]
+}
+
+test "a long label is cut to six lines, and the trace still has every action" {
+  tab = open_tab("/")
+  start_with_chart(
+    tab,
+    `button a var n = 0 state A { on a [n < 9] / n = 1, n = 2, n = 3, n = 4, n = 5 -> B } state B`,
+  )
+  expect tab.texts(css(".arrow > text")) == ["a", "[n < 9]", "/ n = 1", "/ n = 2", "/ n = 3", "…"]
+  tab.click("Queue a")
+  tab.click("Trace")
+  expect tab.texts(css("#trace [data-tag=action] .summary"))
+    == ["n = 1", "n = 2", "n = 3", "n = 4", "n = 5"]
 }
 
 test "an outranked transition is shown beside the one that beat it" {

@@ -11,6 +11,11 @@ pub fn write_chart(tab: BrowserTab, text: Str) {
   wait(1s)
 }
 
+pub fn start_with_chart(tab: BrowserTab, text: Str) {
+  tab.click("Clear")
+  write_chart(tab, text)
+}
+
 test "adding a guard rewinds to before the pause, which then leaves the door locked" {
   tab = open_tab("/")
   tab.click("Turns true at step 63")

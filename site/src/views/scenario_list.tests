@@ -224,6 +224,23 @@ test "a bad name is refused for keeping and for renaming, and a good one can be 
   expect names(tab) == ["Boot", "Pair"] and not tab.is_visible("New name")
 }
 
+test "a canceled rename leaves no trace, and a scenario that's redone has its buttons back" {
+  tab = open_tab("/")
+  keep(tab, "Drain")
+  tab.click("Rename Drain")
+  tab.type("New name", "Other")
+  tab.click("Cancel")
+  expect names(tab) == ["Drain"] and results(tab) == ["Fails at step 63, in event 5, pause"]
+  tab.click("Rename Drain")
+  expect tab.value("New name") == "Drain"
+
+  tab.click("Undo")
+  expect names(tab).is_empty()
+  tab.click("Redo")
+  expect names(tab) == ["Drain"] and not tab.is_visible("New name")
+  expect tab.texts(css(".scenario button")) == ["Show", "Accept", "Rename", "Remove"]
+}
+
 // 30 scenarios of 60 events, each of which resumes a wash as Resume does.
 pub fn full_shelf() -> Work {
   events = experiments[2].work().events() + List<Text>.filled(54, "timer")

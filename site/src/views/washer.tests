@@ -1,4 +1,6 @@
 import test_tabs { BrowserTab, css, open_tab }
+import ../helpers { place, sentence }
+import ./editor { start_with_chart }
 
 with test_tabs
 
@@ -43,4 +45,23 @@ test "the drum races in a spin, and slows at a pause" {
   expect tab.attribute(css(".washer > svg"), "data-motion") == "racing"
   tab.click("Finish an event")
   expect tab.attribute(css(".washer > svg"), "data-motion") == "spinning"
+}
+
+test "a number that stops at its lowest says so" {
+  tab = open_tab("/")
+  start_with_chart(tab, `button a var n = -999998 state A { on a / n = n - 5 }`)
+  tab.click("Queue a")
+  tab.type("Step", "5")
+  expect place(tab) == "5 / 6" and tab.texts(css(".washer dd")) == ["-999999"]
+  expect sentence(tab)
+    == "The transition's action changes n from -999998 to -999999, the furthest that a number goes."
+}
+
+test "the drawing makes do with values beyond its range, and the variables show them as they are" {
+  tab = open_tab("/")
+  start_with_chart(tab, `var water = 250, speed = -700 state Program { state Centrifuging }`)
+  expect description(tab)
+    == "The washer's door is shut but unlocked. Its drum is racing, and 100% full."
+  expect tab.texts(css(".display")) == ["Centrifugi"]
+  expect tab.texts(css(".washer dd")) == ["250", "-700"]
 }

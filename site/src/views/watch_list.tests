@@ -2,7 +2,7 @@ import test_tabs { BrowserTab, css, open_tab, role, wait }
 import ../helpers { choose, is_in_view, lit_states, place, queued, sentence }
 import ../replay/search { endless_at_b }
 import ../replay/watches { self_test }
-import ./editor { write_chart }
+import ./editor { start_with_chart, type_at_end, write_chart }
 
 with test_tabs
 
@@ -121,6 +121,36 @@ test "a finding goes when the chart changes, and the interlock leaves nothing to
   expect tab.count(css(".finding")) == 0
   tab.click("Search for a way to trip water > 0 and not locked")
   expect tab.has_text(css(".finding"), "No order of events can trip it.")
+}
+
+test "a finding stays through a new event, switching off and a mistake, until an edit applies" {
+  set_time_limit(120s)
+  found: List<Text> = ["The shortest way is door_closed → start → pause. Play that queue"]
+  tab = open_tab("/")
+  tab.click("Search for a way to trip {unlocked}")
+  for label in ["Queue timer", "Stop on {unlocked}"] {
+    tab.click(label)
+    expect tab.texts(css(".finding")) == found
+  }
+
+  type_at_end(tab, "!")
+  wait(1s)
+  expect tab.count(css(".mistaken")) == 1 and tab.texts(css(".finding")) == found
+  for key in ["backspace", "#"] { tab.press(key) }
+  wait(1s)
+  expect tab.count(css(".finding")) == 0
+}
+
+test "a watch with a mistake can't be searched, and a state that nothing enters is ruled out" {
+  tab = open_tab("/")
+  start_with_chart(tab, "button a state A state B")
+  expect tab.is_disabled("Search for a way to trip {unlocked}")
+  add_watch(tab, "in B")
+  tab.click("Search for a way to trip in B")
+  expect tab.texts(css(".finding")) == [
+    "No order of events can trip it. "
+      + "Every button and sensor was tried in the 1 situation that the chart can reach.",
+  ]
 }
 
 test "a search that's cut short, or meets endless signals, isn't shown as safe" {
