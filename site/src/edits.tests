@@ -1,15 +1,13 @@
 import json
 import random
 import test_tabs { BrowserTab, css, open_tab, role, wait }
+import ./fixtures { chart_of, full_shelf, shallow, three_kept }
 import ./helpers { choose, lit_states, place, queued }
-import ./language/parser { parse_chart }
 import ./replay/watches { Watch }
 import ./samples
 import ./views/editor { type_at_end, write_chart }
 import ./views/files { open_file }
-import ./views/scenario_list {
-  full_shelf, keep, open_scenarios, open_with, results, shallow, three_kept,
-}
+import ./views/scenario_list { keep, open_scenarios, open_with, results }
 import ./views/watch_list { add_watch }
 import ./work { queue_of, read_saved }
 import ./work_file { write_file }
@@ -257,7 +255,7 @@ test "every question is asked again just when more would be lost than when it wa
     :chart => (work.draft, work.source) = (shallow, shallow)
     :longer_queue => work.enqueue("start")
     :watch => work.watches.push(Watch { text: "valve" })
-    :scenario => work.scenarios.keep("Boot", [], Frozen.of(parse_chart(shallow)))
+    :scenario => work.scenarios.keep("Boot", [], chart_of(shallow))
     :shorter_queue => work.queue.truncate(1)
     :fewer_watches => work.watches.clear()
     :nothing => {}

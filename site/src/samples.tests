@@ -1,6 +1,5 @@
 // Each experiment has to do what its story says.
-import ./language/parser { parse_chart }
-import ./machine/engine { run_text }
+import ./fixtures { chart_of, run_text }
 import ./replay/narration { narrate }
 import ./replay/watches { report_on }
 
@@ -80,7 +79,7 @@ test "a box that would change counts as lost, unless an experiment could bring i
 
 test "an experiment leaves the scenarios, so a queue that one holds isn't lost" {
   var own = Work { ..experiments[0].work(), queue: queue_of(["cancel", "cancel"]) }
-  own.scenarios.keep("Twice", own.events(), Frozen.of(parse_chart(first_draft)))
+  own.scenarios.keep("Twice", own.events(), chart_of(first_draft))
   var fresh = copy own
   experiments[4].load_into(edit fresh)
   expect fresh.scenarios == own.scenarios and fresh.queue == experiments[4].work().queue

@@ -1,3 +1,5 @@
+import ./fixtures { chart_of }
+
 test "a line is found in the draft among others that read the same, unless it has been changed" {
   work = Work { source: "a\nsame\nb\nsame", draft: "new\na\nsame\nB\nnew\nsame" }
   expect [1, 2, 3, 4].map(line => work.draft_line(line)) == [2, 3, 3, 6]
@@ -19,9 +21,7 @@ test "a watch that was saved before there was a box isn't only at rest" {
 test "saved scenarios are read back, unless the page couldn't have made them" {
   source = "button a var n = 7 state A"
   var work = Work { draft: source, source }
-  for name in ["One", "Two"] {
-    work.scenarios.keep(name, ["a"], Frozen.of(parse_chart(source)))
-  }
+  for name in ["One", "Two"] { work.scenarios.keep(name, ["a"], chart_of(source)) }
 
   saved = json.encode(work)
   expect read_saved(saved) == work

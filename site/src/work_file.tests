@@ -1,4 +1,4 @@
-import ./language/parser { parse_chart }
+import ./fixtures { chart_of }
 import ./machine/random_charts { random_chart_text }
 import ./samples { first_draft }
 
@@ -7,9 +7,7 @@ const source = "button a var n = 7 state A"
 fn work_with(count: Int, events: [Text]) -> Work {
   var work = Work { draft: source, source, queue: queue_of(events) }
   work.watches.push(Watch { text: "in A", is_on: false })
-  for at in 0..count {
-    work.scenarios.keep("No. {at}", events, Frozen.of(parse_chart(source)))
-  }
+  for at in 0..count { work.scenarios.keep("No. {at}", events, chart_of(source)) }
 
   work
 }
@@ -29,9 +27,7 @@ test "a file gives back the work, whatever has been typed" (
   for at, name in names {
     work.queue = queue_of(work.events() + ["e{name.size % 3}"])
     if at >= 20 { break }
-    work.scenarios.keep(name, work.events(), Frozen.of(parse_chart(work.source))) catch _ {
-      continue
-    }
+    work.scenarios.keep(name, work.events(), chart_of(work.source)) catch _ { continue }
   }
 
   expect read_file(write_file(work)) == work

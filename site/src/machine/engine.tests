@@ -1,4 +1,4 @@
-import ../language/parser { parse_chart }
+import ../fixtures { run_text, with_cancel }
 import ../samples
 import ./traces { Happening }
 
@@ -23,10 +23,6 @@ fn in_short(chart: Chart, happening: Happening) -> Text {
 
 fn source_of(chart: Chart, id: TransitionId) -> Text {
   chart.states[chart.transitions[id].source].name
-}
-
-pub fn run_text(source: Str, events: Str) -> Trace {
-  run_all(Frozen.of(parse_chart(source)), events.words().list().map(word => "{word}"))
 }
 
 fn last_turn(source: Str, events: Str) -> Text {
@@ -138,11 +134,6 @@ test "a signal is only heard when an action raises it, and not from the queue" {
   expect last_turn(chart, "jump") == "<jump, refused, >"
   expect last_turn(chart, "gone") == "<gone, refused, >"
   expect last_turn(chart, "jump go") == "<go, A!, raise jump, ~jump, A!, -A, +B, >"
-}
-
-// Gives one of the washer's charts a transition from Program to its own child.
-pub fn with_cancel(source: Str) -> Text {
-  source.replace(`state Program {`, `state Program { on cancel -> Idle`)
 }
 
 test "a cancel in Program leaves the door and the drum to themselves" {

@@ -1,7 +1,7 @@
 // Compares the engine with a plain recursive interpreter, on charts that are made up at random.
 // The model has a tree of its own, and saves history as a state is left, as the textbooks do.
 import random
-import ../language/parser { parse_chart }
+import ../fixtures { chart_of }
 import ./charts { Chart, TransitionId }
 import ./engine { run_all }
 import ./random_charts { Check, Deed, Edge, Node, chart_text, event_count, random_nodes }
@@ -248,7 +248,7 @@ test "the engine takes the same steps as the model, with the same states and val
   nodes = random_nodes(seed)
   var rng = random.new(~seed)
   events = List.filled_by(20, _ => Int(rng.below(event_count)))
-  run = run_all(Frozen.of(parse_chart(chart_text(nodes))), events.map(event => "e{event}"))
+  run = run_all(chart_of(chart_text(nodes)), events.map(event => "e{event}"))
 
   var model = Model(nodes), expected = List<(Int, Entry)>()
   for turn in 0..=events.size {

@@ -1,8 +1,8 @@
-import ../language/parser { parse_chart }
+import ../fixtures { chart_of }
 
 test "each step keeps the machine as it was just after that step" {
-  chart = parse_chart(`signal ping  var n = 999998  state A { entry / n = n + 5, raise ping }`)
-  var run = Trace(Frozen.of(chart))
+  chart = chart_of(`signal ping  var n = 999998  state A { entry / n = n + 5, raise ping }`)
+  var run = Trace(chart)
   run.record(:enter(1, :first_child))
   for action in chart.states[1].entry { run.record(:act(action, :entry(1))) }
   run.record(:take_signal("ping"))

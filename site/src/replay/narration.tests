@@ -1,4 +1,4 @@
-import ../machine/engine { run_text }
+import ../fixtures { run_text }
 import ../samples
 
 fn sentences(source: Str, events: Str) -> List<Text> {

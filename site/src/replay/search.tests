@@ -1,12 +1,14 @@
-import ../language/parser { parse_chart }
-import ../machine/engine { run_all, run_text, with_cancel }
+import ../fixtures {
+  chart_of, endless_at_b, passing_through, run_text, runaway, self_test, stuck_in_b, with_cancel,
+}
+import ../machine/engine { run_all }
 import ../machine/model { Model }
 import ../machine/random_charts { Node, chart_text, event_count, random_chart_text, random_nodes }
 import ../samples { first_draft, interlocked }
-import ./watches { Watch, passing_through, report_on, runaway, self_test, stuck_in_b }
+import ./watches { Watch, report_on }
 
 fn finding_for(source: Str, text: Str, max_steps: Int = 200_000, at_rest: Bool = false) -> Finding {
-  chart = Frozen.of(parse_chart(source))
+  chart = chart_of(source)
   watch = Watch { text, is_only_at_rest: at_rest }
   search(chart, watch.read_for(chart), 60, max_steps: max_steps)
 }
@@ -93,9 +95,6 @@ test "a search that can't finish never says that the condition is unreachable" {
   expect finding_for(`button go  state A { on go / raise go }  state B`, "in B") == :endless(["go"])
 }
 
-pub const endless_at_b =
-  `button a, b  signal s  state A { on a -> B }  state B { on b / raise s  on s / raise s }`
-
 test "a queue that's said to be endless is given up in its last event" {
   expect finding_for(endless_at_b, "in A and in B") == :endless(["a", "b"])
   run = run_text(endless_at_b, "a b")
@@ -113,7 +112,7 @@ test "the search agrees with running every queue of three events" (seed: u64) {
   // The second is never true, so that the search goes on to any queue that's given up.
   watch = Watch { text: each("in S2", "v0 < 0"), is_only_at_rest: each(false, true) }
   source = random_chart_text(seed)
-  chart = Frozen.of(parse_chart(source))
+  chart = chart_of(source)
   var shortest = 4
   for code in 0..27 {
     run = run_all(chart, [code % 3, code / 3 % 3, code / 9].map(event => "e{event}"))

@@ -1,4 +1,4 @@
-import ../machine/engine { run_text }
+import ../fixtures { run_text }
 
 test "the bookmarks are on just the states that a resume brings back" {
   (history, expected) = each(("", ""), ("history", "B"), ("deep history", "B B2"))

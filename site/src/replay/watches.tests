@@ -1,4 +1,4 @@
-import ../machine/engine { run_text, with_cancel }
+import ../fixtures { passing_through, run_text, runaway, self_test, stuck_in_b, with_cancel }
 import ../machine/model { Entry, Model }
 import ../machine/random_charts { chart_text, event_count, random_nodes }
 import ../samples { experiments, first_draft }
@@ -26,18 +26,11 @@ test "watching begins as the last of the starting states is entered" {
   expect trips_for(first_draft, "", "not in Dry").is_empty()
 }
 
-pub const self_test = `button start  signal next  var water = 0, heater = off  `
-  + `state Boot { entry / raise next  on next -> Test } `
-  + `state Test { entry / heater = on, raise next  exit / heater = off  on next -> Idle } `
-  + `state Idle`
-
 test "a watch sees what the power-on's signals do" {
   expect trips_for(self_test, "", "heater and water == 0") == [7]
   expect trips_for(self_test, "", "in Boot") == [2]
   expect trips_for(self_test, "", "in Idle") == [13]
 }
-
-pub const runaway = `signal s  var n = 0  state A { entry / raise s  on s / n = n + 1, raise s }`
 
 test "a power-on that never finishes is watched from its entries to its last signal" {
   expect trips_for(`signal go  state A { entry / raise go  on go / raise go }`, "", "in A") == [2]
@@ -80,18 +73,12 @@ test "at rest, a watch doesn't trip again for having been false between two rest
   expect rest_trips_for(chart, "a b b a", "n == 0") == [16]
 }
 
-pub const passing_through =
-  `button a signal s var n = 0 state A { entry / raise s on s -> B } state B { on a -> A }`
-
 test "a rest comes only once every signal is taken, the power-on's too" {
   expect trips_for(passing_through, "a", "in A") == [2, 11]
   expect rest_trips_for(passing_through, "a", "in A").is_empty()
   expect trips_for(passing_through, "a", "in B") == [6, 16]
   expect rest_trips_for(passing_through, "a", "in B") == [7]
 }
-
-pub const stuck_in_b =
-  `button a, b signal s state A { on a -> B } state B { entry / raise s on s / raise s }`
 
 test "an event or a power-on that's given up has no rest" {
   expect run_text(stuck_in_b, "b a").steps.size - 1 == 1007

@@ -1,4 +1,4 @@
-import ../machine/engine { run_text }
+import ../fixtures { run_text }
 
 const lamp = `button go  var n = 0, lit = off  state A { on go / n = 2, lit = on -> B }  state B`
 

@@ -1,7 +1,7 @@
 // Compares verdicts with those worked out from the plain interpreter's logs, on random charts that
 // are kept and then edited.
 import random
-import ../language/parser { parse_chart }
+import ../fixtures { chart_of }
 import ../machine/engine { run_all }
 import ../machine/model { Entry, Model }
 import ../machine/random_charts { Node, chart_text, event_count, random_nodes }
@@ -87,12 +87,12 @@ fn compared_verdict(seed: u64, at_rest: Bool) -> Text {
   watched = 1 + rng.below(kept.size - 1)
 
   queue = events.map(event => "e{event}")
-  expected = Expectation.of_run(run_all(Frozen.of(parse_chart(chart_text(kept))), queue)) catch _ {
+  expected = Expectation.of_run(run_all(chart_of(chart_text(kept)), queue)) catch _ {
     expect logs_of(kept, events).any(log => log[log.size - 1].text == "give up")
     return "can't be kept"
   }
 
-  chart = Frozen.of(parse_chart(chart_text(edited)))
+  chart = chart_of(chart_text(edited))
   watches = counted([Watch { text: "in S{watched} and v0 == 2", is_only_at_rest: at_rest }], chart)
   verdict = match judge(queue, expected, chart, watches) {
     :passes => "passes"

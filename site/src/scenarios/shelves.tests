@@ -1,8 +1,6 @@
-import ../language/parser { parse_chart }
-import ./verdicts { endless_pair, judge, pair }
+import ../fixtures { chart_of, endless_pair, pair }
+import ./verdicts { judge }
 import ./wording { refusal_text }
-
-fn chart_of(source: Str) -> Frozen<Chart> { Frozen.of(parse_chart(source)) }
 
 fn boot_and_pair() -> Shelf {
   var shelf = Shelf()

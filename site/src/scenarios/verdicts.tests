@@ -1,5 +1,4 @@
-import ../language/parser { parse_chart }
-import ../machine/engine { run_text }
+import ../fixtures { chart_of, endless_pair, events_in, pair, run_text }
 import ../samples { experiments, first_draft, interlocked }
 import ./wording { place_text, reason_texts }
 
@@ -7,7 +6,7 @@ const usual_watches: List<Watch> = experiments[0].work().watches
 
 // What's said of a queue that was kept on one chart, once the chart is another.
 fn verdict_on(kept_on: Str, queue: Str, source: Str, watches: [Watch] = usual_watches) -> Text {
-  (chart, events) = (Frozen.of(parse_chart(source)), queue.words().list().map(word => "{word}"))
+  (chart, events) = (chart_of(source), events_in(queue))
   expected = Expectation.of_run(run_text(kept_on, queue))
   :fails_at(failure) = judge(events, expected, chart, counted(watches, chart)) else return "Passes"
   "{place_text(failure)}: {reason_texts(failure).join(" ")}"
@@ -70,17 +69,12 @@ test "a renamed state fails only where it was expected, and a renamed variable a
   expect verdicts_on(interlocked.replace("rinses", "rounds")) == [gone, gone, gone]
 }
 
-pub const pair = `button a, b var n = 0 state A { on a -> B } state B`
-
-pub const endless_pair =
-  `button a, b signal s var n = 0 state A { on a -> B } state B { on b / raise s on s / raise s }`
-
 fn pair_and_boot_on(source: Str) -> List<Text> {
   ["a b", ""].map(queue => verdict_on(pair, queue, source))
 }
 
 test "a refused event, a number that's now a switch and a run that's given up each fail" {
-  expect counted(usual_watches, parse_chart(pair)).is_empty()
+  expect counted(usual_watches, chart_of(pair)).is_empty()
   expect pair_and_boot_on(pair) == ["Passes", "Passes"]
   expect pair_and_boot_on(pair.replace("a, b", "a")) == [
     "Fails at step 9, in event 2, b: The event is refused, since it isn't a button or a sensor.",

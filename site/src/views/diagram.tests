@@ -1,6 +1,6 @@
 import test_tabs { css, open_tab, wait }
+import ../fixtures { run_text }
 import ../helpers { lit_states, place }
-import ../machine/engine { run_text }
 import ../machine/random_charts { random_chart_text }
 import ./editor { start_with_chart, write_chart }
 

@@ -1,9 +1,10 @@
 import test_tabs { BrowserTab, css, open_tab, role, wait }
+import ../fixtures { full_shelf, resume_fails, shallow, three_kept }
 import ../helpers { lit_states, place, queued }
 import ../samples { experiments, first_draft }
 import ../work_file { write_file }
 import ./editor { write_chart }
-import ./scenario_list { full_shelf, keep, open_with, results, resume_fails, shallow, three_kept }
+import ./scenario_list { keep, open_with, results }
 import ./watch_list { add_watch, click_box }
 
 with test_tabs

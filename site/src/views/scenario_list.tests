@@ -1,9 +1,10 @@
 import json
 import test_tabs { BrowserTab, css, open_tab, role, wait }
+import ../fixtures {
+  all_pass, chart_of, endless_pair, full_shelf, pair, resume_fails, shallow, three_kept,
+}
 import ../helpers { choose, is_in_view, place, queued }
-import ../language/parser { parse_chart }
 import ../samples { experiments, interlocked }
-import ../scenarios/verdicts { endless_pair, pair }
 import ../work { Work, read_saved }
 import ./editor { write_chart }
 import ./watch_list { add_watch, click_box }
@@ -33,20 +34,6 @@ pub fn open_with(work: Work) -> BrowserTab {
   wait(1s)
   tab
 }
-
-// The chart with the interlock and the usual watches, with Drain, Resume and Wash kept on it.
-pub fn three_kept() -> Work {
-  var work = experiments[4].work()
-  for (name, at) in [("Drain", 1), ("Resume", 2), ("Wash", 4)] {
-    work.scenarios.keep(name, experiments[at].work().events(), Frozen.of(parse_chart(interlocked)))
-  }
-
-  work
-}
-
-pub const shallow: Text = interlocked.replace("deep history", "history")
-pub const all_pass: List<Text> = ["Passes", "Passes", "Passes"]
-pub const resume_fails: List<Text> = ["Passes", "Fails at step 76, in event 6, start", "Passes"]
 
 test "the tab's title shows a failure while the chart is edited, and the tab says why" {
   tab = open_with(three_kept())
@@ -241,17 +228,6 @@ test "a canceled rename leaves no trace, and a scenario that's redone has its bu
   expect tab.texts(css(".scenario button")) == ["Show", "Accept", "Rename", "Remove"]
 }
 
-// 30 scenarios of 60 events, each of which resumes a wash as Resume does.
-pub fn full_shelf() -> Work {
-  events = experiments[2].work().events() + List<Text>.filled(54, "timer")
-  var work = experiments[2].work()
-  for count in 1..=30 {
-    work.scenarios.keep("{count}", events, Frozen.of(parse_chart(interlocked)))
-  }
-
-  work
-}
-
 test "a long check leaves the page free, and starts again if the work changes meanwhile" {
   set_time_limit(120s)
   tab = open_with(full_shelf())
@@ -272,9 +248,7 @@ test "a long check leaves the page free, and starts again if the work changes me
 test "30 scenarios are kept in order, through a removal that's undone and a reload" {
   set_time_limit(120s)
   var work = three_kept()
-  for count in 4..30 {
-    work.scenarios.keep("{count}", [], Frozen.of(parse_chart(interlocked)))
-  }
+  for count in 4..30 { work.scenarios.keep("{count}", [], chart_of(interlocked)) }
 
   tab = open_with(Work { ..work, draft: shallow, source: shallow })
   keep(tab, "30")
@@ -332,9 +306,7 @@ test "clicking and typing at random among scenarios breaks nothing" {
 test "a scenario that's kept, and the answer to Accept or Rename, come into view in a long list" {
   set_time_limit(120s)
   var work = Work { ..three_kept(), draft: pair, source: pair, queue: [] }
-  for count in 4..9 {
-    work.scenarios.keep("{count}", [], Frozen.of(parse_chart(pair)))
-  }
+  for count in 4..9 { work.scenarios.keep("{count}", [], chart_of(pair)) }
 
   tab = open_with(work)
   tab.resize(each(1280, 375), 720)

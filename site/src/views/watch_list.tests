@@ -1,7 +1,6 @@
 import test_tabs { BrowserTab, css, open_tab, role, wait }
+import ../fixtures { endless_at_b, self_test }
 import ../helpers { choose, is_in_view, lit_states, place, queued, sentence }
-import ../replay/search { endless_at_b }
-import ../replay/watches { self_test }
 import ./editor { start_with_chart, type_at_end, write_chart }
 
 with test_tabs
