@@ -1,6 +1,5 @@
 import test_tabs { BrowserTab, css, open_tab, wait }
-import ./helpers { lit_states, place, sentence }
-import ./views/editor { write_chart }
+import ./helpers { lit_states, place, sentence, write_chart }
 
 with test_tabs
 

@@ -1,15 +1,13 @@
-import json
 import random
-import test_tabs { BrowserTab, css, open_tab, role, wait }
+import test_tabs { BrowserTab, css, open_tab, wait }
 import ./fixtures { chart_of, full_shelf, shallow, three_kept }
-import ./helpers { choose, lit_states, place, queued }
+import ./helpers {
+  add_watch, choose, is_asking, keep, lit_states, open_file, open_scenarios, open_with, place,
+  queued, results, store_work, stored_work, type_at_end, write_chart,
+}
 import ./replay/watches { Watch }
 import ./samples
-import ./views/editor { type_at_end, write_chart }
-import ./views/files { open_file }
-import ./views/scenario_list { keep, open_scenarios, open_with, results }
-import ./views/watch_list { add_watch }
-import ./work { queue_of, read_saved }
+import ./work { queue_of }
 import ./work_file { write_file }
 
 with test_tabs
@@ -66,7 +64,7 @@ test "a full queue takes no more events" {
     queue: queue_of(List<Text>.filled(59, "timer")),
   }
 
-  tab.store(:local, "work", json.encode(nearly_full))
+  store_work(tab, nearly_full)
   tab.click("Queue start")
   expect tab.is_disabled("Queue start") and tab.is_visible("It's full, at 60 events.")
 }
@@ -105,13 +103,6 @@ test "undo brings back a replaced chart after 200 more edits, and redo comes all
   expect tab.value("Chart text") == samples.interlocked
   expect queued(tab) == List<Text>.filled(49, "timer")
 }
-
-fn stored_work(tab: BrowserTab) -> Work {
-  text = tab.stored(:local, "work") else return samples.experiments[0].work()
-  read_saved(text) else panic("what the page saves can be read")
-}
-
-fn is_asking(tab: BrowserTab) -> Bool { tab.count(role(:button, "Replace")) > 0 }
 
 type Edit = queue | typing | paste | mistype | watch | scenario | experiment | file
 
@@ -261,7 +252,7 @@ test "every question is asked again just when more would be lost than when it wa
     :nothing => {}
   }
 
-  tab.store(:local, "work", json.encode(work))
+  store_work(tab, work)
   tab.click("Replace")
   if asked_again(offer, meanwhile) is some(parts) {
     expect stored_work(tab) == work and tab.is_visible("Replace your {parts}?")

@@ -1,8 +1,7 @@
 import test_tabs { css, open_tab, wait }
 import ../fixtures { run_text }
-import ../helpers { lit_states, place }
+import ../helpers { lit_states, place, start_with_chart, write_chart }
 import ../machine/random_charts { random_chart_text }
-import ./editor { start_with_chart, write_chart }
 
 with test_tabs
 

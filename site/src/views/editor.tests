@@ -1,20 +1,8 @@
-import test_tabs { BrowserTab, css, open_tab, role, wait }
-import ../helpers { is_in_view, lit_states, place, queued, sentence }
+import test_tabs { css, open_tab, role, wait }
+import ../helpers { is_in_view, lit_states, place, queued, sentence, type_at_end, write_chart }
 import ../samples { first_draft }
 
 with test_tabs
-
-pub fn write_chart(tab: BrowserTab, text: Str) {
-  tab.click("Edit chart")
-  tab.press_in("Chart text", "control+a")
-  tab.paste("Chart text", text)
-  wait(1s)
-}
-
-pub fn start_with_chart(tab: BrowserTab, text: Str) {
-  tab.click("Clear")
-  write_chart(tab, text)
-}
 
 test "adding a guard rewinds to before the pause, which then leaves the door locked" {
   tab = open_tab("/")
@@ -118,14 +106,6 @@ test "a click finds a name or an arrow, whether lines were added or cut, above i
     tab.press("#")
     expect tab.value("Chart text").contains("{line}#")
     tab.press("backspace")
-  }
-}
-
-pub fn type_at_end(tab: BrowserTab, text: Str) {
-  tab.click("Edit chart")
-  tab.press_in("Chart text", "control+end")
-  for key in text.chars {
-    tab.press(if key == ' ' { "space" } else { "{key}" })
   }
 }
 

@@ -1,8 +1,6 @@
-import test_tabs { css, open_tab, role, wait }
-import ../helpers { choose, lit_states, place }
+import test_tabs { css, open_tab, wait }
+import ../helpers { add_watch, choose, is_asking, lit_states, place, stored_work, write_chart }
 import ../samples { first_draft }
-import ./editor { write_chart }
-import ./watch_list { add_watch }
 
 with test_tabs
 
@@ -63,7 +61,7 @@ test "whatever loads a ready-made queue or chart first asks about just what it w
     :watches => add_watch(tab, "pump")
   }
 
-  before = tab.stored(:local, "work")
+  before = stored_work(tab)
   if loads_experiment {
     choose(tab, "A whole wash")
   } else {
@@ -74,10 +72,10 @@ test "whatever loads a ready-made queue or chart first asks about just what it w
   if loads_experiment or made == :queue {
     expect tab.is_visible("Replace your {made.label}?")
     tab.click("Cancel")
-    expect tab.stored(:local, "work") == before
+    expect stored_work(tab) == before
   } else {
-    expect tab.count(role(:button, "Replace")) == 0 and tab.is_visible("Stop")
-    expect tab.stored(:local, "work") is some(text)
-      and text.contains(if made == :chart { "# Mine" } else { `"pump"` })
+    expect not is_asking(tab) and tab.is_visible("Stop")
+    work = stored_work(tab)
+    expect if made == :chart { work.draft.ends_with("# Mine") } else { work.has_watch("pump") }
   }
 }

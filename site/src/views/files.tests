@@ -1,25 +1,13 @@
-import test_tabs { BrowserTab, css, open_tab, role, wait }
+import test_tabs { BrowserTab, css, open_tab, wait }
 import ../fixtures { full_shelf, resume_fails, shallow, three_kept }
-import ../helpers { lit_states, place, queued }
+import ../helpers {
+  add_watch, click_box, is_asking, keep, lit_states, open_file, open_with, place, queued, results,
+  saved_file, stored_work, write_chart,
+}
 import ../samples { experiments, first_draft }
 import ../work_file { write_file }
-import ./editor { write_chart }
-import ./scenario_list { keep, open_with, results }
-import ./watch_list { add_watch, click_box }
 
 with test_tabs
-
-pub fn open_file(tab: BrowserTab, contents: [u8]) {
-  tab.add_file("work.json", "application/json", contents)
-  tab.type(css("input[type=file]"), "work.json")
-  wait(1s)
-}
-
-pub fn saved_file(tab: BrowserTab) -> Text {
-  tab.click("Save to a file")
-  wait(2s)
-  tab.downloads().last()?.text() else panic("nothing was downloaded")
-}
 
 test "a file opens elsewhere with the same work and verdicts, as one change" {
   set_time_limit(120s)
@@ -64,14 +52,14 @@ test "a file asks before it drops a scenario, or what one has been told to expec
   write_chart(tab, shallow)
   file = saved_file(tab)
   open_file(tab, file)
-  expect results(tab) == resume_fails and tab.count(role(:button, "Replace")) == 0
+  expect results(tab) == resume_fails and not is_asking(tab)
 
   if each(true, false) { keep(tab, "Mine") } else { tab.click("Accept Resume") }
-  before = tab.stored(:local, "work")
+  before = stored_work(tab)
   open_file(tab, file)
   expect tab.is_visible("Replace your scenarios?")
   tab.click("Cancel")
-  expect tab.stored(:local, "work") == before
+  expect stored_work(tab) == before
 
   open_file(tab, file)
   tab.click("Replace")
@@ -114,9 +102,9 @@ test "a question that's left open is asked again, naming all that another tab ha
   write_chart(other, "button a state Mine")
   other.click("Clear")
   keep(other, "Boot")
-  before = tab.stored(:local, "work")
+  before = stored_work(tab)
   tab.click("Replace")
-  expect tab.stored(:local, "work") == before
+  expect stored_work(tab) == before
   expect tab.is_visible("Replace your edited chart and watches and scenarios?")
 
   if each(true, false) {
@@ -141,7 +129,7 @@ test "a file asks before it replaces the last good chart, though the editor's te
   leave_running_with_empty_editor(tab, "state First")
   file = saved_file(tab)
   open_file(tab, file)
-  expect tab.count(role(:button, "Replace")) == 0
+  expect not is_asking(tab)
 
   leave_running_with_empty_editor(tab, "state Second")
   open_file(tab, file)

@@ -1,39 +1,17 @@
-import json
 import test_tabs { BrowserTab, css, open_tab, role, wait }
 import ../fixtures {
   all_pass, chart_of, endless_pair, full_shelf, pair, resume_fails, shallow, three_kept,
 }
-import ../helpers { choose, is_in_view, place, queued }
+import ../helpers {
+  add_watch, choose, click_box, is_in_view, keep, open_scenarios, open_with, place, queued, results,
+  stored_work, write_chart,
+}
 import ../samples { experiments, interlocked }
-import ../work { Work, read_saved }
-import ./editor { write_chart }
-import ./watch_list { add_watch, click_box }
+import ../work { Work }
 
 with test_tabs
 
-pub fn open_scenarios(tab: BrowserTab) { tab.click(css("[role=tab]:last-child")) }
-
-pub fn keep(tab: BrowserTab, name: Str) {
-  open_scenarios(tab)
-  tab.type("Scenario name", name)
-  tab.click("Keep this queue")
-  wait(1s)
-}
-
-pub fn results(tab: BrowserTab) -> List<Text> {
-  open_scenarios(tab)
-  wait(1s)
-  tab.texts(css(".result"))
-}
-
 fn names(tab: BrowserTab) -> List<Text> { tab.texts(css(".scenario h3")) }
-
-pub fn open_with(work: Work) -> BrowserTab {
-  tab = open_tab("/")
-  tab.store(:local, "work", json.encode(work))
-  wait(1s)
-  tab
-}
 
 test "the tab's title shows a failure while the chart is edited, and the tab says why" {
   tab = open_with(three_kept())
@@ -277,8 +255,7 @@ test "no change to the chart, the queue or the watches changes a scenario" {
 
   write_chart(tab, "state Another")
   tab.reload()
-  expect tab.stored(:local, "work") is some(text)
-    and read_saved(text)?.scenarios == three_kept().scenarios
+  expect stored_work(tab).scenarios == three_kept().scenarios
 }
 
 test "half-typed names outlast a change of layout, and the tab fits a phone" {

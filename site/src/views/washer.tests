@@ -1,6 +1,5 @@
 import test_tabs { BrowserTab, css, open_tab }
-import ../helpers { place, sentence }
-import ./editor { start_with_chart }
+import ../helpers { place, sentence, start_with_chart }
 
 with test_tabs
 

@@ -1,16 +1,11 @@
 import test_tabs { BrowserTab, css, open_tab, role, wait }
 import ../fixtures { endless_at_b, self_test }
-import ../helpers { choose, is_in_view, lit_states, place, queued, sentence }
-import ./editor { start_with_chart, type_at_end, write_chart }
-
-with test_tabs
-
-pub fn add_watch(tab: BrowserTab, text: Str) {
-  tab.type("New watch", text)
-  tab.click("Add watch")
+import ../helpers {
+  add_watch, choose, click_box, is_in_view, lit_states, place, queued, sentence, start_with_chart,
+  type_at_end, write_chart,
 }
 
-pub fn click_box(tab: BrowserTab, watch: Str) { tab.click("Only at rest: {watch}") }
+with test_tabs
 
 test "the replay stops at the action that unlocks a wet drum, and can rewind from there" {
   set_time_limit(120s)
