@@ -44,6 +44,19 @@ pub fn Model.send(edit self, event: Int) {
   @settle()
 }
 
+// Feeds a queue to the model, and returns the log of the power-on and of each event that begins.
+pub fn logs_of(nodes: [Node], events: [Int]) -> List<List<Entry>> {
+  var model = Model(copy nodes)
+  var logs: List<List<Entry>> = [model.log]
+  for event in events {
+    if model.is_stuck { break }
+    model.send(event)
+    logs.push(model.log)
+  }
+
+  logs
+}
+
 // All that the model's future depends on, once an event has finished.
 pub fn Model.situation(self) -> Text {
   var text = @values.map(value => "{value}").join(" ")
@@ -250,12 +263,8 @@ test "the engine takes the same steps as the model, with the same states and val
   events = List.filled_by(20, _ => Int(rng.below(event_count)))
   run = run_all(chart_of(chart_text(nodes)), events.map(event => "e{event}"))
 
-  var model = Model(nodes), expected = List<(Int, Entry)>()
-  for turn in 0..=events.size {
-    if turn > 0 { model.send(events[turn - 1]) }
-    expected += model.log.map(entry => (turn, entry))
-    if model.is_stuck { break }
-  }
+  var expected = List<(Int, Entry)>()
+  for turn, log in logs_of(nodes, events) { expected += log.map(entry => (Int(turn), entry)) }
 
   for at, step in run.steps {
     expect expected.get(at) == (step.turn, entry_for(run.chart, step))
@@ -266,12 +275,10 @@ test "the engine takes the same steps as the model, with the same states and val
 
 test "the random charts come to every kind of step" {
   var words = Set<Text>()
+  events = List.filled_by(20, turn => Int(turn * turn / 3 % event_count))
   for seed in 0..60 {
-    var model = Model(random_nodes(u64(seed)))
-    for turn in 0..20 {
-      if model.is_stuck { break }
-      model.send(turn * turn / 3 % event_count)
-      for entry in model.log {
+    for log in logs_of(random_nodes(u64(seed)), events)[1..] {
+      for entry in log {
         words.extend(entry.text.words().list().map(word => "{word}"))
       }
     }

@@ -1,14 +1,10 @@
 import ../fixtures { passing_through, run_text, runaway, self_test, stuck_in_b, with_cancel }
-import ../machine/model { Entry, Model }
+import ../machine/model { Model, logs_of }
 import ../machine/random_charts { chart_text, event_count, random_nodes }
 import ../samples { experiments, first_draft }
 
-fn trips_for(source: Str, events: Str, watch: Str) -> List<Size> {
-  report_on(Watch { text: watch }, run_text(source, events)).trips
-}
-
-fn rest_trips_for(source: Str, events: Str, watch: Str) -> List<Size> {
-  report_on(Watch { text: watch, is_only_at_rest: true }, run_text(source, events)).trips
+fn trips_for(source: Str, events: Str, watch: Str, at_rest: Bool = false) -> List<Size> {
+  report_on(Watch { text: watch, is_only_at_rest: at_rest }, run_text(source, events)).trips
 }
 
 // A's entry actions end at step 3, and the power is on at step 4. Each `go` then takes five steps,
@@ -60,7 +56,7 @@ test "at rest, the washer's false alarms go, and its real ones come at the end o
 
   for (at, watch, anywhere, at_rest) in cases {
     expect trips_for(experiments[at].chart, experiments[at].events, watch) == anywhere
-    expect rest_trips_for(experiments[at].chart, experiments[at].events, watch) == at_rest
+    expect trips_for(experiments[at].chart, experiments[at].events, watch, at_rest: true) == at_rest
   }
 }
 
@@ -68,27 +64,27 @@ test "at rest, a watch doesn't trip again for having been false between two rest
   chart = `button a, b var n = 0 state A { entry / n = 1 exit / n = 0 on a -> A on b -> B } `
     + `state B { on b -> A }`
   expect trips_for(chart, "a b b a", "n == 1") == [2, 9, 21, 28]
-  expect rest_trips_for(chart, "a b b a", "n == 1") == [3, 22]
+  expect trips_for(chart, "a b b a", "n == 1", at_rest: true) == [3, 22]
   expect trips_for(chart, "a b b a", "n == 0") == [6, 13, 25]
-  expect rest_trips_for(chart, "a b b a", "n == 0") == [16]
+  expect trips_for(chart, "a b b a", "n == 0", at_rest: true) == [16]
 }
 
 test "a rest comes only once every signal is taken, the power-on's too" {
   expect trips_for(passing_through, "a", "in A") == [2, 11]
-  expect rest_trips_for(passing_through, "a", "in A").is_empty()
+  expect trips_for(passing_through, "a", "in A", at_rest: true).is_empty()
   expect trips_for(passing_through, "a", "in B") == [6, 16]
-  expect rest_trips_for(passing_through, "a", "in B") == [7]
+  expect trips_for(passing_through, "a", "in B", at_rest: true) == [7]
 }
 
 test "an event or a power-on that's given up has no rest" {
   expect run_text(stuck_in_b, "b a").steps.size - 1 == 1007
   expect trips_for(stuck_in_b, "b a", "in B") == [9]
-  expect rest_trips_for(stuck_in_b, "b a", "in B").is_empty()
-  expect rest_trips_for(runaway, "", "in A").is_empty()
+  expect trips_for(stuck_in_b, "b a", "in B", at_rest: true).is_empty()
+  expect trips_for(runaway, "", "in A", at_rest: true).is_empty()
 }
 
 test "a refused event ends in a rest like the one before, so it trips nothing" {
-  expect rest_trips_for(passing_through, "gone s a", "in B") == [7]
+  expect trips_for(passing_through, "gone s a", "in B", at_rest: true) == [7]
 }
 
 test "at rest, a watch trips just where the model ends a turn with it newly true" (
@@ -97,18 +93,12 @@ test "at rest, a watch trips just where the model ends a turn with it newly true
 ) {
   nodes = random_nodes(seed)
   events = presses.map(press => Int(press) % event_count)
-  var model = Model(nodes), rests = List<(Size, Entry)>(), steps = 0
-  for turn in 0..=events.size {
-    if turn > 0 { model.send(events[turn - 1]) }
-    if model.is_stuck { break }
-    steps += model.log.size
-    rests.push((steps - 1, model.log[model.log.size - 1]))
-  }
-
+  log = logs_of(nodes, events).flat_map(turn => turn)
   run = run_text(chart_text(nodes), events.map(event => "e{event}").join(" "))
   for node in 1..nodes.size {
     var expected = List<Size>(), was_true = false
-    for (at, entry) in rests {
+    for at, entry in log {
+      if entry.text != "finish" { continue }
       is_true = entry.active.has(node) and entry.values[0] < 2
       if is_true and not was_true { expected.push(at) }
       was_true = is_true
@@ -121,18 +111,12 @@ test "at rest, a watch trips just where the model ends a turn with it newly true
 
 test "a watch trips just where the model's states and values turn it true" (seed: u64) {
   nodes = random_nodes(seed)
-  var model = Model(nodes)
-  var log = copy model.log
-  for event in [0, 1, 2] {
-    if model.is_stuck { break }
-    model.send(event)
-    log += model.log
-  }
-
+  log = logs_of(nodes, [0, 1, 2]).flat_map(turn => turn)
+  first_watched = Model(copy nodes).started_at
   run = run_text(chart_text(nodes), "e0 e1 e2")
   for node in 1..nodes.size {
     var expected = List<Size>(), was_true = false
-    for at in model.started_at..log.size {
+    for at in first_watched..log.size {
       is_true = log[at].active.has(node) and log[at].values[0] < 2
       if is_true and not was_true { expected.push(at) }
       was_true = is_true

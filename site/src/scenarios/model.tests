@@ -3,24 +3,11 @@
 import random
 import ../fixtures { chart_of }
 import ../machine/engine { run_all }
-import ../machine/model { Entry, Model }
+import ../machine/model { Model, logs_of }
 import ../machine/random_charts { Node, chart_text, event_count, random_nodes }
 import ../replay/watches { Watch }
 import ./expectations { Expectation }
 import ./verdicts { counted, judge }
-
-// The log of the power-on, and of each event that begins.
-fn logs_of(nodes: [Node], events: [Int]) -> List<List<Entry>> {
-  var model = Model(copy nodes)
-  var logs: List<List<Entry>> = [model.log]
-  for event in events {
-    if model.is_stuck { break }
-    model.send(event)
-    logs.push(model.log)
-  }
-
-  logs
-}
 
 // The step and the turn of the earliest failure, and what's wrong there. The watch is
 // `in S{watched} and v0 == 2`.
