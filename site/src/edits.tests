@@ -60,7 +60,7 @@ test "saved work that makes no sense gives way to the first experiment" {
 test "a full queue takes no more events" {
   tab = open_tab("/")
   nearly_full = Work {
-    ..samples.experiments[0].work(),
+    ..samples.pause_in_drain.work(),
     queue: queue_of(List<Text>.filled(59, "timer")),
   }
 

@@ -3,7 +3,7 @@ import ./language/parser { parse_chart }
 import ./machine/charts { Chart }
 import ./machine/engine { run_all }
 import ./machine/traces { Trace }
-import ./samples { experiments, interlocked }
+import ./samples { interlocked, pause_with_interlock, resumed_wash, whole_wash }
 import ./work { Work }
 
 pub fn chart_of(source: Str) -> Frozen<Chart> { Frozen.of(parse_chart(source)) }
@@ -50,9 +50,13 @@ pub const passing_through =
 
 // The chart with the interlock and the usual watches, with Drain, Resume and Wash kept on it.
 pub fn three_kept() -> Work {
-  var work = experiments[4].work()
-  for (name, at) in [("Drain", 1), ("Resume", 2), ("Wash", 4)] {
-    work.scenarios.keep(name, experiments[at].work().events(), chart_of(interlocked))
+  var work = whole_wash.work()
+  for (name, experiment) in [
+    ("Drain", pause_with_interlock),
+    ("Resume", resumed_wash),
+    ("Wash", whole_wash),
+  ] {
+    work.scenarios.keep(name, experiment.work().events(), chart_of(interlocked))
   }
 
   work
@@ -64,8 +68,8 @@ pub const resume_fails: List<Text> = ["Passes", "Fails at step 76, in event 6, s
 
 // 30 scenarios of 60 events, each of which resumes a wash as Resume does.
 pub fn full_shelf() -> Work {
-  events = experiments[2].work().events() + List<Text>.filled(54, "timer")
-  var work = experiments[2].work()
+  events = resumed_wash.work().events() + List<Text>.filled(54, "timer")
+  var work = resumed_wash.work()
   for count in 1..=30 {
     work.scenarios.keep("{count}", events, chart_of(interlocked))
   }

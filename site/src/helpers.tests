@@ -2,7 +2,7 @@
 // the work that they share are in fixtures.tests.
 import json
 import test_tabs { BrowserTab, css, open_tab, role, wait }
-import ./samples { experiments }
+import ./samples { pause_in_drain }
 import ./work { Work, read_saved }
 
 pub fn lit_states(tab: BrowserTab) -> List<Text> {
@@ -28,7 +28,7 @@ pub fn is_asking(tab: BrowserTab) -> Bool { tab.count(role(:button, "Replace")) 
 
 // Nothing is stored until the first change.
 pub fn stored_work(tab: BrowserTab) -> Work {
-  text = tab.stored(:local, "work") else return experiments[0].work()
+  text = tab.stored(:local, "work") else return pause_in_drain.work()
   read_saved(text) else panic("what the page saves can be read")
 }
 

@@ -10,37 +10,48 @@ pub const interlocked: Text = first_draft.replace("on unlock", "on unlock [water
 
 pub data Experiment { key title: Text, story: Text, chart: Text, events: Text }
 
+pub const pause_in_drain = Experiment {
+  title: "Pause during a drain",
+  story: "Someone pauses with the drum still full, and pulls the door. Will it open? Press Play, or step through with the arrows.",
+  chart: first_draft,
+  events: "door_closed start drum_full timer pause door_opened",
+}
+
+pub const pause_with_interlock = Experiment {
+  title: "The same, with an interlock",
+  story: "Locked now has the guard [water == 0]. The pause still raises unlock, but the guard fails, and the door holds.",
+  chart: interlocked,
+  events: "door_closed start drum_full timer pause door_opened start",
+}
+
+pub const resumed_wash = Experiment {
+  title: "Resume where it left off",
+  story: "A pause leaves bookmarks on Washing and Tumbling. Start goes to Running's deep history, so the water isn't heated twice.",
+  chart: interlocked,
+  events: "door_closed start drum_full water_hot pause start",
+}
+
+pub const inner_state_wins = Experiment {
+  title: "The inner state wins",
+  story: "Spinning and Running both listen for pause. Spinning takes the first, and brakes. At the second its guard fails, so Running gets it.",
+  chart: interlocked,
+  events: "door_closed start drum_full timer drum_empty drum_full timer drum_empty pause pause",
+}
+
+pub const whole_wash = Experiment {
+  title: "A whole wash",
+  story: "A start with the door open is refused. Then comes a wash, a rinse and a spin, and the door opens on a dry floor.",
+  chart: interlocked,
+  events: "start door_closed start drum_full water_hot timer drum_empty drum_full water_hot timer drum_empty timer door_opened",
+}
+
+// The menu has them in this order, and a new visitor starts with the first.
 pub const experiments: List<Experiment> = [
-  Experiment {
-    title: "Pause during a drain",
-    story: "Someone pauses with the drum still full, and pulls the door. Will it open? Press Play, or step through with the arrows.",
-    chart: first_draft,
-    events: "door_closed start drum_full timer pause door_opened",
-  },
-  Experiment {
-    title: "The same, with an interlock",
-    story: "Locked now has the guard [water == 0]. The pause still raises unlock, but the guard fails, and the door holds.",
-    chart: interlocked,
-    events: "door_closed start drum_full timer pause door_opened start",
-  },
-  Experiment {
-    title: "Resume where it left off",
-    story: "A pause leaves bookmarks on Washing and Tumbling. Start goes to Running's deep history, so the water isn't heated twice.",
-    chart: interlocked,
-    events: "door_closed start drum_full water_hot pause start",
-  },
-  Experiment {
-    title: "The inner state wins",
-    story: "Spinning and Running both listen for pause. Spinning takes the first, and brakes. At the second its guard fails, so Running gets it.",
-    chart: interlocked,
-    events: "door_closed start drum_full timer drum_empty drum_full timer drum_empty pause pause",
-  },
-  Experiment {
-    title: "A whole wash",
-    story: "A start with the door open is refused. Then comes a wash, a rinse and a spin, and the door opens on a dry floor.",
-    chart: interlocked,
-    events: "start door_closed start drum_full water_hot timer drum_empty drum_full water_hot timer drum_empty timer door_opened",
-  },
+  pause_in_drain,
+  pause_with_interlock,
+  resumed_wash,
+  inner_state_wins,
+  whole_wash,
 ]
 
 pub fn Experiment.work(self) -> Work {

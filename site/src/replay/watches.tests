@@ -1,7 +1,7 @@
 import ../fixtures { passing_through, run_text, runaway, self_test, stuck_in_b, with_cancel }
 import ../machine/model { Model, logs_of }
 import ../machine/random_charts { chart_text, event_count, random_nodes }
-import ../samples { experiments, first_draft }
+import ../samples { Experiment, first_draft, pause_in_drain, whole_wash }
 
 fn trips_for(source: Str, events: Str, watch: Str, at_rest: Bool = false) -> List<Size> {
   report_on(Watch { text: watch, is_only_at_rest: at_rest }, run_text(source, events)).trips
@@ -47,16 +47,16 @@ test "a cancel in Program unlocks the door on a full drum, and doesn't heat a dr
 }
 
 test "at rest, the washer's false alarms go, and its real ones come at the end of their events" {
-  cases: List<(Int, Text, List<Size>, List<Size>)> = [
-    (4, "in Draining and not pump", [62, 70, 109, 116], []),
-    (4, "heater", [46, 93], [49, 96]),
-    (4, "in Wet", [36, 83], [38]),
-    (0, "water > 0 and not locked", [63], [66]),
+  cases: List<(Experiment, Text, List<Size>, List<Size>)> = [
+    (whole_wash, "in Draining and not pump", [62, 70, 109, 116], []),
+    (whole_wash, "heater", [46, 93], [49, 96]),
+    (whole_wash, "in Wet", [36, 83], [38]),
+    (pause_in_drain, "water > 0 and not locked", [63], [66]),
   ]
 
-  for (at, watch, anywhere, at_rest) in cases {
-    expect trips_for(experiments[at].chart, experiments[at].events, watch) == anywhere
-    expect trips_for(experiments[at].chart, experiments[at].events, watch, at_rest: true) == at_rest
+  for (experiment, watch, anywhere, at_rest) in cases {
+    expect trips_for(experiment.chart, experiment.events, watch) == anywhere
+    expect trips_for(experiment.chart, experiment.events, watch, at_rest: true) == at_rest
   }
 }
 

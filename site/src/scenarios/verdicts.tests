@@ -1,8 +1,10 @@
 import ../fixtures { chart_of, endless_pair, events_in, pair, run_text }
-import ../samples { experiments, first_draft, interlocked }
+import ../samples {
+  first_draft, interlocked, pause_in_drain, pause_with_interlock, resumed_wash, whole_wash,
+}
 import ./wording { place_text, reason_texts }
 
-const usual_watches: List<Watch> = experiments[0].work().watches
+const usual_watches: List<Watch> = pause_in_drain.work().watches
 
 // What's said of a queue that was kept on one chart, once the chart is another.
 fn verdict_on(kept_on: Str, queue: Str, source: Str, watches: [Watch] = usual_watches) -> Text {
@@ -14,7 +16,9 @@ fn verdict_on(kept_on: Str, queue: Str, source: Str, watches: [Watch] = usual_wa
 
 // The verdicts on Drain, Resume and Wash, which were kept on the chart with the interlock.
 fn verdicts_on(source: Str, watches: [Watch] = usual_watches) -> List<Text> {
-  [1, 2, 4].map(at => verdict_on(interlocked, experiments[at].events, source, watches: watches))
+  [pause_with_interlock, resumed_wash, whole_wash].map(
+    kept => verdict_on(interlocked, kept.events, source, watches: watches)
+  )
 }
 
 test "a shallow history fails the resumed wash, with every difference" {

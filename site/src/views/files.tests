@@ -4,7 +4,7 @@ import ../helpers {
   add_watch, click_box, is_asking, keep, lit_states, open_file, open_with, place, queued, results,
   saved_file, stored_work, write_chart,
 }
-import ../samples { experiments, first_draft }
+import ../samples { first_draft, pause_in_drain }
 import ../work_file { write_file }
 
 with test_tabs
@@ -29,7 +29,7 @@ test "a file opens elsewhere with the same work and verdicts, as one change" {
 
   there.click("Undo")
   expect there.value("Chart text") == first_draft and there.is_disabled("Undo")
-  expect queued(there) == experiments[0].work().events() and results(there).is_empty()
+  expect queued(there) == pause_in_drain.work().events() and results(there).is_empty()
 }
 
 test "a damaged file, or one of another kind, is refused and changes nothing" {

@@ -6,7 +6,7 @@ import ../helpers {
   add_watch, choose, click_box, is_in_view, keep, open_scenarios, open_with, place, queued, results,
   stored_work, write_chart,
 }
-import ../samples { experiments, interlocked }
+import ../samples { interlocked, pause_in_drain, pause_with_interlock, resumed_wash }
 import ../work { Work }
 
 with test_tabs
@@ -70,7 +70,7 @@ test "the whole queue is kept wherever the replay stands, even if it trips a wat
 
 // Pair and Boot, on a chart that the usual watches don't fit.
 fn open_with_pair() -> BrowserTab {
-  tab = open_with(Work { ..experiments[0].work(), draft: pair, source: pair, queue: [] })
+  tab = open_with(Work { ..pause_in_drain.work(), draft: pair, source: pair, queue: [] })
   keep(tab, "Boot")
   for event in ["a", "b"] { tab.click("Queue {event}") }
   keep(tab, "Pair")
@@ -112,11 +112,11 @@ test "Show opens the trace at the failing step, or at the start" {
   tab = open_with(Work { ..three_kept(), draft: shallow, source: shallow })
   open_scenarios(tab)
   tab.click("Show Resume")
-  expect queued(tab) == experiments[2].work().events() and place(tab) == "76 / 76"
+  expect queued(tab) == resumed_wash.work().events() and place(tab) == "76 / 76"
   expect tab.texts(css("[aria-current=step] .summary")) == ["Heating · Locked · Wet"]
   open_scenarios(tab)
   tab.click("Show Drain")
-  expect queued(tab) == experiments[1].work().events() and place(tab) == "8 / 78"
+  expect queued(tab) == pause_with_interlock.work().events() and place(tab) == "8 / 78"
 }
 
 test "Show asks before it replaces a queue, unless a scenario holds that" {
