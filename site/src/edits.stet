@@ -3,8 +3,8 @@
 import extra/undo { History }
 import widgets/dialog
 import ./bench
+import ./losses { Loss, loss_of }
 import ./player
-import ./samples { Loss }
 import ./work { Work }
 
 // Keys that come closer together than this are undone as one.
@@ -88,7 +88,7 @@ pub fn start_over(make_change: fn(edit Work)) -> Bool {
   loop {
     var fresh = copy bench.current
     make_change(edit fresh)
-    loss = samples.loss_of(bench.current.with_draft_applied(), fresh.with_draft_applied())
+    loss = loss_of(bench.current.with_draft_applied(), fresh.with_draft_applied())
     if agreed.covers(loss) { break }
     if not await agrees_to(loss, is_asked_again: agreed != Loss {}) { return false }
     agreed = loss
