@@ -98,7 +98,7 @@ test "undo brings back a replaced chart after 200 more edits, and redo comes all
   for _ in 0..201 { tab.click("Undo") }
   expect tab.value("Chart text") == mine
   tab.click("Undo")
-  expect tab.value("Chart text") == samples.first_draft and tab.is_disabled("Undo")
+  expect tab.value("Chart text") == samples.without_interlock and tab.is_disabled("Undo")
   for _ in 0..202 { tab.click("Redo") }
   expect tab.value("Chart text") == samples.interlocked
   expect queued(tab) == List<Text>.filled(49, "timer")
@@ -208,7 +208,7 @@ test "the browser's own undo doesn't reach the editor from a dialog or a button"
   type_at_end(tab, "#")
   tab.click("Help")
   for key in ["control+z", "escape", "control+y"] { tab.press(key) }
-  expect stored_work(tab).draft == "{samples.first_draft}#" and tab.is_focused("Help")
+  expect stored_work(tab).draft == "{samples.without_interlock}#" and tab.is_focused("Help")
 }
 
 type Offer = file | experiment | search | scenario

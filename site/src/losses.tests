@@ -1,5 +1,5 @@
 import ./fixtures { chart_of }
-import ./samples { first_draft, pause_in_drain, whole_wash }
+import ./samples { pause_in_drain, whole_wash, without_interlock }
 import ./work { queue_of }
 
 // The parts of `work` that a question would name, before `fresh` took its place.
@@ -44,7 +44,7 @@ test "a box that would change counts as lost, unless an experiment could bring i
 
 test "an experiment leaves the scenarios, so a queue that one holds isn't lost" {
   var own = Work { ..pause_in_drain.work(), queue: queue_of(["cancel", "cancel"]) }
-  own.scenarios.keep("Twice", own.events(), chart_of(first_draft))
+  own.scenarios.keep("Twice", own.events(), chart_of(without_interlock))
   var fresh = copy own
   whole_wash.load_into(edit fresh)
   expect fresh.scenarios == own.scenarios and fresh.queue == whole_wash.work().queue

@@ -2,17 +2,17 @@
 import ./replay/watches { Watch }
 import ./work { Work, queue_of }
 
-// This draft has a flaw on purpose: a pause unlocks the door, whatever is in the drum.
-pub const first_draft: Str = embed "washer.chart"
+// This chart has a flaw on purpose: a pause unlocks the door, whatever is in the drum.
+pub const without_interlock: Str = embed "washer.chart"
 
-pub const interlocked: Text = first_draft.replace("on unlock", "on unlock [water == 0]")
+pub const interlocked: Text = without_interlock.replace("on unlock", "on unlock [water == 0]")
 
 pub data Experiment { key title: Text, story: Text, chart: Text, events: Text }
 
 pub const pause_in_drain = Experiment {
   title: "Pause during a drain",
   story: "Someone pauses with the drum still full, and pulls the door. Will it open? Press Play, or step through with the arrows.",
-  chart: first_draft,
+  chart: without_interlock,
   events: "door_closed start drum_full timer pause door_opened",
 }
 

@@ -8,7 +8,7 @@ fn summaries(experiment: Experiment) -> List<Text> {
   List.filled_by(run.steps.size, at => "{narrate(run, at).tag.name} {narrate(run, at).summary}")
 }
 
-test "only the first draft trips a watch" {
+test "only the experiment without the interlock trips a watch" {
   trips = experiments.map(experiment => {
     run = run_text(experiment.chart, experiment.events)
     experiment.work().watches.sum(watch => report_on(watch, run).trips.size)

@@ -1,6 +1,6 @@
 import ./fixtures { chart_of }
 import ./machine/random_charts { random_chart_text }
-import ./samples { first_draft }
+import ./samples { without_interlock }
 
 const source = "button a var n = 7 state A"
 
@@ -54,7 +54,7 @@ test "a file of another kind is refused" {
   whole = write_file(work_with(1, []))
   for text in [
     "",
-    first_draft,
+    without_interlock,
     "[]",
     json.encode(work_with(1, [])),
     whole.replace("washer", "dryer"),

@@ -25,7 +25,7 @@ test "each arrow runs in straight legs from its source's edge to its target's" {
 }
 
 test "in the washer, no arrow or label lies over a label or a simple state" {
-  chart = parse_chart(samples.first_draft)
+  chart = parse_chart(samples.without_interlock)
   boxes = lay_out(chart)
   arrows = draw_arrows(chart, boxes)
   for arrow in arrows {
@@ -47,7 +47,7 @@ test "the label of an arrow between a state and one inside it lies across no bor
   )
 
   opening = "state {state} \{"
-  chart = parse_chart(samples.first_draft.replace(opening, "{opening} {transition}"))
+  chart = parse_chart(samples.without_interlock.replace(opening, "{opening} {transition}"))
   boxes = lay_out(chart)
   arrow = draw_arrows(chart, boxes).first_where(
     it => chart.states[chart.transitions[it.transition].source].name == state

@@ -6,7 +6,7 @@ fn mistake_in(text: Str) -> Text {
 }
 
 test "the washer's states nest as they're written" {
-  chart = parse_chart(samples.first_draft)
+  chart = parse_chart(samples.without_interlock)
   inside_running = chart.states.filter(state => chart.states[state.parent].name == "Running")
   expect inside_running.map(state => "{state.name} {state.kind.name}")
     == ["Filling leaf", "Draining leaf", "Spinning leaf", "Washing region"]
@@ -83,7 +83,7 @@ test "a chart can reach its limits, but not pass them" {
 }
 
 test "half-typed text is read or refused, and never panics" (at: u16, cut: u8, typed: Text) {
-  text = samples.first_draft
+  text = samples.without_interlock
   start = Int(at) * 37 % text.size
   end = min(start + cut, text.size)
   _ = mistake_in("{text[..start]}{typed}{text[end..]}")

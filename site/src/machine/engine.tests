@@ -44,28 +44,28 @@ fn leaves(source: Str, events: Str) -> Text {
 }
 
 test "the power enters every region's first child, from the outside in" {
-  expect last_turn(samples.first_draft, "")
+  expect last_turn(samples.without_interlock, "")
     == "power, +Washer, +Program, +Idle, +Door, +Open, +Drum, +Dry, >"
 }
 
 test "a pause during a drain stops the pump, and its signal unlocks the door before it finishes" {
-  expect last_turn(samples.first_draft, "door_closed start drum_full timer pause")
+  expect last_turn(samples.without_interlock, "door_closed start drum_full timer pause")
     == "<pause, Running!, pump = off, -Draining, raise unlock, -Running, +Paused, "
       + "~unlock, Locked!, locked = off, -Locked, +Shut, >"
 }
 
 test "a transition's actions run between its exits and its entries, and signals go in order" {
-  expect last_turn(samples.first_draft, "door_closed start")
+  expect last_turn(samples.without_interlock, "door_closed start")
     == "<start, Idle?true, Idle!, -Idle, rinses = 1, +Running, raise lock, +Filling, valve = on, "
       + "raise inflow, ~lock, Shut!, -Shut, +Locked, locked = on, ~inflow, Dry!, -Dry, +Wet, water = 40, >"
-  expect last_turn(samples.first_draft, "start") == "<start, Idle?false, ignored, >"
+  expect last_turn(samples.without_interlock, "start") == "<start, Idle?false, ignored, >"
 }
 
 test "Spinning takes the first pause, and leaves the second to Running" {
   to_spin = "door_closed start pause cancel drum_empty"
-  expect last_turn(samples.first_draft, "{to_spin} pause")
+  expect last_turn(samples.without_interlock, "{to_spin} pause")
     == "<pause, Spinning?true, Running outranked, Spinning!, speed = 400, >"
-  expect last_turn(samples.first_draft, "{to_spin} pause pause")
+  expect last_turn(samples.without_interlock, "{to_spin} pause pause")
     .starts_with("<pause, Spinning?false, Running!")
 }
 
@@ -137,7 +137,7 @@ test "a signal is only heard when an action raises it, and not from the queue" {
 }
 
 test "a cancel in Program leaves the door and the drum to themselves" {
-  (chart, queue) = (with_cancel(samples.first_draft), "door_closed start drum_full cancel")
+  (chart, queue) = (with_cancel(samples.without_interlock), "door_closed start drum_full cancel")
   expect last_turn(chart, queue)
     == "<cancel, Program!, heater = off, -Heating, -Washing, raise unlock, -Running, -Program, "
       + "+Program, +Idle, ~unlock, Locked!, locked = off, -Locked, +Shut, >"

@@ -7,7 +7,7 @@ fn sentences(source: Str, events: Str) -> List<Text> {
 }
 
 test "a pause during a drain is explained step by step" {
-  all = sentences(samples.first_draft, "door_closed start drum_full timer pause")
+  all = sentences(samples.without_interlock, "door_closed start drum_full timer pause")
   expect all[all.size - 13..] == [
     "“pause” arrives, and is offered to the innermost active states first.",
     "Running → Paused fires: first the exits, then any actions of its own, then the entries.",
@@ -27,7 +27,7 @@ test "a pause during a drain is explained step by step" {
 
 test "a guard shows what it read, and a transition that loses says why" {
   all = sentences(
-    samples.first_draft,
+    samples.without_interlock,
     "door_closed start drum_full timer drum_empty pause cancel drum_empty pause pause start",
   )
   for sentence in [
@@ -49,7 +49,7 @@ test "a number that stops at its limit says so" {
 }
 
 test "a queued signal is turned away, and isn't said to be offered" {
-  expect sentences(samples.first_draft, "lock")[9..11] == [
+  expect sentences(samples.without_interlock, "lock")[9..11] == [
     "“lock” arrives.",
     "“lock” isn't one of the chart's buttons or sensors, so nothing changes.",
   ]

@@ -4,7 +4,7 @@ import ../fixtures {
 import ../machine/engine { run_all }
 import ../machine/model { Model }
 import ../machine/random_charts { Node, chart_text, event_count, random_chart_text, random_nodes }
-import ../samples { first_draft, interlocked }
+import ../samples { interlocked, without_interlock }
 import ./watches { Watch, report_on }
 
 fn finding_for(source: Str, text: Str, max_steps: Int = 200_000, at_rest: Bool = false) -> Finding {
@@ -13,8 +13,8 @@ fn finding_for(source: Str, text: Str, max_steps: Int = 200_000, at_rest: Bool =
   search(chart, watch.read_for(chart), 60, max_steps: max_steps)
 }
 
-test "three events unlock the first draft's wet drum, and none unlock the interlocked one's" {
-  expect finding_for(first_draft, "water > 0 and not locked")
+test "three events unlock a wet drum without the interlock, and none do with it" {
+  expect finding_for(without_interlock, "water > 0 and not locked")
     == :reachable(["door_closed", "start", "pause"])
   expect finding_for(interlocked, "water > 0 and not locked") is :unreachable(_)
 }
@@ -34,7 +34,7 @@ test "so is one in a power-on that's later given up" {
 }
 
 test "a starting state that hasn't been entered yet is no hazard" {
-  expect finding_for(first_draft, "not in Dry") == :reachable(["door_closed", "start"])
+  expect finding_for(without_interlock, "not in Dry") == :reachable(["door_closed", "start"])
 }
 
 test "a signal can't be sent from outside" {

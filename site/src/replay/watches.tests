@@ -1,7 +1,7 @@
 import ../fixtures { passing_through, run_text, runaway, self_test, stuck_in_b, with_cancel }
 import ../machine/model { Model, logs_of }
 import ../machine/random_charts { chart_text, event_count, random_nodes }
-import ../samples { Experiment, first_draft, pause_in_drain, whole_wash }
+import ../samples { Experiment, pause_in_drain, whole_wash, without_interlock }
 
 fn trips_for(source: Str, events: Str, watch: Str, at_rest: Bool = false) -> List<Size> {
   report_on(Watch { text: watch, is_only_at_rest: at_rest }, run_text(source, events)).trips
@@ -18,8 +18,8 @@ test "a watch trips each time that it turns true, but not before the last entry 
 }
 
 test "watching begins as the last of the starting states is entered" {
-  expect trips_for(first_draft, "", "in Dry") == [7]
-  expect trips_for(first_draft, "", "not in Dry").is_empty()
+  expect trips_for(without_interlock, "", "in Dry") == [7]
+  expect trips_for(without_interlock, "", "not in Dry").is_empty()
 }
 
 test "a watch sees what the power-on's signals do" {
@@ -41,7 +41,7 @@ test "a power-on that's given up before its first signal is watched from its las
 }
 
 test "a cancel in Program unlocks the door on a full drum, and doesn't heat a dry one" {
-  (chart, queue) = (with_cancel(first_draft), "door_closed start drum_full cancel")
+  (chart, queue) = (with_cancel(without_interlock), "door_closed start drum_full cancel")
   expect trips_for(chart, queue, "water > 0 and not locked") == [58]
   expect trips_for(chart, queue, "heater and water == 0").is_empty()
 }

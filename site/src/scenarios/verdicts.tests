@@ -1,6 +1,6 @@
 import ../fixtures { chart_of, endless_pair, events_in, pair, run_text }
 import ../samples {
-  first_draft, interlocked, pause_in_drain, pause_with_interlock, resumed_wash, whole_wash,
+  interlocked, pause_in_drain, pause_with_interlock, resumed_wash, whole_wash, without_interlock,
 }
 import ./wording { place_text, reason_texts }
 
@@ -33,12 +33,12 @@ test "a shallow history fails the resumed wash, with every difference" {
 
 test "a watch fails a scenario before its rest does, unless it's switched off" {
   tripped = "Fails at step 63, in event 5, pause: The watch “water > 0 and not locked” trips."
-  expect verdicts_on(first_draft) == [tripped, tripped, "Passes"]
+  expect verdicts_on(without_interlock) == [tripped, tripped, "Passes"]
 
   differs = "Fails at step 66, in event 5, pause: Locked was expected and isn't active. "
     + "Shut is active and wasn't expected. locked is off and not on."
   watches = [Watch { ..usual_watches[0], is_on: false }, usual_watches[1]]
-  expect verdicts_on(first_draft, watches: watches) == [differs, differs, "Passes"]
+  expect verdicts_on(without_interlock, watches: watches) == [differs, differs, "Passes"]
 }
 
 test "a run that ends as before still fails at a rest on the way" {
@@ -122,6 +122,7 @@ test "a watch that's only at rest fails a scenario at a rest, and nowhere else" 
 }
 
 test "a watch is named before a difference at the same rest" {
-  expect verdicts_on(first_draft, watches: [Watch { ..usual_watches[0], is_only_at_rest: true }])[0]
-    == "Fails at step 66, in event 5, pause: The watch “water > 0 and not locked” trips."
+  expect verdicts_on(without_interlock, watches: [
+    Watch { ..usual_watches[0], is_only_at_rest: true },
+  ])[0] == "Fails at step 66, in event 5, pause: The watch “water > 0 and not locked” trips."
 }

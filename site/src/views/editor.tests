@@ -1,13 +1,13 @@
 import test_tabs { css, open_tab, role, wait }
 import ../helpers { is_in_view, lit_states, place, queued, sentence, type_at_end, write_chart }
-import ../samples { first_draft }
+import ../samples { without_interlock }
 
 with test_tabs
 
 test "adding a guard rewinds to before the pause, which then leaves the door locked" {
   tab = open_tab("/")
   tab.click("Turns true at step 63")
-  write_chart(tab, first_draft.replace("on unlock", "on unlock [water == 0]"))
+  write_chart(tab, without_interlock.replace("on unlock", "on unlock [water == 0]"))
   expect place(tab) == "53 / 67"
   expect tab.texts(css(".outcome")) == ["19 states and 19 transitions. Edits apply as you type."]
   tab.click("Play")
@@ -17,7 +17,7 @@ test "adding a guard rewinds to before the pause, which then leaves the door loc
 
 test "a mistake is pointed out, and the text is kept while the last good chart runs" {
   tab = open_tab("/")
-  mistyped = first_draft.replace("-> Paused", "-> Pasued")
+  mistyped = without_interlock.replace("-> Paused", "-> Pasued")
   write_chart(tab, mistyped)
   tab.click("Trace")
   tab.click("Finish an event")
@@ -59,7 +59,7 @@ test "a click on a state opens its line in the editor" {
 
 test "after a reload, the page still says that a mistyped edit isn't what's running" {
   tab = open_tab("/")
-  write_chart(tab, first_draft.replace("on unlock", "on unlock [water = 0]"))
+  write_chart(tab, without_interlock.replace("on unlock", "on unlock [water = 0]"))
   tab.reload()
   expect tab.screen().contains("The last chart that made sense is still running.")
   tab.click("Line 79")
@@ -81,7 +81,7 @@ test "every tab and layout says so once while the text has a mistake, and not on
 
 test "a click on a state finds its line, though a mistaken edit has pushed that down" {
   tab = open_tab("/")
-  write_chart(tab, "var\n\n\n{first_draft}")
+  write_chart(tab, "var\n\n\n{without_interlock}")
   tab.click(css(".name", text: "Washing"))
   wait(1s)
   tab.press("#")
@@ -90,10 +90,10 @@ test "a click on a state finds its line, though a mistaken edit has pushed that 
 
 test "a click finds a name or an arrow, whether lines were added or cut, above it or below" {
   mistyped = each(
-    first_draft.replace("on pause -> Paused", "on pause\n\n-> Pasued"),
-    first_draft.replace("sensor door_closed, door_opened\n", ""),
-    first_draft.replace("on unlock -> Shut", "on unlock\n\n-> Shtu"),
-    first_draft.replace("      on lock -> Locked\n    }\n", ""),
+    without_interlock.replace("on pause -> Paused", "on pause\n\n-> Pasued"),
+    without_interlock.replace("sensor door_closed, door_opened\n", ""),
+    without_interlock.replace("on unlock -> Shut", "on unlock\n\n-> Shtu"),
+    without_interlock.replace("      on lock -> Locked\n    }\n", ""),
   )
   tab = open_tab("/")
   write_chart(tab, mistyped)
@@ -116,34 +116,35 @@ test "the undo keys bring back just what was typed or pasted, after the button o
   tab.click("Undo")
   type_at_end(tab, "state Idle2")
   for _ in 0..5 { tab.press("control+z") }
-  expect tab.value("Chart text") == first_draft
+  expect tab.value("Chart text") == without_interlock
   for _ in 0..5 { tab.press("control+shift+z") }
-  expect tab.value("Chart text") == "{first_draft}state Idle2"
+  expect tab.value("Chart text") == "{without_interlock}state Idle2"
 
   wait(3s)
   write_chart(tab, "button a state Mine")
   tab.press("control+z")
-  expect tab.value("Chart text") == "{first_draft}state Idle2"
+  expect tab.value("Chart text") == "{without_interlock}state Idle2"
   tab.press("control+shift+z")
   expect tab.value("Chart text") == "button a state Mine"
 
   for title in ["Trace", "Edit chart"] { tab.click(title) }
   tab.press_in("Chart text", "control+z")
-  expect tab.value("Chart text") == "{first_draft}state Idle2" and tab.is_focused("Chart text")
+  expect tab.value("Chart text") == "{without_interlock}state Idle2"
+    and tab.is_focused("Chart text")
 }
 
 test "an undo key takes the caret to the change, and into view" {
   set_time_limit(120s)
   tab = open_tab("/")
   tab.resize(each(1440, 400), 720)
-  write_chart(tab, first_draft.replace("speed = 50", "speed = 60"))
+  write_chart(tab, without_interlock.replace("speed = 50", "speed = 60"))
   tab.press("control+home")
   tab.press("control+z")
   wait(1s)
-  expect tab.value("Chart text") == first_draft
+  expect tab.value("Chart text") == without_interlock
   expect is_in_view(tab, css(".code-line", text: "entry / speed = 50"), within: css("#sheet"))
   tab.press("#")
-  expect tab.value("Chart text") == first_draft.replace("speed = 50", "speed = 5#0")
+  expect tab.value("Chart text") == without_interlock.replace("speed = 50", "speed = 5#0")
 }
 
 test "the undo key in the field for a new watch leaves the chart and the watches alone" {
@@ -153,7 +154,7 @@ test "the undo key in the field for a new watch leaves the chart and the watches
   tab.type("New watch", "pump")
   tab.press("enter")
   for _ in 0..5 { tab.press("control+z") }
-  expect tab.value("Chart text") == "{first_draft}state Off"
+  expect tab.value("Chart text") == "{without_interlock}state Off"
   expect tab.is_checked("Stop on pump") and tab.is_focused("New watch")
 }
 

@@ -1,6 +1,6 @@
 import test_tabs { css, open_tab, wait }
 import ../helpers { add_watch, choose, is_asking, lit_states, place, stored_work, write_chart }
-import ../samples { first_draft }
+import ../samples { without_interlock }
 
 with test_tabs
 
@@ -31,7 +31,7 @@ test "nothing asks about a chart that has just been typed over, and is about to 
   tab = open_tab("/")
   write_chart(tab, "state Mine")
   tab.press("control+a")
-  tab.paste("Chart text", first_draft)
+  tab.paste("Chart text", without_interlock)
   expect lit_states(tab) == ["Mine"]
   choose(tab, "A whole wash")
   expect tab.texts(css(".story h3")) == ["A whole wash"]
@@ -56,7 +56,7 @@ test "whatever loads a ready-made queue or chart first asks about just what it w
   (made, loads_experiment) = (each(Part.chart, :queue, :watches), each(true, false))
   tab = open_tab("/")
   match made {
-    :chart => write_chart(tab, "{first_draft}# Mine")
+    :chart => write_chart(tab, "{without_interlock}# Mine")
     :queue => tab.click("Queue cancel")
     :watches => add_watch(tab, "pump")
   }

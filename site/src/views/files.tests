@@ -4,7 +4,7 @@ import ../helpers {
   add_watch, click_box, is_asking, keep, lit_states, open_file, open_with, place, queued, results,
   saved_file, stored_work, write_chart,
 }
-import ../samples { first_draft, pause_in_drain }
+import ../samples { pause_in_drain, without_interlock }
 import ../work_file { write_file }
 
 with test_tabs
@@ -28,7 +28,7 @@ test "a file opens elsewhere with the same work and verdicts, as one change" {
   expect there.value("Chart text") == typed
 
   there.click("Undo")
-  expect there.value("Chart text") == first_draft and there.is_disabled("Undo")
+  expect there.value("Chart text") == without_interlock and there.is_disabled("Undo")
   expect queued(there) == pause_in_drain.work().events() and results(there).is_empty()
 }
 
@@ -36,7 +36,12 @@ test "a damaged file, or one of another kind, is refused and changes nothing" {
   tab = open_tab("/")
   tab.type("Step", "20")
   whole = write_file(three_kept())
-  for contents in [whole.bytes[..whole.size / 2], "".bytes, first_draft.bytes, [255, 254, 0]] {
+  for contents in [
+    whole.bytes[..whole.size / 2],
+    "".bytes,
+    without_interlock.bytes,
+    [255, 254, 0],
+  ] {
     open_file(tab, contents)
   }
 
