@@ -24,6 +24,9 @@ live events = @current.events()
 pub live watches = @current.watches
 pub live scenarios = @current.scenarios
 
+// What's wrong with the editor's text, if anything. The last good chart runs meanwhile.
+pub live mistake = @current.mistake()
+
 pub live chart = Frozen.of(parse_chart(@source) catch _ { panic("a source has no mistake") })
 pub live run = Frozen.of(run_all(@chart, @events))
 pub live reports = @watches.map(watch => report_on(watch, @run))

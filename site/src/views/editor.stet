@@ -8,8 +8,6 @@ import ../edits
 import ../language/tokens { Mistake }
 import ./side
 
-pub live mistake = bench.current.mistake()
-
 pub view Editor() {
   var text = bench.current.draft
 
@@ -26,7 +24,7 @@ pub view Editor() {
         id="chart-text"
         aria-label="Chart text"
         language="python"
-        marks={marks_for(@mistake)}
+        marks={marks_for(bench.mistake)}
         value={edit @text}
         on.input={edits.rewrite(@text)}
         on.keydown={hear_key(event)}
@@ -37,8 +35,8 @@ pub view Editor() {
 }
 
 pub view Outcome() {
-  <p class="outcome" class.mistaken={@mistake is not none} role="status">
-    if @mistake is some(mistake) {
+  <p class="outcome" class.mistaken={bench.mistake is not none} role="status">
+    if bench.mistake is some(mistake) {
       <button class="link" on.click={side.edit_line(mistake.at.line)}>
         "Line {mistake.at.line}"
       </button>

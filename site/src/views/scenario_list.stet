@@ -8,7 +8,6 @@ import ../scenarios/shelves { Scenario }
 import ../scenarios/verdicts { Failure, Verdict }
 import ../scenarios/wording { place_text, reason_texts, refusal_text }
 import ../work { queue_of }
-import ./editor
 import ./side
 
 // This goes in the tab's title, so that it's seen while the chart is edited.
@@ -77,7 +76,7 @@ view KeepForm() {
 }
 
 view Caveats() {
-  if editor.mistake is not none {
+  if bench.mistake is not none {
     <p class="caveat">"The text has a mistake, so these verdicts are for the last good chart."</p>
   }
   if checker.uncounted == 1 {

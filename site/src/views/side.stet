@@ -1,5 +1,6 @@
 // The panel beside the diagram.
 import widgets/tabs
+import ../bench
 import ./editor { Editor, Outcome }
 import ./experiments { Story }
 import ./scenario_list { ScenarioList, Tally }
@@ -47,7 +48,7 @@ pub view Side(has_story: Bool) {
         :scenarios => <ScenarioList/>
       }
       // The trace and the watches would otherwise seem to be about the text that was typed.
-      if not @is_editing and editor.mistake is not none { <Outcome/> }
+      if not @is_editing and bench.mistake is not none { <Outcome/> }
     </tabs.Panel>
     <WatchList/>
   </aside>
