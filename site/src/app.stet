@@ -8,8 +8,8 @@ import ./commands
 import ./bench
 import ./player
 import ./edits
+import ./undo_keys
 import ./views/diagram { Diagram }
-import ./views/editor
 import ./views/experiments { ExperimentMenu, Story }
 import ./views/files { FileButtons }
 import ./views/help { Help }
@@ -45,7 +45,7 @@ view Page() {
     class="page"
     class.stacked={@is_narrow}
     on.keydown={if @listener.press(event, commands.all) is some(order) { commands.obey(order) }}
-    on.beforeinput={editor.confine_browser_undo(event.handle)}
+    on.beforeinput={undo_keys.confine_browser_undo(event.handle)}
   >
     <header>
       <h1><Icon name={icons.washing_machine}/>"Stepping a Washer’s Statechart"</h1>
@@ -55,13 +55,13 @@ view Page() {
         label="Undo"
         icon={icons.undo_2}
         disabled={not edits.can_undo}
-        on.click={edits.undo()}
+        on.click={edits.retrace(:undo)}
       />
       <IconButton
         label="Redo"
         icon={icons.redo_2}
         disabled={not edits.can_redo}
-        on.click={edits.redo()}
+        on.click={edits.retrace(:redo)}
       />
       <IconButton label="Help" icon={icons.circle_question_mark} on.click={@shows_help = true}/>
     </header>

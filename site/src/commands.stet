@@ -1,9 +1,9 @@
 // The keyboard's shortcuts.
-import widgets/shortcuts { Command }
-import ./edits
+import widgets/shortcuts { Command, Keys }
+import ./edits { Direction }
 import ./player
 
-pub type Order = play | forward | back | finish_event | rewind_event | undo | redo
+pub type Order = play | forward | back | finish_event | rewind_event | retrace(Direction)
 
 pub const all: List<Command<Order>> = [
   Command { id: :play, label: "Play or stop", keys: "p" },
@@ -11,9 +11,19 @@ pub const all: List<Command<Order>> = [
   Command { id: :back, label: "Take one back", keys: "left" },
   Command { id: :finish_event, label: "Finish an event", keys: "shift+right" },
   Command { id: :rewind_event, label: "Rewind an event", keys: "shift+left" },
-  Command { id: :undo, label: "Undo an edit", keys: "mod+z" },
-  Command { id: :redo, label: "Redo it", keys: "mod+shift+z" },
+  Command { id: :retrace(:undo), label: "Undo an edit", keys: "mod+z" },
+  Command { id: :retrace(:redo), label: "Redo it", keys: "mod+shift+z" },
 ]
+
+// Help doesn't list this one, which works only in the editor.
+const editor_redo: Command<Order> = Command { id: :retrace(:redo), label: "Redo it", keys: "mod+y" }
+const in_editor: List<Command<Order>> = all + [editor_redo]
+
+// The editor takes the keys that undo and redo, and types the rest.
+pub fn direction_in_editor(keys: Keys) -> Direction? {
+  command = try in_editor.first_where(command => command.keys == keys)
+  if command.id is :retrace(direction) { direction } else { none }
+}
 
 pub fn obey(order: Order) {
   match order {
@@ -22,7 +32,6 @@ pub fn obey(order: Order) {
     :back => player.go_to(player.at - 1)
     :finish_event => player.finish_event()
     :rewind_event => player.rewind_event()
-    :undo => edits.undo()
-    :redo => edits.redo()
+    :retrace(direction) => edits.retrace(direction)
   }
 }

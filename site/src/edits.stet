@@ -39,14 +39,17 @@ pub fn change<E>(make_change: fn(edit Work) fails E) {
   adopt(changed)
 }
 
-pub fn undo() {
-  var earlier = copy bench.current
-  if @history.undo(edit earlier) { adopt(earlier) }
-}
+pub type Direction = undo | redo
 
-pub fn redo() {
-  var later = copy bench.current
-  if @history.redo(edit later) { adopt(later) }
+// Goes one edit back or forward, if there's one to go to.
+pub fn retrace(direction: Direction) {
+  var work = copy bench.current
+  has_moved = match direction {
+    :undo => @history.undo(edit work)
+    :redo => @history.redo(edit work)
+  }
+
+  if has_moved { adopt(work) }
 }
 
 // The text is saved at once. A large chart is slow to draw, so that waits for a lull in the typing.

@@ -158,18 +158,6 @@ test "the undo key in the field for a new watch leaves the chart and the watches
   expect tab.is_checked("Stop on pump") and tab.is_focused("New watch")
 }
 
-test end_of_change {
-  "speed = 60", "speed = 50", 0 => 9
-  "a\nc", "a\nb\nc", 2          => 4
-  "a\nb\nc", "a\nc", 4          => 2
-  "a\nb\nc", "a\nc", 3          => 1
-  "1200", "120", 4              => 3
-  "1200", "120", 0              => 2
-  "# ũ!", "# é!", 0             => 4
-  "state A", "", 7              => 0
-  "", "state A", 0              => 7
-}
-
 test "an undo key leaves the caret alone if the text stays, and Enter still keeps the indent" {
   tab = open_tab("/")
   write_chart(tab, "# 🧺\n  state A")
@@ -179,4 +167,15 @@ test "an undo key leaves the caret alone if the text stays, and Enter still keep
   }
 
   expect tab.value("Chart text") == "# 🧺\n  state NA\n  " and queued(tab).size == 6
+}
+
+test "Ctrl+Y redoes only in the editor, and the replay's keys don't work there" {
+  tab = open_tab("/")
+  for label in ["Clear", "Undo", "Edit chart"] { tab.click(label) }
+  tab.click(css("h1"))
+  tab.press("control+y")
+  for key in ["right", "shift+right"] { tab.press_in("Chart text", key) }
+  expect place(tab) == "8 / 71"
+  tab.press("control+y")
+  expect place(tab) == "8 / 8"
 }
