@@ -25,10 +25,18 @@ pub action retrace_with_caret(direction: Direction) {
   field.focus()
 }
 
-// Where the part that differs ends in `after`. Repeated text can leave a choice, which goes to the
-// place nearest to the caret that `before` had.
+// Where the part that differs ends in `after`. Repeated text can leave a choice, as to which 0 was
+// cut from 1200, and that goes to the place nearest to the caret that `before` had.
 fn end_of_change(before: Str, after: Str, caret: Size) -> Size {
-  longest_tail = before.common_suffix(after).size
-  past_shared_start = min(before.size, after.size) - before.common_prefix(after).size
-  after.size - min(max(before.size - caret, past_shared_start), longest_tail)
+  growth = after.size - before.size
+
+  // All that follows the change has to be the same in both texts.
+  earliest = after.size - before.common_suffix(after).size
+
+  // Text that was only added or cut may have been as far on as the two texts start alike.
+  latest = before.common_prefix(after).size + max(growth, 0)
+  if latest <= earliest { return earliest }
+
+  moved_caret = caret + growth
+  moved_caret.clamp(earliest, latest)
 }
