@@ -14,7 +14,7 @@ pub spec fn are_alike(one: Step, other: Step) -> Bool {
 
 pub proof fn runs_begin_alike(one: Trace, other: Trace) {
   require identical(one.chart.value, other.chart.value)
-  require one.steps[0].happening is :power_on and other.steps[0].happening is :power_on
+  require one.is_from_power_on() and other.is_from_power_on()
   claim are_alike(one.steps[0], other.steps[0])
 }
 

@@ -9,7 +9,7 @@ import ./traces { Happening, Trace, arrivals, max_steps_per_event }
 
 // The trace is of this chart, and goes back to when the power came on.
 pub spec fn is_run_of(chart: Chart, run: Trace) -> Bool {
-  identical(run.chart.value, chart) and run.steps[0].happening is :power_on
+  identical(run.chart.value, chart) and run.is_from_power_on()
 }
 
 pub fn run_all(chart: Frozen<Chart>, queue: [Text]) -> Trace {

@@ -123,7 +123,7 @@ pub proof fn transition_keeps_to_its_part(
   to: Size,
 ) {
   require from < to < run.steps.size
-  require run.steps[0].happening is :power_on and run.steps[from].happening == :fire(id)
+  require run.is_from_power_on() and run.steps[from].happening == :fire(id)
   require every at in from + 1..to + 1 { is_move(run.steps[at].happening) }
   require has_both_ends_in(run.chart, id, part)
   claim keeps_to(run.chart, part, run.steps[to].happening)

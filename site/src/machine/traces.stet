@@ -211,6 +211,12 @@ pub fn Trace.is_at_rest(self) -> Bool { @last().happening is :finish }
 
 pub spec fn Trace.is_under_way(self) -> Bool { @last().happening is not :finish | :give_up }
 
+// Its record goes back to when the power came on. One that `without_past` has cut short doesn't.
+pub spec fn Trace.is_from_power_on(self) -> Bool { @steps[0].happening is :power_on }
+
+// It has every step from the power-on to a rest, or to where it's given up.
+pub spec fn Trace.is_whole(self) -> Bool { @is_from_power_on() and not @is_under_way() }
+
 pub fn Trace.record(edit self, take happening: Happening) {
   proved require may_follow(@chart, @last(), happening) and is_due(@due(), happening)
   proved require if happening is :fire(id) {

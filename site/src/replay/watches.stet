@@ -26,9 +26,7 @@ pub data Report { watch: Watch, trips: List<Size> = [], mistake: Text? = none }
 
 pub fn report_on(watch: Watch, run: Trace) -> Report {
   // A watch that's only at rest never trips in the middle of an event, or of the power-on.
-  claim if watch.is_only_at_rest
-      and run.steps[0].happening is :power_on
-      and not run.is_under_way() {
+  claim if watch.is_only_at_rest and run.is_whole() {
     every trip in result.trips {
       trip < run.steps.size
         and run.steps[trip].happening is :finish
@@ -51,13 +49,12 @@ pub fn report_on(watch: Watch, run: Trace) -> Report {
 }
 
 pub fn trips_in(lookout: Lookout, run: Trace) -> List<Size> {
-  spec is_whole = run.steps[0].happening is :power_on and not run.is_under_way()
-  claim if is_whole {
+  claim if run.is_whole() {
     every at: Size { result.has(at) == trips_at(lookout, run, at) }
   }
 
   // The condition is never true where the watch looks without the watch having tripped by then.
-  claim if is_whole {
+  claim if run.is_whole() {
     every at in 0..run.steps.size {
       if is_alarming(lookout, run, at) {
         any trip in result { trip <= at }
@@ -71,11 +68,11 @@ pub fn trips_in(lookout: Lookout, run: Trace) -> List<Size> {
 
 // The last step of entering the starting states, their entry actions included.
 fn end_of_first_entries(run: Trace) -> Size {
-  claim if run.steps[0].happening is :power_on { result == run.steps[0].due.size }
+  claim if run.is_from_power_on() { result == run.steps[0].due.size }
 
   next = run.steps.find_where(step => step.happening is :take_signal(_) | :finish | :give_up)
     else panic("a run goes on from its starting states")
-  prove if run.steps[0].happening is :power_on { next - 1 == run.steps[0].due.size } by {
+  prove if run.is_from_power_on() { next - 1 == run.steps[0].due.size } by {
     only_entering_is_unwatched(run, next - 1)
     if next - 1 > run.steps[0].due.size { only_entering_is_unwatched(run, run.steps[0].due.size) }
   }
@@ -153,7 +150,7 @@ fn trips_of(lookout: Lookout, steps: [Step], first: Size) -> List<Size> {
 // A step only goes unwatched if a starting state or one of their entry actions is still to come.
 // The first that's watched is followed by the first signal, if there is one.
 pub proof fn only_entering_is_unwatched(run: Trace, at: Size) {
-  require run.steps[0].happening is :power_on and at < run.steps.size
+  require run.is_from_power_on() and at < run.steps.size
 
   spec script = run.steps[0].due
   spec step = run.steps[at]
@@ -180,7 +177,7 @@ pub proof fn only_entering_is_unwatched(run: Trace, at: Size) {
 // The rule for a watch that's only at rest, in terms of the rests alone. Each is known by its turn,
 // and the power-on's has none before it.
 pub proof fn rest_trips_if_newly_true(lookout: Lookout, run: Trace, at: Size) {
-  require lookout.is_only_at_rest and run.steps[0].happening is :power_on and at < run.steps.size
+  require lookout.is_only_at_rest and run.is_from_power_on() and at < run.steps.size
 
   spec step = run.steps[at]
   claim trips_at(lookout, run, at)
@@ -207,7 +204,7 @@ spec fn is_true_rest(condition: Condition, step: Step) -> Bool {
 }
 
 proof fn rest_before_ends_the_turn_before(lookout: Lookout, run: Trace, at: Size) {
-  require lookout.is_only_at_rest and run.steps[0].happening is :power_on and at < run.steps.size
+  require lookout.is_only_at_rest and run.is_from_power_on() and at < run.steps.size
 
   spec before = look_before(lookout, run.steps, at)
   claim run.steps[at].turn == if before < 0 { 0 } else { run.steps[before].turn + 1 }

@@ -27,7 +27,7 @@ fn Rest.fits(self, state_count: Size, variable_count: Size) -> Bool {
 pub type Obstacle = refused(turn: Int) | given_up(turn: Int)
 
 pub fn Expectation.of_run(run: Trace) -> Expectation {
-  proved require run.steps[0].happening is :power_on and not run.is_under_way()
+  proved require run.is_whole()
   claim fails == any step in run.steps { step.happening is :refuse(_) | :give_up }
   claim if succeeds { result.fits(run.last().turn) and result.is_copy_of(run) }
 
@@ -80,7 +80,7 @@ spec fn rests_by(step: Step) -> Int {
 }
 
 proof fn step_has_every_variable(run: Trace, at: Size) {
-  require run.steps[0].happening is :power_on and at < run.steps.size
+  require run.is_from_power_on() and at < run.steps.size
   claim run.steps[at].after.values.size == run.chart.variables.size
   decreases at
 
@@ -197,7 +197,7 @@ pub proof fn copy_has_no_difference(
   difference: Difference,
 ) {
   require expected.is_copy_of(run) and has_distinct_names(run.chart)
-  require run.steps[0].happening is :power_on
+  require run.is_from_power_on()
   require at < run.steps.size and run.steps[at].happening is :finish
   claim not expected.has_difference(run.steps[at].turn, run.chart, run.steps[at].after, difference)
 }

@@ -46,7 +46,7 @@ proof fn weighing_is_in_script(chart: Chart, offer: Offer, first: TransitionId, 
 // A transition's own steps are never due after any other kind, so they can't be taken for
 // another's.
 proof fn moves_come_first(run: Trace, at: Size) {
-  require at < run.steps.size and run.steps[0].happening is :power_on
+  require at < run.steps.size and run.is_from_power_on()
 
   spec due = run.steps[at].due
   claim every later in 0..due.size {

@@ -37,7 +37,7 @@ spec fn is_last_turn(chart: Chart, queue: [Text], tried: Trace, from: Size) -> B
         and tried.steps[1].happening == :arrive(event)
         and comes_to(chart, queue[..queue.size - 1], tried.steps[0].after)
     } else {
-      from == 0 and tried.steps[0].happening is :power_on
+      from == 0 and tried.is_from_power_on()
     }
 }
 
@@ -174,7 +174,7 @@ proof fn replay_meets_condition(
 
 // The step that's `back` before this one, within its turn.
 proof fn steps_are_counted(run: Trace, at: Size, back: Size) {
-  require run.steps[0].happening is :power_on and at < run.steps.size
+  require run.is_from_power_on() and at < run.steps.size
   require back < run.steps[at].count
   claim back <= at
     and run.steps[at - back].turn == run.steps[at].turn
@@ -202,7 +202,7 @@ proof fn replay_is_fed(chart: Chart, queue: [Text], run: Trace) {
 }
 
 proof fn turns_count_arrivals(run: Trace, at: Size) {
-  require run.steps[0].happening is :power_on and at < run.steps.size
+  require run.is_from_power_on() and at < run.steps.size
 
   spec so_far = arrivals(run.steps[..at + 1])
   claim so_far.size == run.steps[at].turn
