@@ -1,10 +1,13 @@
 // A watch is a condition that stops the replay at the very step where it turns true. One
 // that's only at rest looks at no step but those at which the power-on or an event finishes.
+// The code comes first here, and then `trips_at`, the rule that it has to follow.
 import ../language/expressions { parse_condition }
 import ../machine/charts { Chart }
 import ../machine/conditions { Condition }
 import ../machine/determinism { turns_only_rise }
 import ../machine/traces { Step, Trace, follows }
+
+part proofs/watches
 
 pub data Watch { key text: Text, is_on: Bool = true, is_only_at_rest: Bool = false }
 
@@ -56,7 +59,7 @@ pub fn trips_in(lookout: Lookout, run: Trace) -> List<Size> {
   // The condition is never true where the watch looks without the watch having tripped by then.
   claim if run.is_whole() {
     every at in 0..run.steps.size {
-      if is_alarming(lookout, run, at) {
+      if is_seen_true(lookout, run, at) {
         any trip in result { trip <= at }
       }
     }
@@ -80,54 +83,9 @@ fn end_of_first_entries(run: Trace) -> Size {
   next - 1
 }
 
-pub spec fn trips_at(lookout: Lookout, run: Trace, at: Int) -> Bool {
-  is_alarming(lookout, run, at)
-    and not is_alarming(lookout, run, look_before(lookout, run.steps, at))
-}
-
-// The step that the watch looked at last, which is -1 if there's none.
-spec fn look_before(lookout: Lookout, steps: [Step], at: Int) -> Int {
-  if not lookout.is_only_at_rest { return at - 1 }
-  steps[..at].find_last_where(step => step.happening is :finish) else -1
-}
-
-pub spec fn is_alarming(lookout: Lookout, run: Trace, at: Int) -> Bool {
-  0 <= at < run.steps.size and is_watched(run.steps, at) and is_met_at(lookout, run.steps[at])
-}
-
-// What's due as the power comes on is to enter the starting states and run their entry actions.
-// Watching begins at the last of those steps, since before that `not in Dry` is true of any
-// machine.
-pub spec fn is_watched(steps: [Step], at: Int) -> Bool { at >= steps[0].due.size }
-
-fn Lookout.looks_at(self, step: Step) -> Bool { not @is_only_at_rest or step.happening is :finish }
-
-pub fn holds_at(lookout: Lookout, step: Step) -> Bool {
-  claim result == is_met_at(lookout, step)
-
-  lookout.looks_at(step) and lookout.condition.holds(step.after.active, step.after.values)
-}
-
-// The watch looks at this step, and its condition is true there.
-pub spec fn is_met_at(lookout: Lookout, step: Step) -> Bool {
-  (not lookout.is_only_at_rest or step.happening is :finish)
-    and lookout.condition.is_met(step.after.active, step.after.values)
-}
-
-spec fn turns_true(lookout: Lookout, steps: [Step], first: Int, at: Int) -> Bool {
-  first <= at < steps.size
-    and is_met_at(lookout, steps[at])
-    and not was_met(lookout, steps, first, at)
-}
-
-spec fn was_met(lookout: Lookout, steps: [Step], first: Int, at: Int) -> Bool {
-  before = look_before(lookout, steps, at)
-  before >= first and is_met_at(lookout, steps[before])
-}
-
 fn trips_of(lookout: Lookout, steps: [Step], first: Size) -> List<Size> {
   proved require first < steps.size
-  claim every at: Size { result.has(at) == turns_true(lookout, steps, first, at) }
+  claim every at: Size { result.has(at) == loop_notes_trip(lookout, steps, first, at) }
   claim every at in first..steps.size {
     if is_met_at(lookout, steps[at]) {
       any trip in result { trip <= at }
@@ -136,7 +94,7 @@ fn trips_of(lookout: Lookout, steps: [Step], first: Size) -> List<Size> {
 
   var trips = List<Size>(), held_before = false
   for at in first..steps.size {
-    invariant held_before == was_met(lookout, steps, first, at)
+    invariant held_before == loop_held_before(lookout, steps, first, at)
 
     if not lookout.looks_at(steps[at]) { continue }
     holds = holds_at(lookout, steps[at])
@@ -147,72 +105,13 @@ fn trips_of(lookout: Lookout, steps: [Step], first: Size) -> List<Size> {
   trips
 }
 
-// A step only goes unwatched if a starting state or one of their entry actions is still to come.
-// The first that's watched is followed by the first signal, if there is one.
-pub proof fn only_entering_is_unwatched(run: Trace, at: Size) {
-  require run.is_from_power_on() and at < run.steps.size
+pub fn holds_at(lookout: Lookout, step: Step) -> Bool {
+  claim result == is_met_at(lookout, step)
 
-  spec script = run.steps[0].due
-  spec step = run.steps[at]
-  claim if at <= script.size {
-    step.turn == 0
-      and step.due == script[at..]
-      and (at == 0 or step.happening is :enter(_, _) | :act(_, :entry(_)))
-  }
-
-  claim if at <= script.size and run.steps.get(at + 1) is some(next) {
-    is_watched(run.steps, at) == (next.happening is :take_signal(_) | :finish | :give_up)
-  }
-
-  decreases at
-
-  if at > 0 {
-    prove follows(run.chart, run.steps[at - 1], step)
-    only_entering_is_unwatched(run, at - 1)
-  }
-
-  if at + 1 < run.steps.size { prove follows(run.chart, step, run.steps[at + 1]) }
+  lookout.looks_at(step) and lookout.condition.holds(step.after.active, step.after.values)
 }
 
-// The rule for a watch that's only at rest, in terms of the rests alone. Each is known by its turn,
-// and the power-on's has none before it.
-pub proof fn rest_trips_if_newly_true(lookout: Lookout, run: Trace, at: Size) {
-  require lookout.is_only_at_rest and run.is_from_power_on() and at < run.steps.size
-
-  spec step = run.steps[at]
-  claim trips_at(lookout, run, at)
-    == (is_true_rest(lookout.condition, step) and every other in run.steps {
-      not (other.turn == step.turn - 1 and is_true_rest(lookout.condition, other))
-    })
-
-  only_entering_is_unwatched(run, at)
-  rest_before_ends_the_turn_before(lookout, run, at)
-  before = look_before(lookout, run.steps, at)
-  if before >= 0 { only_entering_is_unwatched(run, before) }
-  prove every other in 0..run.steps.size {
-    if run.steps[other].happening is :finish and run.steps[other].turn == step.turn - 1 {
-      other == before
-    }
-  } by {
-    turns_only_rise(run, 0, other)
-    if before >= 0 { turns_only_rise(run, min(other, before), max(other, before)) }
-  }
-}
-
-spec fn is_true_rest(condition: Condition, step: Step) -> Bool {
-  step.happening is :finish and condition.is_met(step.after.active, step.after.values)
-}
-
-proof fn rest_before_ends_the_turn_before(lookout: Lookout, run: Trace, at: Size) {
-  require lookout.is_only_at_rest and run.is_from_power_on() and at < run.steps.size
-
-  spec before = look_before(lookout, run.steps, at)
-  claim run.steps[at].turn == if before < 0 { 0 } else { run.steps[before].turn + 1 }
-
-  decreases at
-
-  if at > 0 { rest_before_ends_the_turn_before(lookout, run, at - 1) }
-}
+fn Lookout.looks_at(self, step: Step) -> Bool { not @is_only_at_rest or step.happening is :finish }
 
 // How far a replay gets on its way from one step to a later one.
 pub fn first_stop(trips: [Size], from: Size, to: Size) -> Size {
@@ -220,4 +119,35 @@ pub fn first_stop(trips: [Size], from: Size, to: Size) -> Size {
   claim every trip in trips { not from < trip < result }
 
   trips.filter(trip => from < trip < to).min() else to
+}
+
+// This is the rule for a trip, which `trips_in` is proved to follow: the watch sees its condition
+// true at this step, and didn't when it last looked. The spec functions below are its parts.
+pub spec fn trips_at(lookout: Lookout, run: Trace, at: Int) -> Bool {
+  is_seen_true(lookout, run, at)
+    and not is_seen_true(lookout, run, look_before(lookout, run.steps, at))
+}
+
+// Watching has begun by this step, and the watch sees its condition true there. That's only a trip
+// if it's new.
+pub spec fn is_seen_true(lookout: Lookout, run: Trace, at: Int) -> Bool {
+  0 <= at < run.steps.size and is_watched(run.steps, at) and is_met_at(lookout, run.steps[at])
+}
+
+// What's due as the power comes on is to enter the starting states and run their entry actions.
+// Watching begins at the last of those steps, since before that `not in Dry` is true of any
+// machine.
+pub spec fn is_watched(steps: [Step], at: Int) -> Bool { at >= steps[0].due.size }
+
+// The watch looks at this kind of step, and its condition is true there. This is what `holds_at`
+// is checked against, so the two share no code.
+pub spec fn is_met_at(lookout: Lookout, step: Step) -> Bool {
+  (not lookout.is_only_at_rest or step.happening is :finish)
+    and lookout.condition.is_met(step.after.active, step.after.values)
+}
+
+// The step that the watch looked at last, which is -1 if there's none.
+spec fn look_before(lookout: Lookout, steps: [Step], at: Int) -> Int {
+  if not lookout.is_only_at_rest { return at - 1 }
+  steps[..at].find_last_where(step => step.happening is :finish) else -1
 }

@@ -3,7 +3,7 @@ import ../language/expressions { parse_condition }
 import ../machine/charts { Chart }
 import ../machine/engine { run_all }
 import ../machine/traces { Trace, arrivals }
-import ../replay/watches { Lookout, Watch, is_alarming, trips_at, trips_in }
+import ../replay/watches { Lookout, Watch, is_seen_true, trips_at, trips_in }
 import ./expectations { Difference, Expectation }
 
 pub type Reason = trips(watches: List<Text>) | refused | given_up | differs(List<Difference>)
@@ -91,7 +91,7 @@ pub fn judge(
   // A pass hides no hazard: every event was run, and no watch was true where it looks.
   claim if result is :passes {
     arrivals(replay.steps) == events and every watch in watches {
-      every at in 0..replay.steps.size { not is_alarming(watch, replay, at) }
+      every at in 0..replay.steps.size { not is_seen_true(watch, replay, at) }
     }
   }
 
