@@ -6,7 +6,9 @@ import ../helpers {
   add_watch, choose, click_box, is_in_view, keep, open_scenarios, open_with, place, queued, results,
   stored_work, write_chart,
 }
-import ../samples { interlocked, pause_in_drain, pause_with_interlock, resumed_wash }
+import ../samples {
+  interlocked, pause_in_drain, pause_with_interlock, resumed_wash, without_interlock,
+}
 import ../work { Work }
 
 with test_tabs
@@ -301,4 +303,29 @@ test "a scenario that's kept, and the answer to Accept or Rename, come into view
   tab.type("New name", "Wash")
   tab.press("enter")
   expect is_in_view(tab, css(".scenario:last-child [role=alert]"), within: list)
+}
+
+test "Accept scrolls to a watch that it has brought to light, and nowhere if it has no answer" {
+  set_time_limit(120s)
+
+  // Drain and Wash differ as soon as they fill, and Drain goes on to trip a watch.
+  chart = without_interlock.replace("water = 40", "water = 30")
+  var work = Work { ..three_kept(), draft: chart, source: chart }
+  for count in 4..10 { work.scenarios.keep("{count}", [], chart_of(chart)) }
+  tab = open_with(work)
+  expect results(tab)[0] == "Fails at step 34, in event 2, start"
+
+  list = css(".scenarios ul")
+  tab.focus("Accept Wash")
+  tab.scroll_by(list, 0.0, 2000.0)
+  tab.press("enter")
+  expect results(tab)[2] == "Passes" and is_in_view(tab, css(".scenario:last-child"), within: list)
+
+  // The second time, the answer is there already.
+  for _ in 0..2 {
+    tab.focus("Accept Drain")
+    tab.scroll_by(list, 0.0, 2000.0)
+    tab.press("enter")
+    expect is_in_view(tab, css(".scenario:first-child [role=status]"), within: list)
+  }
 }
