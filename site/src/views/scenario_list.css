@@ -1,7 +1,7 @@
 .tally { margin-inline-start: 2px; font-variant-numeric: tabular-nums; white-space: nowrap }
 
 .scenarios { display: flex; flex: 1; flex-direction: column; min-height: 0 }
-p { margin: 0; font-size: 13px; line-height: 1.4; overflow-wrap: anywhere }
+p, .scenarios :global([role=alert]) { margin: 0; font-size: 13px; line-height: 1.4; overflow-wrap: anywhere }
 form { display: flex; flex-direction: row; gap: 6px }
 form input { flex: 1; min-width: 0 }
 .keep { display: grid; grid-template-columns: minmax(0, 1fr); gap: 6px; padding: 10px 12px; border-bottom: 1px solid var(--border) }

@@ -8,7 +8,13 @@ import ../scenarios/shelves { Scenario }
 import ../scenarios/verdicts { Failure, Verdict }
 import ../scenarios/wording { place_text, reason_texts, refusal_text }
 import ../work { queue_of }
+import ./alert { Alert }
 import ./side
+
+// The ids of what's scrolled into view. Only one scenario is renamed at a time.
+fn row_id(place: Int) -> HtmlName { "scenario-{place}" }
+fn answer_id(place: Int) -> HtmlName { "accept-answer-{place}" }
+const rename_alert_id = "rename-problem"
 
 // This goes in the tab's title, so that it's seen while the chart is edited.
 pub view Tally() {
@@ -63,7 +69,7 @@ view KeepForm() {
     }
 
     @typed = ""
-    Window.scroll_into_view("scenario-{bench.scenarios.all.size - 1}")
+    Window.scroll_into_view(row_id(bench.scenarios.all.size - 1))
   }
 
   <div class="keep">
@@ -71,7 +77,7 @@ view KeepForm() {
       <input aria-label="Scenario name" placeholder="Name" autocomplete="off" value={edit @typed}/>
       <button>"Keep this queue"</button>
     </form>
-    if @problem is some(message) { <p class="danger" role="alert">{message}</p> }
+    <Alert problem={@problem}/>
   </div>
 }
 
@@ -110,6 +116,8 @@ view ScenarioRow(place: Size, scenario: Scenario) {
   var problem: Text? = none
   var was_accepted = false
   live verdict = checker.by_name.get(scenario.name)
+  live still_trips = @was_accepted and @verdict is :fails_at(Failure { reason: :trips(_), .. })
+  live has_answer = @problem is not none or @still_trips
 
   task forget_accepting {
     restart on bench.current.source, bench.watches
@@ -118,8 +126,6 @@ view ScenarioRow(place: Size, scenario: Scenario) {
   }
 
   fn accept() {
-    // This waits for the answer to be drawn, if there is one.
-    Window.scroll_into_view("accept-answer-{place}")
     edits.change(work => work.scenarios.accept(place, bench.chart)) catch refusal {
       @problem = refusal_text(refusal, scenario.events)
       return
@@ -128,7 +134,17 @@ view ScenarioRow(place: Size, scenario: Scenario) {
     @was_accepted = true
   }
 
-  <li id="scenario-{place}" class="scenario" class.failing={@verdict is :fails_at(_)}>
+  action accept_and_show_answer() {
+    restart if running
+
+    accept()
+
+    // Whether there's an answer depends on the new verdict, which comes with the next draw.
+    await next_draw()
+    if @has_answer { Window.scroll_into_view(answer_id(place)) }
+  }
+
+  <li id={row_id(place)} class="scenario" class.failing={@verdict is :fails_at(_)}>
     <header>
       <Icon name={icon_for(@verdict)}/>
       <h3>{scenario.name}</h3>
@@ -140,7 +156,7 @@ view ScenarioRow(place: Size, scenario: Scenario) {
     } else {
       <div class="actions">
         <RowButton verb="Show" name={scenario.name} on.click={show(scenario)}/>
-        <RowButton verb="Accept" name={scenario.name} on.click={accept()}/>
+        <RowButton verb="Accept" name={scenario.name} on.click={accept_and_show_answer()}/>
         <RowButton
           verb="Rename"
           name={scenario.name}
@@ -153,10 +169,13 @@ view ScenarioRow(place: Size, scenario: Scenario) {
         />
       </div>
     }
-    if @problem is some(message) {
-      <p id="accept-answer-{place}" class="danger" role="alert">{message}</p>
-    } else if @was_accepted and @verdict is :fails_at(Failure { reason: :trips(_), .. }) {
-      <p id="accept-answer-{place}" class="muted" role="status">"Accept can't silence a watch."</p>
+    if @has_answer {
+      <div id={answer_id(place)}>
+        <Alert problem={@problem}/>
+        if @problem is none {
+          <p class="muted" role="status">"Accept can't silence a watch."</p>
+        }
+      </div>
     }
   </li>
 }
@@ -171,7 +190,7 @@ view RenameForm(place: Size) {
   fn rename() {
     edits.change(work => work.scenarios.rename(place, @new_name)) catch refusal {
       @problem = refusal_text(refusal, [])
-      Window.scroll_into_view("rename-problem")
+      Window.scroll_into_view(rename_alert_id)
       return
     }
 
@@ -189,9 +208,7 @@ view RenameForm(place: Size) {
     <button>"Rename"</button>
     <button type="button" class="ghost" on.click={@renamed = none}>"Cancel"</button>
   </form>
-  if @problem is some(message) {
-    <p id="rename-problem" class="danger" role="alert">{message}</p>
-  }
+  <Alert id={rename_alert_id} problem={@problem}/>
 }
 
 fn icon_for(verdict: Verdict?) -> icons.Drawing {

@@ -7,8 +7,13 @@ import ../player
 import ../replay/search { Finding, search }
 import ../replay/watches { Report, Watch }
 import ../work { max_queue }
+import ./alert { Alert }
 import ./finding { FindingNote }
 import ./icon_button { IconButton }
+
+// The ids of what's scrolled into view.
+fn row_id(place: Int) -> HtmlName { "watch-{place}" }
+fn finding_id(place: Int) -> HtmlName { "finding-{place}" }
 
 pub view WatchList() {
   <section class="watches" aria-label="Watches">
@@ -34,10 +39,10 @@ view WatchRow(place: Size, report: Report) {
     }
 
     @searched = (@question, search(bench.chart, lookout, max_queue))
-    Window.scroll_into_view("finding-{place}")
+    Window.scroll_into_view(finding_id(place))
   }
 
-  <li id="watch-{place}" class.tripped={player.tripped.has(@text)}>
+  <li id={row_id(place)} class.tripped={player.tripped.has(@text)}>
     <input
       type="checkbox"
       aria-label="Stop on {@text}"
@@ -64,7 +69,7 @@ view WatchRow(place: Size, report: Report) {
       <RestBox watch={report.watch}/>
     </div>
     if @searched is some((asked, finding)) and asked == @question {
-      <FindingNote id="finding-{place}" watch={@text} finding={finding}/>
+      <FindingNote id={finding_id(place)} watch={@text} finding={finding}/>
     }
   </li>
 }
@@ -113,7 +118,7 @@ view NewWatch() {
     } else {
       edits.change(work => work.watches.push(Watch { text: guard.text }))
       (@typed, @problem) = ("", none)
-      Window.scroll_into_view("watch-{bench.watches.size - 1}")
+      Window.scroll_into_view(row_id(bench.watches.size - 1))
     }
   }
 
@@ -129,7 +134,7 @@ view NewWatch() {
     />
     <button disabled={@typed.is_blank()}>"Add watch"</button>
   </form>
-  if @problem is some(message) { <p class="danger" role="alert">{message}</p> }
+  <Alert problem={@problem}/>
 }
 
 pub view Alarm() {
