@@ -27,10 +27,17 @@ pub view WatchList() {
   </section>
 }
 
+// A finding only holds for the last good chart and "Only at rest" as they were for its search.
+data SearchTerms { source: Text, is_only_at_rest: Bool }
+data LastSearch { terms: SearchTerms, finding: Finding }
+
 view WatchRow(place: Size, report: Report) {
-  // A finding only holds for the chart's text and the box as they were, so it's kept with those.
-  var searched: ((Text, Bool), Finding)? = none
-  live question = (bench.current.source, report.watch.is_only_at_rest)
+  var last_search: LastSearch? = none
+  live terms = SearchTerms {
+    source: bench.current.source,
+    is_only_at_rest: report.watch.is_only_at_rest,
+  }
+
   live text = report.watch.text
 
   fn look_for_trip() {
@@ -38,7 +45,7 @@ view WatchRow(place: Size, report: Report) {
       panic("a broken watch can't be searched")
     }
 
-    @searched = (@question, search(bench.chart, lookout, max_queue))
+    @last_search = LastSearch { terms: @terms, finding: search(bench.chart, lookout, max_queue) }
     Window.scroll_into_view(finding_id(place))
   }
 
@@ -68,8 +75,8 @@ view WatchRow(place: Size, report: Report) {
       <div class="verdict"><Verdict report={report}/></div>
       <RestBox watch={report.watch}/>
     </div>
-    if @searched is some((asked, finding)) and asked == @question {
-      <FindingNote id={finding_id(place)} watch={@text} finding={finding}/>
+    if @last_search is some(last) and last.terms == @terms {
+      <FindingNote id={finding_id(place)} watch={@text} finding={last.finding}/>
     }
   </li>
 }
