@@ -3,7 +3,7 @@ import ./charts { Chart, Target, TransitionId, root }
 import ./firing {
   fire, enter_down_from, goes_on, has_left, has_taken, is_between_transitions, is_same_turn,
 }
-import ./priority { Verdict, are_verdicts, judge, verdict_on, wins }
+import ./priority { Ruling, are_rulings, ruling_on, weigh, wins }
 import ./scripts { event_script, firing_script, first_to_leave, weighing_script }
 import ./traces { Happening, Trace, arrivals, max_steps_per_event }
 
@@ -74,11 +74,11 @@ fn dispatch(edit run: Trace) {
   proved require run.due() == event_script(run.chart, run.offer)
   claim goes_on(old run, run) and is_between_transitions(run) and run.due().is_empty()
 
-  verdicts = judge(run.chart, run.offer)
-  record_verdicts(edit run, verdicts)
+  rulings = weigh(run.chart, run.offer)
+  record_rulings(edit run, rulings)
 
   var fired = List<TransitionId>()
-  for id, verdict in verdicts {
+  for id, ruling in rulings {
     invariant goes_on(old run, run) and is_between_transitions(run)
     invariant every earlier in fired { earlier < id }
     invariant run.due() == firing_script(run.chart, run.offer, id)
@@ -93,7 +93,7 @@ fn dispatch(edit run: Trace) {
       }
     }
 
-    if verdict != :chosen { continue }
+    if ruling != :chosen { continue }
     spec before = run.now.active
     source = run.chart.transitions[id].source
     spec rest = firing_script(run.chart, run.offer, id + 1)
@@ -112,19 +112,19 @@ fn dispatch(edit run: Trace) {
   }
 }
 
-fn record_verdicts(edit run: Trace, verdicts: [Verdict]) {
+fn record_rulings(edit run: Trace, rulings: [Ruling]) {
   spec script = weighing_script((old run).chart, (old run).offer, 0)
   proved require run.is_under_way() and script.is_prefix_of(run.due())
-  proved require are_verdicts(run.chart, run.offer, verdicts)
+  proved require are_rulings(run.chart, run.offer, rulings)
   claim has_taken(old run, script, run) and run.now.active == (old run).now.active
 
-  for id, verdict in verdicts {
+  for id, ruling in rulings {
     invariant goes_on(old run, run) and run.now.active == (old run).now.active
     invariant run.due()
       == weighing_script(run.chart, run.offer, id) + (old run).due()[script.size..]
 
-    prove verdict == verdict_on(run.chart, run.offer, id)
-    match verdict {
+    prove ruling == ruling_on(run.chart, run.offer, id)
+    match ruling {
       :unconcerned => {}
       :chosen => if run.chart.transitions[id].guard is not none {
         run.record(:test_guard(id, true))
@@ -134,5 +134,5 @@ fn record_verdicts(edit run: Trace, verdicts: [Verdict]) {
     }
   }
 
-  if not verdicts.has(:chosen) { run.record(:ignore(run.offer.event)) }
+  if not rulings.has(:chosen) { run.record(:ignore(run.offer.event)) }
 }

@@ -4,12 +4,12 @@ import ./conditions { StateId }
 import ./history { Descent, has_resumed, is_entered, leads_to, reason_for }
 import ./scripts { outermost }
 import ./snapshots { can_replace, has_no_gaps, has_room, is_only_gap }
-import ./traces { Reason }
+import ./traces { EntryReason }
 
 part proofs/entering
 
 // The child that a region starts in, if the region is entered.
-pub data Way { child: StateId, reason: Reason }
+pub data Way { child: StateId, reason: EntryReason }
 
 // The outermost state that a transition leaves, if `end` is its source, or enters, if that's its
 // target. It touches nothing outside those two.
@@ -59,7 +59,7 @@ spec fn is_way_in(chart: Chart, region: StateId, target: Target, last: StateId?,
   }
 }
 
-pub fn reason_to_enter(chart: Chart, active: [Bool], ways: [Way], id: StateId) -> Reason? {
+pub fn reason_to_enter(chart: Chart, active: [Bool], ways: [Way], id: StateId) -> EntryReason? {
   parent = chart.states[id].parent
   if not active[parent] { return none }
   if chart.states[parent].kind == :parallel { return :parallel }

@@ -2,7 +2,7 @@
 // in its own way, in entering.stet, and is proved to agree.
 import ./charts { Chart, Target, root }
 import ./conditions { StateId }
-import ./traces { Reason }
+import ./traces { EntryReason }
 
 // The way down from `top`, the outermost state that's entered. `memory` has the child that each
 // state was last in.
@@ -25,7 +25,7 @@ pub spec fn leads_to(chart: Chart, top: StateId, target: Target) -> Bool {
 }
 
 // Why a state is entered along with its parent, if it is. The parent was last in `last`.
-pub spec fn reason_for(chart: Chart, target: Target, id: StateId, last: StateId?) -> Reason? {
+pub spec fn reason_for(chart: Chart, target: Target, id: StateId, last: StateId?) -> EntryReason? {
   opaque
   parent = chart.states[id].parent
   if chart.states[parent].kind == :parallel { return :parallel }

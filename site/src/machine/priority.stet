@@ -3,7 +3,8 @@
 import ./charts { Chart, TransitionId }
 import ./conditions { Number }
 
-pub type Verdict =
+// What comes of weighing one transition against an event.
+pub type Ruling =
   | unconcerned  // It's for another event, or its state isn't active.
   | chosen
   | guard_failed
@@ -36,7 +37,7 @@ pub spec fn wins(chart: Chart, offer: Offer, id: Int) -> Bool {
 }
 
 // A transition that's outranked loses to the first winner that has priority over it.
-pub spec fn verdict_on(chart: Chart, offer: Offer, id: TransitionId) -> Verdict {
+pub spec fn ruling_on(chart: Chart, offer: Offer, id: TransitionId) -> Ruling {
   opaque
 
   require id < chart.transitions.size and offer.active.size == chart.states.size
@@ -66,61 +67,61 @@ spec fn outranker(
 }
 
 // Some transition is chosen whenever one is enabled.
-pub spec fn are_verdicts(chart: Chart, offer: Offer, verdicts: [Verdict]) -> Bool {
-  verdicts.size == chart.transitions.size
-    and (every id in 0..verdicts.size { verdicts[id] == verdict_on(chart, offer, id) })
-    and verdicts.has(:chosen) == any id in 0..verdicts.size { is_enabled(chart, offer, id) }
+pub spec fn are_rulings(chart: Chart, offer: Offer, rulings: [Ruling]) -> Bool {
+  rulings.size == chart.transitions.size
+    and (every id in 0..rulings.size { rulings[id] == ruling_on(chart, offer, id) })
+    and rulings.has(:chosen) == any id in 0..rulings.size { is_enabled(chart, offer, id) }
 }
 
-spec fn winner_of(verdicts: [Verdict], id: Int) -> Int {
-  if verdicts[id] is :outranked(winner) { winner } else { id }
+spec fn winner_of(rulings: [Ruling], id: Int) -> Int {
+  if rulings[id] is :outranked(winner) { winner } else { id }
 }
 
-// Returns a verdict for each of the chart's transitions.
-pub fn judge(chart: Chart, offer: Offer) -> List<Verdict> {
+// Returns a ruling for each of the chart's transitions.
+pub fn weigh(chart: Chart, offer: Offer) -> List<Ruling> {
   require offer.active.size == chart.states.size
   claim result.size == chart.transitions.size
   claim every id in 0..result.size { (result[id] == :chosen) == wins(chart, offer, id) }
-  claim are_verdicts(chart, offer, result)
+  claim are_rulings(chart, offer, result)
 
-  var verdicts = List<Verdict>()
+  var rulings = List<Ruling>()
   for id in 0..chart.transitions.size {
-    // A verdict never has to be taken back, since nothing that comes later can outrank it.
-    invariant verdicts.size == id
-      and every done in 0..id { (verdicts[done] == :chosen) == wins(chart, offer, done) }
+    // A ruling never has to be taken back, since nothing that comes later can outrank it.
+    invariant rulings.size == id
+      and every done in 0..id { (rulings[done] == :chosen) == wins(chart, offer, done) }
 
-    invariant every done in 0..id { verdicts[done] == verdict_on(chart, offer, done) }
+    invariant every done in 0..id { rulings[done] == ruling_on(chart, offer, done) }
 
     // Each enabled transition has a chosen one in its own state, or in a state inside that.
     invariant every done in 0..id {
       if is_enabled(chart, offer, done) {
-        winner = winner_of(verdicts, done)
+        winner = winner_of(rulings, done)
         0 <= winner <= done
-          and verdicts[winner] == :chosen
+          and rulings[winner] == :chosen
           and chart.covers(chart.transitions[done].source, chart.transitions[winner].source)
       }
     }
 
-    verdicts.push(judge_next(chart, offer, verdicts))
+    rulings.push(weigh_next(chart, offer, rulings))
   }
 
-  verdicts
+  rulings
 }
 
-// A chart lists a transition after all that could outrank it, so the earlier verdicts are enough.
-fn judge_next(chart: Chart, offer: Offer, earlier: [Verdict]) -> Verdict {
+// A chart lists a transition after all that could outrank it, so the earlier rulings are enough.
+fn weigh_next(chart: Chart, offer: Offer, earlier: [Ruling]) -> Ruling {
   proved require earlier.size < chart.transitions.size and offer.active.size == chart.states.size
-  proved require every id, verdict in earlier { (verdict == :chosen) == wins(chart, offer, id) }
-  claim result == verdict_on(chart, offer, earlier.size)
+  proved require every id, ruling in earlier { (ruling == :chosen) == wins(chart, offer, id) }
+  claim result == ruling_on(chart, offer, earlier.size)
 
   transition = chart.transitions[earlier.size]
   if transition.event != offer.event or not offer.active[transition.source] { return :unconcerned }
 
-  for rival, verdict in earlier {
+  for rival, ruling in earlier {
     invariant outranker(chart, offer, earlier.size, rival)
       == outranker(chart, offer, earlier.size, 0)
 
-    if verdict == :chosen and chart.covers(transition.source, chart.transitions[rival].source) {
+    if ruling == :chosen and chart.covers(transition.source, chart.transitions[rival].source) {
       return :outranked(rival)
     }
   }

@@ -14,21 +14,21 @@ const two_regions = """
   }
   """
 
-fn verdicts_for(event: Str, n: Number) -> List<Verdict> {
-  judge(parse_chart(two_regions), Offer { event, active: List.filled(5, true), values: [n] })
+fn rulings_for(event: Str, n: Number) -> List<Ruling> {
+  weigh(parse_chart(two_regions), Offer { event, active: List.filled(5, true), values: [n] })
 }
 
 test "the innermost enabled transition wins, in each region" {
-  expect verdicts_for("go", 3) == [:chosen, :outranked(0), :outranked(0), :chosen, :outranked(0)]
+  expect rulings_for("go", 3) == [:chosen, :outranked(0), :outranked(0), :chosen, :outranked(0)]
 }
 
 test "a failed guard passes the event to the next transition, and then outward" {
-  expect verdicts_for("go", 2)
+  expect rulings_for("go", 2)
     == [:guard_failed, :chosen, :outranked(1), :guard_failed, :outranked(1)]
-  expect verdicts_for("go", 1).find(:chosen) == 2
-  expect verdicts_for("go", 0).find(:chosen) == 4
+  expect rulings_for("go", 1).find(:chosen) == 2
+  expect rulings_for("go", 0).find(:chosen) == 4
 }
 
 test "another event concerns none of them" {
-  expect verdicts_for("other", 3).all(verdict => verdict == :unconcerned)
+  expect rulings_for("other", 3).all(ruling => ruling == :unconcerned)
 }

@@ -3,7 +3,7 @@
 import ./charts { Action, Chart, Target, TransitionId, root }
 import ./conditions { StateId }
 import ./history { Descent, is_entered, reason_for }
-import ./priority { Offer, is_enabled, verdict_on, wins }
+import ./priority { Offer, is_enabled, ruling_on, wins }
 import ./snapshots { Snapshot }
 import ./traces { Happening, Owner }
 
@@ -39,7 +39,7 @@ pub spec fn weighing_script(chart: Chart, offer: Offer, id: TransitionId) -> [Ha
   }
 
   rest = weighing_script(chart, offer, id + 1)
-  match verdict_on(chart, offer, id) {
+  match ruling_on(chart, offer, id) {
     :unconcerned => rest
     :outranked(winner) => [Happening.outrank(id, winner)] + rest
     _ if chart.transitions[id].guard is none => rest

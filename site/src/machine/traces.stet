@@ -13,7 +13,7 @@ pub const max_steps_per_event = 1000
 pub type Owner = entry(StateId) | exit(StateId) | transition(TransitionId)
 
 // Why a state was entered.
-pub type Reason = target | on_the_way | first_child | remembered | parallel
+pub type EntryReason = target | on_the_way | first_child | remembered | parallel
 
 pub type Happening =
   | power_on
@@ -28,7 +28,7 @@ pub type Happening =
   | preempt(loser: TransitionId, winner: TransitionId)
   | exit(StateId)
   | act(Action, Owner)
-  | enter(StateId, Reason)
+  | enter(StateId, EntryReason)
   | finish
   | give_up
 

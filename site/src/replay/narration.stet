@@ -1,7 +1,7 @@
 // Puts each small step into words.
 import ../machine/charts { Action, Chart, TransitionId }
 import ../machine/conditions { Number, StateId, VariableId }
-import ../machine/traces { Owner, Reason, Trace }
+import ../machine/traces { EntryReason, Owner, Trace }
 
 // The style sheets give each of these a color.
 pub type Tag =
@@ -68,7 +68,8 @@ pub fn narrate(run: Trace, at: Size) -> Narration {
   }
 }
 
-pub fn value_text(chart: Chart, id: VariableId, value: Number) -> Text {
+// What one of a chart's variables reads, when it holds this number.
+pub fn reading_text(chart: Chart, id: VariableId, value: Number) -> Text {
   if not chart.variables[id].is_switch { "{value}" } else if value == 0 { "off" } else { "on" }
 }
 
@@ -86,7 +87,7 @@ fn narrate_guard(chart: Chart, id: TransitionId, passed: Bool, values: [Number])
   var readings = List<Text>()
   for variable, value in values {
     if not guard.condition.reads(variable) { continue }
-    readings.push("{chart.variables[variable].name} is {value_text(chart, variable, value)}")
+    readings.push("{chart.variables[variable].name} is {reading_text(chart, variable, value)}")
   }
 
   given = if readings.is_empty() { "" } else { " while {readings.join(" and ")}" }
@@ -144,7 +145,7 @@ fn what_it_did(run: Trace, at: Size, action: Action) -> Text {
     :raise(event) => "raises “{event}”, which waits for its turn"
     :assign(id, sum) => {
       name = run.chart.variables[id].name
-      (from, to) = (value_text(run.chart, id, before[id]), value_text(run.chart, id, after[id]))
+      (from, to) = (reading_text(run.chart, id, before[id]), reading_text(run.chart, id, after[id]))
       limit = if sum.total(before) == after[id] { "" } else { ", the furthest that a number goes" }
       if from == to {
         "leaves {name} as {to}{limit}"
@@ -155,7 +156,7 @@ fn what_it_did(run: Trace, at: Size, action: Action) -> Text {
   }
 }
 
-fn narrate_entry(chart: Chart, id: StateId, reason: Reason) -> Narration {
+fn narrate_entry(chart: Chart, id: StateId, reason: EntryReason) -> Narration {
   name = chart.states[id].name
   parent_name = chart.states[chart.states[id].parent].name
   parent = if parent_name.is_empty() { "the chart" } else { parent_name[..] }

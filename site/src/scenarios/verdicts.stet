@@ -6,10 +6,10 @@ import ../machine/traces { Trace, arrivals }
 import ../replay/watches { Lookout, Watch, is_seen_true, trips_at, trips_in }
 import ./expectations { Difference, Expectation }
 
-pub type Reason = trips(watches: List<Text>) | refused | given_up | differs(List<Difference>)
+pub type FailureReason = trips(watches: List<Text>) | refused | given_up | differs(List<Difference>)
 
 // The turn is the event's number. In the power-on it's 0, and there's no event.
-pub data Failure { step: Size, turn: Int, event: Text?, reason: Reason }
+pub data Failure { step: Size, turn: Int, event: Text?, reason: FailureReason }
 
 pub type Verdict = passes | fails_at(Failure)
 
@@ -30,7 +30,7 @@ pub spec fn is_failing_step(
 
 // The reason is true of the step, and leaves out no watch or difference.
 spec fn is_reason(
-  reason: Reason,
+  reason: FailureReason,
   run: Trace,
   at: Int,
   expected: Expectation,
@@ -117,7 +117,7 @@ fn reason_at(
   expected: Expectation,
   watches: [Lookout],
   trips: [List<Size>],
-) -> Reason? {
+) -> FailureReason? {
   proved require at < run.steps.size and trips.size == watches.size
   proved require every place, watch in watches { trips[place].has(at) == trips_at(watch, run, at) }
   claim (result is not none) == is_failing_step(run, at, expected, watches)

@@ -33,7 +33,7 @@ test "another machine altogether runs, and says which events and watches don't f
   write_chart(tab, `button start  state Off { on start -> On }  state On`)
   expect lit_states(tab) == ["On"] and tab.texts(css(".keys button")) == ["start"]
   expect queued(tab)[..2] == ["door_closed (not in the chart)", "start"]
-  expect tab.texts(css(".verdict"))[0] == "Not watching. There's no variable called “water”."
+  expect tab.texts(css(".trip-summary"))[0] == "Not watching. There's no variable called “water”."
 }
 
 test "signals that never stop end the run, and the page says so" {

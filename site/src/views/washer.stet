@@ -2,7 +2,7 @@
 import ../bench
 import ../player
 import ../replay/appliance { Appliance }
-import ../replay/narration { value_text }
+import ../replay/narration { reading_text }
 
 pub view Washer() {
   live washer = Appliance(bench.chart, player.step.after)
@@ -90,7 +90,7 @@ view Variables() {
         player.step.happening is :act(action, _) and action.effect is :assign(set, _) and set == id
       <div class.nonzero={value != 0} class.being-set={is_being_set}>
         <dt>{variable.name}</dt>
-        <dd>{value_text(bench.chart, id, value)}</dd>
+        <dd>{reading_text(bench.chart, id, value)}</dd>
       </div>
     }
   </dl>

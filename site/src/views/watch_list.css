@@ -7,8 +7,8 @@ li.tripped { background: color-mix(in oklab, var(--alarm) 11%, transparent) }
 label { display: flex; flex: none; align-items: center; gap: 5px; color: var(--muted-foreground); font-size: 12px; font-weight: 400 }
 label input { margin: 0 }
 code { flex: 1; min-width: 0; margin-inline-start: 8px; padding: 0; background: none; font: 12.5px var(--font-code); overflow-wrap: anywhere }
-.verdict { color: var(--muted-foreground); font-size: 12px }
-.verdict .link { color: var(--alarm); font-size: inherit }
+.trip-summary { color: var(--muted-foreground); font-size: 12px }
+.trip-summary .link { color: var(--alarm); font-size: inherit }
 form { display: flex; flex-direction: row; gap: 6px }
 form input { flex: 1; min-width: 0; font: 12.5px var(--font-code) }
 p { margin: 0; font-size: 13px }

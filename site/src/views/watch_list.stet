@@ -72,7 +72,7 @@ view WatchRow(place: Size, report: Report) {
       on.click={edits.change(work => work.watches.retain(watch => watch.text != @text))}
     />
     <div class="about">
-      <div class="verdict"><Verdict report={report}/></div>
+      <div class="trip-summary"><TripSummary report={report}/></div>
       <RestBox watch={report.watch}/>
     </div>
     if @last_search is some(last) and last.terms == @terms {
@@ -93,7 +93,7 @@ view RestBox(watch: Watch) {
   </label>
 }
 
-view Verdict(report: Report) {
+view TripSummary(report: Report) {
   if report.mistake is some(message) {
     <span class="danger">"Not watching. {message}"</span>
   } else if report.trips.first() is some(first) {

@@ -10,7 +10,7 @@ with test_tabs
 test "the replay stops at the action that unlocks a wet drum, and can rewind from there" {
   set_time_limit(120s)
   tab = open_tab("/")
-  expect tab.texts(css(".verdict")) == ["Turns true at step 63", "Never true in this run"]
+  expect tab.texts(css(".trip-summary")) == ["Turns true at step 63", "Never true in this run"]
   tab.click("Play")
   wait(60s)
   expect place(tab) == "63 / 71" and tab.texts(css(".alarm strong")) == ["water > 0 and not locked"]
@@ -45,7 +45,7 @@ test "a watch that's added during a replay stops it, even if it's true for only 
   add_watch(tab, "not (in Open or in Shut or in Locked)")
   wait(10s)
   expect place(tab) == "11 / 71" and tab.value("New watch") == ""
-  expect tab.texts(css(".verdict")).last() == "Turns true at step 11, and 3 more times"
+  expect tab.texts(css(".trip-summary")).last() == "Turns true at step 11, and 3 more times"
   expect tab.count(css(".trip-mark")) == 5
 }
 
@@ -63,7 +63,7 @@ test "a self-test that runs the heater dry is listed, marked, stopped at and fou
   for event in queued(tab) { tab.click("Remove event 1, {event}") }
   write_chart(tab, self_test)
   tab.click("Trace")
-  expect place(tab) == "14 / 14" and tab.texts(css(".verdict"))[1] == "Turns true at step 7"
+  expect place(tab) == "14 / 14" and tab.texts(css(".trip-summary"))[1] == "Turns true at step 7"
   expect tab.texts(css("#trace .trips .summary")) == ["heater = on"]
   expect tab.count(css(".trip-mark")) == 1
 
@@ -82,7 +82,7 @@ test "a mistaken or repeated watch is refused, and its text is kept" {
   expect tab.value("New watch") == "suds > 0"
   add_watch(tab, "water>0   and not locked")
   expect tab.texts(role(:alert)) == ["That's already in the list."]
-  expect tab.count(css(".verdict")) == 2
+  expect tab.count(css(".trip-summary")) == 2
 }
 
 test "a search finds the shortest way to trip a watch, and replays it" {
@@ -148,7 +148,7 @@ test "a watch with a mistake can't be searched, and a state that nothing enters 
 }
 
 test "a search that's cut short, or meets endless signals, isn't shown as safe" {
-  (actions, verdict) = each(
+  (actions, finding) = each(
     ("n = n + 1", "No queue of up to 60 events trips it. Longer ones weren't all tried."),
     ("raise go", "The search stopped at go, whose signals keep coming."),
   )
@@ -156,7 +156,7 @@ test "a search that's cut short, or meets endless signals, isn't shown as safe" 
   write_chart(tab, "button go  var n = 0  state A \{ on go / {actions} }")
   add_watch(tab, "n == 61")
   tab.click("Search for a way to trip n == 61")
-  expect tab.has_text(css(".finding"), verdict) and tab.count(css(".finding.safe")) == 0
+  expect tab.has_text(css(".finding"), finding) and tab.count(css(".finding.safe")) == 0
 }
 
 test "the queue at which a search stopped is given up in its last event, when it's played" {
@@ -179,7 +179,7 @@ test "a queued event that has become a signal is marked, and trips no watch that
   add_watch(tab, "in B")
   tab.click("Search for a way to trip in B")
   expect tab.count(css(".finding.safe")) == 1
-  expect tab.texts(css(".verdict")).last() == "Never true in this run"
+  expect tab.texts(css(".trip-summary")).last() == "Never true in this run"
   expect queued(tab)[1] == "start"
   expect queued(tab)[3..5] == ["timer (not in the chart)", "pause (now a signal)"]
 }
@@ -202,9 +202,9 @@ test "ticking the box silences a false alarm, and Play goes on to the end" {
   choose(tab, "A whole wash")
   add_watch(tab, watch)
   expect not tab.is_checked("Only at rest: {watch}")
-  expect tab.texts(css(".verdict"))[2] == "Turns true at step 23"
+  expect tab.texts(css(".trip-summary"))[2] == "Turns true at step 23"
   click_box(tab, watch)
-  expect tab.texts(css(".verdict"))
+  expect tab.texts(css(".trip-summary"))
     == ["Never true in this run", "Never true in this run", "Never true at rest in this run"]
   tab.type("Pace", "Fast")
   tab.click("Play")
@@ -233,9 +233,9 @@ test "the box doesn't move the replay, can be undone, and outlasts a reload" {
   tab = open_tab("/")
   tab.type("Step", "20")
   click_box(tab, unlocked)
-  expect place(tab) == "20 / 71" and tab.texts(css(".verdict"))[0] == "Turns true at step 66"
+  expect place(tab) == "20 / 71" and tab.texts(css(".trip-summary"))[0] == "Turns true at step 66"
   tab.click("Undo")
-  expect place(tab) == "20 / 71" and tab.texts(css(".verdict"))[0] == "Turns true at step 63"
+  expect place(tab) == "20 / 71" and tab.texts(css(".trip-summary"))[0] == "Turns true at step 63"
   expect not tab.is_checked("Only at rest: {unlocked}")
   tab.click("Redo")
   tab.reload()
@@ -252,10 +252,10 @@ test "each watch has its own box, which is separate from switching it off" {
   choose(tab, "A whole wash")
   for watch in ["heater", "in Wet"] { add_watch(tab, watch) }
   click_box(tab, "heater")
-  expect tab.texts(css(".verdict"))[2..]
+  expect tab.texts(css(".trip-summary"))[2..]
     == ["Turns true at step 49, and 1 more time", "Turns true at step 36, and 1 more time"]
   click_box(tab, "in Wet")
-  expect tab.texts(css(".verdict"))[3] == "Turns true at step 38"
+  expect tab.texts(css(".trip-summary"))[3] == "Turns true at step 38"
 
   tab.click("Stop on heater")
   tab.click("Turns true at step 38")
