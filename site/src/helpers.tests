@@ -15,7 +15,7 @@ pub fn sentence(tab: BrowserTab) -> Text { tab.texts(css(".sentence")).join("") 
 
 pub fn queued(tab: BrowserTab) -> List<Text> { tab.texts(css(".queued .event")) }
 
-// Whether all of the target's height shows, both in the box that scrolls it and in a window that's
+// Whether all of the target's height shows, both in what scrolls it and in a window that's
 // this high. Scrolling goes by whole pixels.
 pub fn is_in_view(tab: BrowserTab, target: Str, within: Str, window_height: Int = 720) -> Bool {
   (inner, outer) = (tab.bounding_box(target), tab.bounding_box(within))
@@ -73,7 +73,7 @@ pub fn add_watch(tab: BrowserTab, text: Str) {
   tab.click("Add watch")
 }
 
-pub fn click_box(tab: BrowserTab, watch: Str) { tab.click("Only at rest: {watch}") }
+pub fn toggle_only_at_rest(tab: BrowserTab, watch: Str) { tab.click("Only at rest: {watch}") }
 
 pub fn open_scenarios(tab: BrowserTab) { tab.click(css("[role=tab]:last-child")) }
 

@@ -28,7 +28,7 @@ test "the last good chart counts as lost, unless an experiment could bring it ba
   expect asked_about(own, emptied) == ["edited chart"] and asked_about(emptied, own).is_empty()
 }
 
-test "a box that would change counts as lost, unless an experiment could bring it back" {
+test "a change to “Only at rest” is a loss, unless an experiment could bring the watch back" {
   plain = pause_in_drain.work()
   var ticked = copy plain
   ticked.set_only_at_rest("heater and water == 0", true)

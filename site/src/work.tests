@@ -12,7 +12,7 @@ test "work that was saved before there were scenarios opens with none" {
     and work.scenarios.all.is_empty()
 }
 
-test "a watch that was saved before there was a box isn't only at rest" {
+test "a watch that was saved before there was “Only at rest” has it unticked" {
   saved = `{"draft":"state A","source":"state A","watches":[{"text":"in A","is_on":false}]}`
   expect read_saved(saved)?.watches
     == [Watch { text: "in A", is_on: false, is_only_at_rest: false }]

@@ -33,7 +33,7 @@ test "a file gives back the work, whatever has been typed" (
   expect read_file(write_file(work)) == work
 }
 
-test "a file from before there was a box opens, with no watch only at rest" {
+test "a file from before there was “Only at rest” opens, with it unticked" {
   text = `{"kind":"washer-statechart-work","draft":"state A","source":"state A","queue":[],`
     + `"watches":[{"text":"in A","is_on":true}],"scenarios":[]}`
   expect read_file(text).watches == [Watch { text: "in A", is_only_at_rest: false }]

@@ -1,8 +1,8 @@
 import test_tabs { BrowserTab, css, open_tab, wait }
 import ../fixtures { full_shelf, resume_fails, shallow, three_kept }
 import ../helpers {
-  add_watch, click_box, is_asking, keep, lit_states, open_file, open_with, place, queued, results,
-  saved_file, stored_work, write_chart,
+  add_watch, is_asking, keep, lit_states, open_file, open_with, place, queued, results, saved_file,
+  stored_work, toggle_only_at_rest, write_chart,
 }
 import ../samples { pause_in_drain, without_interlock }
 import ../work_file { write_file }
@@ -71,12 +71,12 @@ test "a file asks before it drops a scenario, or what one has been told to expec
   expect results(tab) == resume_fails
 }
 
-test "a file carries a watch's box, and asks before it unticks one" {
+test "a file carries a watch's “Only at rest”, and asks before it unticks that" {
   set_time_limit(120s)
   watch = "heater and water == 0"
   tab = open_tab("/")
   unticked = saved_file(tab)
-  click_box(tab, watch)
+  toggle_only_at_rest(tab, watch)
   ticked = saved_file(tab)
 
   open_file(tab, unticked)

@@ -3,8 +3,8 @@ import ../fixtures {
   all_pass, chart_of, endless_pair, full_shelf, pair, resume_fails, shallow, three_kept,
 }
 import ../helpers {
-  add_watch, choose, click_box, is_in_view, keep, open_scenarios, open_with, place, queued, results,
-  stored_work, write_chart,
+  add_watch, choose, is_in_view, keep, open_scenarios, open_with, place, queued, results,
+  stored_work, toggle_only_at_rest, write_chart,
 }
 import ../samples {
   interlocked, pause_in_drain, pause_with_interlock, resumed_wash, without_interlock,
@@ -32,12 +32,12 @@ test "the tab's title shows a failure while the chart is edited, and the tab say
   expect results(tab) == all_pass
 }
 
-test "scenarios are checked again when a watch's box changes" {
+test "scenarios are checked again when a watch's “Only at rest” changes" {
   set_time_limit(120s)
   tab = open_with(three_kept())
   add_watch(tab, "in Running and not in Locked")
   expect results(tab)[2] == "Fails at step 23, in event 3, start"
-  click_box(tab, "in Running and not in Locked")
+  toggle_only_at_rest(tab, "in Running and not in Locked")
   expect results(tab) == all_pass and tab.count(css(".caveat")) == 0
 }
 

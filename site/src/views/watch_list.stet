@@ -73,7 +73,7 @@ view WatchRow(place: Size, report: Report) {
     />
     <div class="about">
       <div class="trip-summary"><TripSummary report={report}/></div>
-      <RestBox watch={report.watch}/>
+      <OnlyAtRest watch={report.watch}/>
     </div>
     if @last_search is some(last) and last.terms == @terms {
       <FindingNote id={finding_id(place)} watch={@text} finding={last.finding}/>
@@ -81,7 +81,7 @@ view WatchRow(place: Size, report: Report) {
   </li>
 }
 
-view RestBox(watch: Watch) {
+view OnlyAtRest(watch: Watch) {
   <label data-tip="Look only once an event has finished">
     <input
       type="checkbox"

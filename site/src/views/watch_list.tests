@@ -1,8 +1,8 @@
 import test_tabs { BrowserTab, css, open_tab, role, wait }
 import ../fixtures { endless_at_b, self_test }
 import ../helpers {
-  add_watch, choose, click_box, is_in_view, lit_states, place, queued, sentence, start_with_chart,
-  type_at_end, write_chart,
+  add_watch, choose, is_in_view, lit_states, place, queued, sentence, start_with_chart,
+  toggle_only_at_rest, type_at_end, write_chart,
 }
 
 with test_tabs
@@ -195,7 +195,7 @@ test "a half-typed watch is kept when a tablet is turned" {
 
 const unlocked = "water > 0 and not locked"
 
-test "ticking the box silences a false alarm, and Play goes on to the end" {
+test "ticking “Only at rest” silences a false alarm, and Play goes on to the end" {
   set_time_limit(120s)
   watch = "in Running and not in Locked"
   tab = open_tab("/")
@@ -203,7 +203,7 @@ test "ticking the box silences a false alarm, and Play goes on to the end" {
   add_watch(tab, watch)
   expect not tab.is_checked("Only at rest: {watch}")
   expect tab.texts(css(".trip-summary"))[2] == "Turns true at step 23"
-  click_box(tab, watch)
+  toggle_only_at_rest(tab, watch)
   expect tab.texts(css(".trip-summary"))
     == ["Never true in this run", "Never true in this run", "Never true at rest in this run"]
   tab.type("Pace", "Fast")
@@ -218,7 +218,7 @@ test "ticking the box silences a false alarm, and Play goes on to the end" {
 test "a trip at a rest stops the replay with the alarm, and can be rewound" {
   set_time_limit(120s)
   tab = open_tab("/")
-  click_box(tab, unlocked)
+  toggle_only_at_rest(tab, unlocked)
   tab.type("Step", "53")
   tab.click(each("Play", "Finish an event"))
   wait(10s)
@@ -228,11 +228,11 @@ test "a trip at a rest stops the replay with the alarm, and can be rewound" {
   expect place(tab) == "53 / 71" and tab.count(css(".alarm")) == 0
 }
 
-test "the box doesn't move the replay, can be undone, and outlasts a reload" {
+test "“Only at rest” doesn't move the replay, can be undone, and outlasts a reload" {
   set_time_limit(120s)
   tab = open_tab("/")
   tab.type("Step", "20")
-  click_box(tab, unlocked)
+  toggle_only_at_rest(tab, unlocked)
   expect place(tab) == "20 / 71" and tab.texts(css(".trip-summary"))[0] == "Turns true at step 66"
   tab.click("Undo")
   expect place(tab) == "20 / 71" and tab.texts(css(".trip-summary"))[0] == "Turns true at step 63"
@@ -242,19 +242,19 @@ test "the box doesn't move the replay, can be undone, and outlasts a reload" {
   expect tab.is_checked("Only at rest: {unlocked}") and tab.is_checked("Stop on {unlocked}")
 
   tab.type("Step", "63")
-  click_box(tab, unlocked)
+  toggle_only_at_rest(tab, unlocked)
   expect place(tab) == "63 / 71" and tab.texts(css(".alarm strong")) == [unlocked]
 }
 
-test "each watch has its own box, which is separate from switching it off" {
+test "each watch has its own “Only at rest”, which is separate from switching it off" {
   set_time_limit(120s)
   tab = open_tab("/")
   choose(tab, "A whole wash")
   for watch in ["heater", "in Wet"] { add_watch(tab, watch) }
-  click_box(tab, "heater")
+  toggle_only_at_rest(tab, "heater")
   expect tab.texts(css(".trip-summary"))[2..]
     == ["Turns true at step 49, and 1 more time", "Turns true at step 36, and 1 more time"]
-  click_box(tab, "in Wet")
+  toggle_only_at_rest(tab, "in Wet")
   expect tab.texts(css(".trip-summary"))[3] == "Turns true at step 38"
 
   tab.click("Stop on heater")
@@ -270,19 +270,19 @@ test "each watch has its own box, which is separate from switching it off" {
 test "a trip at the power-on's rest shows its alarm where the replay starts" {
   tab = open_tab("/")
   add_watch(tab, "in Dry")
-  click_box(tab, "in Dry")
+  toggle_only_at_rest(tab, "in Dry")
   expect place(tab) == "8 / 71" and tab.texts(css(".alarm strong")) == ["in Dry"]
   expect tab.count(css(".alarm button")) == 0
 }
 
-test "a finding goes when the box changes, and the next search follows the box" {
+test "a finding goes when “Only at rest” changes, and the next search follows the change" {
   set_time_limit(120s)
   watch = "in Running and not in Locked"
   tab = open_tab("/")
   add_watch(tab, watch)
   tab.click("Search for a way to trip {watch}")
   expect tab.has_text(css(".finding"), "The shortest way is door_closed → start.")
-  click_box(tab, watch)
+  toggle_only_at_rest(tab, watch)
   expect tab.count(css(".finding")) == 0
   tab.click("Search for a way to trip {watch}")
   expect tab.has_text(css(".finding"), "No order of events can trip it.")
@@ -293,7 +293,7 @@ test "a finding goes when the box changes, and the next search follows the box" 
 test "a queue that Search has found for a watch that's only at rest plays to that rest" {
   set_time_limit(120s)
   tab = open_tab("/")
-  click_box(tab, unlocked)
+  toggle_only_at_rest(tab, unlocked)
   tab.click("Search for a way to trip {unlocked}")
   tab.click("Play that queue")
   wait(30s)
